@@ -1,0 +1,82 @@
+// Who is under whom. It serves for both reporting lines and parent companies.
+
+type Node { parent: Text?, depth: Int }
+
+pub type Hierarchy { nodes: Map<Text, Node> }
+  // Each step up lessens the depth, so nobody is above themselves.
+  claim every _, node in @nodes {
+    node.depth >= 0
+      and if node.parent is some(parent) {
+        @nodes.get(parent) is some(above) and above.depth < node.depth
+      }
+  }
+
+// Following the parents from `name` leads back to it.
+pub data Cycle { name: Text }
+
+// `parents` gives the parent of each name that has one.
+pub fn Hierarchy.new(parents: Map<Text, Text>) -> Hierarchy fails Cycle {
+  var hierarchy = Hierarchy { nodes: Map() }
+  for start, _ in parents {
+    var unplaced = Set<Text>(), name: Str = start
+    while not hierarchy.nodes.has(name) {
+      if not unplaced.add(name) { fail Cycle { name } }
+      name = parents.get(name) else break
+    }
+
+    for member in reverse unplaced.keys() { hierarchy.place(member, parents.get(member)) }
+  }
+
+  hierarchy
+}
+
+fn Hierarchy.place(edit self, name: Str, parent: Str?) {
+  require not @nodes.has(name)
+
+  depth = if parent is some(above) { @nodes[above].depth + 1 } else { 0 }
+  @nodes[name] = Node { parent, depth }
+}
+
+spec fn Hierarchy.depth(self, name: Str) -> Int { @nodes.get(name)?.depth else 0 }
+
+// Whether `name` is `top`, or anywhere under it.
+pub spec fn Hierarchy.is_within(self, name: Str, top: Str) -> Bool {
+  decreases @depth(name)
+  claim if result and name != top { @depth(top) < @depth(name) }
+
+  name == top or (@nodes.get(name)?.parent is some(parent) and @is_within(parent, top))
+}
+
+// Returns `name`, then its parent, and so on to the top.
+pub fn Hierarchy.line(self, name: Str) -> List<Text> {
+  claim every top: Text {
+    result.count(member => member == top) == if @is_within(name, top) { 1 } else { 0 }
+  }
+
+  var line = List<Text>(), next = name
+  while @nodes.get(next)?.parent is some(parent) {
+    invariant every top: Text {
+      line.count(member => member == top) + (if @is_within(next, top) { 1 } else { 0 })
+        == if @is_within(name, top) { 1 } else { 0 }
+    }
+
+    line.push(next)
+    next = parent
+  }
+
+  line.push(next)
+  line
+}
+
+// Returns the lowest name that's above all of `names`, and so isn't one of them.
+pub fn Hierarchy.lowest_above(self, names: [Text]) -> Text? {
+  claim if result is some(top) {
+    every name in names { name != top and @is_within(name, top) }
+  }
+
+  for top in @line(try names.first()) {
+    if names.all(name => name != top and @line(name).has(top)) { return top }
+  }
+
+  none
+}
