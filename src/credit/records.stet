@@ -1,0 +1,44 @@
+// What sales operations supplies. Records refer to each other by name, spelled exactly the same.
+
+import time { Date }
+
+pub type Money = Decimal(2)
+pub type DealValue = Money where it >= 0, "can't be negative"
+pub type Percent = Decimal(2) where 0 <= it <= 100
+
+pub type Name = Text where not it.is_blank(), "can't be blank"
+
+pub data Person { name: Name, manager: Name? = none }
+
+pub data Customer {
+  name: Name,
+  territory: Name? = none,  // With none, it's in its parent's territory.
+  parent: Name? = none,
+  parent_since: Date? = none,  // With none, it has always had that parent.
+}
+
+// A stretch of days, including both ends, in which a person held a territory or an account.
+pub data Tenure {
+  person: Name,
+  scope: Name,  // This names the territory, or the account's customer.
+  first_day: Date,
+  last_day: Date? = none,
+}
+
+pub data Introduction { person: Name, customer: Name, registered: Date }
+pub data Meeting { person: Name, customer: Name, date: Date }
+pub data Deal { id: Name, customer: Name, closed: Date, value: DealValue }
+
+// A specialist who helped with a deal, and gets this much of its value as extra credit.
+pub data Specialist { person: Name, deal: Name, percent: Percent }
+
+pub data Records {
+  people: List<Person> = [],
+  customers: List<Customer> = [],
+  territories: List<Tenure> = [],
+  accounts: List<Tenure> = [],
+  introductions: List<Introduction> = [],
+  meetings: List<Meeting> = [],
+  deals: List<Deal> = [],
+  specialists: List<Specialist> = [],
+}

@@ -1,0 +1,40 @@
+// Records for the library's tests. Days are counted from the day on which the deal closes.
+
+import time { Date }
+import ./records { Customer, Deal, Introduction, Meeting, Name, Person, Records, Tenure }
+
+pub fn day(offset: Int) -> Date {
+  Date { year: 2026, month: 6, day: 30 }.plus_days(offset) else panic("a test's days are near")
+}
+
+// Acme Labs buys for 1,000.00. It's part of Acme, which is part of Group.
+pub fn one_deal() -> Records {
+  Records {
+    people: [
+      Person { name: "ann", manager: "mia" },
+      Person { name: "bob", manager: "mia" },
+      Person { name: "cal", manager: "vic" },
+      Person { name: "mia", manager: "vic" },
+      Person { name: "vic" },
+    ],
+    customers: [
+      Customer { name: "Acme Labs", parent: "Acme" },
+      Customer { name: "Acme", parent: "Group" },
+      Customer { name: "Group" },
+      Customer { name: "Sister", parent: "Group" },
+    ],
+    deals: [Deal { id: "D1", customer: "Acme Labs", closed: day(0), value: 1000 }],
+  }
+}
+
+pub fn tenure(person: Name, scope: Name, first: Int, last: Int? = none) -> Tenure {
+  Tenure { person, scope, first_day: day(first), last_day: last.map(offset => day(offset)) }
+}
+
+pub fn introduction(person: Name, customer: Name, offset: Int) -> Introduction {
+  Introduction { person, customer, registered: day(offset) }
+}
+
+pub fn meeting(person: Name, customer: Name, offset: Int) -> Meeting {
+  Meeting { person, customer, date: day(offset) }
+}

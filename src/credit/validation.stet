@@ -1,0 +1,141 @@
+// Refuses records that contradict each other. A misspelled name would otherwise move credit to the
+// wrong person, with no sign that anything was amiss.
+
+import ./records { Money, Name, Records, Tenure }
+
+// One of the lists in `Records`.
+pub type Table =
+  | people
+  | customers
+  | territories
+  | accounts
+  | introductions
+  | meetings
+  | deals
+  | specialists
+
+pub type Problem =
+  | repeated(Text)
+  | unknown_person(Text)
+  | unknown_customer(Text)
+  | unknown_territory(Text)
+  | unknown_deal(Text)
+  | above_itself(Text)
+  | date_without_parent
+  | ends_before_it_starts
+  | total_too_large
+
+// `index` is the record's position in its list, from 0.
+pub data Invalid { table: Table, index: Int, problem: Problem }
+
+pub fn Problem.message(self) -> Text {
+  match self {
+    :repeated(name) => "\"{name}\" is listed twice"
+    :unknown_person(name) => "\"{name}\" isn't among the people"
+    :unknown_customer(name) => "\"{name}\" isn't among the customers"
+    :unknown_territory(name) => "the territory \"{name}\" has no history"
+    :unknown_deal(id) => "\"{id}\" isn't among the deals"
+    :above_itself(name) => "the line above \"{name}\" leads back to \"{name}\""
+    :date_without_parent => "there's a parent_since, but no parent"
+    :ends_before_it_starts => "the last day is before the first"
+    :total_too_large => "the deals' values add up to more than {Money.units(Int.max_value())}"
+  }
+}
+
+pub fn validate(records: Records) fails Invalid {
+  known = Known {
+    people: unique_names(:people, records.people.map(person => person.name)),
+    customers: unique_names(:customers, records.customers.map(customer => customer.name)),
+    territories: Set.of(records.territories.map(tenure => tenure.scope)),
+  }
+
+  _ = unique_names(:deals, records.deals.map(deal => deal.id))
+
+  check_each(:people, records.people, person => {
+    if person.manager is some(manager) { known.check_person(manager) }
+  })
+
+  check_each(:customers, records.customers, customer => {
+    if customer.territory is some(territory) { known.check_territory(territory) }
+    if customer.parent is some(parent) {
+      known.check_customer(parent)
+    } else if customer.parent_since is not none {
+      fail Problem.date_without_parent
+    }
+  })
+
+  check_each(:territories, records.territories, tenure => known.check_tenure(tenure))
+  check_each(:accounts, records.accounts, tenure => {
+    known.check_tenure(tenure)
+    known.check_customer(tenure.scope)
+  })
+
+  check_each(:introductions, records.introductions, introduction => {
+    known.check_person(introduction.person)
+    known.check_customer(introduction.customer)
+  })
+
+  check_each(:meetings, records.meetings, meeting => {
+    known.check_person(meeting.person)
+    known.check_customer(meeting.customer)
+  })
+
+  check_deals_and_specialists(records, known)
+}
+
+// Every total in a report is at most one of the two sums here, so none of them can overflow.
+fn check_deals_and_specialists(records: Records, known: Known) {
+  var total: Money = 0
+  check_each(:deals, records.deals, deal => {
+    known.check_customer(deal.customer)
+    total = total.checked_add(deal.value) else fail Problem.total_too_large
+  })
+
+  values = Map.of(records.deals, deal => (deal.id, deal.value))
+  var assisted: Money = 0, seen = Set<(Text, Text)>()
+  check_each(:specialists, records.specialists, specialist => {
+    known.check_person(specialist.person)
+    value = values.get(specialist.deal) else fail Problem.unknown_deal(specialist.deal)
+    if not seen.add((specialist.deal, specialist.person)) {
+      fail Problem.repeated(specialist.person)
+    }
+
+    assisted = assisted.checked_add(value) else fail Problem.total_too_large
+  })
+}
+
+fn unique_names(table: Table, names: [Name]) -> Set<Name> {
+  var seen = Set<Name>()
+  check_each(table, names, name => {
+    if not seen.add(name) { fail Problem.repeated(name) }
+  })
+
+  seen
+}
+
+fn check_each<T>(table: Table, rows: [T], check_row: fn(T) fails Problem) {
+  for index, row in rows {
+    check_row(row) catch problem { fail Invalid { table, index, problem } }
+  }
+}
+
+type Known { people: Set<Name>, customers: Set<Name>, territories: Set<Name> }
+
+fn Known.check_person(self, name: Name) {
+  if not @people.has(name) { fail Problem.unknown_person(name) }
+}
+
+fn Known.check_customer(self, name: Name) {
+  if not @customers.has(name) { fail Problem.unknown_customer(name) }
+}
+
+fn Known.check_territory(self, name: Name) {
+  if not @territories.has(name) { fail Problem.unknown_territory(name) }
+}
+
+fn Known.check_tenure(self, tenure: Tenure) {
+  @check_person(tenure.person)
+  if tenure.last_day is some(last_day) and last_day < tenure.first_day {
+    fail Problem.ends_before_it_starts
+  }
+}
