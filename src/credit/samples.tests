@@ -1,6 +1,7 @@
 // Records for the library's tests. Days are counted from the day on which the deal closes.
 
 import time { Date }
+import ./claims { Verdicts }
 import ./records { Customer, Deal, Introduction, Meeting, Name, Person, Records, Tenure }
 
 pub fn day(offset: Int) -> Date {
@@ -37,4 +38,11 @@ pub fn introduction(person: Name, customer: Name, offset: Int) -> Introduction {
 
 pub fn meeting(person: Name, customer: Name, offset: Int) -> Meeting {
   Meeting { person, customer, date: day(offset) }
+}
+
+// Gives a line such as "ann 0, bob faded", where a number is a survivor's days gone.
+pub fn outline(verdicts: Verdicts) -> Text {
+  surviving = verdicts.surviving.map(each => "{each.basis.person()} {each.days_gone}")
+  rejected = verdicts.rejected.map(each => "{each.basis.person()} {each.reason.name}")
+  (surviving + rejected).join(", ")
 }

@@ -1,0 +1,37 @@
+// Claims to a deal's credit, and what becomes of them. Nobody has to file one: each record that
+// ties a person to the buyer, or to a company above it, is a claim.
+
+import ./records { Name, Tenure }
+
+// The record that a claim rests on.
+pub type Basis = territory(Tenure) | account(Tenure)
+
+pub fn Basis.person(self) -> Name {
+  match self {
+    :territory(tenure) | :account(tenure) => tenure.person
+  }
+}
+
+// A claim that passed its test, and what supports it.
+pub data Evidence {
+  basis: Basis,
+  days_gone: Size = 0,  // From a departing owner's last day with the buyer to the close.
+}
+
+pub table Reason      | explanation: Str {
+  started_after_close | "it began after the close"
+  before_acquisition  | "the buyer wasn't yet part of that company"
+  closer_account      | "an account closer to the buyer had its own manager"
+  faded               | "it ended so long ago that the share has faded away"
+}
+
+pub data Rejection { basis: Basis, reason: Reason }
+
+// The claims to one role on one deal.
+pub data Verdicts { surviving: List<Evidence> = [], rejected: List<Rejection> = [] }
+
+// Runs a claim's test, and records how it went.
+pub fn Verdicts.judge(edit self, basis: Basis, test_claim: fn(Basis) -> Evidence fails Reason) {
+  evidence = test_claim(basis) catch reason { return @rejected.push(Rejection { basis, reason }) }
+  @surviving.push(evidence)
+}

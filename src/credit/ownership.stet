@@ -1,0 +1,79 @@
+// Tests the claims of those who hold, or once held, a buyer's territory or account.
+
+import time { Date, days_between }
+import ./book { Book, Company }
+import ./claims { Evidence, Reason, Verdicts }
+import ./policy { Policy }
+import ./records { Deal, Tenure }
+
+// A buyer is in one territory: its own, or else that of the nearest parent that has one.
+pub fn judge_territory(book: Book, deal: Deal, policy: Policy) -> Verdicts {
+  var verdicts = Verdicts {}
+  for company in book.companies(deal) {
+    territory = company.territory else continue
+    for tenure in book.territory_history(territory) {
+      verdicts.judge(:territory(tenure), basis => {
+        Evidence { basis, days_gone: days_gone(tenure, company, [], deal.closed, policy) }
+      })
+    }
+
+    break
+  }
+
+  verdicts
+}
+
+// A parent company's account manager has the buyer on the days when no closer account has a
+// manager.
+pub fn judge_accounts(book: Book, deal: Deal, policy: Policy) -> Verdicts {
+  var verdicts = Verdicts {}, closer = List<Tenure>()
+  for company in book.companies(deal) {
+    history = book.account_history(company.name)
+    for tenure in history {
+      verdicts.judge(:account(tenure), basis => {
+        Evidence { basis, days_gone: days_gone(tenure, company, closer, deal.closed, policy) }
+      })
+    }
+
+    closer.extend(history)
+  }
+
+  verdicts
+}
+
+// Returns how long before the close a tenure last covered the buyer, which is 0 if it still did.
+fn days_gone(
+  tenure: Tenure,
+  company: Company,
+  closer: [Tenure],
+  closed: Date,
+  policy: Policy,
+) -> Size fails Reason {
+  if tenure.first_day > closed { fail :started_after_close }
+
+  first = company.counts_from(tenure.first_day)
+  last = if tenure.last_day is some(day) and day < closed { day } else { closed }
+  if last < first { fail :before_acquisition }
+
+  last_held = last_uncovered_day(first, last, closer) else fail :closer_account
+  days = days_between(last_held, closed)
+  if days > 0 and days >= policy.fade_days {
+    fail if last_held < last { Reason.closer_account } else { Reason.faded }
+  }
+
+  days
+}
+
+fn last_uncovered_day(first: Date, last: Date, tenures: [Tenure]) -> Date? {
+  var day = last
+  while tenures.first_where(tenure => covers(tenure, day)) is some(covering) {
+    if covering.first_day <= first { return none }
+    day = covering.first_day.plus_days(-1) else panic("`first` is an earlier date")
+  }
+
+  day
+}
+
+fn covers(tenure: Tenure, day: Date) -> Bool {
+  tenure.first_day <= day <= (tenure.last_day else day)
+}

@@ -1,0 +1,24 @@
+// The numbers in the compensation plan.
+
+import ./records { Percent }
+
+pub type Role = territory_owner | account_manager | introducer
+
+pub data Policy {
+  // A deal is divided by these weights, among the roles that have a surviving claim.
+  territory_weight: u32 = 50,
+  account_weight: u32 = 30,
+  introducer_weight: u32 = 20,
+
+  // A departing owner's part of their role's share starts here, and falls evenly to nothing.
+  departing_percent: Percent = 50,
+  fade_days: u32 = 90,
+}
+
+pub fn Policy.weight(self, role: Role) -> u32 {
+  match role {
+    :territory_owner => @territory_weight
+    :account_manager => @account_weight
+    :introducer => @introducer_weight
+  }
+}
