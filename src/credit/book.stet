@@ -66,6 +66,8 @@ pub data Company {
   since: Date?,  // The day on which the buyer came under it, or none if it always was.
 }
 
+pub fn Company.had_buyer(self, day: Date) -> Bool { (@since else day) <= day }
+
 // Returns `day`, or the day on which the buyer came under this company, if that's later.
 pub fn Company.counts_from(self, day: Date) -> Date {
   if @since is some(since) and since > day { since } else { day }

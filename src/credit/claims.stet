@@ -1,21 +1,23 @@
 // Claims to a deal's credit, and what becomes of them. Nobody has to file one: each record that
 // ties a person to the buyer, or to a company above it, is a claim.
 
-import ./records { Name, Tenure }
+import ./records { Introduction, Meeting, Name, Tenure }
 
 // The record that a claim rests on.
-pub type Basis = territory(Tenure) | account(Tenure)
+pub type Basis = territory(Tenure) | account(Tenure) | introduction(Introduction)
 
 pub fn Basis.person(self) -> Name {
   match self {
     :territory(tenure) | :account(tenure) => tenure.person
+    :introduction(introduction) => introduction.person
   }
 }
 
 // A claim that passed its test, and what supports it.
 pub data Evidence {
   basis: Basis,
-  days_gone: Size = 0,  // From a departing owner's last day with the buyer to the close.
+  days_gone: Size = 0,         // From a departing owner's last day with the buyer to the close.
+  follow_up: Meeting? = none,  // The meeting that kept an introduction from expiring.
 }
 
 pub table Reason      | explanation: Str {
@@ -23,6 +25,9 @@ pub table Reason      | explanation: Str {
   before_acquisition  | "the buyer wasn't yet part of that company"
   closer_account      | "an account closer to the buyer had its own manager"
   faded               | "it ended so long ago that the share has faded away"
+  registered_too_late | "it wasn't registered before the day of the close"
+  not_followed_up     | "nobody followed it up in time"
+  too_old             | "it had run out before the close"
 }
 
 pub data Rejection { basis: Basis, reason: Reason }

@@ -13,6 +13,11 @@ pub data Policy {
   // A departing owner's part of their role's share starts here, and falls evenly to nothing.
   departing_percent: Percent = 50,
   fade_days: u32 = 90,
+
+  // An introduction expires unless someone meets the customer this soon after it's registered.
+  follow_up_days: u32 = 30,
+  // Even then, it only covers the deals that close this soon after it's registered.
+  introduction_days: u32 = 365,
 }
 
 pub fn Policy.weight(self, role: Role) -> u32 {

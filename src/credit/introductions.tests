@@ -1,0 +1,52 @@
+import ./records { Records }
+import ./samples { day, introduction, meeting, one_deal, outline }
+
+// Ann introduced Acme, which is the buyer's parent.
+fn judged(registered: Int, meetings: List<Meeting>, acquired: Date? = none) -> Verdicts {
+  var sample = Records {
+    ..one_deal(),
+    introductions: [introduction("ann", "Acme", registered)],
+    meetings,
+  }
+
+  sample.customers[0].parent_since = acquired
+  judge_introductions(Book(sample), sample.deals[0], Policy {})
+}
+
+test "anyone's meeting in the next 30 days follows an introduction up" {
+  met = meeting(each("ann", "bob"), each("Acme", "Acme Labs"), each(-99, -70))
+  verdicts = judged(-100, [meeting("cal", "Acme", -69), met])
+  expect outline(verdicts) == "ann 0" and verdicts.surviving[0].follow_up == met
+}
+
+test "an introduction expires if its only meetings were earlier, that same day or too late" {
+  expect outline(judged(-100, [])) == "ann not_followed_up"
+  expect outline(judged(-100, [meeting("ann", "Acme", each(-101, -100, -69))]))
+    == "ann not_followed_up"
+}
+
+test "a meeting elsewhere in the group isn't a follow-up" {
+  expect outline(judged(-100, [meeting("ann", each("Group", "Sister"), -90)]))
+    == "ann not_followed_up"
+}
+
+test "a deal that closes before the deadline needs no meeting" {
+  expect outline(judged(each(-1, -30), [])) == "ann 0"
+  expect outline(judged(-31, [])) == "ann not_followed_up"
+  expect judged(-1, [meeting("ann", "Acme", 1)]).surviving[0].follow_up is none
+}
+
+test "an introduction that's registered once the deal has closed earns nothing" {
+  expect outline(judged(each(0, 1, 2_000_000), [meeting("ann", "Acme", 2)]))
+    == "ann registered_too_late"
+}
+
+test "an introduction lasts a year" {
+  expect outline(judged(-365, [meeting("bob", "Acme", -360)])) == "ann 0"
+  expect outline(judged(-366, [meeting("bob", "Acme", -360)])) == "ann too_old"
+}
+
+test "an introduction doesn't cover a company that's bought later" {
+  expect outline(judged(-10, [], acquired: day(-10))) == "ann 0"
+  expect outline(judged(-10, [], acquired: day(-9))) == "ann before_acquisition"
+}
