@@ -1,6 +1,7 @@
 // Claims to a deal's credit, and what becomes of them. Nobody has to file one: each record that
 // ties a person to the buyer, or to a company above it, is a claim.
 
+import time { Date }
 import ./records { Introduction, Meeting, Name, Tenure }
 
 // The record that a claim rests on.
@@ -13,21 +14,29 @@ pub fn Basis.person(self) -> Name {
   }
 }
 
+pub fn Basis.registered(self) -> Date? {
+  if self is :introduction(introduction) { introduction.registered } else { none }
+}
+
 // A claim that passed its test, and what supports it.
 pub data Evidence {
   basis: Basis,
-  days_gone: Size = 0,         // From a departing owner's last day with the buyer to the close.
+  days_gone: Size = 0,  // From a departing owner's last day with the buyer to the close.
   follow_up: Meeting? = none,  // The meeting that kept an introduction from expiring.
+  recent_meeting: Meeting? = none,  // The claimant's own, which is only looked for in a tie.
 }
 
-pub table Reason      | explanation: Str {
-  started_after_close | "it began after the close"
-  before_acquisition  | "the buyer wasn't yet part of that company"
-  closer_account      | "an account closer to the buyer had its own manager"
-  faded               | "it ended so long ago that the share has faded away"
-  registered_too_late | "it wasn't registered before the day of the close"
-  not_followed_up     | "nobody followed it up in time"
-  too_old             | "it had run out before the close"
+pub table Reason       | explanation: Str {
+  started_after_close  | "it began after the close"
+  before_acquisition   | "the buyer wasn't yet part of that company"
+  closer_account       | "an account closer to the buyer had its own manager"
+  faded                | "it ended so long ago that the share has faded away"
+  registered_too_late  | "it wasn't registered before the day of the close"
+  not_followed_up      | "nobody followed it up in time"
+  too_old              | "it had run out before the close"
+  already_claiming     | "the same person has another claim to this role that's at least as strong"
+  earlier_introduction | "an earlier introduction still stood"
+  no_recent_meeting    | "someone with an equal claim had met the customer recently"
 }
 
 pub data Rejection { basis: Basis, reason: Reason }

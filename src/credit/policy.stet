@@ -18,6 +18,9 @@ pub data Policy {
   follow_up_days: u32 = 30,
   // Even then, it only covers the deals that close this soon after it's registered.
   introduction_days: u32 = 365,
+
+  // Between equal claims, a meeting counts if it was at most this long before the close.
+  recent_days: u32 = 90,
 }
 
 pub fn Policy.weight(self, role: Role) -> u32 {

@@ -1,0 +1,92 @@
+// Weighs the surviving claims to one role against each other.
+
+import time { days_between }
+import ./book { Book }
+import ./claims { Evidence, Reason, Rejection, Verdicts }
+import ./introductions { judge_introductions }
+import ./ownership { judge_accounts, judge_territory }
+import ./policy { Policy, Role }
+import ./records { Deal, Meeting, Name }
+
+// A place that earns credit. It has one winner, or several whom the evidence can't separate.
+pub data Seat { role: Role, days_gone: Size, contenders: List<Evidence> }
+
+pub data Contest {
+  role: Role,
+  departed: List<Seat> = [],  // In the order in which they left.
+  current: Seat? = none,
+  rejected: List<Rejection> = [],
+}
+
+pub fn hold_contest(book: Book, deal: Deal, role: Role, policy: Policy) -> Contest {
+  Verdicts { surviving, rejected } = match role {
+    :territory_owner => judge_territory(book, deal, policy)
+    :account_manager => judge_accounts(book, deal, policy)
+    :introducer => judge_introductions(book, deal, policy)
+  }
+
+  var contest = Contest { role, rejected }
+  strongest = contest.keep_strongest(surviving)
+  for equals in strongest.chunks_by(evidence => evidence.days_gone) {
+    contenders = contest.break_tie(equals, person => recent_meeting(book, deal, person, policy))
+    seat = Seat { role, days_gone: equals[0].days_gone, contenders }
+    if seat.days_gone == 0 { contest.current = seat } else { contest.departed.push(seat) }
+  }
+
+  contest.departed.reverse()
+  contest
+}
+
+// Keeps each person's best claim, and only the earliest introductions. The most recent owners come
+// first.
+fn Contest.keep_strongest(edit self, surviving: [Evidence]) -> List<Evidence> {
+  earliest = surviving.filter_map(evidence => evidence.basis.registered()).min()
+  var kept = List<Evidence>(), people = Set<Name>()
+  for evidence in surviving.sorted_by(each => each.days_gone) {
+    if evidence.basis.registered() != earliest {
+      @reject(evidence, :earlier_introduction)
+    } else if not people.add(evidence.basis.person()) {
+      @reject(evidence, :already_claiming)
+    } else {
+      kept.push(evidence)
+    }
+  }
+
+  kept
+}
+
+// Having met the customer recently beats not having done so. More meetings don't beat fewer, since
+// those who both worked on a deal have a real conflict, and meetings are easy to log.
+fn Contest.break_tie(
+  edit self,
+  take equals: List<Evidence>,
+  find_meeting: fn(Name) -> Meeting?,
+) -> List<Evidence> {
+  if equals.size == 1 { return equals }
+
+  for edit evidence in equals {
+    evidence.recent_meeting = find_meeting(evidence.basis.person())
+  }
+
+  if equals.all(evidence => evidence.recent_meeting is none) { return equals }
+
+  for evidence in equals {
+    if evidence.recent_meeting is none { @reject(evidence, :no_recent_meeting) }
+  }
+
+  equals.filter(evidence => evidence.recent_meeting is not none)
+}
+
+fn Contest.reject(edit self, evidence: Evidence, reason: Reason) {
+  @rejected.push(Rejection { basis: evidence.basis, reason })
+}
+
+fn recent_meeting(book: Book, deal: Deal, person: Name, policy: Policy) -> Meeting? {
+  meetings = book.companies(deal).filter_map(company => {
+    meeting = try book.last_meeting(person, company.name, until: deal.closed)
+    is_recent = days_between(meeting.date, deal.closed) <= policy.recent_days
+    if is_recent and company.had_buyer(meeting.date) { meeting } else { none }
+  })
+
+  meetings.max_by(meeting => meeting.date)
+}
