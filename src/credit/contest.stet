@@ -18,6 +18,10 @@ pub data Contest {
   rejected: List<Rejection> = [],
 }
 
+pub fn Contest.seats(self) -> List<Seat> {
+  if @current is some(seat) { @departed + [seat] } else { @departed }
+}
+
 pub fn hold_contest(book: Book, deal: Deal, role: Role, policy: Policy) -> Contest {
   Verdicts { surviving, rejected } = match role {
     :territory_owner => judge_territory(book, deal, policy)

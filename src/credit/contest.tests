@@ -4,9 +4,7 @@ import ./samples { day, introduction, meeting, one_deal, tenure }
 // Gives a line such as "ann 10, bob/cal 0, mia faded", with the seats first.
 fn outcome(sample: Records, role: Role) -> Text {
   held = hold_contest(Book(sample), sample.deals[0], role, Policy {})
-  var seats = copy held.departed
-  if held.current is some(seat) { seats.push(seat) }
-
+  seats = held.seats()
   seated =
     seats.map(seat => "{seat.contenders.map(e => e.basis.person()).join("/")} {seat.days_gone}")
   (seated + held.rejected.map(each => "{each.basis.person()} {each.reason.name}")).join(", ")

@@ -6,6 +6,8 @@ pub type Money = Decimal(2)
 pub type DealValue = Money where it >= 0, "can't be negative"
 pub type Percent = Decimal(2) where 0 <= it <= 100
 
+pub const hundred_percent: Percent = 100
+
 pub type Name = Text where not it.is_blank(), "can't be blank"
 
 pub data Person { name: Name, manager: Name? = none }
