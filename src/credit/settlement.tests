@@ -1,0 +1,59 @@
+import ./records { Records }
+import ./samples { introduction, meeting, one_deal, tenure }
+
+fn settled(sample: Records) -> Settlement { settle_deal(Book(sample), sample.deals[0], Policy {}) }
+
+// Cal introduced the customer, and these people all hold its account.
+fn with_managers(people: [Name]) -> Records {
+  Records {
+    ..one_deal(),
+    accounts: people.map(person => tenure(person, "Acme", -300)),
+    introductions: [introduction("cal", "Acme", -200)],
+    meetings: [meeting("bob", "Acme", -190)],
+  }
+}
+
+test "each award comes with the evidence that won it" {
+  sample = with_managers(["ann"])
+  anns = Evidence { basis: :account(sample.accounts[0]) }
+  cals = Evidence { basis: :introduction(sample.introductions[0]), follow_up: sample.meetings[0] }
+  expect settled(sample).disputes == []
+  expect settled(sample).awards == [
+    Award { person: "ann", role: :account_manager, amount: 600, evidence: anns },
+    Award { person: "cal", role: :introducer, amount: 400, evidence: cals },
+  ]
+}
+
+test "a tie holds only that role's share" {
+  outcome = settled(with_managers(["bob", "ann"]))
+  expect outcome.awards.map(award => (award.person, award.amount)) == [("cal", 400)]
+  expect outcome.disputes.map(held => (held.role, held.amount)) == [(:account_manager, 600)]
+  expect outcome.disputes[0].claimants.map(claimant => claimant.basis.person()) == ["ann", "bob"]
+}
+
+test "a dispute goes to the nearest manager who is above every claimant" {
+  expect settled(with_managers(["ann", "bob"])).disputes[0].manager == "mia"
+  expect settled(with_managers(["ann", each("cal", "mia")])).disputes[0].manager == "vic"
+  expect settled(with_managers(["ann", "vic"])).disputes[0].manager is none
+}
+
+test "a deal with no surviving claim is held whole" {
+  stale = introduction("cal", "Acme", -200)
+  outcome = settled(Records { ..one_deal(), introductions: [stale] })
+  expect outcome.awards == [] and outcome.disputes == [Dispute { deal: "D1", amount: 1000 }]
+  expect outcome.rejected == [Rejection { basis: :introduction(stale), reason: :not_followed_up }]
+}
+
+test "specialists get their credit on top, even one who has primary credit too" {
+  var sample = with_managers(["ann"])
+  sample.deals[0].value = 100.04
+  before = settled(sample)
+  sample.specialists = [
+    Specialist { person: "bob", deal: "D1", percent: 12.5 },
+    Specialist { person: "ann", deal: "D1", percent: 100 },
+  ]
+  after = settled(sample)
+  expect after.extras.map(extra => (extra.person, extra.amount))
+    == [("ann", 100.04), ("bob", 12.51)]
+  expect after.awards == before.awards and after.disputes == before.disputes
+}
