@@ -3,10 +3,13 @@
 
 import time { Date }
 import ./hierarchy { Hierarchy }
-import ./records { Customer, Deal, Introduction, Meeting, Name, Records, Specialist, Tenure }
+import ./records {
+  Customer, Deal, Introduction, Meeting, Name, Person, Records, Specialist, Tenure,
+}
 import ./validation { Invalid, Table, validate }
 
 pub type Book {
+  pub readonly people: List<Person>,
   pub readonly deals: List<Deal>,
   pub readonly reporting_lines: Hierarchy,
   parent_companies: Hierarchy,
@@ -24,6 +27,7 @@ pub fn Book.new(take records: Records) -> Book fails Invalid {
   reporting_lines = hierarchy_of(:people, records.people.map(p => (p.name, p.manager)))
   parent_companies = hierarchy_of(:customers, records.customers.map(c => (c.name, c.parent)))
 
+  records.people.sort_by(person => person.name[..])
   records.deals.sort_by(deal => (deal.closed, deal.id[..]))
   records.introductions.sort_by(introduction => (introduction.registered, introduction.person[..]))
   records.meetings.sort_by(meeting => (meeting.date, meeting.person[..]))
@@ -39,6 +43,7 @@ pub fn Book.new(take records: Records) -> Book fails Invalid {
     meetings_by_customer: records.meetings.group_by(meeting => meeting.customer),
     meetings_by_attendees: records.meetings.group_by(meeting => (meeting.person, meeting.customer)),
     specialists_by_deal: records.specialists.group_by(specialist => specialist.deal),
+    people: records.people,
     deals: records.deals,
   }
 }
