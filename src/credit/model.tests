@@ -1,0 +1,274 @@
+// Compares the library with a slow model, in small and crowded worlds where dates often coincide.
+// The model walks the calendar a day at a time, and calls none of the library's code.
+
+import random
+import time { Date }
+import ./book { Book }
+import ./policy { Policy, Role }
+import ./records { Deal, Introduction, Money, Name, Records, Specialist, Tenure }
+import ./report { Report, settle }
+import ./samples { day, introduction, meeting, one_deal, tenure }
+
+data World { facts: Records, plan: Policy }
+
+fn any_person(edit rng: random.Rng) -> Name { one_deal().people[rng.below(5)].name }
+fn any_customer(edit rng: random.Rng) -> Name { one_deal().customers[rng.below(4)].name }
+fn any_day(edit rng: random.Rng) -> Int { rng.below(12) - 9 }
+
+fn any_tenure(edit rng: random.Rng, scope: Name) -> Tenure {
+  first = any_day(edit rng)
+  last: Int? = if rng.below(3) == 0 { none } else { first + rng.below(6) }
+  tenure(any_person(edit rng), scope, first, last)
+}
+
+fn any_world(edit rng: random.Rng) -> World {
+  var facts = one_deal()
+  facts.deals[0].value = Money.units(rng.below(100_000))
+  for _ in 0..rng.below(7) {
+    territory: Name = if rng.below(4) == 0 { "east" } else { "west" }
+    facts.territories.push(any_tenure(edit rng, territory))
+  }
+
+  for _ in 0..rng.below(7) {
+    customer = any_customer(edit rng)
+    facts.accounts.push(any_tenure(edit rng, customer))
+  }
+
+  for _ in 0..rng.below(7) {
+    facts.introductions.push(
+      introduction(any_person(edit rng), any_customer(edit rng), any_day(edit rng))
+    )
+  }
+
+  for _ in 0..rng.below(12) {
+    facts.meetings.push(meeting(any_person(edit rng), any_customer(edit rng), any_day(edit rng)))
+  }
+
+  for edit customer in facts.customers {
+    if rng.below(2) == 0 { customer.territory = rng.choice(facts.territories)?.scope }
+    if customer.parent is not none and rng.below(4) == 0 {
+      customer.parent_since = day(any_day(edit rng))
+    }
+  }
+
+  plan = Policy {
+    introducer_weight: u32(rng.below(3) * 10),
+    fade_days: u32(rng.below(10)),
+    follow_up_days: u32(rng.below(6)),
+    introduction_days: u32(rng.below(12)),
+    recent_days: u32(rng.below(9)),
+  }
+
+  World { facts, plan }
+}
+
+// The buyer and the companies above it on a day.
+fn World.family(self, offset: Int) -> List<Name> {
+  var names: List<Name> = [@facts.deals[0].customer]
+  loop {
+    top = @facts.customers.first_where(each => each.name == names.last()) else panic("it's listed")
+    parent = top.parent else return names
+    if top.parent_since is some(since) and since > day(offset) { return names }
+    names.push(parent)
+  }
+}
+
+fn holders_of(history: [Tenure], scope: Name, date: Date) -> List<Name> {
+  history
+    .filter(
+      t => t.scope == scope and t.first_day <= date and not (t.last_day is some(end) and end < date)
+    )
+    .map(t => t.person)
+}
+
+fn World.holders(self, role: Role, offset: Int) -> List<Name> {
+  for name in @family(offset) {
+    if role == :account_manager {
+      managers = holders_of(@facts.accounts, name, day(offset))
+      if not managers.is_empty() { return managers }
+    } else if @facts.customers.first_where(each => each.name == name)?.territory
+        is some(territory) {
+      return holders_of(@facts.territories, territory, day(offset))
+    }
+  }
+
+  []
+}
+
+fn World.stands(self, introduced: Introduction, offset: Int) -> Bool {
+  family = @family(offset)
+  level = family.find(introduced.customer) else return false
+  for later in offset + 1..=offset + @plan.follow_up_days {
+    if later == 0 { return true }
+    if @facts.meetings.any(m => m.date == day(later) and family[..=level].has(m.customer)) {
+      return true
+    }
+  }
+
+  false
+}
+
+fn World.first_introducers(self) -> List<Name> {
+  for offset in -Int(@plan.introduction_days)..0 {
+    standing =
+      @facts.introductions.filter(each => each.registered == day(offset) and @stands(each, offset))
+    if not standing.is_empty() { return standing.map(each => each.person) }
+  }
+
+  []
+}
+
+fn World.met_recently(self, person: Name) -> Bool {
+  for offset in -Int(@plan.recent_days)..=0 {
+    if @family(offset).any(name => @facts.meetings.has(meeting(person, name, offset))) {
+      return true
+    }
+  }
+
+  false
+}
+
+// Cents for one person, or held between several, or with no role and nobody, unclaimed.
+data Line { role: Role?, people: List<Name>, cents: Int }
+
+fn World.line(self, role: Role, people: [Name], cents: Int) -> Line {
+  equals = Set.of(people).keys().sorted()
+  active = equals.filter(person => @met_recently(person))
+  Line { role, people: if active.is_empty() { equals } else { active }, cents }
+}
+
+fn World.weight(self, role: Role?) -> Int {
+  [@plan.territory_weight, @plan.account_weight, @plan.introducer_weight][Int(role else return 0)]
+}
+
+// Gives those who last had the role on each day, from long ago up to the close.
+fn World.last_holders(self, role: Role) -> List<(Int, List<Name>)> {
+  var found = List<(Int, List<Name>)>()
+  if role == :introducer {
+    found.push((0, @first_introducers()))
+  } else {
+    for gone in 0..max(1, Int(@plan.fade_days)) {
+      leavers = @holders(role, -gone).filter(person => not found.any(each => each.1.has(person)))
+      found.insert(0, (gone, leavers))
+    }
+  }
+
+  found.filter(each => not each.1.is_empty())
+}
+
+fn apportion(cents: Int, weights: [Int]) -> List<Int> {
+  whole = weights.sum()
+  if whole == 0 { return weights }
+  var parts = weights.map(weight => cents * weight / whole)
+  while parts.sum() < cents {
+    owed = List.filled_by(parts.size, at => cents * weights[at] - parts[at] * whole)
+    parts[owed.find_where(each => each == owed.max()) else panic("there's a part")] += 1
+  }
+
+  parts
+}
+
+fn World.expected(self) -> List<Line> {
+  value = @facts.deals[0].value.units
+  fade = Int(@plan.fade_days)
+  var pots = apportion(value, Role.all.map(role => if @last_holders(role).is_empty() {
+    0
+  } else {
+    @weight(role)
+  }))
+
+  var lines = List<Line>(), current = List<Line>()
+  for at, role in Role.all {
+    for (gone, people) in @last_holders(role) {
+      cents = if gone == 0 { pots[at] } else { pots[at] * (fade - gone) / (2 * fade) }
+      pots[at] -= cents
+      edit list = if gone == 0 { current } else { lines }
+      list.push(@line(role, people, cents))
+    }
+  }
+
+  for at, cents in apportion(pots.sum(), current.map(line => @weight(line.role))) {
+    lines.push(Line { ..current[at], cents: current[at].cents + cents })
+  }
+
+  lines.push(Line { role: none, people: [], cents: value - lines.sum(line => line.cents) })
+  in_order(lines)
+}
+
+fn in_order(lines: [Line]) -> List<Line> {
+  lines.filter(line => line.cents != 0).sorted_by(line => "{line.role?.name else ""} {line.people}")
+}
+
+fn World.settled(self) -> Report { settle(Book(@facts), @plan) }
+
+fn World.actual(self) -> List<Line> {
+  outcome = @settled()
+  paid = outcome.deals[0].awards.map(award => Line {
+    role: award.role,
+    people: [award.person],
+    cents: award.amount.units,
+  })
+
+  held = outcome.disputes.map(dispute => {
+    people = dispute.claimants.map(claimant => claimant.basis.person()).sorted()
+    Line { role: dispute.role, people, cents: dispute.amount.units }
+  })
+
+  in_order(paid + held)
+}
+
+test "every cent goes where the model sends it" (seed: u64) {
+  var rng = random.new(seed)
+  for _ in 0..10 {
+    world = any_world(edit rng)
+    expect world.actual() == world.expected()
+  }
+}
+
+test "the order of the records changes nothing in the report" (seed: u64) {
+  var rng = random.new(seed)
+  var world = any_world(edit rng)
+  world.facts.deals.push(Deal {
+    ..world.facts.deals[0],
+    id: "D2",
+    customer: any_customer(edit rng),
+  })
+
+  world.facts.specialists =
+    world.facts.people.map(each => Specialist { person: each.name, deal: "D1", percent: 5 })
+  before = world.settled()
+
+  edit facts = world.facts
+  rng.shuffle(edit facts.people)
+  rng.shuffle(edit facts.customers)
+  rng.shuffle(edit facts.territories)
+  rng.shuffle(edit facts.accounts)
+  rng.shuffle(edit facts.introductions)
+  rng.shuffle(edit facts.meetings)
+  rng.shuffle(edit facts.deals)
+  rng.shuffle(edit facts.specialists)
+  expect world.settled() == before
+}
+
+test "neither a specialist nor anything after the close changes primary credit" (seed: u64) {
+  var rng = random.new(seed)
+  var world = any_world(edit rng)
+  before = world.actual()
+
+  for later in [1, 2, 2_000_000] {
+    person = any_person(edit rng)
+    customer = any_customer(edit rng)
+    world.facts.territories.push(tenure(person, "west", later))
+    world.facts.accounts.push(tenure(person, customer, later))
+    world.facts.introductions.push(introduction(person, customer, later))
+    world.facts.meetings.push(meeting(person, customer, later))
+  }
+
+  world.facts.specialists.push(Specialist {
+    person: any_person(edit rng),
+    deal: "D1",
+    percent: 100,
+  })
+
+  expect world.actual() == before
+}
