@@ -227,6 +227,10 @@ test "every cent goes where the model sends it" (seed: u64) {
 
 test "the order of the records changes nothing in the report" (seed: u64) {
   var rng = random.new(seed)
+  for _ in 0..10 { check_shuffled_world(edit rng) }
+}
+
+fn check_shuffled_world(edit rng: random.Rng) {
   var world = any_world(edit rng)
   world.facts.deals.push(Deal {
     ..world.facts.deals[0],
