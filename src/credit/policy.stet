@@ -2,7 +2,11 @@
 
 import ./records { Percent }
 
-pub type Role = territory_owner | account_manager | introducer
+pub table Role    | title: Str {
+  territory_owner | "territory owner"
+  account_manager | "account manager"
+  introducer      | "introducer"
+}
 
 pub data Policy {
   // A deal is divided by these weights, among the roles that have a surviving claim.

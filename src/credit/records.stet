@@ -1,5 +1,6 @@
 // What sales operations supplies. Records refer to each other by name, spelled exactly the same.
 
+import csv { Csv }
 import time { Date }
 
 pub type Money = Decimal(2)
@@ -10,9 +11,9 @@ pub const hundred_percent: Percent = 100
 
 pub type Name = Text where not it.is_blank(), "can't be blank"
 
-pub data Person { name: Name, manager: Name? = none }
+pub data Person is Csv { name: Name, manager: Name? = none }
 
-pub data Customer {
+pub data Customer is Csv {
   name: Name,
   territory: Name? = none,  // With none, it's in its parent's territory.
   parent: Name? = none,
@@ -27,12 +28,12 @@ pub data Tenure {
   last_day: Date? = none,
 }
 
-pub data Introduction { person: Name, customer: Name, registered: Date }
-pub data Meeting { person: Name, customer: Name, date: Date }
-pub data Deal { id: Name, customer: Name, closed: Date, value: DealValue }
+pub data Introduction is Csv { person: Name, customer: Name, registered: Date }
+pub data Meeting is Csv { person: Name, customer: Name, date: Date }
+pub data Deal is Csv { id: Name, customer: Name, closed: Date, value: DealValue }
 
 // A specialist who helped with a deal, and gets this much of its value as extra credit.
-pub data Specialist { person: Name, deal: Name, percent: Percent }
+pub data Specialist is Csv { person: Name, deal: Name, percent: Percent }
 
 pub data Records {
   people: List<Person> = [],

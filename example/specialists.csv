@@ -1,0 +1,2 @@
+person,deal,percent
+Sam,D-101,10

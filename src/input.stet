@@ -1,0 +1,83 @@
+// Reads the command's files: a folder with a CSV file for each kind of record.
+
+import csv { Csv }
+import io
+import time { Date }
+import ./credit/book { Book }
+import ./credit/records {
+  Customer, Deal, Introduction, Meeting, Name, Person, Records, Specialist, Tenure,
+}
+import ./credit/validation { Table }
+
+// The message says where the mistake is.
+pub data BadInput { message: Text }
+
+data TerritoryRow is Csv { territory: Name, person: Name, first_day: Date, last_day: Date? }
+data AccountRow is Csv { customer: Name, person: Name, first_day: Date, last_day: Date? }
+
+// Every file has to be there, since a misnamed meetings.csv would quietly expire introductions.
+pub fn read_book(folder: Path) -> Book {
+  var source = Source { folder }
+  records = Records {
+    people: source.rows<Person>(:people),
+    customers: source.rows<Customer>(:customers),
+    territories: source.rows<TerritoryRow>(:territories).map(row => {
+      Tenure {
+        person: row.person,
+        scope: row.territory,
+        first_day: row.first_day,
+        last_day: row.last_day,
+      }
+    }),
+    accounts: source.rows<AccountRow>(:accounts).map(row => {
+      Tenure {
+        person: row.person,
+        scope: row.customer,
+        first_day: row.first_day,
+        last_day: row.last_day,
+      }
+    }),
+    introductions: source.rows<Introduction>(:introductions),
+    meetings: source.rows<Meeting>(:meetings),
+    deals: source.rows<Deal>(:deals),
+    specialists: source.rows<Specialist>(:specialists),
+  }
+
+  Book(records) catch invalid {
+    line = source.line_numbers[invalid.table][invalid.index]
+    fail mistake(invalid.table, "{invalid.problem.message()}, on line {line}")
+  }
+}
+
+type Source { folder: Path, line_numbers: Map<Table, List<Int>> = Map() }
+
+fn Source.rows<Row: Csv + Owned>(edit self, table: Table) -> List<Row> {
+  text = io.read_text("{@folder}/{table.name}.csv")
+  var rows = List<Row>()
+  {
+    var reader = csv.named_reader(text, ',')
+    for column in csv.column_names<Row>() {
+      if not reader.names.has(column) { fail MissingColumn { column } }
+    }
+
+    while reader.next() {
+      rows.push(reader.decode<Row>())
+      @line_numbers.get_or_insert(table, []).push(reader.line)
+    }
+  } catch e {
+    fail mistake(table, "{e}")
+  }
+
+  rows
+}
+
+// The header is checked even with no rows, since a file's only record could be taken for one.
+type MissingColumn { column: Text }
+
+MissingColumn is Shown {
+  fn text(self) -> Text { "the header has no column named {@column}" }
+}
+
+fn mistake(table: Table, message: Str) -> BadInput {
+  BadInput { message: "{table.name}.csv: {message}" }
+}

@@ -1,0 +1,72 @@
+// These tests run the real main on a simulated machine, which starts with the example's files.
+
+import server/scenarios { CommandResult, run_command, write_file }
+
+const example = embed "../example/"
+
+fn with_example(scene: fn()) {
+  scenarios.run(main, autostart: false, () => {
+    for (name, contents) in example { write_file("example/{name}", contents) }
+    scene()
+  })
+}
+
+fn refused(exit_code: u8, message: Str) -> CommandResult {
+  CommandResult { exit_code, stderr: "dealcredit: {message}\n" }
+}
+
+test "the summary gives each person's credit, each team's and the disputes" with scenarios {
+  expected = """
+    3 deals worth 173,000.50: 132,857.14 credited, 40,143.36 held
+
+    Person    Primary      Extra
+    Ann     27,857.14       0.00
+    Bob     45,000.00       0.00
+    Cal     36,000.00       0.00
+    Dev          0.00       0.00
+    Eli     24,000.00       0.00
+    Mia          0.00       0.00
+    Noor         0.00       0.00
+    Sam          0.00  12,000.00
+    Vera         0.00       0.00
+
+    Manager's team     Primary      Extra
+    Mia             108,857.14       0.00
+    Noor             24,000.00       0.00
+    Vera            132,857.14  12,000.00
+
+    Dispute       Held  Goes to           Why
+    D-102    32,142.86  Noor              Dev and Eli have equal claims as territory owner
+    D-103     8,000.50  sales operations  nobody has a claim to it
+
+    """
+  with_example(() => {
+    expect run_command("example") == CommandResult { stdout: expected }
+  })
+}
+
+table BadDeal | row: Str                    | message: Str {
+  misspelled  | "\nD,Acne,2026-01-01,5"     | `"Acne" isn't among the customers, on line 3`
+  negative    | "D,Cobalt,2026-01-01,-5"    | "value: can't be negative, on line 2"
+  part_cent   | "D,Cobalt,2026-01-01,5.001" | "value: must be a number with at most 2 decimal places, on line 2"
+  no_such_day | "D,Cobalt,2026-02-30,5"     | "closed: must be a date, such as 2026-01-02, on line 2"
+  blank_id    | " ,Cobalt,2026-01-01,5"     | "id: can't be blank, on line 2"
+  bare_comma  | "D,Cobalt,2026-01-01,5,000" | "a row has a different number of cells than the header, on line 2"
+}
+
+test "a mistake in a record is reported with its file and line" with scenarios {
+  bad = each(BadDeal.all)
+  with_example(() => {
+    write_file("example/deals.csv", "id,customer,closed,value\n{bad.row}\n")
+    expect run_command("example") == refused(1, "deals.csv: {bad.message}")
+  })
+}
+
+test "a missing file or header isn't taken for an empty list" with scenarios {
+  with_example(() => {
+    expect run_command("nowhere") == refused(2, "nowhere/people.csv: no such file or folder")
+    write_file("example/meetings.csv", each("", "Ann,Cobalt,2026-01-01\n"))
+    expect run_command("example")
+      == refused(1, "meetings.csv: the header has no column named person")
+  })
+}
