@@ -1,9 +1,11 @@
 // Words the library's answers for people to read.
 
+import printf
 import unicode { Align }
-import ./credit/records { Money }
+import ./credit/claims { Basis, Evidence }
+import ./credit/records { Meeting, Money, Tenure }
 import ./credit/report { Report, Total }
-import ./credit/settlement { Dispute }
+import ./credit/settlement { Dispute, Settlement }
 
 pub fn summary(report: Report) -> Text {
   sold = report.deals.sum(settlement => settlement.deal.value)
@@ -33,6 +35,72 @@ fn cause(dispute: Dispute) -> Text {
   role = dispute.role else return "nobody has a claim to it"
   names = dispute.claimants.map(claimant => claimant.basis.person())
   "{names.join(" and ")} have equal claims as {role.title}"
+}
+
+// Shows every claim to one deal, and why it won, tied or lost.
+pub fn explanation(settlement: Settlement) -> Text {
+  deal = settlement.deal
+  heading = "{deal.id}: {deal.customer}, closed on {deal.closed} for {money(deal.value)}"
+
+  awards = section(
+    ["Credited", "Primary", "Evidence"],
+    [:left, :right],
+    settlement.awards,
+    award => {
+      [award.person, money(award.amount), describe_evidence(award.evidence)]
+    },
+  )
+  extras = section(["Specialist", "Extra", "Rate"], [:left, :right], settlement.extras, extra => {
+    [extra.person, money(extra.amount), "{extra.percent.text().without_trailing_zeros()}%"]
+  })
+
+  claimants = settlement.disputes.flat_map(dispute => dispute.claimants)
+  tied = section(["Tied", "Evidence"], [], claimants, claimant => {
+    [claimant.basis.person(), describe_evidence(claimant)]
+  })
+
+  rejected = section(["Rejected", "Why"], [], settlement.rejected, lost => {
+    [lost.basis.person(), "{describe_basis(lost.basis)}, but {lost.reason.explanation}"]
+  })
+
+  disputes = disputes_table(settlement.disputes)
+  "{printf.replace_control_chars(heading)}\n{awards}{extras}{disputes}{tied}{rejected}"
+}
+
+fn describe_evidence(evidence: Evidence) -> Text {
+  var text = describe_basis(evidence.basis)
+  if evidence.days_gone > 0 {
+    text.add("; fading for {evidence.days_gone.with_noun("day", "days")}")
+  }
+
+  if evidence.follow_up is some(meeting) {
+    text.add("; {describe_meeting(meeting)}")
+  } else if evidence.basis is :introduction(_) {
+    text.add("; closed before a follow-up was due")
+  }
+
+  if evidence.recent_meeting is some(meeting) and meeting != evidence.follow_up {
+    text.add("; {describe_meeting(meeting)}")
+  }
+
+  text
+}
+
+fn describe_basis(basis: Basis) -> Text {
+  match basis {
+    :territory(tenure) => "owned the territory {describe_tenure(tenure)}"
+    :account(tenure) => "managed {describe_tenure(tenure)}"
+    :introduction(introduction) => "introduced {introduction.customer} on {introduction.registered}"
+  }
+}
+
+fn describe_tenure(tenure: Tenure) -> Text {
+  start = "{tenure.scope} from {tenure.first_day}"
+  if tenure.last_day is some(last_day) { "{start} to {last_day}" } else { start }
+}
+
+fn describe_meeting(meeting: Meeting) -> Text {
+  "{meeting.person} met {meeting.customer} on {meeting.date}"
 }
 
 // Returns a table after a blank line, or nothing if there are no items.

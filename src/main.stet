@@ -5,19 +5,28 @@ import io
 import system
 import ./credit/policy { Policy }
 import ./credit/report { settle }
+import ./credit/settlement { settle_deal }
 import ./display
 import ./input { BadInput }
 
 // Settles who gets credit for each deal.
 data Options {
   folder: cli.File,  // holds people.csv, deals.csv and the other records
+  deal: Text?,       // show the evidence for one deal
 }
 
-Options is cli.Cli { folder as "FOLDER" }
+Options is cli.Cli { folder as "FOLDER", deal as "--deal ID" }
 
 fn answer(options: Options) -> Text {
   book = input.read_book(options.folder.path())
-  display.summary(settle(book, Policy {}))
+  policy = Policy {}
+  if options.deal is some(id) {
+    deal = book.deals.first_where(each => each.id == id)
+      else fail BadInput { message: "there's no deal \"{id}\"" }
+    display.explanation(settle_deal(book, deal, policy))
+  } else {
+    display.summary(settle(book, policy))
+  }
 }
 
 fn complain(exit_code: u8, message: Str) -> u8 {

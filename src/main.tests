@@ -45,6 +45,49 @@ test "the summary gives each person's credit, each team's and the disputes" with
   })
 }
 
+test "a deal's explanation gives the evidence that won, and why a claim lost" with scenarios {
+  expected = """
+    D-101: Acme Labs, closed on 2026-06-30 for 120,000.00
+
+    Credited    Primary  Evidence
+    Bob       45,000.00  owned the territory West from 2026-05-17
+    Cal       36,000.00  managed Acme Group from 2025-01-01
+    Eli       24,000.00  introduced Acme Labs on 2026-03-02; Ann met Acme Labs on 2026-03-12
+    Ann       15,000.00  owned the territory West from 2024-01-01 to 2026-05-16; fading for 45 days
+
+    Specialist      Extra  Rate
+    Sam         12,000.00  10%
+
+    Rejected  Why
+    Dev       introduced Acme Labs on 2025-11-03, but nobody followed it up in time
+
+    """
+  with_example(() => {
+    expect run_command("example --deal D-101") == CommandResult { stdout: expected }
+    expect run_command("example --deal D-9") == refused(1, `there's no deal "D-9"`)
+  })
+}
+
+test "a disputed deal's explanation gives the manager each side's evidence" with scenarios {
+  expected = """
+    D-102: Birch Foods, closed on 2026-07-10 for 45,000.00
+
+    Credited    Primary  Evidence
+    Ann       12,857.14  introduced Birch Foods on 2026-05-04; Dev met Birch Foods on 2026-05-20
+
+    Dispute       Held  Goes to  Why
+    D-102    32,142.86  Noor     Dev and Eli have equal claims as territory owner
+
+    Tied  Evidence
+    Dev   owned the territory East from 2025-01-01; Dev met Birch Foods on 2026-05-20
+    Eli   owned the territory East from 2026-04-01; Eli met Birch Foods on 2026-06-02
+
+    """
+  with_example(() => {
+    expect run_command("example --deal D-102") == CommandResult { stdout: expected }
+  })
+}
+
 table BadDeal | row: Str                    | message: Str {
   misspelled  | "\nD,Acne,2026-01-01,5"     | `"Acne" isn't among the customers, on line 3`
   negative    | "D,Cobalt,2026-01-01,-5"    | "value: can't be negative, on line 2"
