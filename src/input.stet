@@ -1,9 +1,11 @@
-// Reads the command's files: a folder with a CSV file for each kind of record.
+// Reads the command's files: a folder with a CSV file for each kind of record, and a policy.
 
 import csv { Csv }
 import io
+import json
 import time { Date }
 import ./credit/book { Book }
+import ./credit/policy { Policy }
 import ./credit/records {
   Customer, Deal, Introduction, Meeting, Name, Person, Records, Specialist, Tenure,
 }
@@ -11,6 +13,11 @@ import ./credit/validation { Table }
 
 // The message says where the mistake is.
 pub data BadInput { message: Text }
+
+pub fn read_policy(file: Path) -> Policy {
+  contents = io.read(file)
+  json.decode_strict<Policy>(contents) catch e { fail BadInput { message: "the policy: {e}" } }
+}
 
 data TerritoryRow is Csv { territory: Name, person: Name, first_day: Date, last_day: Date? }
 data AccountRow is Csv { customer: Name, person: Name, first_day: Date, last_day: Date? }

@@ -11,15 +11,16 @@ import ./input { BadInput }
 
 // Settles who gets credit for each deal.
 data Options {
-  folder: cli.File,  // holds people.csv, deals.csv and the other records
-  deal: Text?,       // show the evidence for one deal
+  folder: cli.File,   // holds people.csv, deals.csv and the other records
+  deal: Text?,        // show the evidence for one deal
+  policy: cli.File?,  // a JSON file that changes the plan's numbers
 }
 
 Options is cli.Cli { folder as "FOLDER", deal as "--deal ID" }
 
 fn answer(options: Options) -> Text {
   book = input.read_book(options.folder.path())
-  policy = Policy {}
+  policy = if options.policy is some(file) { input.read_policy(file.path()) } else { Policy {} }
   if options.deal is some(id) {
     deal = book.deals.first_where(each => each.id == id)
       else fail BadInput { message: "there's no deal \"{id}\"" }

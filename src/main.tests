@@ -88,6 +88,26 @@ test "a disputed deal's explanation gives the manager each side's evidence" with
   })
 }
 
+test "a policy changes the numbers that it names" with scenarios {
+  with_example(() => {
+    write_file("plan.json", `{"fade_days": 180, "departing_percent": 100}`)
+    printed = run_command("example --deal D-101 --policy plan.json").stdout
+    expect printed.contains("Ann       45,000.00") and printed.contains("Bob       15,000.00")
+    expect printed.contains("Cal       36,000.00")
+  })
+}
+
+test "a policy with a misspelled name or an impossible number is refused" with scenarios {
+  with_example(() => {
+    write_file("plan.json", `{"fade_day": 180}`)
+    expect run_command("example --policy plan.json")
+      == refused(1, `the policy: line 1: fade_day isn't allowed here. Did you mean fade_days?`)
+    write_file("plan.json", `{"departing_percent": 101}`)
+    expect run_command("example --policy plan.json")
+      == refused(1, `the policy: "departing_percent": must be 0 to 100`)
+  })
+}
+
 table BadDeal | row: Str                    | message: Str {
   misspelled  | "\nD,Acne,2026-01-01,5"     | `"Acne" isn't among the customers, on line 3`
   negative    | "D,Cobalt,2026-01-01,-5"    | "value: can't be negative, on line 2"

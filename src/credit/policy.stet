@@ -1,5 +1,6 @@
 // The numbers in the compensation plan.
 
+import json { Json }
 import ./records { Percent }
 
 pub table Role    | title: Str {
@@ -8,7 +9,7 @@ pub table Role    | title: Str {
   introducer      | "introducer"
 }
 
-pub data Policy {
+pub data Policy is Json {
   // A deal is divided by these weights, among the roles that have a surviving claim.
   territory_weight: u32 = 50,
   account_weight: u32 = 30,
