@@ -2,6 +2,7 @@
 
 import cli
 import io
+import json
 import system
 import ./credit/policy { Policy }
 import ./credit/report { settle }
@@ -14,9 +15,10 @@ data Options {
   folder: cli.File,   // holds people.csv, deals.csv and the other records
   deal: Text?,        // show the evidence for one deal
   policy: cli.File?,  // a JSON file that changes the plan's numbers
+  as_json: Bool,      // print the whole answer as JSON
 }
 
-Options is cli.Cli { folder as "FOLDER", deal as "--deal ID" }
+Options is cli.Cli { folder as "FOLDER", deal as "--deal ID", as_json as "--json" }
 
 fn answer(options: Options) -> Text {
   book = input.read_book(options.folder.path())
@@ -24,9 +26,11 @@ fn answer(options: Options) -> Text {
   if options.deal is some(id) {
     deal = book.deals.first_where(each => each.id == id)
       else fail BadInput { message: "there's no deal \"{id}\"" }
-    display.explanation(settle_deal(book, deal, policy))
+    settlement = settle_deal(book, deal, policy)
+    if options.as_json { json.encode(settlement) + "\n" } else { display.explanation(settlement) }
   } else {
-    display.summary(settle(book, policy))
+    report = settle(book, policy)
+    if options.as_json { json.encode(report) + "\n" } else { display.summary(report) }
   }
 }
 

@@ -108,6 +108,24 @@ test "a policy with a misspelled name or an impossible number is refused" with s
   })
 }
 
+test "the JSON has the totals, the disputes and each deal's evidence" with scenarios {
+  with_example(() => {
+    printed = json.parse(run_command("example --json").stdout)
+    expect printed.at("people").item(7).json() == `{"name":"Sam","primary":0.00,"extra":12000.00}`
+    expect printed.at("teams").item(0).json() == `{"name":"Mia","primary":108857.14,"extra":0.00}`
+    expect printed.at("disputes").item(0).at("manager").text() == "Noor"
+    expect printed.at("disputes").item(1).json()
+      == `{"deal":"D-103","amount":8000.50,"claimants":[]}`
+
+    first_deal = printed.at("deals").item(0)
+    expect first_deal.at("awards").item(3).json()
+      == `{"person":"Ann","role":"territory_owner","amount":15000.00,"evidence":{"basis":`
+        + `{"territory":{"person":"Ann","scope":"West","first_day":"2024-01-01",`
+        + `"last_day":"2026-05-16"}},"days_gone":45}}`
+    expect run_command("example --json --deal D-101").stdout == "{first_deal.json()}\n"
+  })
+}
+
 table BadDeal | row: Str                    | message: Str {
   misspelled  | "\nD,Acne,2026-01-01,5"     | `"Acne" isn't among the customers, on line 3`
   negative    | "D,Cobalt,2026-01-01,-5"    | "value: can't be negative, on line 2"

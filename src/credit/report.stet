@@ -1,5 +1,6 @@
 // The library's main call, which settles every deal in a book and adds up the credit.
 
+import json { Json }
 import ./book { Book }
 import ./policy { Policy }
 import ./records { Money, Name }
@@ -8,7 +9,7 @@ import ./totals { Credit, Totals, by_person, by_team, own_cents, team_cents }
 
 pub data Total { name: Name, primary: Money, extra: Money }
 
-pub data Report {
+pub data Report is Json {
   people: List<Total>,      // Everyone's own credit, by name.
   teams: List<Total>,       // Each manager's own credit plus that of everyone under them, by name.
   disputes: List<Dispute>,  // Those that hold any money, with the largest first.

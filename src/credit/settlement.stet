@@ -1,5 +1,6 @@
 // Settles one deal: who is credited, on what evidence, and what's held for a manager.
 
+import json { Json }
 import ./book { Book }
 import ./claims { Evidence, Rejection }
 import ./contest { hold_contest }
@@ -35,6 +36,8 @@ pub type Settlement {
     == @deal.value.units
   claim every award in @awards { award.amount >= 0 }
   claim every dispute in @disputes { dispute.amount >= 0 }
+
+pub Settlement is Json
 
 spec fn has_impartial_judge(dispute: Dispute, reporting_lines: Hierarchy) -> Bool {
   manager = dispute.manager else return true
