@@ -18,3 +18,20 @@ SPEC.md is a brief, so each of these has an answer for now.
 5. A departing owner's part of their role's share only shrinks as the days pass, and ends at nothing.
 6. When the evidence can't separate two people, the money is held, and neither of them gets to decide.
 7. Neither the order of the records, nor anything dated after the close, changes who is paid.
+
+## Other rules that a user would notice
+- A tenure includes its first and last days, so two that share a handover day tie on that day.
+- A parent company's records count for a buyer only from `parent_since`. A sister company's or a subsidiary's never do.
+- A parent's account manager counts as departing on the day that a closer account gets its own manager.
+- After several handovers, the earliest leaver's fading share comes out first, and each later one's comes out of what's left. Those who left on the same day have equal claims.
+- With no successor, the rest of a role's share goes to the other roles' current claimants, by their weights.
+- When one role's last claim lapses, the other roles' shares grow, and so does any fading share that's taken from them.
+- Credit that nobody can take is held for sales operations, and so is a tie with no manager above every claimant.
+- A person can win several roles on a deal, and be its specialist too, but only their best claim to each role counts.
+- An introduction has to be registered before the day of the close. Two from the same day are equal claims.
+- A follow-up is anyone's meeting with the introduced company, the buyer or a company between them. One on the day of registration doesn't count, since it may be the introduction itself.
+- A meeting that breaks a tie is the claimant's own, with the buyer or any parent. More meetings don't beat fewer.
+- Spare cents go to the roles that lost most by rounding, and then in the order territory, account, introducer. A fading share rounds down, and a specialist's credit rounds half up.
+- Each specialist gets 0 to 100% of a deal, and together they may get more than its value.
+- Held credit is in nobody's total. The short list of disputes has the largest first, and leaves out any that hold 0.00.
+- One bad record stops the whole run. That includes a customer whose territory has no history, which is likely to be a misspelling.
