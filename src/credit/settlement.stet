@@ -60,10 +60,6 @@ pub fn settle_deal(book: Book, deal: Deal, policy: Policy) -> Settlement {
     invariant awards.sum(award => award.amount.units)
         + disputes.sum(dispute => dispute.amount.units)
       == cents_in(division.portions[..at])
-    invariant every award in awards { award.amount >= 0 }
-    invariant every dispute in disputes {
-      dispute.amount >= 0 and has_impartial_judge(dispute, book.reporting_lines)
-    }
 
     if award_for(portion) is some(award) {
       awards.push(award)

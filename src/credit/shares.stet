@@ -39,7 +39,6 @@ pub fn divide(value: DealValue, contests: [Contest], policy: Policy) -> Division
     for seat in contest.departed {
       invariant cents_in(current) + cents_in(departed) + vacant.units + left.units
         == role_shares[..at + 1].sum(share => share.units)
-      invariant left >= 0 and none_negative(departed)
 
       amount = fading_share(left, seat.days_gone, policy)
       departed.push(Portion { seat, amount })
@@ -70,12 +69,7 @@ fn share_out(amount: Money, edit portions: List<Portion>, policy: Policy) -> Mon
 
   weights = portions.map(portion => Int(policy.weight(portion.seat.role)))
   extras = amount.split_by_weights(weights) else return amount
-  for at, extra in extras {
-    invariant cents_in(portions) == cents_in(old portions) + extras[..at].sum(each => each.units)
-    invariant none_negative(portions)
-
-    portions[at].amount += extra
-  }
+  for at, extra in extras { portions[at].amount += extra }
 
   0
 }

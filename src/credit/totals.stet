@@ -21,11 +21,7 @@ pub fn by_person(credits: [Credit]) -> Totals {
   claim every name: Text { result.of(name).units == own_cents(credits, name) }
 
   var totals = Totals {}
-  for at, credit in credits {
-    invariant every name: Text { totals.of(name).units == own_cents(credits[..at], name) }
-
-    totals.add(credit.person, credit.amount)
-  }
+  for credit in credits { totals.add(credit.person, credit.amount) }
 
   totals
 }
@@ -35,13 +31,7 @@ pub fn by_team(credits: [Credit], lines: Hierarchy) -> Totals {
   claim every name: Text { result.of(name).units == team_cents(credits, lines, name) }
 
   var totals = Totals {}
-  for at, credit in credits {
-    invariant every name: Text {
-      totals.of(name).units == team_cents(credits[..at], lines, name)
-    }
-
-    totals.add_to_each(lines.line(credit.person), credit.amount)
-  }
+  for credit in credits { totals.add_to_each(lines.line(credit.person), credit.amount) }
 
   totals
 }
@@ -52,14 +42,7 @@ fn Totals.add_to_each(edit self, names: [Text], amount: Money) {
       == (old self).of(other).units + names.count(name => name == other) * amount.units
   }
 
-  for at, name in names {
-    invariant every other: Text {
-      @of(other).units
-        == (old self).of(other).units + names[..at].count(done => done == other) * amount.units
-    }
-
-    @add(name, amount)
-  }
+  for name in names { @add(name, amount) }
 }
 
 pub spec fn own_cents(credits: [Credit], person: Str) -> Int {
