@@ -6,6 +6,7 @@ import ./policy { Policy }
 import ./records { Money, Name }
 import ./settlement { Dispute, Settlement, settle_deal }
 import ./totals { Credit, Totals, by_person, by_team, own_cents, team_cents }
+import ./hierarchy { Hierarchy }
 
 pub data Total { name: Name, primary: Money, extra: Money }
 
@@ -16,19 +17,38 @@ pub data Report is Json {
   deals: List<Settlement>,  // In the order in which they closed.
 }
 
+// These read the settlements directly, so that the claims don't rely on the lists that `settle`
+// adds up.
+spec fn awarded(deals: [Settlement], counts: fn(Name) -> Bool) -> Int {
+  deals.sum(deal => deal.awards.sum(each => if counts(each.person) {
+    each.amount.units
+  } else {
+    0
+  }))
+}
+
+spec fn added_on_top(deals: [Settlement], counts: fn(Name) -> Bool) -> Int {
+  deals.sum(deal => deal.extras.sum(each => if counts(each.person) {
+    each.amount.units
+  } else {
+    0
+  }))
+}
+
 pub fn settle(book: Book, policy: Policy) -> Report {
   // Every deal is settled, once.
   claim result.deals.map(settlement => settlement.deal) == book.deals
   claim every person in result.people {
-    person.primary.units == own_cents(primary_credits(result.deals), person.name)
-      and person.extra.units == own_cents(extra_credits(result.deals), person.name)
+    person.primary.units == awarded(result.deals, name => name == person.name)
+      and person.extra.units == added_on_top(result.deals, name => name == person.name)
   }
 
   // A manager's total counts each amount that's credited to their team, once.
   claim every team in result.teams {
-    team.primary.units == team_cents(primary_credits(result.deals), book.reporting_lines, team.name)
+    team.primary.units
+        == awarded(result.deals, name => book.reporting_lines.is_within(name, team.name))
       and team.extra.units
-        == team_cents(extra_credits(result.deals), book.reporting_lines, team.name)
+        == added_on_top(result.deals, name => book.reporting_lines.is_within(name, team.name))
   }
 
   // No team is credited with more than was sold.
@@ -52,20 +72,57 @@ pub fn settle(book: Book, policy: Policy) -> Report {
 }
 
 fn primary_credits(deals: [Settlement]) -> List<Credit> {
+  claim every person: Text {
+    own_cents(result, person) == awarded(deals, name => name == person)
+  }
+
+  claim every lines: Hierarchy {
+    every top: Text {
+      team_cents(result, lines, top) == awarded(deals, name => lines.is_within(name, top))
+    }
+  }
+
   claim result.sum(credit => credit.amount.units) <= deals.sum(each => each.deal.value.units)
   claim every credit in result { credit.amount >= 0 }
 
-  deals.flat_map(deal => deal.awards.map(award => Credit {
-    person: award.person,
-    amount: award.amount,
-  }))
+  var credits = List<Credit>()
+  for at, deal in deals {
+    invariant every lines: Hierarchy {
+      every top: Text {
+        team_cents(credits, lines, top) == awarded(deals[..at], name => lines.is_within(name, top))
+      }
+    }
+
+    credits += deal.awards.map(award => Credit { person: award.person, amount: award.amount })
+  }
+
+  credits
 }
 
 fn extra_credits(deals: [Settlement]) -> List<Credit> {
-  deals.flat_map(deal => deal.extras.map(extra => Credit {
-    person: extra.person,
-    amount: extra.amount,
-  }))
+  claim every person: Text {
+    own_cents(result, person) == added_on_top(deals, name => name == person)
+  }
+
+  claim every lines: Hierarchy {
+    every top: Text {
+      team_cents(result, lines, top) == added_on_top(deals, name => lines.is_within(name, top))
+    }
+  }
+
+  var credits = List<Credit>()
+  for at, deal in deals {
+    invariant every lines: Hierarchy {
+      every top: Text {
+        team_cents(credits, lines, top)
+          == added_on_top(deals[..at], name => lines.is_within(name, top))
+      }
+    }
+
+    credits += deal.extras.map(extra => Credit { person: extra.person, amount: extra.amount })
+  }
+
+  credits
 }
 
 fn totals_for(names: [Name], primary: Totals, extra: Totals) -> List<Total> {
