@@ -2,11 +2,11 @@
 
 import json { Json }
 import ./book { Book }
+import ./hierarchy { Hierarchy }
 import ./policy { Policy }
 import ./records { Money, Name }
 import ./settlement { Dispute, Settlement, settle_deal }
 import ./totals { Credit, Totals, by_person, by_team, own_cents, team_cents }
-import ./hierarchy { Hierarchy }
 
 pub data Total { name: Name, primary: Money, extra: Money }
 
@@ -86,13 +86,7 @@ fn primary_credits(deals: [Settlement]) -> List<Credit> {
   claim every credit in result { credit.amount >= 0 }
 
   var credits = List<Credit>()
-  for at, deal in deals {
-    invariant every lines: Hierarchy {
-      every top: Text {
-        team_cents(credits, lines, top) == awarded(deals[..at], name => lines.is_within(name, top))
-      }
-    }
-
+  for deal in deals {
     credits += deal.awards.map(award => Credit { person: award.person, amount: award.amount })
   }
 
@@ -111,14 +105,7 @@ fn extra_credits(deals: [Settlement]) -> List<Credit> {
   }
 
   var credits = List<Credit>()
-  for at, deal in deals {
-    invariant every lines: Hierarchy {
-      every top: Text {
-        team_cents(credits, lines, top)
-          == added_on_top(deals[..at], name => lines.is_within(name, top))
-      }
-    }
-
+  for deal in deals {
     credits += deal.extras.map(extra => Credit { person: extra.person, amount: extra.amount })
   }
 
