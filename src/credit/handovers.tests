@@ -1,0 +1,110 @@
+// Settles a deal of 90,000.00 after several handovers. Days are written as "04-15", in 2026.
+
+import time { Date }
+import ./book { Book }
+import ./policy { Policy }
+import ./records { Customer, Deal, Name, Person, Records, Tenure }
+import ./settlement { settle_deal }
+
+const from_full = Policy { departing_percent: 100 }
+
+fn date(day: Str) -> Date {
+  Date.parse("2026-{day}") else panic("a test's days are real")
+}
+
+fn holds(person: Name, first: Str, last: Str? = none) -> Tenure {
+  Tenure { person, scope: "West", first_day: date(first), last_day: last.map(day => date(day)) }
+}
+
+fn since_2025(person: Name, last: Str? = none) -> Tenure {
+  Tenure { ..holds(person, "01-01", last), first_day: Date { year: 2025, month: 1, day: 1 } }
+}
+
+// Ann owns the buyer's territory until March 31, and then these people do.
+fn after_ann(successors: List<Tenure>) -> Records {
+  team: List<Name> = ["Ann", "Bob", "Cal", "Dev"]
+  Records {
+    people: team.map(name => Person { name, manager: "Mia" }) + [Person { name: "Mia" }],
+    customers: [
+      Customer { name: "Acme", territory: "West", parent: "Group" },
+      Customer { name: "Group" },
+    ],
+    territories: [since_2025("Ann", "03-31")] + successors,
+  }
+}
+
+fn bob_covers() -> Records {
+  after_ann([holds("Bob", "04-01", "04-15"), holds("Cal", "04-16")])
+}
+
+// Gives a line such as "Ann 600.00, Bob/Dev 400.00 held for Mia".
+fn paid(facts: Records, closed: Str, plan: Policy = Policy {}) -> Text {
+  deal = Deal { id: "D1", customer: "Acme", closed: date(closed), value: 90_000 }
+  outcome = settle_deal(Book(Records { ..facts, deals: [deal] }), deal, plan)
+  credited = outcome.awards.map(award => "{award.person} {award.amount}").sorted()
+  held = outcome.disputes.map(dispute => {
+    names = dispute.claimants.map(claimant => claimant.basis.person()).join("/")
+    "{names} {dispute.amount} held for {dispute.manager else "sales operations"}"
+  })
+
+  (credited + held).join(", ")
+}
+
+test "a second leaver's share fades from what was theirs on their last day" {
+  expect paid(bob_covers(), "04-15", from_full) == "Ann 75000.00, Bob 15000.00"
+  expect paid(bob_covers(), "04-16", from_full) == "Ann 74000.00, Bob 14833.33, Cal 1166.67"
+  expect paid(bob_covers(), "05-20", from_full) == "Ann 40000.00, Bob 9166.66, Cal 40833.34"
+  expect paid(bob_covers(), "05-20") == "Ann 20000.00, Bob 16041.66, Cal 53958.34"
+}
+
+test "an earlier leaver still counts against it after fading out" {
+  expect paid(bob_covers(), "06-28", from_full) == "Ann 1000.00, Bob 2666.66, Cal 86333.34"
+  expect paid(bob_covers(), "06-29", from_full) == "Bob 2500.00, Cal 87500.00"
+  expect paid(bob_covers(), "07-14", from_full) == "Cal 90000.00"
+}
+
+test "an earlier leaver still counts against it after coming back" {
+  facts = after_ann([
+    holds("Bob", "04-01", "04-15"),
+    holds("Cal", "04-16", "04-30"),
+    holds("Ann", "05-01"),
+  ])
+  expect paid(facts, "04-30") == "Ann 30000.00, Bob 21875.00, Cal 38125.00"
+  expect paid(facts, "05-01") == "Ann 49565.98, Bob 21583.33, Cal 18850.69"
+}
+
+test "each earlier leaver's share is worked out by the same rule" {
+  facts = after_ann([
+    holds("Bob", "04-01", "04-03"),
+    holds("Cal", "04-04", "04-06"),
+    holds("Dev", "04-07"),
+  ])
+  expect paid(facts, "04-07") == "Ann 41500.00, Bob 22216.66, Cal 12620.69, Dev 13662.65"
+  expect paid(facts, "05-01") == "Ann 29500.00, Bob 16016.66, Cal 9217.36, Dev 35265.98"
+}
+
+test "a parent's account manager who filled a gap fades like any other leaver" {
+  facts = Records {
+    people: after_ann([]).people,
+    customers: [Customer { name: "Acme", parent: "Group" }, Customer { name: "Group" }],
+    accounts: [
+      Tenure { ..since_2025("Ann", "03-31"), scope: "Acme" },
+      Tenure { ..since_2025("Bob"), scope: "Group" },
+      Tenure { ..holds("Cal", "04-16"), scope: "Acme" },
+    ],
+  }
+
+  expect paid(facts, "05-20", from_full) == "Ann 40000.00, Bob 9166.66, Cal 40833.34"
+}
+
+test "those who left on the same day have one share between them" {
+  var facts = bob_covers()
+  facts.territories.push(holds("Dev", "04-01", "04-15"))
+  expect paid(facts, "05-20", from_full)
+    == "Ann 40000.00, Cal 40833.34, Bob/Dev 9166.66 held for Mia"
+}
+
+test "an earlier leaver who had faded out by the last day takes nothing from it" {
+  facts = after_ann([holds("Bob", "04-01", "06-29"), holds("Cal", "06-30")])
+  expect paid(facts, "06-30") == "Bob 44500.00, Cal 45500.00"
+}
