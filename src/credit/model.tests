@@ -5,9 +5,10 @@ import random
 import time { Date }
 import ./book { Book }
 import ./policy { Policy, Role }
-import ./records { Deal, Introduction, Money, Name, Records, Specialist, Tenure }
+import ./records { Deal, Introduction, Money, Name, Percent, Records, Specialist, Tenure }
 import ./report { Report, settle }
 import ./samples { day, introduction, meeting, one_deal, tenure }
+import ./settlement { Settlement }
 
 data World { facts: Records, plan: Policy }
 
@@ -53,6 +54,7 @@ fn any_world(edit rng: random.Rng) -> World {
 
   plan = Policy {
     introducer_weight: u32(rng.below(3) * 10),
+    departing_percent: if rng.below(3) == 0 { 100 } else { Percent.units(rng.below(10_000)) },
     fade_days: u32(rng.below(10)),
     follow_up_days: u32(rng.below(6)),
     introduction_days: u32(rng.below(12)),
@@ -60,6 +62,19 @@ fn any_world(edit rng: random.Rng) -> World {
   }
 
   World { facts, plan }
+}
+
+// Gives a world in which the buyer's territory and account change hands every day or two.
+fn any_restless_world(edit rng: random.Rng) -> World {
+  var world = any_world(edit rng)
+  world.facts.customers[rng.below(3)].territory = "west"
+  for first in -14..0 by 2 {
+    world.facts.territories.push(tenure(any_person(edit rng), "west", first, first + rng.below(4)))
+    customer = any_customer(edit rng)
+    world.facts.accounts.push(tenure(any_person(edit rng), customer, first, first + rng.below(4)))
+  }
+
+  world
 }
 
 // The buyer and the companies above it on a day.
@@ -141,19 +156,32 @@ fn World.weight(self, role: Role?) -> Int {
   [@plan.territory_weight, @plan.account_weight, @plan.introducer_weight][Int(role else return 0)]
 }
 
-// Gives those who last had the role on each day, from long ago up to the close.
-fn World.last_holders(self, role: Role) -> List<(Int, List<Name>)> {
+// Gives those who last had the role on each day, from long ago up to `today`.
+fn World.last_holders(self, role: Role, today: Int = 0) -> List<(Int, List<Name>)> {
   var found = List<(Int, List<Name>)>()
   if role == :introducer {
     found.push((0, @first_introducers()))
   } else {
     for gone in 0..max(1, Int(@plan.fade_days)) {
-      leavers = @holders(role, -gone).filter(person => not found.any(each => each.1.has(person)))
+      leavers =
+        @holders(role, today - gone).filter(person => not found.any(each => each.1.has(person)))
       found.insert(0, (gone, leavers))
     }
   }
 
   found.filter(each => not each.1.is_empty())
+}
+
+// The share on `today` of someone whose last day was `gone` days before it.
+fn World.fading_cents(self, role: Role, role_share: Int, today: Int, gone: Int) -> Int {
+  last_day = today - gone
+  var theirs = role_share
+  for (earlier, _) in @last_holders(role, last_day) {
+    if earlier > 0 { theirs -= @fading_cents(role, role_share, last_day, earlier) }
+  }
+
+  fade = Int(@plan.fade_days)
+  theirs * @plan.departing_percent.units * (fade - gone) / (10_000 * fade)
 }
 
 fn apportion(cents: Int, weights: [Int]) -> List<Int> {
@@ -170,7 +198,6 @@ fn apportion(cents: Int, weights: [Int]) -> List<Int> {
 
 fn World.expected(self) -> List<Line> {
   value = @facts.deals[0].value.units
-  fade = Int(@plan.fade_days)
   var pots = apportion(value, Role.all.map(role => if @last_holders(role).is_empty() {
     0
   } else {
@@ -179,8 +206,9 @@ fn World.expected(self) -> List<Line> {
 
   var lines = List<Line>(), current = List<Line>()
   for at, role in Role.all {
+    role_share = pots[at]
     for (gone, people) in @last_holders(role) {
-      cents = if gone == 0 { pots[at] } else { pots[at] * (fade - gone) / (2 * fade) }
+      cents = if gone == 0 { pots[at] } else { @fading_cents(role, role_share, 0, gone) }
       pots[at] -= cents
       edit list = if gone == 0 { current } else { lines }
       list.push(@line(role, people, cents))
@@ -223,6 +251,64 @@ test "every cent goes where the model sends it" (seed: u64) {
     world = any_world(edit rng)
     expect world.actual() == world.expected()
   }
+}
+
+test "after many handovers, every cent still goes where the model sends it" (seed: u64) {
+  var rng = random.new(seed)
+  world = any_restless_world(edit rng)
+  expect world.actual() == world.expected()
+}
+
+test "a later close never gives a leaver more, unless they came back" (seed: u64) {
+  var rng = random.new(seed)
+  var world = any_restless_world(edit rng)
+  closes = List.filled_by(26, at => at - 15)
+  world.facts.deals =
+    closes.map(offset => Deal { ..world.facts.deals[0], id: "D{offset}", closed: day(offset) })
+
+  // With only one role paid, its share is the same at every close.
+  role: Role = if rng.below(2) == 0 { :territory_owner } else { :account_manager }
+  world.plan.introducer_weight = 0
+  if role == :territory_owner {
+    world.plan.account_weight = 0
+  } else {
+    world.plan.territory_weight = 0
+  }
+
+  outcomes = world.settled().deals
+  for person in world.facts.people {
+    var most: Money = 0
+    for at, outcome in outcomes {
+      if world.holders(role, closes[at]).has(person.name) {
+        most = outcome.deal.value
+      } else if credited_or_held(outcome, role, person.name) is some(amount) {
+        expect amount <= most
+        most = amount
+      }
+    }
+  }
+}
+
+// This is none if the person has a share between them and others, and a meeting gave it to those.
+fn credited_or_held(outcome: Settlement, role: Role, person: Name) -> Money? {
+  for lost in outcome.rejected {
+    is_in_role = if role == :territory_owner {
+      lost.basis is :territory(_)
+    } else {
+      lost.basis is :account(_)
+    }
+
+    if is_in_role and lost.basis.person() == person and lost.reason == :no_recent_meeting {
+      return none
+    }
+  }
+
+  credited = outcome.awards.filter(award => award.role == role and award.person == person)
+  held = outcome.disputes.filter(dispute => {
+    dispute.role == role and dispute.claimants.any(claimant => claimant.basis.person() == person)
+  })
+
+  credited.sum(award => award.amount) + held.sum(dispute => dispute.amount)
 }
 
 test "the order of the records changes nothing in the report" (seed: u64) {
