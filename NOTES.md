@@ -9,13 +9,14 @@ SPEC.md is a brief, so each of these has an answer for now.
 4. **How does a manager's decision come back?** For now, sales operations corrects the records and settles again. So a manager can choose a winner, but can't split a disputed amount.
 5. **Do reporting lines and a customer's territory need a history?** For now they have no dates, so changing one also changes past deals. A customer has one parent company, which may have a starting date.
 6. **Are there refunds, or several currencies?** For now, no. A negative value is refused.
+7. **Should those who left on the same day be told apart once and for all?** For now, no. Their one share only shrinks, but each close decides afresh who gets it. So someone who lost it to a colleague's recent meeting can win it or tie for it on a later deal, if they meet the customer, the colleague's meeting goes stale or the colleague comes back.
 
 ## Rules that must always hold
 1. A deal's primary credit, with what's held in dispute, equals its value to the cent, and nobody's credit is negative.
 2. A specialist's extra credit never takes a cent from anyone's primary credit.
 3. A manager's total counts each credited amount once, however many of their people worked on the deal.
 4. An introduction that nobody followed up in time earns nothing.
-5. A departing owner's part of their role's share only shrinks as the days pass, and ends at nothing.
+5. Out of the same role share, a departed owner's fading share, whether credited or held, is never larger for a later close, unless they themselves came back in between. It ends at nothing.
 6. When the evidence can't separate two people, the money is held, and neither of them gets to decide.
 7. Neither the order of the records, nor anything dated after the close, changes who is paid.
 
@@ -23,7 +24,9 @@ SPEC.md is a brief, so each of these has an answer for now.
 - A tenure includes its first and last days, so two that share a handover day tie on that day.
 - A parent company's records count for a buyer only from `parent_since`. A sister company's or a subsidiary's never do.
 - A parent's account manager counts as departing on the day that a closer account gets its own manager.
-- After several handovers, the earliest leaver's fading share comes out first, and each later one's comes out of what's left. Those who left on the same day have equal claims.
+- A departing owner's share, of a territory or an account, fades from the part of the role's share that was theirs on their last day. That part is this deal's role share, less the fading shares that earlier leavers had on that day, each worked out by this same rule and rounded down to the cent. The successor gets what the fading shares leave.
+- Nothing after that last day changes the part. An earlier leaver who was fading on that day still counts against it, even if they have since faded out or come back.
+- Those who left on the same day have equal claims to one share, which goes on fading while any of them is still away.
 - With no successor, the rest of a role's share goes to the other roles' current claimants, by their weights.
 - When one role's last claim lapses, the other roles' shares grow, and so does any fading share that's taken from them.
 - Credit that nobody can take is held for sales operations, and so is a tie with no manager above every claimant.

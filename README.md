@@ -46,7 +46,7 @@ The numbers are defaults. To change some, pass `--policy plan.json`, with a file
 1. **Territory owners** claim by the buyer's territory, or else that of its nearest parent company. **Account managers** claim by the closest account, from the buyer upward, that had a manager.
 2. **An introduction** to the buyer or a parent expires unless someone meets the customer, or the deal closes, in the next 30 days (`follow_up_days`). It covers deals for 365 days (`introduction_days`). The earliest one that stands wins.
 3. **The value is divided** 50 : 30 : 20 (`territory_weight`, `account_weight`, `introducer_weight`) among the roles that have a surviving claim.
-4. **A departing owner** of a territory or an account keeps part of that role's share. It falls evenly from 50% (`departing_percent`) to nothing over 90 days (`fade_days`). The successor gets the rest.
+4. **A departing owner** of a territory or an account keeps part of that role's share. It starts at 50% (`departing_percent`) of what was theirs on their last day, after the shares that earlier leavers had on that day, and falls evenly to nothing over 90 days (`fade_days`). The successor gets the rest.
 5. **Between equal claims,** those who met the customer in the 90 days before the close (`recent_days`) beat those who didn't. If several remain, their share is held, and the dispute goes to the nearest manager above them all.
 6. **A specialist** gets a percentage of the value on top.
 

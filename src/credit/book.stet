@@ -80,15 +80,19 @@ pub fn Company.counts_from(self, day: Date) -> Date {
 
 // Returns a deal's buyer, and then each company that was above it on the day of the close.
 pub fn Book.companies(self, deal: Deal) -> List<Company> {
+  var companies = @lineage(deal.customer)
+  companies.retain(company => company.had_buyer(deal.closed))
+  companies
+}
+
+// Returns a buyer, and then each company that's ever above it.
+pub fn Book.lineage(self, buyer: Name) -> List<Company> {
   var companies = List<Company>(), since: Date? = none
-  for name in @parent_companies.line(deal.customer) {
+  for name in @parent_companies.line(buyer) {
     customer = @customers[name]
     company = Company { name: customer.name, territory: customer.territory, since }
     companies.push(company)
-    if customer.parent_since is some(acquired) {
-      if acquired > deal.closed { break }
-      since = company.counts_from(acquired)
-    }
+    if customer.parent_since is some(acquired) { since = company.counts_from(acquired) }
   }
 
   companies

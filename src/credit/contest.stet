@@ -3,8 +3,9 @@
 import time { days_between }
 import ./book { Book }
 import ./claims { Evidence, Reason, Rejection, Verdicts }
+import ./departures { Departure }
 import ./introductions { judge_introductions }
-import ./ownership { judge_accounts, judge_territory }
+import ./ownership { departures_from, judge_accounts, judge_territory }
 import ./policy { Policy, Role }
 import ./records { Deal, Meeting, Name }
 
@@ -16,10 +17,16 @@ pub data Contest {
   departed: List<Seat> = [],  // In the order in which they left.
   current: Seat? = none,
   rejected: List<Rejection> = [],
+  departures: List<Departure> = [],  // The role's whole history, if any seat is a departed owner's.
 }
 
 pub fn Contest.seats(self) -> List<Seat> {
   if @current is some(seat) { @departed + [seat] } else { @departed }
+}
+
+pub fn Contest.departed_seat(self, days_gone: Size) -> Seat {
+  @departed.first_where(seat => seat.days_gone == days_gone)
+    else panic("every leaver who is still fading has a claim that survived")
 }
 
 pub fn hold_contest(book: Book, deal: Deal, role: Role, policy: Policy) -> Contest {
@@ -38,6 +45,10 @@ pub fn hold_contest(book: Book, deal: Deal, role: Role, policy: Policy) -> Conte
   }
 
   contest.departed.reverse()
+  if not contest.departed.is_empty() {
+    contest.departures = departures_from(book, deal.customer, role)
+  }
+
   contest
 }
 

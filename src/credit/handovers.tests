@@ -3,7 +3,7 @@
 import time { Date }
 import ./book { Book }
 import ./policy { Policy }
-import ./records { Customer, Deal, Name, Person, Records, Tenure }
+import ./records { Customer, Deal, Meeting, Name, Person, Records, Tenure }
 import ./settlement { settle_deal }
 
 const from_full = Policy { departing_percent: 100 }
@@ -107,4 +107,37 @@ test "those who left on the same day have one share between them" {
 test "an earlier leaver who had faded out by the last day takes nothing from it" {
   facts = after_ann([holds("Bob", "04-01", "06-29"), holds("Cal", "06-30")])
   expect paid(facts, "06-30") == "Bob 44500.00, Cal 45500.00"
+}
+
+test "an earlier leaver who had come back by the last day takes nothing from it" {
+  facts = after_ann([holds("Bob", "04-01", "04-15"), holds("Ann", "04-15")])
+  expect paid(facts, "04-16") == "Ann 45500.00, Bob 44500.00"
+}
+
+test "a share between two counts against a later leaver until both have come back" {
+  var facts =
+    after_ann([since_2025("Dev", "03-31"), holds("Bob", "04-01", "04-15"), holds("Ann", "04-10")])
+
+  expect paid(facts, "04-16", from_full) == "Ann 1166.67, Bob 14833.33, Dev 74000.00"
+  facts.territories.push(holds("Dev", "04-15"))
+  expect paid(facts, "04-16", from_full) == "Bob 89000.00, Ann/Dev 1000.00 held for Mia"
+}
+
+test "recent meetings decide who gets a share between two, and it shrinks whoever does" {
+  var facts = bob_covers()
+  facts.territories.push(holds("Dev", "04-01", "04-15"))
+  facts.meetings = [
+    Meeting { person: "Dev", customer: "Acme", date: date("04-10") },
+    Meeting { person: "Bob", customer: "Acme", date: date("05-01") },
+  ]
+  expect paid(facts, "04-16", from_full) == "Ann 74000.00, Cal 1166.67, Dev 14833.33"
+  expect paid(facts, "05-20", from_full)
+    == "Ann 40000.00, Cal 40833.34, Bob/Dev 9166.66 held for Mia"
+}
+
+test "a history can run from the calendar's first day to its last" {
+  var facts = bob_covers()
+  facts.territories[0].first_day = Date { year: 0, month: 1, day: 1 }
+  facts.territories[2].last_day = Date { year: 9999, month: 12, day: each(30, 31) }
+  expect paid(facts, "05-20") == "Ann 20000.00, Bob 16041.66, Cal 53958.34"
 }

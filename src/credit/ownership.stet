@@ -3,8 +3,9 @@
 import time { Date, days_between }
 import ./book { Book, Company }
 import ./claims { Evidence, Reason, Verdicts }
-import ./policy { Policy }
-import ./records { Deal, Tenure }
+import ./departures { Departure, Stint, end_of_time, find_departures }
+import ./policy { Policy, Role }
+import ./records { Deal, Name, Tenure }
 
 // A buyer is in one territory: its own, or else that of the nearest parent that has one.
 pub fn judge_territory(book: Book, deal: Deal, policy: Policy) -> Verdicts {
@@ -76,4 +77,58 @@ fn last_uncovered_day(first: Date, last: Date, tenures: [Tenure]) -> Date? {
 
 fn covers(tenure: Tenure, day: Date) -> Bool {
   tenure.first_day <= day <= (tenure.last_day else day)
+}
+
+// Returns every departure from one of a buyer's roles. It isn't told when a deal closed, so that
+// all of the buyer's deals see the same history.
+pub fn departures_from(book: Book, buyer: Name, role: Role) -> List<Departure> {
+  find_departures(match role {
+    :territory_owner => territory_stints(book, buyer)
+    :account_manager => account_stints(book, buyer)
+    :introducer => []
+  })
+}
+
+fn territory_stints(book: Book, buyer: Name) -> List<Stint> {
+  for company in book.lineage(buyer) {
+    territory = company.territory else continue
+    return stints_under(company, book.territory_history(territory))
+  }
+
+  []
+}
+
+fn account_stints(book: Book, buyer: Name) -> List<Stint> {
+  var stints = List<Stint>()
+  for company in book.lineage(buyer) {
+    managed = stints_under(company, book.account_history(company.name))
+    stints.sort_by(stint => stint.first_day)
+    stints += managed.flat_map(stint => uncovered_parts(stint, closer: stints))
+  }
+
+  stints
+}
+
+fn stints_under(company: Company, history: [Tenure]) -> List<Stint> {
+  history.filter_map(tenure => {
+    first_day = company.counts_from(tenure.first_day).day_number()
+    last_day = tenure.last_day?.day_number() else end_of_time
+    if first_day <= last_day { Stint { person: tenure.person, first_day, last_day } } else { none }
+  })
+}
+
+// `closer` has to be in the order of its first days.
+fn uncovered_parts(stint: Stint, closer: [Stint]) -> List<Stint> {
+  var parts = List<Stint>(), first_day: Int = stint.first_day
+  for cover in closer {
+    if cover.first_day > stint.last_day { break }
+    if cover.first_day > first_day {
+      parts.push(Stint { ..stint, first_day, last_day: cover.first_day - 1 })
+    }
+
+    first_day = max(first_day, cover.last_day + 1)
+  }
+
+  if first_day <= stint.last_day { parts.push(Stint { ..stint, first_day }) }
+  parts
 }

@@ -53,7 +53,7 @@ pub fn settle_deal(book: Book, deal: Deal, policy: Policy) -> Settlement {
   claim every dispute in result.disputes { has_impartial_judge(dispute, book.reporting_lines) }
 
   contests = Role.all.map(role => hold_contest(book, deal, role, policy))
-  division = divide(deal.value, contests, policy)
+  division = divide(deal.value, deal.closed, contests, policy)
 
   var awards = List<Award>(), disputes = List<Dispute>()
   for at, portion in division.portions {

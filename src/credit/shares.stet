@@ -1,8 +1,11 @@
 // Fits the surviving claims into one deal's value.
 
+import time { Date }
 import ./contest { Contest, Seat }
+import ./departures { earliest_first }
+import ./fading { kept_by_stakes, stakes_on }
 import ./policy { Policy }
-import ./records { DealValue, Money, hundred_percent }
+import ./records { DealValue, Money }
 
 pub data Portion { seat: Seat, amount: Money }
 
@@ -17,7 +20,8 @@ pub spec fn none_negative(portions: [Portion]) -> Bool {
   every portion in portions { portion.amount >= 0 }
 }
 
-pub fn divide(value: DealValue, contests: [Contest], policy: Policy) -> Division {
+pub fn divide(value: DealValue, closed: Date, contests: [Contest], policy: Policy) -> Division {
+  proved require every contest in contests { earliest_first(contest.departures) }
   claim cents_in(result.portions) + result.unclaimed.units == value.units
   claim result.unclaimed >= 0 and none_negative(result.portions)
 
@@ -28,19 +32,22 @@ pub fn divide(value: DealValue, contests: [Contest], policy: Policy) -> Division
     return Division { portions: seats.map(seat => Portion { seat, amount: 0 }), unclaimed: value }
   }
 
+  close = closed.day_number()
   var current = List<Portion>(), departed = List<Portion>(), vacant: Money = 0
   for at, contest in contests {
     invariant cents_in(current) + cents_in(departed) + vacant.units
       == role_shares[..at].sum(share => share.units)
     invariant vacant >= 0 and none_negative(current) and none_negative(departed)
 
-    // Each departed owner's share comes out of what would have been theirs if they had stayed.
     var left = role_shares[at]
-    for seat in contest.departed {
+    stakes = stakes_on(close, role_shares[at], contest.departures, policy)
+    for done, stake in stakes {
+      invariant left.units == role_shares[at].units - kept_by_stakes(stakes[..done], close, policy)
       invariant cents_in(current) + cents_in(departed) + vacant.units + left.units
         == role_shares[..at + 1].sum(share => share.units)
 
-      amount = fading_share(left, seat.days_gone, policy)
+      seat = contest.departed_seat(close - stake.departure.last_day)
+      amount = stake.share_on(close, policy)
       departed.push(Portion { seat, amount })
       left -= amount
     }
@@ -72,22 +79,4 @@ fn share_out(amount: Money, edit portions: List<Portion>, policy: Policy) -> Mon
   for at, extra in extras { portions[at].amount += extra }
 
   0
-}
-
-// Returns a departed owner's part of `share`, rounded down to the cent.
-pub fn fading_share(share: Money, days_gone: Size, policy: Policy) -> Money {
-  require share >= 0
-  claim 0 <= result <= share
-  claim if days_gone >= policy.fade_days { result == 0 }
-
-  if days_gone >= policy.fade_days { return 0 }
-
-  days_left = policy.fade_days - days_gone
-  part = policy.departing_percent.units * days_left
-  share.mul_div(part, hundred_percent.units * policy.fade_days, :floor) else never
-}
-
-pub proof fn a_fading_share_never_grows(share: Money, earlier: Size, later: Size, policy: Policy) {
-  require share >= 0 and earlier <= later
-  claim fading_share(share, later, policy) <= fading_share(share, earlier, policy)
 }

@@ -1,4 +1,6 @@
+import ./departures { Departure, end_of_time }
 import ./policy { Role }
+import ./samples { day }
 
 // Makes a seat for each number of days gone, where 0 is the current holder's.
 fn seats(role: Role, days: [Size]) -> Contest {
@@ -7,12 +9,15 @@ fn seats(role: Role, days: [Size]) -> Contest {
     role,
     departed: all.filter(seat => seat.days_gone > 0),
     current: all.first_where(seat => seat.days_gone == 0),
+    departures: days.filter(days_gone => days_gone > 0).map(days_gone => {
+      Departure { last_day: day(-days_gone).day_number(), away_until: end_of_time }
+    }),
   }
 }
 
 // Gives the current holders' amounts, then the departed owners', and last what's unclaimed.
 fn amounts(value: DealValue, contests: [Contest], plan: Policy = Policy {}) -> List<Money> {
-  division = divide(value, contests, plan)
+  division = divide(value, day(0), contests, plan)
   division.portions.map(portion => portion.amount) + [division.unclaimed]
 }
 
@@ -32,7 +37,8 @@ test "a departing owner's share fades, at the successor's expense alone" {
 }
 
 test "several quick handovers still fit in the role's share" {
-  expect amounts(1000, [seats(:territory_owner, [27, 18, 9, 0])]) == [214.50, 350, 260, 175.50, 0]
+  // On their last days, the three leavers had 1,000.00, 550.00 and 352.50.
+  expect amounts(1000, [seats(:territory_owner, [27, 18, 9, 0])]) == [271.38, 350, 220, 158.62, 0]
 }
 
 test "with no successor, the rest goes to the other roles, or else is unclaimed" {

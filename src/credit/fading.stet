@@ -1,0 +1,181 @@
+// Works out what departed owners keep of a role's share.
+
+import time { DayNumber }
+import ./departures { Departure, earliest_first }
+import ./policy { Policy }
+import ./records { Money, hundred_percent }
+
+// The part of a role's share that was a leaver's on their last day. Nothing later changes it.
+pub data Stake { departure: Departure, part: Money }
+
+// Returns the stakes that are still fading on a day, with the earliest leaver's first.
+pub fn stakes_on(
+  day: DayNumber,
+  role_share: Money,
+  departures: [Departure],
+  policy: Policy,
+) -> List<Stake> {
+  proved require role_share >= 0 and earliest_first(departures)
+  claim every stake in result {
+    stake.part >= 0
+      and is_fading(stake.departure, day, policy)
+      and stake.part.units == part_on(stake.departure.last_day, role_share, departures, policy)
+  }
+
+  claim kept_by_stakes(result, day, policy) <= role_share.units
+
+  var stakes = List<Stake>()
+  for at, departure in departures {
+    invariant every stake in stakes {
+      stake.part >= 0
+        and stake.part.units == part_on(stake.departure.last_day, role_share, departures, policy)
+    }
+
+    invariant every stake in stakes {
+      at > 0 and stake.departure.last_day <= departures[at - 1].last_day
+    }
+
+    invariant at == 0 or departures[at - 1].last_day < day
+    invariant kept_by_stakes(stakes, day, policy) <= role_share.units
+    invariant every later: DayNumber {
+      if at == 0 or departures[at - 1].last_day < later {
+        kept_by_stakes(stakes, later, policy)
+          == role_share.units - part_on(later, role_share, departures[..at], policy)
+      }
+    }
+
+    last_day = departure.last_day
+    if last_day >= day { break }
+
+    drop_lapsed(edit stakes, last_day, policy)
+    part = role_share - stakes.sum(stake => stake.share_on(last_day, policy))
+    prove part.units == role_share.units - kept_by_stakes(stakes, last_day, policy)
+    prove part.units == part_on(last_day, role_share, departures[..at], policy)
+    proof later_departures_change_nothing(at, role_share, departures, policy)
+    proof the_shares_fit(last_day, role_share, departures[..at], policy)
+    proof the_shares_fit(day, role_share, departures[..at + 1], policy)
+    stakes.push(Stake { departure, part })
+  }
+
+  drop_lapsed(edit stakes, day, policy)
+  stakes
+}
+
+fn drop_lapsed(edit stakes: List<Stake>, day: DayNumber, policy: Policy) {
+  proved require every stake in stakes { stake.departure.last_day < day }
+  claim every stake in stakes {
+    (old stakes).has(stake) and is_fading(stake.departure, day, policy)
+  }
+
+  claim every later: DayNumber {
+    if later >= day {
+      kept_by_stakes(stakes, later, policy) == kept_by_stakes(old stakes, later, policy)
+    }
+  }
+
+  stakes.retain(stake => is_fading(stake.departure, day, policy))
+}
+
+fn is_fading(departure: Departure, day: DayNumber, policy: Policy) -> Bool {
+  departure.last_day < day <= departure.away_until and day - departure.last_day < policy.fade_days
+}
+
+pub fn Stake.share_on(self, day: DayNumber, policy: Policy) -> Money {
+  fading_share(@part, day - @departure.last_day, policy)
+}
+
+// Returns a departed owner's part of `share`, rounded down to the cent.
+pub fn fading_share(share: Money, days_gone: Size, policy: Policy) -> Money {
+  require share >= 0
+  claim 0 <= result <= share
+  claim result.units == faded(share.units, days_gone, policy)
+  claim if days_gone >= policy.fade_days { result == 0 }
+
+  if days_gone >= policy.fade_days { return 0 }
+
+  days_left = policy.fade_days - days_gone
+  part = policy.departing_percent.units * days_left
+  share.mul_div(part, hundred_percent.units * policy.fade_days, :floor) else never
+}
+
+pub proof fn a_fading_share_never_grows(share: Money, earlier: Size, later: Size, policy: Policy) {
+  require share >= 0 and earlier <= later
+  claim fading_share(share, later, policy) <= fading_share(share, earlier, policy)
+}
+
+// The owner's part of a role's share on a day, in cents. It's that share, less each leaver's fading
+// share of what was their own part on their last day.
+pub spec fn part_on(day: Int, role_share: Money, departures: [Departure], policy: Policy) -> Int {
+  latest = departures.last() else return role_share.units
+  earlier = departures[..departures.size - 1]
+  theirs = part_on(latest.last_day, role_share, earlier, policy)
+  part_on(day, role_share, earlier, policy) - kept(theirs, latest, day, policy)
+}
+
+pub spec fn faded(cents: Int, days_gone: Int, policy: Policy) -> Int {
+  if days_gone < 0 or days_gone >= policy.fade_days { return 0 }
+  days_left = policy.fade_days - days_gone
+  cents * (policy.departing_percent.units * days_left) / (10_000 * policy.fade_days)
+}
+
+spec fn kept(cents: Int, departure: Departure, day: Int, policy: Policy) -> Int {
+  is_away = departure.last_day < day <= departure.away_until
+  if is_away { faded(cents, day - departure.last_day, policy) } else { 0 }
+}
+
+pub spec fn kept_by_stakes(stakes: [Stake], day: Int, policy: Policy) -> Int {
+  stakes.sum(stake => kept(stake.part.units, stake.departure, day, policy))
+}
+
+pub proof fn fading_only_shrinks(cents: Int, earlier: Int, later: Int, policy: Policy) {
+  require cents >= 0 and 0 <= earlier <= later
+  claim 0 <= faded(cents, later, policy) <= faded(cents, earlier, policy) <= cents
+}
+
+proof fn later_departures_change_nothing(
+  at: Int,
+  role_share: Money,
+  departures: [Departure],
+  policy: Policy,
+) {
+  require 0 <= at < departures.size and earliest_first(departures)
+  claim part_on(departures[at].last_day, role_share, departures, policy)
+    == part_on(departures[at].last_day, role_share, departures[..at], policy)
+
+  if at < departures.size - 1 {
+    later_departures_change_nothing(at, role_share, departures[..departures.size - 1], policy)
+  }
+}
+
+proof fn the_shares_fit(day: Int, role_share: Money, departures: [Departure], policy: Policy) {
+  require role_share >= 0 and earliest_first(departures)
+  claim part_on(day, role_share, departures, policy) >= 0
+
+  if departures.last() is some(latest) and latest.last_day >= day {
+    the_shares_fit(day, role_share, departures[..departures.size - 1], policy)
+  } else {
+    the_successors_part_only_grows(day, day, role_share, departures, policy)
+  }
+}
+
+proof fn the_successors_part_only_grows(
+  day: Int,
+  later: Int,
+  role_share: Money,
+  departures: [Departure],
+  policy: Policy,
+) {
+  require role_share >= 0 and earliest_first(departures) and day <= later
+  require every departure in departures { departure.last_day < day }
+  claim 0
+    <= part_on(day, role_share, departures, policy)
+    <= part_on(later, role_share, departures, policy)
+
+  if departures.last() is some(latest) {
+    earlier = departures[..departures.size - 1]
+    the_successors_part_only_grows(latest.last_day, day, role_share, earlier, policy)
+    the_successors_part_only_grows(day, later, role_share, earlier, policy)
+    theirs = part_on(latest.last_day, role_share, earlier, policy)
+    fading_only_shrinks(theirs, day - latest.last_day, later - latest.last_day, policy)
+  }
+}
