@@ -3,7 +3,7 @@
 import time { days_between }
 import ./book { Book }
 import ./claims { Evidence, Reason, Rejection, Verdicts }
-import ./departures { Departure }
+import ./departures { Departure, earliest_first }
 import ./introductions { judge_introductions }
 import ./ownership { departures_from, judge_accounts, judge_territory }
 import ./policy { Policy, Role }
@@ -12,12 +12,22 @@ import ./records { Deal, Meeting, Name }
 // A place that earns credit. It has one winner, or several whom the evidence can't separate.
 pub data Seat { role: Role, days_gone: Size, contenders: List<Evidence> }
 
+pub spec fn left_together(seat: Seat) -> Bool {
+  every contender in seat.contenders { contender.days_gone == seat.days_gone }
+}
+
 pub data Contest {
   role: Role,
   departed: List<Seat> = [],  // In the order in which they left.
   current: Seat? = none,
   rejected: List<Rejection> = [],
   departures: List<Departure> = [],  // The role's whole history, if any seat is a departed owner's.
+}
+
+pub spec fn is_consistent(contest: Contest) -> Bool {
+  (if contest.current is some(held) { held.days_gone == 0 and left_together(held) } else { true })
+    and contest.departed.all(seat => seat.role == contest.role and left_together(seat))
+    and earliest_first(contest.departures)
 }
 
 pub fn Contest.seats(self) -> List<Seat> {
@@ -30,6 +40,10 @@ pub fn Contest.departed_seat(self, days_gone: Size) -> Seat {
 }
 
 pub fn hold_contest(book: Book, deal: Deal, role: Role, policy: Policy) -> Contest {
+  claim result.role == role and is_consistent(result)
+  claim result.departed.is_empty()
+    or result.departures == departures_from(book, deal.customer, role)
+
   Verdicts { surviving, rejected } = match role {
     :territory_owner => judge_territory(book, deal, policy)
     :account_manager => judge_accounts(book, deal, policy)
@@ -39,6 +53,8 @@ pub fn hold_contest(book: Book, deal: Deal, role: Role, policy: Policy) -> Conte
   var contest = Contest { role, rejected }
   strongest = contest.keep_strongest(surviving)
   for equals in strongest.chunks_by(evidence => evidence.days_gone) {
+    invariant contest.role == role and is_consistent(contest)
+
     contenders = contest.break_tie(equals, person => recent_meeting(book, deal, person, policy))
     seat = Seat { role, days_gone: equals[0].days_gone, contenders }
     if seat.days_gone == 0 { contest.current = seat } else { contest.departed.push(seat) }
@@ -77,6 +93,10 @@ fn Contest.break_tie(
   take equals: List<Evidence>,
   find_meeting: fn(Name) -> Meeting?,
 ) -> List<Evidence> {
+  claim every winner in result {
+    any rival in old equals { rival.days_gone == winner.days_gone }
+  }
+
   if equals.size == 1 { return equals }
 
   for edit evidence in equals {

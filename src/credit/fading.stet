@@ -24,6 +24,7 @@ pub fn stakes_on(
 
   claim kept_by_stakes(result, day, policy) <= role_share.units
 
+  // Each leaver's part is fixed in turn, from the stakes that were fading on their last day.
   var stakes = List<Stake>()
   for at, departure in departures {
     invariant every stake in stakes {
@@ -103,9 +104,22 @@ pub proof fn a_fading_share_never_grows(share: Money, earlier: Size, later: Size
   claim fading_share(share, later, policy) <= fading_share(share, earlier, policy)
 }
 
+// The fading share, in cents, of those whose last day was `days_gone` before the close.
+pub spec fn due_to_leavers(
+  close: Int,
+  days_gone: Int,
+  role_share: Money,
+  departures: [Departure],
+  policy: Policy,
+) -> Int {
+  faded(part_on(close - days_gone, role_share, departures, policy), days_gone, policy)
+}
+
 // The owner's part of a role's share on a day, in cents. It's that share, less each leaver's fading
 // share of what was their own part on their last day.
 pub spec fn part_on(day: Int, role_share: Money, departures: [Departure], policy: Policy) -> Int {
+  claim if role_share == 0 { result == 0 }
+
   latest = departures.last() else return role_share.units
   earlier = departures[..departures.size - 1]
   theirs = part_on(latest.last_day, role_share, earlier, policy)
@@ -147,7 +161,7 @@ proof fn later_departures_change_nothing(
   }
 }
 
-proof fn the_shares_fit(day: Int, role_share: Money, departures: [Departure], policy: Policy) {
+pub proof fn the_shares_fit(day: Int, role_share: Money, departures: [Departure], policy: Policy) {
   require role_share >= 0 and earliest_first(departures)
   claim part_on(day, role_share, departures, policy) >= 0
 

@@ -3,11 +3,13 @@
 import json { Json }
 import ./book { Book }
 import ./claims { Evidence, Rejection }
-import ./contest { hold_contest }
+import ./contest { Contest, hold_contest }
+import ./fading { due_to_leavers, fading_only_shrinks, part_on, the_shares_fit }
 import ./hierarchy { Hierarchy }
+import ./ownership { departures_from }
 import ./policy { Policy, Role }
 import ./records { Deal, DealValue, Money, Name, Percent, Specialist, hundred_percent }
-import ./shares { Portion, cents_in, divide }
+import ./shares { Portion, cents_in, divide, role_share_at }
 
 // Primary credit that a person has won.
 pub data Award { person: Name, role: Role, amount: Money, evidence: Evidence }
@@ -47,12 +49,44 @@ spec fn has_impartial_judge(dispute: Dispute, reporting_lines: Hierarchy) -> Boo
   }
 }
 
+fn role_share(book: Book, deal: Deal, role: Role, policy: Policy) -> Money {
+  role_share_at(Int(role), deal.value, hold_contests(book, deal, policy), policy)
+}
+
+// If the evidence is a departed owner's, the amount is exactly their fading share.
+spec fn is_due(
+  amount: Money,
+  role: Role,
+  evidence: Evidence,
+  book: Book,
+  deal: Deal,
+  policy: Policy,
+) -> Bool {
+  evidence.days_gone == 0
+    or amount.units == due_to_leavers(
+      deal.closed.day_number(),
+      evidence.days_gone,
+      role_share(book, deal, role, policy),
+      departures_from(book, deal.customer, role),
+      policy,
+    )
+}
+
 // `deal` has to be one of the book's.
 pub fn settle_deal(book: Book, deal: Deal, policy: Policy) -> Settlement {
   claim result.deal == deal
   claim every dispute in result.disputes { has_impartial_judge(dispute, book.reporting_lines) }
+  claim every award in result.awards {
+    is_due(award.amount, award.role, award.evidence, book, deal, policy)
+  }
 
-  contests = Role.all.map(role => hold_contest(book, deal, role, policy))
+  claim every dispute in result.disputes {
+    every claimant in dispute.claimants {
+      dispute.role is some(role) and is_due(dispute.amount, role, claimant, book, deal, policy)
+    }
+  }
+
+  contests = hold_contests(book, deal, policy)
   division = divide(deal.value, deal.closed, contests, policy)
 
   var awards = List<Award>(), disputes = List<Dispute>()
@@ -81,6 +115,10 @@ pub fn settle_deal(book: Book, deal: Deal, policy: Policy) -> Settlement {
   }
 }
 
+fn hold_contests(book: Book, deal: Deal, policy: Policy) -> List<Contest> {
+  Role.all.map(role => hold_contest(book, deal, role, policy))
+}
+
 fn award_for(portion: Portion) -> Award? {
   [evidence] = portion.seat.contenders else return none
   Award {
@@ -102,4 +140,50 @@ fn dispute_over(portion: Portion, deal: Deal, reporting_lines: Hierarchy) -> Dis
 fn extra_for(specialist: Specialist, value: DealValue) -> Extra {
   amount = value.mul_div(specialist.percent.units, hundred_percent.units, :half_up) else never
   Extra { person: specialist.person, percent: specialist.percent, amount }
+}
+
+// Says whether an amount is credited to, or held between, those who left a role after `last_day`.
+spec fn gives_leavers(settlement: Settlement, role: Role, last_day: Int, amount: Money) -> Bool {
+  days_gone = settlement.deal.closed.day_number() - last_day
+  is_credited = any award in settlement.awards {
+    award.role == role and award.amount == amount and award.evidence.days_gone == days_gone
+  }
+
+  is_held = any dispute in settlement.disputes {
+    dispute.role == role
+      and dispute.amount == amount
+      and dispute.claimants.any(claimant => claimant.days_gone == days_gone)
+  }
+
+  is_credited or is_held
+}
+
+// Of two deals with the same buyer and the same role share, the later one never gives more to those
+// who left after `last_day`. Someone who came back in between has a new last day.
+pub proof fn a_later_close_never_gives_a_leaver_more(
+  book: Book,
+  earlier: Deal,
+  later: Deal,
+  role: Role,
+  last_day: Int,
+  before: Money,
+  after: Money,
+  policy: Policy,
+) {
+  require earlier.customer == later.customer
+  require last_day < earlier.closed.day_number() <= later.closed.day_number()
+  require role_share(book, earlier, role, policy) == role_share(book, later, role, policy)
+  require gives_leavers(settle_deal(book, earlier, policy), role, last_day, before)
+  require gives_leavers(settle_deal(book, later, policy), role, last_day, after)
+  claim after <= before
+
+  share = role_share(book, earlier, role, policy)
+  departures = departures_from(book, earlier.customer, role)
+  the_shares_fit(last_day, share, departures, policy)
+  fading_only_shrinks(
+    part_on(last_day, share, departures, policy),
+    earlier.closed.day_number() - last_day,
+    later.closed.day_number() - last_day,
+    policy,
+  )
 }
