@@ -190,6 +190,8 @@ proof fn the_successors_part_only_grows(
     the_successors_part_only_grows(latest.last_day, day, role_share, earlier, policy)
     the_successors_part_only_grows(day, later, role_share, earlier, policy)
     theirs = part_on(latest.last_day, role_share, earlier, policy)
+
+    // The latest leaver keeps at most what the earlier ones left them, and less with each day.
     fading_only_shrinks(theirs, day - latest.last_day, later - latest.last_day, policy)
   }
 }

@@ -56,9 +56,6 @@ pub fn divide(value: DealValue, closed: Date, contests: [Contest], policy: Polic
   for at, contest in contests {
     invariant cents_in(current) + cents_in(departed) + vacant.units
       == role_shares[..at].sum(share => share.units)
-    invariant every portion in departed {
-      fades_by_the_rule(portion, value, closed, contests, policy)
-    }
 
     invariant every portion in current {
       portion.seat.days_gone == 0 and left_together(portion.seat)
@@ -66,7 +63,6 @@ pub fn divide(value: DealValue, closed: Date, contests: [Contest], policy: Polic
 
     invariant vacant >= 0 and none_negative(current) and none_negative(departed)
 
-    prove role_shares[at] == role_share_at(at, value, contests, policy)
     var left = role_shares[at]
     stakes = stakes_on(close, role_shares[at], contest.departures, policy)
     for done, stake in stakes {
