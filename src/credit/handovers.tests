@@ -141,3 +141,13 @@ test "a history can run from the calendar's first day to its last" {
   facts.territories[2].last_day = Date { year: 9999, month: 12, day: each(30, 31) }
   expect paid(facts, "05-20") == "Ann 20000.00, Bob 16041.66, Cal 53958.34"
 }
+
+test "a chain of 2,000 daily handovers is settled" {
+  var facts = after_ann([])
+  facts.territories = List.filled_by(2001, at => {
+    day = date("04-01").plus_days(at - 2000) else panic("a test's days are near")
+    Tenure { person: facts.people[at % 4].name, scope: "West", first_day: day, last_day: day }
+  })
+
+  expect paid(facts, "04-01") == "Ann 36486.50, Bob 17635.13, Cal 17837.83, Dev 18040.54"
+}
