@@ -38,7 +38,7 @@ The folder needs all eight files, as in example/, though one may hold just its h
 | deals.csv | id, customer, closed, value |
 | specialists.csv | person, deal, percent |
 
-It exits with 0 even if there are disputes, with 1 for a mistake in the input, which it names by file and line, and with 2 for a wrong option or a file that it can't read. A million deals with five million meetings take about 30 seconds and 5.5 GB, or 8.5 GB as JSON. The cost grows with the number of claims on each deal, since the rejected ones are kept too.
+It exits with 0 even if there are disputes, with 1 for a mistake in the input, which it names by file and line, and with 2 for a wrong option or a file that it can't read. A million deals with five million meetings take about 30 seconds and 5.5 GB, or 8.5 GB as JSON. The cost grows with the number of claims on each deal, since the rejected ones are kept too. A deal with a departed owner also works through all of that role's handovers.
 
 ## How a deal is settled
 The numbers are defaults. To change some, pass `--policy plan.json`, with a file such as `{"fade_days": 180}`.
@@ -85,7 +85,8 @@ These hold for every answer that the library returns.
 - A person's total is the sum of their credits. A manager's total counts each amount credited to them or to anyone under them exactly once, with extra credit kept apart, and its primary credit is never more than was sold.
 - If a dispute names a manager, that manager is above every claimant, and isn't one of them.
 - An introduction passes its test only if the next meeting or the close came by its deadline. Finding that meeting, and paying only the claims that passed, are only tested.
-- The formula for a departing owner's share never exceeds the amount that it's taken from, never grows as the days pass, and ends at nothing. Counting those days, and the exact amounts, are only tested.
+- Of two deals with the same buyer and the same share for a role, the later one never credits or holds more for those who left that role on a given day. That's so for every plan and every history. Finding each person's last day, and choosing among those who left together, are only tested.
+- A departed owner's amount is exactly the fading share of what was theirs on their last day, going by the departures that were found, and it ends at nothing. Finding those departures in the records, and leaving out nobody who is still fading, are only tested.
 
 ## What's only tested
-Who wins, who ties and what each gets are compared with a separate day-by-day model, on generated records. Other generated tests check that specialists, the order of the records and anything dated after the close change nobody's primary credit. Examples cover reading and checking the records, building the reporting lines from them, choosing the nearest manager, specialists' amounts, and what's listed and printed. Arithmetic is checked for overflow at run time, and values too large to add up are refused.
+Who wins, who ties and what each gets are compared with a separate day-by-day model, on generated records. Other generated tests follow each leaver's amount from one close to the next, and check that specialists, the order of the records and anything dated after the close change nobody's primary credit. Examples cover reading and checking the records, building the reporting lines from them, choosing the nearest manager, specialists' amounts, and what's listed and printed. Arithmetic is checked for overflow at run time, and values too large to add up are refused.
