@@ -49,6 +49,7 @@ spec fn has_impartial_judge(dispute: Dispute, reporting_lines: Hierarchy) -> Boo
   }
 }
 
+// A role's share of a deal, before any fading share comes out of it. Only claims ask for this.
 fn role_share(book: Book, deal: Deal, role: Role, policy: Policy) -> Money {
   role_share_at(Int(role), deal.value, hold_contests(book, deal, policy), policy)
 }
