@@ -5,7 +5,7 @@ import random
 import time { Date }
 import ./book { Book }
 import ./policy { Policy, Role }
-import ./records { Deal, Introduction, Money, Name, Percent, Records, Specialist, Tenure }
+import ./records { Customer, Deal, Introduction, Money, Name, Percent, Records, Specialist, Tenure }
 import ./report { Report, settle }
 import ./samples { day, introduction, meeting, one_deal, tenure }
 import ./settlement { Settlement }
@@ -15,6 +15,16 @@ data World { facts: Records, plan: Policy }
 fn any_person(edit rng: random.Rng) -> Name { one_deal().people[rng.below(5)].name }
 fn any_customer(edit rng: random.Rng) -> Name { one_deal().customers[rng.below(4)].name }
 fn any_day(edit rng: random.Rng) -> Int { rng.below(12) - 9 }
+
+// Gives unpaid roles, equal weights, weights that leave spare cents, and the largest there is.
+fn any_weight(edit rng: random.Rng) -> u32 {
+  match rng.below(8) {
+    0 => 0
+    1 => u32.max_value()
+    2 | 3 => u32(1 + rng.below(3))
+    else => u32(1 + rng.below(100))
+  }
+}
 
 fn any_tenure(edit rng: random.Rng, scope: Name) -> Tenure {
   first = any_day(edit rng)
@@ -53,7 +63,9 @@ fn any_world(edit rng: random.Rng) -> World {
   }
 
   plan = Policy {
-    introducer_weight: u32(rng.below(3) * 10),
+    territory_weight: any_weight(edit rng),
+    account_weight: any_weight(edit rng),
+    introducer_weight: any_weight(edit rng),
     departing_percent: if rng.below(3) == 0 { 100 } else { Percent.units(rng.below(10_000)) },
     fade_days: u32(rng.below(10)),
     follow_up_days: u32(rng.below(6)),
@@ -268,12 +280,10 @@ test "a later close never gives a leaver more, unless they came back" (seed: u64
 
   // With only one role paid, its share is the same at every close.
   role: Role = if rng.below(2) == 0 { :territory_owner } else { :account_manager }
+  weight = u32(1 + rng.below(100))
+  world.plan.territory_weight = if role == :territory_owner { weight } else { 0 }
+  world.plan.account_weight = if role == :account_manager { weight } else { 0 }
   world.plan.introducer_weight = 0
-  if role == :territory_owner {
-    world.plan.account_weight = 0
-  } else {
-    world.plan.territory_weight = 0
-  }
 
   outcomes = world.settled().deals
   for person in world.facts.people {
@@ -361,4 +371,30 @@ test "neither a specialist nor anything after the close changes primary credit" 
   })
 
   expect world.actual() == before
+}
+
+test "a tenure's end or an acquisition that comes after the close changes nothing" (seed: u64) {
+  var rng = random.new(seed)
+  var world = any_restless_world(edit rng)
+  before = world.actual()
+
+  for edit held in world.facts.territories { move_future_end(edit held, edit rng) }
+  for edit held in world.facts.accounts { move_future_end(edit held, edit rng) }
+
+  // Next day, the whole group is bought by a company that has its own territory and manager.
+  world.facts.customers.push(Customer { name: "Holding", territory: "north" })
+  world.facts.customers[2].parent = "Holding"
+  world.facts.customers[2].parent_since = day(1)
+  world.facts.territories.push(tenure(any_person(edit rng), "north", -20))
+  world.facts.accounts.push(tenure(any_person(edit rng), "Holding", -20))
+  world.facts.introductions.push(introduction(any_person(edit rng), "Holding", -1))
+  world.facts.meetings.push(meeting(any_person(edit rng), "Holding", 0))
+
+  expect world.actual() == before
+}
+
+fn move_future_end(edit held: Tenure, edit rng: random.Rng) {
+  if held.last_day is some(last) and last < day(0) { return }
+  earliest = if held.first_day > day(0) { held.first_day } else { day(0) }
+  held.last_day = if rng.below(3) == 0 { none } else { earliest.plus_days(rng.below(3)) }
 }
