@@ -1,7 +1,7 @@
 // Weighs the surviving claims to one role against each other.
 
 import time { days_between }
-import ./book { Book }
+import ./history { History }
 import ./claims { Evidence, Reason, Rejection, Verdicts }
 import ./departures { Departure, earliest_first }
 import ./introductions { judge_introductions }
@@ -39,15 +39,15 @@ pub fn Contest.departed_seat(self, days_gone: Size) -> Seat {
     else panic("every leaver who is still fading has a claim that survived")
 }
 
-pub fn hold_contest(book: Book, deal: Deal, role: Role, policy: Policy) -> Contest {
+pub fn hold_contest(history: History, deal: Deal, role: Role, policy: Policy) -> Contest {
   claim result.role == role and is_consistent(result)
   claim result.departed.is_empty()
-    or result.departures == departures_from(book, deal.customer, role)
+    or result.departures == departures_from(history, deal.customer, role)
 
   Verdicts { surviving, rejected } = match role {
-    :territory_owner => judge_territory(book, deal, policy)
-    :account_manager => judge_accounts(book, deal, policy)
-    :introducer => judge_introductions(book, deal, policy)
+    :territory_owner => judge_territory(history, deal, policy)
+    :account_manager => judge_accounts(history, deal, policy)
+    :introducer => judge_introductions(history, deal, policy)
   }
 
   var contest = Contest { role, rejected }
@@ -55,14 +55,14 @@ pub fn hold_contest(book: Book, deal: Deal, role: Role, policy: Policy) -> Conte
   for equals in strongest.chunks_by(evidence => evidence.days_gone) {
     invariant contest.role == role and is_consistent(contest)
 
-    contenders = contest.break_tie(equals, person => recent_meeting(book, deal, person, policy))
+    contenders = contest.break_tie(equals, person => recent_meeting(history, deal, person, policy))
     seat = Seat { role, days_gone: equals[0].days_gone, contenders }
     if seat.days_gone == 0 { contest.current = seat } else { contest.departed.push(seat) }
   }
 
   contest.departed.reverse()
   if not contest.departed.is_empty() {
-    contest.departures = departures_from(book, deal.customer, role)
+    contest.departures = departures_from(history, deal.customer, role)
   }
 
   contest
@@ -116,9 +116,9 @@ fn Contest.reject(edit self, evidence: Evidence, reason: Reason) {
   @rejected.push(Rejection { basis: evidence.basis, reason })
 }
 
-fn recent_meeting(book: Book, deal: Deal, person: Name, policy: Policy) -> Meeting? {
-  meetings = book.companies(deal).filter_map(company => {
-    meeting = try book.last_meeting(person, company.name, until: deal.closed)
+fn recent_meeting(history: History, deal: Deal, person: Name, policy: Policy) -> Meeting? {
+  meetings = history.companies(deal).filter_map(company => {
+    meeting = try history.last_meeting(person, company.name, until: deal.closed)
     is_recent = days_between(meeting.date, deal.closed) <= policy.recent_days
     if is_recent and company.had_buyer(meeting.date) { meeting } else { none }
   })

@@ -1,9 +1,10 @@
+import ./book { Book }
 import ./records { Introduction, Records, Tenure }
 import ./samples { day, introduction, meeting, one_deal, tenure }
 
 // Gives a line such as "ann 10, bob/cal 0, mia faded", with the seats first.
 fn outcome(sample: Records, role: Role) -> Text {
-  held = hold_contest(Book(sample), sample.deals[0], role, Policy {})
+  held = hold_contest(Book(sample).history, sample.deals[0], role, Policy {})
   seats = held.seats()
   seated =
     seats.map(seat => "{seat.contenders.map(e => e.basis.person()).join("/")} {seat.days_gone}")

@@ -1,23 +1,23 @@
 // Tests the claims of those who introduced a buyer, or a company above it.
 
 import time { Date, days_between }
-import ./book { Book, Company }
+import ./history { History, Company }
 import ./claims { Evidence, Reason, Verdicts }
 import ./policy { Policy }
 import ./records { Deal, Introduction, Meeting }
 
-pub fn judge_introductions(book: Book, deal: Deal, policy: Policy) -> Verdicts {
+pub fn judge_introductions(history: History, deal: Deal, policy: Policy) -> Verdicts {
   var verdicts = Verdicts {}
-  companies = book.companies(deal)
+  companies = history.companies(deal)
   for level, company in companies {
-    for introduction in book.introductions(company.name) {
+    for introduction in history.introductions(company.name) {
       verdicts.judge(:introduction(introduction), _ => {
         registered = introduction.registered
         if not company.had_buyer(registered) { fail :before_acquisition }
 
         // Meetings further up don't count, or routine visits to a head office would keep every
         // introduction in its group alive.
-        next_meeting = first_meeting(book, companies[..=level], after: registered)
+        next_meeting = first_meeting(history, companies[..=level], after: registered)
         test_introduction(introduction, next_meeting, deal.closed, policy)
       })
     }
@@ -26,8 +26,10 @@ pub fn judge_introductions(book: Book, deal: Deal, policy: Policy) -> Verdicts {
   verdicts
 }
 
-fn first_meeting(book: Book, companies: [Company], after: Date) -> Meeting? {
-  companies.filter_map(company => book.next_meeting(company.name, after)).min_by(each => each.date)
+fn first_meeting(history: History, companies: [Company], after: Date) -> Meeting? {
+  companies
+    .filter_map(company => history.next_meeting(company.name, after))
+    .min_by(each => each.date)
 }
 
 fn test_introduction(

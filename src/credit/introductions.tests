@@ -1,3 +1,4 @@
+import ./book { Book }
 import ./records { Records }
 import ./samples { day, introduction, meeting, one_deal, outline }
 
@@ -10,7 +11,7 @@ fn judged(registered: Int, meetings: List<Meeting>, acquired: Date? = none) -> V
   }
 
   sample.customers[0].parent_since = acquired
-  judge_introductions(Book(sample), sample.deals[0], Policy {})
+  judge_introductions(Book(sample).history, sample.deals[0], Policy {})
 }
 
 test "anyone's meeting in the next 30 days follows an introduction up" {

@@ -1,18 +1,18 @@
 // Tests the claims of those who hold, or once held, a buyer's territory or account.
 
 import time { Date, days_between }
-import ./book { Book, Company }
+import ./history { History, Company }
 import ./claims { Evidence, Reason, Verdicts }
 import ./departures { Departure, Stint, end_of_time, find_departures }
 import ./policy { Policy, Role }
 import ./records { Deal, Name, Tenure }
 
 // A buyer is in one territory: its own, or else that of the nearest parent that has one.
-pub fn judge_territory(book: Book, deal: Deal, policy: Policy) -> Verdicts {
+pub fn judge_territory(history: History, deal: Deal, policy: Policy) -> Verdicts {
   var verdicts = Verdicts {}
-  for company in book.companies(deal) {
+  for company in history.companies(deal) {
     territory = company.territory else continue
-    for tenure in book.territory_history(territory) {
+    for tenure in history.territory_tenures(territory) {
       verdicts.judge(:territory(tenure), basis => {
         Evidence { basis, days_gone: days_gone(tenure, company, [], deal.closed, policy) }
       })
@@ -26,17 +26,17 @@ pub fn judge_territory(book: Book, deal: Deal, policy: Policy) -> Verdicts {
 
 // A parent company's account manager has the buyer on the days when no closer account has a
 // manager.
-pub fn judge_accounts(book: Book, deal: Deal, policy: Policy) -> Verdicts {
+pub fn judge_accounts(history: History, deal: Deal, policy: Policy) -> Verdicts {
   var verdicts = Verdicts {}, closer = List<Tenure>()
-  for company in book.companies(deal) {
-    history = book.account_history(company.name)
-    for tenure in history {
+  for company in history.companies(deal) {
+    tenures = history.account_tenures(company.name)
+    for tenure in tenures {
       verdicts.judge(:account(tenure), basis => {
         Evidence { basis, days_gone: days_gone(tenure, company, closer, deal.closed, policy) }
       })
     }
 
-    closer.extend(history)
+    closer.extend(tenures)
   }
 
   verdicts
@@ -81,27 +81,27 @@ fn covers(tenure: Tenure, day: Date) -> Bool {
 
 // Returns every departure from one of a buyer's roles. It isn't told when a deal closed, so that
 // all of the buyer's deals see the same history.
-pub fn departures_from(book: Book, buyer: Name, role: Role) -> List<Departure> {
+pub fn departures_from(history: History, buyer: Name, role: Role) -> List<Departure> {
   find_departures(match role {
-    :territory_owner => territory_stints(book, buyer)
-    :account_manager => account_stints(book, buyer)
+    :territory_owner => territory_stints(history, buyer)
+    :account_manager => account_stints(history, buyer)
     :introducer => []
   })
 }
 
-fn territory_stints(book: Book, buyer: Name) -> List<Stint> {
-  for company in book.lineage(buyer) {
+fn territory_stints(history: History, buyer: Name) -> List<Stint> {
+  for company in history.lineage(buyer) {
     territory = company.territory else continue
-    return stints_under(company, book.territory_history(territory))
+    return stints_under(company, history.territory_tenures(territory))
   }
 
   []
 }
 
-fn account_stints(book: Book, buyer: Name) -> List<Stint> {
+fn account_stints(history: History, buyer: Name) -> List<Stint> {
   var stints = List<Stint>()
-  for company in book.lineage(buyer) {
-    managed = stints_under(company, book.account_history(company.name))
+  for company in history.lineage(buyer) {
+    managed = stints_under(company, history.account_tenures(company.name))
     stints.sort_by(stint => stint.first_day)
     stints += managed.flat_map(stint => uncovered_parts(stint, closer: stints))
   }
@@ -109,8 +109,8 @@ fn account_stints(book: Book, buyer: Name) -> List<Stint> {
   stints
 }
 
-fn stints_under(company: Company, history: [Tenure]) -> List<Stint> {
-  history.filter_map(tenure => {
+fn stints_under(company: Company, tenures: [Tenure]) -> List<Stint> {
+  tenures.filter_map(tenure => {
     first_day = company.counts_from(tenure.first_day).day_number()
     last_day = tenure.last_day?.day_number() else end_of_time
     if first_day <= last_day { Stint { person: tenure.person, first_day, last_day } } else { none }

@@ -1,3 +1,4 @@
+import ./book { Book }
 import ./records { Records }
 import ./samples { day, one_deal, outline, tenure }
 
@@ -8,13 +9,13 @@ fn in_west(history: List<Tenure>) -> Records {
 }
 
 fn owners(sample: Records, plan: Policy = Policy {}) -> Text {
-  outline(judge_territory(Book(sample), sample.deals[0], plan))
+  outline(judge_territory(Book(sample).history, sample.deals[0], plan))
 }
 
 fn managers(accounts: List<Tenure>, acquired: Date? = none) -> Text {
   var sample = Records { ..one_deal(), accounts }
   sample.customers[0].parent_since = acquired
-  outline(judge_accounts(Book(sample), sample.deals[0], Policy {}))
+  outline(judge_accounts(Book(sample).history, sample.deals[0], Policy {}))
 }
 
 test "a tenure includes its first and last days" {

@@ -6,6 +6,7 @@ import ./claims { Evidence, Rejection }
 import ./contest { Contest, hold_contest }
 import ./fading { due_to_leavers, fading_only_shrinks, part_on, the_shares_fit }
 import ./hierarchy { Hierarchy }
+import ./history { History }
 import ./ownership { departures_from }
 import ./policy { Policy, Role }
 import ./records { Deal, DealValue, Money, Name, Percent, Specialist, hundred_percent }
@@ -51,7 +52,7 @@ spec fn has_impartial_judge(dispute: Dispute, reporting_lines: Hierarchy) -> Boo
 
 // A role's share of a deal, before any fading share comes out of it. Only claims ask for this.
 fn role_share(book: Book, deal: Deal, role: Role, policy: Policy) -> Money {
-  role_share_at(Int(role), deal.value, hold_contests(book, deal, policy), policy)
+  role_share_at(Int(role), deal.value, hold_contests(book.history, deal, policy), policy)
 }
 
 // If the evidence is a departed owner's, the amount is exactly their fading share.
@@ -68,7 +69,7 @@ spec fn is_due(
       deal.closed.day_number(),
       evidence.days_gone,
       role_share(book, deal, role, policy),
-      departures_from(book, deal.customer, role),
+      departures_from(book.history, deal.customer, role),
       policy,
     )
 }
@@ -87,7 +88,7 @@ pub fn settle_deal(book: Book, deal: Deal, policy: Policy) -> Settlement {
     }
   }
 
-  contests = hold_contests(book, deal, policy)
+  contests = hold_contests(book.history, deal, policy)
   division = divide(deal.value, deal.closed, contests, policy)
 
   var awards = List<Award>(), disputes = List<Dispute>()
@@ -116,8 +117,8 @@ pub fn settle_deal(book: Book, deal: Deal, policy: Policy) -> Settlement {
   }
 }
 
-fn hold_contests(book: Book, deal: Deal, policy: Policy) -> List<Contest> {
-  Role.all.map(role => hold_contest(book, deal, role, policy))
+fn hold_contests(history: History, deal: Deal, policy: Policy) -> List<Contest> {
+  Role.all.map(role => hold_contest(history, deal, role, policy))
 }
 
 fn award_for(portion: Portion) -> Award? {
@@ -179,7 +180,7 @@ pub proof fn a_later_close_never_gives_a_leaver_more(
   claim after <= before
 
   share = role_share(book, earlier, role, policy)
-  departures = departures_from(book, earlier.customer, role)
+  departures = departures_from(book.history, earlier.customer, role)
   the_shares_fit(last_day, share, departures, policy)
   fading_only_shrinks(
     part_on(last_day, share, departures, policy),

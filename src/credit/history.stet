@@ -1,0 +1,105 @@
+// The dated evidence about each customer, indexed for the questions that a claim raises. It's all
+// that decides primary credit, so it mustn't come to hold the specialists.
+//
+// Every list is sorted by all that tells its records apart, so that the order in which they were
+// supplied decides nothing.
+
+import time { Date }
+import ./hierarchy { Hierarchy }
+import ./records { Customer, Deal, Introduction, Meeting, Name, Tenure }
+
+pub type History {
+  parent_companies: Hierarchy,
+  customers: Map<Name, Customer>,
+  tenures_by_territory: Map<Name, List<Tenure>>,
+  tenures_by_account: Map<Name, List<Tenure>>,
+  introductions_by_customer: Map<Name, List<Introduction>>,
+  meetings_by_customer: Map<Name, List<Meeting>>,
+  meetings_by_attendees: Map<(Name, Name), List<Meeting>>,
+}
+
+internal fn History.new(
+  take parent_companies: Hierarchy,
+  customers: [Customer],
+  territories: [Tenure],
+  accounts: [Tenure],
+  take introductions: List<Introduction>,
+  take meetings: List<Meeting>,
+) -> History {
+  introductions.sort_by(introduction => (introduction.registered, introduction.person[..]))
+  meetings.sort_by(meeting => (meeting.date, meeting.person[..]))
+
+  History {
+    parent_companies,
+    customers: Map.of(customers, customer => (customer.name, customer)),
+    tenures_by_territory: by_scope(territories),
+    tenures_by_account: by_scope(accounts),
+    introductions_by_customer: introductions.group_by(each => each.customer),
+    meetings_by_customer: meetings.group_by(meeting => meeting.customer),
+    meetings_by_attendees: meetings.group_by(meeting => (meeting.person, meeting.customer)),
+  }
+}
+
+fn by_scope(tenures: [Tenure]) -> Map<Name, List<Tenure>> {
+  tenures
+    .sorted_by(t => (t.first_day, t.person[..], t.last_day is none, t.last_day else t.first_day))
+    .group_by(tenure => tenure.scope)
+}
+
+// The buyer, or a company above it.
+pub data Company {
+  name: Name,
+  territory: Name?,
+  since: Date?,  // The day on which the buyer came under it, or none if it always was.
+}
+
+pub fn Company.had_buyer(self, day: Date) -> Bool { (@since else day) <= day }
+
+// Returns `day`, or the day on which the buyer came under this company, if that's later.
+pub fn Company.counts_from(self, day: Date) -> Date {
+  if @since is some(since) and since > day { since } else { day }
+}
+
+// Returns a deal's buyer, and then each company that was above it on the day of the close.
+pub fn History.companies(self, deal: Deal) -> List<Company> {
+  var companies = @lineage(deal.customer)
+  companies.retain(company => company.had_buyer(deal.closed))
+  companies
+}
+
+// Returns a buyer, and then each company that's ever above it.
+pub fn History.lineage(self, buyer: Name) -> List<Company> {
+  var companies = List<Company>(), since: Date? = none
+  for name in @parent_companies.line(buyer) {
+    customer = @customers[name]
+    company = Company { name: customer.name, territory: customer.territory, since }
+    companies.push(company)
+    if customer.parent_since is some(acquired) { since = company.counts_from(acquired) }
+  }
+
+  companies
+}
+
+pub fn History.territory_tenures(self, territory: Str) -> [Tenure] {
+  @tenures_by_territory.get(territory) else []
+}
+
+pub fn History.account_tenures(self, customer: Str) -> [Tenure] {
+  @tenures_by_account.get(customer) else []
+}
+
+pub fn History.introductions(self, customer: Str) -> [Introduction] {
+  @introductions_by_customer.get(customer) else []
+}
+
+// Returns the first meeting that anyone had with a customer after a day.
+pub fn History.next_meeting(self, customer: Str, after: Date) -> Meeting? {
+  meetings = try @meetings_by_customer.get(customer)
+  meetings.get(meetings.partition_point(meeting => meeting.date <= after))
+}
+
+// Returns the last meeting that a person had with a customer, on or before a day.
+pub fn History.last_meeting(self, person: Name, customer: Name, until: Date) -> Meeting? {
+  meetings = try @meetings_by_attendees.get((person, customer))
+  meetings[..meetings.partition_point(meeting => meeting.date <= until)].last()
+}
