@@ -51,8 +51,8 @@ spec fn has_impartial_judge(dispute: Dispute, reporting_lines: Hierarchy) -> Boo
 }
 
 // A role's share of a deal, before any fading share comes out of it. Only claims ask for this.
-fn role_share(book: Book, deal: Deal, role: Role, policy: Policy) -> Money {
-  role_share_at(Int(role), deal.value, hold_contests(book.history, deal, policy), policy)
+fn role_share(history: History, deal: Deal, role: Role, policy: Policy) -> Money {
+  role_share_at(Int(role), deal.value, hold_contests(history, deal, policy), policy)
 }
 
 // If the evidence is a departed owner's, the amount is exactly their fading share.
@@ -60,7 +60,7 @@ spec fn is_due(
   amount: Money,
   role: Role,
   evidence: Evidence,
-  book: Book,
+  history: History,
   deal: Deal,
   policy: Policy,
 ) -> Bool {
@@ -68,8 +68,8 @@ spec fn is_due(
     or amount.units == due_to_leavers(
       deal.closed.day_number(),
       evidence.days_gone,
-      role_share(book, deal, role, policy),
-      departures_from(book.history, deal.customer, role),
+      role_share(history, deal, role, policy),
+      departures_from(history, deal.customer, role),
       policy,
     )
 }
@@ -79,16 +79,27 @@ pub fn settle_deal(book: Book, deal: Deal, policy: Policy) -> Settlement {
   claim result.deal == deal
   claim every dispute in result.disputes { has_impartial_judge(dispute, book.reporting_lines) }
   claim every award in result.awards {
-    is_due(award.amount, award.role, award.evidence, book, deal, policy)
+    is_due(award.amount, award.role, award.evidence, book.history, deal, policy)
   }
 
   claim every dispute in result.disputes {
     every claimant in dispute.claimants {
-      dispute.role is some(role) and is_due(dispute.amount, role, claimant, book, deal, policy)
+      dispute.role is some(role)
+        and is_due(dispute.amount, role, claimant, book.history, deal, policy)
     }
   }
 
-  contests = hold_contests(book.history, deal, policy)
+  Primary { awards, disputes, rejected } =
+    primary_credit(book.history, book.reporting_lines, deal, policy)
+  extras = book.specialists(deal.id).map(specialist => extra_for(specialist, deal.value))
+  Settlement { deal, awards, disputes, extras, rejected }
+}
+
+data Primary { awards: List<Award>, disputes: List<Dispute>, rejected: List<Rejection> }
+
+// This isn't given the book, so that it can't see the specialists.
+fn primary_credit(history: History, lines: Hierarchy, deal: Deal, policy: Policy) -> Primary {
+  contests = hold_contests(history, deal, policy)
   division = divide(deal.value, deal.closed, contests, policy)
 
   var awards = List<Award>(), disputes = List<Dispute>()
@@ -100,7 +111,7 @@ pub fn settle_deal(book: Book, deal: Deal, policy: Policy) -> Settlement {
     if award_for(portion) is some(award) {
       awards.push(award)
     } else {
-      disputes.push(dispute_over(portion, deal, book.reporting_lines))
+      disputes.push(dispute_over(portion, deal, lines))
     }
   }
 
@@ -108,13 +119,7 @@ pub fn settle_deal(book: Book, deal: Deal, policy: Policy) -> Settlement {
     disputes.push(Dispute { deal: deal.id, amount: division.unclaimed })
   }
 
-  Settlement {
-    deal,
-    awards,
-    disputes,
-    extras: book.specialists(deal.id).map(specialist => extra_for(specialist, deal.value)),
-    rejected: contests.flat_map(contest => contest.rejected),
-  }
+  Primary { awards, disputes, rejected: contests.flat_map(contest => contest.rejected) }
 }
 
 fn hold_contests(history: History, deal: Deal, policy: Policy) -> List<Contest> {
@@ -174,12 +179,13 @@ pub proof fn a_later_close_never_gives_a_leaver_more(
 ) {
   require earlier.customer == later.customer
   require last_day < earlier.closed.day_number() <= later.closed.day_number()
-  require role_share(book, earlier, role, policy) == role_share(book, later, role, policy)
+  require role_share(book.history, earlier, role, policy)
+    == role_share(book.history, later, role, policy)
   require gives_leavers(settle_deal(book, earlier, policy), role, last_day, before)
   require gives_leavers(settle_deal(book, later, policy), role, last_day, after)
   claim after <= before
 
-  share = role_share(book, earlier, role, policy)
+  share = role_share(book.history, earlier, role, policy)
   departures = departures_from(book.history, earlier.customer, role)
   the_shares_fit(last_day, share, departures, policy)
   fading_only_shrinks(
