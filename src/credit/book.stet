@@ -12,8 +12,17 @@ pub type Book {
   pub readonly history: History,
   specialists_by_deal: Map<Name, List<Specialist>>,
 }
+  // The reporting lines are those that the people give, and no others.
+  claim every person in @people { @reporting_lines.parent(person.name) == person.manager }
+  claim every name: Text {
+    @reporting_lines.parent(name) is none or any person in @people { person.name == name }
+  }
+  claim @people.all_distinct(person => person.name)
 
 pub fn Book.new(take records: Records) -> Book fails Invalid {
+  claim if succeeds { is_permutation(result.deals, old records.deals) }
+  claim if succeeds { is_permutation(result.people, old records.people) }
+
   validate(records)
   reporting_lines = hierarchy_of(:people, records.people.map(p => (p.name, p.manager)))
   history = History(
@@ -39,8 +48,27 @@ pub fn Book.new(take records: Records) -> Book fails Invalid {
 }
 
 fn hierarchy_of(table: Table, rows: [(Name, Name?)]) -> Hierarchy {
+  proved require rows.all_distinct(row => row.0)
+  claim if succeeds {
+    every row in rows { result.parent(row.0) == row.1 }
+  }
+
+  claim if succeeds {
+    every name: Text {
+      result.parent(name) is none or any row in rows { row.0 == name }
+    }
+  }
+
   var parents = Map<Text, Text>()
-  for (name, parent) in rows { parents[name] = parent else continue }
+  for at, (name, parent) in rows {
+    invariant every child, _ in parents {
+      any row in rows[..at] { row.0 == child }
+    }
+
+    invariant every row in rows[..at] { parents.get(row.0) == row.1 }
+
+    parents[name] = parent else continue
+  }
 
   Hierarchy(parents) catch cycle {
     index = rows.find_where(row => row.0 == cycle.name) else panic("a cycle is made of rows")

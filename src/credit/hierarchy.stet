@@ -16,15 +16,32 @@ pub data Cycle { name: Text }
 
 // `parents` gives the parent of each name that has one.
 pub fn Hierarchy.new(parents: Map<Text, Text>) -> Hierarchy fails Cycle {
+  claim if succeeds {
+    every name: Text { result.parent(name) == parents.get(name) }
+  }
+
   var hierarchy = Hierarchy { nodes: Map() }
   for start, _ in parents {
+    invariant every name, node in hierarchy.nodes { node.parent == parents.get(name) }
+    invariant every name, _ in parents { _rest.has(name) or hierarchy.nodes.has(name) }
+
     var unplaced = Set<Text>(), name: Str = start
     while not hierarchy.nodes.has(name) {
+      invariant name == start or unplaced.has(start)
+
       if not unplaced.add(name) { fail Cycle { name } }
       name = parents.get(name) else break
     }
 
-    for member in reverse unplaced.keys() { hierarchy.place(member, parents.get(member)) }
+    spec before = hierarchy
+    members = unplaced.keys()
+    prove hierarchy.nodes.has(start) or members.has(start)
+    for at, member in reverse members {
+      invariant every placed, _ in before.nodes { hierarchy.nodes.has(placed) }
+      invariant every placed in members[at..] { hierarchy.nodes.has(placed) }
+
+      hierarchy.place(member, parents.get(member))
+    }
   }
 
   hierarchy
@@ -37,6 +54,8 @@ fn Hierarchy.place(edit self, name: Str, parent: Str?) {
   @nodes[name] = Node { parent, depth }
 }
 
+pub spec fn Hierarchy.parent(self, name: Str) -> Text? { @nodes.get(name)?.parent }
+
 spec fn Hierarchy.depth(self, name: Str) -> Int { @nodes.get(name)?.depth else 0 }
 
 // Whether `name` is `top`, or anywhere under it.
@@ -44,7 +63,7 @@ pub spec fn Hierarchy.is_within(self, name: Str, top: Str) -> Bool {
   decreases @depth(name)
   claim if result and name != top { @depth(top) < @depth(name) }
 
-  name == top or (@nodes.get(name)?.parent is some(parent) and @is_within(parent, top))
+  name == top or (@parent(name) is some(parent) and @is_within(parent, top))
 }
 
 // Returns `name`, then its parent, and so on to the top.

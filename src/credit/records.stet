@@ -45,3 +45,7 @@ pub data Records {
   deals: List<Deal> = [],
   specialists: List<Specialist> = [],
 }
+
+pub spec fn Records.has_customer(self, name: Str) -> Bool {
+  any customer in @customers { customer.name == name }
+}

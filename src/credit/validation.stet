@@ -42,13 +42,26 @@ pub fn Problem.message(self) -> Text {
   }
 }
 
+// What the rest of the library relies on, of all that `validate` checks.
+pub spec fn is_sound(records: Records) -> Bool {
+  records.people.all_distinct(person => person.name)
+    and records.customers.all_distinct(customer => customer.name)
+    and records.customers.all(
+      each => each.parent is none or (each.parent is some(parent) and records.has_customer(parent))
+    )
+    and records.deals.all(deal => records.has_customer(deal.customer))
+}
+
 pub fn validate(records: Records) fails Invalid {
+  claim if succeeds { is_sound(records) }
+
   known = Known {
     people: unique_names(:people, records.people.map(person => person.name)),
     customers: unique_names(:customers, records.customers.map(customer => customer.name)),
     territories: Set.of(records.territories.map(tenure => tenure.scope)),
   }
 
+  prove every name: Name { known.customers.has(name) == records.has_customer(name) }
   _ = unique_names(:deals, records.deals.map(deal => deal.id))
 
   check_each(:people, records.people, person => {
@@ -63,6 +76,10 @@ pub fn validate(records: Records) fails Invalid {
       fail Problem.date_without_parent
     }
   })
+
+  prove every customer in records.customers {
+    if customer.parent is some(parent) { known.customers.has(parent) }
+  }
 
   check_each(:territories, records.territories, tenure => known.check_tenure(tenure))
   check_each(:accounts, records.accounts, tenure => {
@@ -85,6 +102,10 @@ pub fn validate(records: Records) fails Invalid {
 
 // Every total in a report is at most one of the two sums here, so none of them can overflow.
 fn check_deals_and_specialists(records: Records, known: Known) {
+  claim if succeeds {
+    every deal in records.deals { known.customers.has(deal.customer) }
+  }
+
   var total: Money = 0
   check_each(:deals, records.deals, deal => {
     known.check_customer(deal.customer)
@@ -105,6 +126,11 @@ fn check_deals_and_specialists(records: Records, known: Known) {
 }
 
 fn unique_names(table: Table, names: [Name]) -> Set<Name> {
+  claim if succeeds { names.all_distinct(name => name) }
+  claim if succeeds {
+    every name: Name { result.has(name) == names.has(name) }
+  }
+
   var seen = Set<Name>()
   check_each(table, names, name => {
     if not seen.add(name) { fail Problem.repeated(name) }
