@@ -4,7 +4,7 @@ import json { Json }
 import ./book { Book }
 import ./hierarchy { Hierarchy }
 import ./policy { Policy }
-import ./records { Money, Name }
+import ./records { Money, Name, Person }
 import ./settlement { Dispute, Settlement, settle_deal }
 import ./totals { Credit, Totals, by_person, by_team, own_cents, team_cents }
 
@@ -35,9 +35,22 @@ spec fn added_on_top(deals: [Settlement], counts: fn(Name) -> Bool) -> Int {
   }))
 }
 
+spec fn is_short_list(listed: [Dispute], deals: [Settlement]) -> Bool {
+  is_permutation(listed, deals.flat_map(deal => deal.disputes.filter(each => each.amount != 0)))
+    and every at in 1..listed.size { listed[at - 1].amount >= listed[at].amount }
+}
+
 pub fn settle(book: Book, policy: Policy) -> Report {
   // Every deal is settled, once.
   claim result.deals.map(settlement => settlement.deal) == book.deals
+
+  // Everyone has one total, and so does the team of everyone who has someone under them.
+  claim result.people.map(total => total.name) == book.people.map(person => person.name)
+  claim result.teams.all_distinct(team => team.name)
+  claim every name: Text {
+    result.teams.any(team => team.name == name) == book.people.any(each => each.manager == name)
+  }
+
   claim every person in result.people {
     person.primary.units == awarded(result.deals, name => name == person.name)
       and person.extra.units == added_on_top(result.deals, name => name == person.name)
@@ -56,19 +69,44 @@ pub fn settle(book: Book, policy: Policy) -> Report {
     team.primary.units <= result.deals.sum(each => each.deal.value.units)
   }
 
+  // The short list has each dispute that holds any money, once, with the largest first.
+  claim is_short_list(result.disputes, result.deals)
+
+  // So no cent is missing from the report.
+  claim awarded(result.deals, _ => true) + result.disputes.sum(dispute => dispute.amount.units)
+    == result.deals.sum(each => each.deal.value.units)
+
   deals = book.deals.map(deal => settle_deal(book, deal, policy))
   primary = primary_credits(deals)
   extra = extra_credits(deals)
 
   everyone = book.people.map(person => person.name)
-  managers = Set.of(book.people.filter_map(person => person.manager)).keys().sorted()
+  managers = managers_of(book.people)
   lines = book.reporting_lines
+  teams = team_totals(managers, lines, primary, extra)
+  prove every team in teams {
+    team.primary.units == awarded(deals, name => lines.is_within(name, team.name))
+  }
+
+  prove every team in teams {
+    team.extra.units == added_on_top(deals, name => lines.is_within(name, team.name))
+  }
+
   Report {
     people: totals_for(everyone, by_person(primary), by_person(extra)),
-    teams: totals_for(managers, by_team(primary, lines), by_team(extra, lines)),
+    teams,
     disputes: short_list(deals),
     deals,
   }
+}
+
+fn managers_of(people: [Person]) -> List<Name> {
+  claim result.all_distinct(name => name)
+  claim every name: Text {
+    result.any(each => each == name) == people.any(each => each.manager == name)
+  }
+
+  Set.of(people.filter_map(person => person.manager)).keys().sorted()
 }
 
 fn primary_credits(deals: [Settlement]) -> List<Credit> {
@@ -112,11 +150,35 @@ fn extra_credits(deals: [Settlement]) -> List<Credit> {
   credits
 }
 
+fn team_totals(
+  managers: [Name],
+  lines: Hierarchy,
+  primary: [Credit],
+  extra: [Credit],
+) -> List<Total> {
+  proved require every credit in primary { credit.amount >= 0 }
+  claim result.map(team => team.name) == managers
+  claim every team in result {
+    team.primary.units == team_cents(primary, lines, team.name)
+      and team.extra.units == team_cents(extra, lines, team.name)
+  }
+
+  claim every team in result {
+    team.primary.units <= primary.sum(credit => credit.amount.units)
+  }
+
+  totals_for(managers, by_team(primary, lines), by_team(extra, lines))
+}
+
 fn totals_for(names: [Name], primary: Totals, extra: Totals) -> List<Total> {
   names.map(name => Total { name, primary: primary.of(name), extra: extra.of(name) })
 }
 
 fn short_list(deals: [Settlement]) -> List<Dispute> {
+  claim is_short_list(result, deals)
+  claim awarded(deals, _ => true) + result.sum(dispute => dispute.amount.units)
+    == deals.sum(each => each.deal.value.units)
+
   var disputes = deals.flat_map(deal => deal.disputes.filter(dispute => dispute.amount > 0))
   disputes.sort_by(dispute => -dispute.amount)
   disputes
