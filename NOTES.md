@@ -37,4 +37,5 @@ SPEC.md is a brief, so each of these has an answer for now.
 - Spare cents go to the roles that lost most by rounding, and then in the order territory, account, introducer. A fading share rounds down, and a specialist's credit rounds half up.
 - Each specialist gets 0 to 100% of a deal, and together they may get more than its value.
 - Held credit is in nobody's total. The short list of disputes has the largest first, and leaves out any that hold 0.00.
+- The library settles a single deal that isn't in the book, such as a forecast, but refuses one whose customer isn't.
 - One bad record stops the whole run. That includes a customer whose territory has no history, which is likely to be a misspelling.

@@ -26,7 +26,10 @@ fn answer(options: Options) -> Text {
   if options.deal is some(id) {
     deal = book.deals.first_where(each => each.id == id)
       else fail BadInput { message: "there's no deal \"{id}\"" }
-    settlement = settle_deal(book, deal, policy)
+    settlement = settle_deal(book, deal, policy) catch _ {
+      panic("a book has its deals' customers")
+    }
+
     if options.as_json { json.encode(settlement) + "\n" } else { display.explanation(settlement) }
   } else {
     report = settle(book, policy)

@@ -18,6 +18,7 @@ pub type Book {
     @reporting_lines.parent(name) is none or any person in @people { person.name == name }
   }
   claim @people.all_distinct(person => person.name)
+  claim every deal in @deals { @history.has_customer(deal.customer) }
 
 pub fn Book.new(take records: Records) -> Book fails Invalid {
   claim if succeeds { is_permutation(result.deals, old records.deals) }

@@ -62,6 +62,9 @@ spec fn Hierarchy.depth(self, name: Str) -> Int { @nodes.get(name)?.depth else 0
 pub spec fn Hierarchy.is_within(self, name: Str, top: Str) -> Bool {
   decreases @depth(name)
   claim if result and name != top { @depth(top) < @depth(name) }
+  claim if result and name != top {
+    any _, node in @nodes { node.parent == top }
+  }
 
   name == top or (@parent(name) is some(parent) and @is_within(parent, top))
 }

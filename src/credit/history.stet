@@ -10,13 +10,17 @@ import ./records { Customer, Deal, Introduction, Meeting, Name, Tenure }
 
 pub type History {
   parent_companies: Hierarchy,
-  customers: Map<Name, Customer>,
+  customers: Map<Text, Customer>,
   tenures_by_territory: Map<Name, List<Tenure>>,
   tenures_by_account: Map<Name, List<Tenure>>,
   introductions_by_customer: Map<Name, List<Introduction>>,
   meetings_by_customer: Map<Name, List<Meeting>>,
   meetings_by_attendees: Map<(Name, Name), List<Meeting>>,
 }
+  // A customer's parent is a customer too.
+  claim every name: Text {
+    if @parent_companies.parent(name) is some(parent) { @customers.has(parent) }
+  }
 
 internal fn History.new(
   take parent_companies: Hierarchy,
@@ -26,12 +30,20 @@ internal fn History.new(
   take introductions: List<Introduction>,
   take meetings: List<Meeting>,
 ) -> History {
+  proved require every name: Text {
+    if parent_companies.parent(name) is some(parent) { customers.any(each => each.name == parent) }
+  }
+
+  claim every name: Text {
+    result.has_customer(name) == customers.any(each => each.name == name)
+  }
+
   introductions.sort_by(introduction => (introduction.registered, introduction.person[..]))
   meetings.sort_by(meeting => (meeting.date, meeting.person[..]))
 
   History {
     parent_companies,
-    customers: Map.of(customers, customer => (customer.name, customer)),
+    customers: Map.of(customers, customer => (Text(customer.name), customer)),
     tenures_by_territory: by_scope(territories),
     tenures_by_account: by_scope(accounts),
     introductions_by_customer: introductions.group_by(each => each.customer),
@@ -45,6 +57,8 @@ fn by_scope(tenures: [Tenure]) -> Map<Name, List<Tenure>> {
     .sorted_by(t => (t.first_day, t.person[..], t.last_day is none, t.last_day else t.first_day))
     .group_by(tenure => tenure.scope)
 }
+
+pub fn History.has_customer(self, name: Str) -> Bool { @customers.has(name) }
 
 // The buyer, or a company above it.
 pub data Company {
@@ -69,6 +83,9 @@ pub fn History.companies(self, deal: Deal) -> List<Company> {
 
 // Returns a buyer, and then each company that's ever above it.
 pub fn History.lineage(self, buyer: Name) -> List<Company> {
+  require @has_customer(buyer)
+  claim never panics
+
   var companies = List<Company>(), since: Date? = none
   for name in @parent_companies.line(buyer) {
     customer = @customers[name]

@@ -5,7 +5,7 @@ import ./book { Book }
 import ./hierarchy { Hierarchy }
 import ./policy { Policy }
 import ./records { Money, Name, Person }
-import ./settlement { Dispute, Settlement, settle_deal }
+import ./settlement { Dispute, Settlement, settle_known_deal }
 import ./totals { Credit, Totals, by_person, by_team, own_cents, team_cents }
 
 pub data Total { name: Name, primary: Money, extra: Money }
@@ -76,7 +76,7 @@ pub fn settle(book: Book, policy: Policy) -> Report {
   claim awarded(result.deals, _ => true) + result.disputes.sum(dispute => dispute.amount.units)
     == result.deals.sum(each => each.deal.value.units)
 
-  deals = book.deals.map(deal => settle_deal(book, deal, policy))
+  deals = book.deals.map(deal => settle_known_deal(book, deal, policy))
   primary = primary_credits(deals)
   extra = extra_credits(deals)
 

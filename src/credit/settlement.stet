@@ -74,8 +74,20 @@ spec fn is_due(
     )
 }
 
-// `deal` has to be one of the book's.
-pub fn settle_deal(book: Book, deal: Deal, policy: Policy) -> Settlement {
+pub data UnknownCustomer { name: Name }
+
+// The deal needn't be one of the book's, but its customer has to be.
+pub fn settle_deal(book: Book, deal: Deal, policy: Policy) -> Settlement fails UnknownCustomer {
+  claim succeeds == book.history.has_customer(deal.customer)
+  claim if succeeds { result == settle_known_deal(book, deal, policy) }
+
+  if not book.history.has_customer(deal.customer) { fail UnknownCustomer { name: deal.customer } }
+  settle_known_deal(book, deal, policy)
+}
+
+// Every settlement is made here.
+internal fn settle_known_deal(book: Book, deal: Deal, policy: Policy) -> Settlement {
+  proved require book.history.has_customer(deal.customer)
   claim result.deal == deal
   claim every dispute in result.disputes { has_impartial_judge(dispute, book.reporting_lines) }
   claim every award in result.awards {
@@ -177,12 +189,12 @@ pub proof fn a_later_close_never_gives_a_leaver_more(
   after: Money,
   policy: Policy,
 ) {
-  require earlier.customer == later.customer
+  require earlier.customer == later.customer and book.history.has_customer(earlier.customer)
   require last_day < earlier.closed.day_number() <= later.closed.day_number()
   require role_share(book.history, earlier, role, policy)
     == role_share(book.history, later, role, policy)
-  require gives_leavers(settle_deal(book, earlier, policy), role, last_day, before)
-  require gives_leavers(settle_deal(book, later, policy), role, last_day, after)
+  require gives_leavers(settle_known_deal(book, earlier, policy), role, last_day, before)
+  require gives_leavers(settle_known_deal(book, later, policy), role, last_day, after)
   claim after <= before
 
   share = role_share(book.history, earlier, role, policy)

@@ -57,3 +57,15 @@ test "specialists get their credit on top, even one who has primary credit too" 
     == [("ann", 100.04), ("bob", 12.51)]
   expect after.awards == before.awards and after.disputes == before.disputes
 }
+
+test "a deal is refused if the book doesn't have its customer" {
+  stray = Deal { ..one_deal().deals[0], customer: "Acne" }
+  expect settle_deal(Book(one_deal()), stray, Policy {}) fails UnknownCustomer { name: "Acne" }
+}
+
+test "a deal that isn't in the book is settled, if its customer is" {
+  sample = with_managers(["ann"])
+  forecast = Deal { ..sample.deals[0], id: "D2", value: 50 }
+  outcome = settle_deal(Book(sample), forecast, Policy {})
+  expect outcome.awards.map(award => (award.person, award.amount)) == [("ann", 30), ("cal", 20)]
+}
