@@ -75,11 +75,24 @@ pub fn Hierarchy.line(self, name: Str) -> List<Text> {
     result.count(member => member == top) == if @is_within(name, top) { 1 } else { 0 }
   }
 
+  claim every later in 0..result.size {
+    every earlier in 0..=later { @is_within(result[earlier], result[later]) }
+  }
+
   var line = List<Text>(), next = name
   while @nodes.get(next)?.parent is some(parent) {
     invariant every top: Text {
       line.count(member => member == top) + (if @is_within(next, top) { 1 } else { 0 })
         == if @is_within(name, top) { 1 } else { 0 }
+    }
+
+    invariant every member in line { @is_within(member, next) }
+    invariant every later in 0..line.size {
+      every earlier in 0..=later { @is_within(line[earlier], line[later]) }
+    }
+
+    prove every member in line { @is_within(member, parent) } by {
+      within_is_transitive(self, member, next, parent)
     }
 
     line.push(next)
@@ -90,13 +103,33 @@ pub fn Hierarchy.line(self, name: Str) -> List<Text> {
   line
 }
 
+proof fn within_is_transitive(hierarchy: Hierarchy, name: Str, middle: Str, top: Str) {
+  decreases hierarchy.depth(name)
+  require hierarchy.is_within(name, middle) and hierarchy.is_within(middle, top)
+  claim hierarchy.is_within(name, top)
+
+  if name != middle and hierarchy.parent(name) is some(parent) {
+    within_is_transitive(hierarchy, parent, middle, top)
+  }
+}
+
+pub spec fn Hierarchy.is_above_all(self, top: Str, names: [Text]) -> Bool {
+  every name in names { name != top and @is_within(name, top) }
+}
+
 // Returns the lowest name that's above all of `names`, and so isn't one of them.
 pub fn Hierarchy.lowest_above(self, names: [Text]) -> Text? {
-  claim if result is some(top) {
-    every name in names { name != top and @is_within(name, top) }
+  claim if result is some(top) { not names.is_empty() and @is_above_all(top, names) }
+  claim every other: Text {
+    if not names.is_empty() and @is_above_all(other, names) {
+      result is some(top) and @is_within(top, other)
+    }
   }
 
-  for top in @line(try names.first()) {
+  line = @line(try names.first())
+  for at, top in line {
+    invariant every passed in line[..at] { not @is_above_all(passed, names) }
+
     if names.all(name => name != top and @line(name).has(top)) { return top }
   }
 

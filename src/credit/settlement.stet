@@ -42,11 +42,24 @@ pub type Settlement {
 
 pub Settlement is Json
 
-spec fn has_impartial_judge(dispute: Dispute, reporting_lines: Hierarchy) -> Bool {
-  manager = dispute.manager else return true
-  every claimant in dispute.claimants {
+spec fn can_judge(manager: Str, dispute: Dispute, reporting_lines: Hierarchy) -> Bool {
+  not dispute.claimants.is_empty() and every claimant in dispute.claimants {
     claimant.basis.person() != manager
       and reporting_lines.is_within(claimant.basis.person(), manager)
+  }
+}
+
+// If anyone is above every claimant, the nearest such manager decides. Otherwise none is named.
+spec fn has_impartial_judge(dispute: Dispute, reporting_lines: Hierarchy) -> Bool {
+  opaque
+  if dispute.manager is some(named) and not can_judge(named, dispute, reporting_lines) {
+    return false
+  }
+
+  every other: Text {
+    if can_judge(other, dispute, reporting_lines) {
+      dispute.manager is some(manager) and reporting_lines.is_within(manager, other)
+    }
   }
 }
 
