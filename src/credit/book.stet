@@ -23,6 +23,9 @@ pub type Book {
 pub fn Book.new(take records: Records) -> Book fails Invalid {
   claim if succeeds { is_permutation(result.deals, old records.deals) }
   claim if succeeds { is_permutation(result.people, old records.people) }
+  claim if succeeds {
+    result.history.has_just(old records.introductions, old records.meetings)
+  }
 
   validate(records)
   reporting_lines = hierarchy_of(:people, records.people.map(p => (p.name, p.manager)))

@@ -21,6 +21,24 @@ pub type History {
   claim every name: Text {
     if @parent_companies.parent(name) is some(parent) { @customers.has(parent) }
   }
+  claim every _, meetings in @meetings_by_customer { are_in_order(meetings) }
+
+spec fn are_in_order(meetings: [Meeting]) -> Bool {
+  every later in 0..meetings.size {
+    every earlier in 0..later { meetings[earlier].date <= meetings[later].date }
+  }
+}
+
+// Says that the history has just these introductions and meetings, each under its own customer.
+pub spec fn History.has_just(self, introductions: [Introduction], meetings: [Meeting]) -> Bool {
+  every customer: Text {
+    (every each in @introductions(customer) {
+      introductions.has(each) and each.customer == customer
+    }) and (every each in @meetings(customer) { meetings.has(each) and each.customer == customer })
+  }
+    and introductions.all(each => @introductions(each.customer).has(each))
+    and meetings.all(each => @meetings(each.customer).has(each))
+}
 
 internal fn History.new(
   take parent_companies: Hierarchy,
@@ -38,18 +56,45 @@ internal fn History.new(
     result.has_customer(name) == customers.any(each => each.name == name)
   }
 
-  introductions.sort_by(introduction => (introduction.registered, introduction.person[..]))
+  claim result.has_just(old introductions, old meetings)
+
   meetings.sort_by(meeting => (meeting.date, meeting.person[..]))
+  prove are_in_order(meetings)
 
   History {
     parent_companies,
     customers: Map.of(customers, customer => (Text(customer.name), customer)),
     tenures_by_territory: by_scope(territories),
     tenures_by_account: by_scope(accounts),
-    introductions_by_customer: introductions.group_by(each => each.customer),
-    meetings_by_customer: meetings.group_by(meeting => meeting.customer),
+    introductions_by_customer: index_introductions(introductions),
+    meetings_by_customer: index_meetings(meetings),
     meetings_by_attendees: meetings.group_by(meeting => (meeting.person, meeting.customer)),
   }
+}
+
+fn index_introductions(take introductions: List<Introduction>) -> Map<Name, List<Introduction>> {
+  claim every customer, group in result {
+    every each in group { (old introductions).has(each) and each.customer == customer }
+  }
+
+  claim every each in old introductions {
+    result.get(each.customer) is some(group) and group.has(each)
+  }
+
+  introductions.sort_by(introduction => (introduction.registered, introduction.person[..]))
+  introductions.group_by(each => each.customer)
+}
+
+fn index_meetings(meetings: [Meeting]) -> Map<Name, List<Meeting>> {
+  proved require are_in_order(meetings)
+  claim every _, group in result { are_in_order(group) }
+  claim every customer, group in result {
+    every each in group { meetings.has(each) and each.customer == customer }
+  }
+
+  claim every each in meetings { result.get(each.customer) is some(group) and group.has(each) }
+
+  meetings.group_by(meeting => meeting.customer)
 }
 
 fn by_scope(tenures: [Tenure]) -> Map<Name, List<Tenure>> {
@@ -109,8 +154,17 @@ pub fn History.introductions(self, customer: Str) -> [Introduction] {
   @introductions_by_customer.get(customer) else []
 }
 
+pub spec fn History.meetings(self, customer: Str) -> [Meeting] {
+  @meetings_by_customer.get(customer) else []
+}
+
 // Returns the first meeting that anyone had with a customer after a day.
 pub fn History.next_meeting(self, customer: Str, after: Date) -> Meeting? {
+  claim if result is some(next) { @meetings(customer).has(next) and next.date > after }
+  claim every other in @meetings(customer) {
+    if other.date > after { result is some(next) and next.date <= other.date }
+  }
+
   meetings = try @meetings_by_customer.get(customer)
   meetings.get(meetings.partition_point(meeting => meeting.date <= after))
 }
