@@ -119,10 +119,29 @@ pub fn Company.counts_from(self, day: Date) -> Date {
   if @since is some(since) and since > day { since } else { day }
 }
 
+// The buyer came under each company no earlier than it came under those between them.
+pub spec fn nearest_first(companies: [Company]) -> Bool {
+  every level in 0..companies.size {
+    every closer in 0..level { is_no_later(companies[closer].since, companies[level].since) }
+  }
+}
+
+spec fn is_no_later(since: Date?, other: Date?) -> Bool {
+  day = since else return true
+  other is some(other_day) and day.day_number() <= other_day.day_number()
+}
+
 // Returns a deal's buyer, and then each company that was above it on the day of the close.
 pub fn History.companies(self, deal: Deal) -> List<Company> {
+  spec all = @lineage(deal.customer)
+  claim result.is_prefix_of(all)
+  claim every level, company in all { company.had_buyer(deal.closed) == (level < result.size) }
+
   var companies = @lineage(deal.customer)
-  companies.retain(company => company.had_buyer(deal.closed))
+  if companies.find_where(company => not company.had_buyer(deal.closed)) is some(level) {
+    companies.truncate(level)
+  }
+
   companies
 }
 
@@ -130,9 +149,13 @@ pub fn History.companies(self, deal: Deal) -> List<Company> {
 pub fn History.lineage(self, buyer: Name) -> List<Company> {
   require @has_customer(buyer)
   claim never panics
+  claim nearest_first(result)
 
   var companies = List<Company>(), since: Date? = none
   for name in @parent_companies.line(buyer) {
+    invariant nearest_first(companies)
+    invariant every closer in companies { is_no_later(closer.since, since) }
+
     customer = @customers[name]
     company = Company { name: customer.name, territory: customer.territory, since }
     companies.push(company)

@@ -2,22 +2,67 @@
 
 import time { Date, days_between }
 import ./history { History, Company }
-import ./claims { Evidence, Reason, Verdicts }
+import ./claims { Basis, Evidence, Reason, Verdicts }
 import ./departures { Departure, Stint, end_of_time, find_departures }
+import ./holders {
+  had_manager, had_role, includes, managed_account, owned_territory, served, still_counts,
+  was_above,
+}
 import ./policy { Policy, Role }
 import ./records { Deal, Name, Tenure }
 
+// Says that the survivors are those who had a role recently enough, and that each of them has a
+// claim for the last day on which they had it.
+pub spec fn are_recent_holders(
+  surviving: [Evidence],
+  role: Role,
+  lineage: [Company],
+  history: History,
+  close: Int,
+  policy: Policy,
+) -> Bool {
+  surviving.all(evidence => {
+    day = close - evidence.days_gone
+    evidence.basis is not :introduction(_)
+      and still_counts(day, close, policy)
+      and had_role(role, evidence.basis.person(), day, lineage, history)
+  })
+    and every person: Text {
+      every day: Int {
+        if still_counts(day, close, policy) and had_role(role, person, day, lineage, history) {
+          has_claim_since(day, person, surviving, close)
+        }
+      }
+    }
+}
+
+pub spec fn has_claim_since(day: Int, person: Str, surviving: [Evidence], close: Int) -> Bool {
+  any evidence in surviving {
+    evidence.basis.person() == person and close - evidence.days_gone >= day
+  }
+}
+
 // A buyer is in one territory: its own, or else that of the nearest parent that has one.
 pub fn judge_territory(history: History, deal: Deal, policy: Policy) -> Verdicts {
+  spec lineage = history.lineage(deal.customer)
+  spec close = deal.closed.day_number()
+  claim are_recent_holders(result.surviving, :territory_owner, lineage, history, close, policy)
+
   var verdicts = Verdicts {}
-  for company in history.companies(deal) {
+  for level, company in history.companies(deal) {
+    invariant verdicts.surviving.is_empty()
+    invariant every closer in lineage[..level] { closer.territory is none }
+
     territory = company.territory else continue
-    for tenure in history.territory_tenures(territory) {
-      verdicts.judge(:territory(tenure), basis => {
-        Evidence { basis, days_gone: days_gone(tenure, company, [], deal.closed, policy) }
-      })
+    tenures = history.territory_tenures(territory)
+    prove every person: Text {
+      every day: Int {
+        had_role(:territory_owner, person, day, lineage, history)
+          == served(person, day, company, tenures)
+      }
     }
 
+    judge_tenures(edit verdicts, :territory_owner, tenures, company, [], deal.closed, policy)
     break
   }
 
@@ -27,19 +72,106 @@ pub fn judge_territory(history: History, deal: Deal, policy: Policy) -> Verdicts
 // A parent company's account manager has the buyer on the days when no closer account has a
 // manager.
 pub fn judge_accounts(history: History, deal: Deal, policy: Policy) -> Verdicts {
+  spec lineage = history.lineage(deal.customer)
+  spec close = deal.closed.day_number()
+  claim are_recent_holders(result.surviving, :account_manager, lineage, history, close, policy)
+
   var verdicts = Verdicts {}, closer = List<Tenure>()
-  for company in history.companies(deal) {
-    tenures = history.account_tenures(company.name)
-    for tenure in tenures {
-      verdicts.judge(:account(tenure), basis => {
-        Evidence { basis, days_gone: days_gone(tenure, company, closer, deal.closed, policy) }
-      })
+  for level, company in history.companies(deal) {
+    invariant every day: Int {
+      is_covered(day, closer) == had_manager(day, lineage[..level], history)
     }
 
+    invariant are_recent_holders(
+      verdicts.surviving,
+      :account_manager,
+      lineage[..level],
+      history,
+      close,
+      policy,
+    )
+
+    tenures = history.account_tenures(company.name)
+    proof one_more_account(level, lineage, history)
+    judge_tenures(edit verdicts, :account_manager, tenures, company, closer, deal.closed, policy)
     closer.extend(tenures)
   }
 
   verdicts
+}
+
+proof fn one_more_account(level: Int, lineage: [Company], history: History) {
+  require 0 <= level < lineage.size
+
+  spec company = lineage[level]
+  spec tenures = history.account_tenures(company.name)
+  claim every day: Int {
+    had_manager(day, lineage[..level + 1], history)
+      == (had_manager(day, lineage[..level], history) or is_covered(day, tenures))
+  }
+
+  claim every person: Text {
+    every day: Int {
+      had_role(:account_manager, person, day, lineage[..level + 1], history)
+        == (had_role(:account_manager, person, day, lineage[..level], history)
+          or (served(person, day, company, tenures)
+            and not had_manager(day, lineage[..level], history)))
+    }
+  }
+}
+
+spec fn is_covered(day: Int, tenures: [Tenure]) -> Bool {
+  any tenure in tenures { includes(tenure, day) }
+}
+
+fn judge_tenures(
+  edit verdicts: Verdicts,
+  role: Role,
+  tenures: [Tenure],
+  company: Company,
+  closer: [Tenure],
+  closed: Date,
+  policy: Policy,
+) {
+  spec close = closed.day_number()
+  claim every evidence in old verdicts.surviving { verdicts.surviving.has(evidence) }
+  claim every evidence in verdicts.surviving {
+    day = close - evidence.days_gone
+    (old verdicts.surviving).has(evidence)
+      or (evidence.basis is not :introduction(_)
+        and still_counts(day, close, policy)
+        and served(evidence.basis.person(), day, company, tenures)
+        and not is_covered(day, closer))
+  }
+
+  claim every person: Text {
+    every day: Int {
+      if still_counts(day, close, policy)
+          and served(person, day, company, tenures)
+          and not is_covered(day, closer) {
+        has_claim_since(day, person, verdicts.surviving, close)
+      }
+    }
+  }
+
+  for at, tenure in tenures {
+    invariant every done in tenures[..at] {
+      every day: Int {
+        if still_counts(day, close, policy) and gave_buyer(done, day, company, closer) {
+          has_claim_since(day, done.person, verdicts.surviving, close)
+        }
+      }
+    }
+
+    basis: Basis = if role == :territory_owner { :territory(tenure) } else { :account(tenure) }
+    verdicts.judge(basis, _ => {
+      Evidence { basis, days_gone: days_gone(tenure, company, closer, closed, policy) }
+    })
+  }
+}
+
+spec fn gave_buyer(tenure: Tenure, day: Int, company: Company, closer: [Tenure]) -> Bool {
+  includes(tenure, day) and was_above(company, day) and not is_covered(day, closer)
 }
 
 // Returns how long before the close a tenure last covered the buyer, which is 0 if it still did.
@@ -50,6 +182,18 @@ fn days_gone(
   closed: Date,
   policy: Policy,
 ) -> Size fails Reason {
+  spec close = closed.day_number()
+  claim if succeeds {
+    still_counts(close - result, close, policy)
+      and gave_buyer(tenure, close - result, company, closer)
+  }
+
+  claim every day: Int {
+    if still_counts(day, close, policy) and gave_buyer(tenure, day, company, closer) {
+      succeeds and close - result >= day
+    }
+  }
+
   if tenure.first_day > closed { fail :started_after_close }
 
   first = company.counts_from(tenure.first_day)
@@ -66,8 +210,22 @@ fn days_gone(
 }
 
 fn last_uncovered_day(first: Date, last: Date, tenures: [Tenure]) -> Date? {
+  proved require first <= last
+  spec start = first.day_number()
+  spec end = last.day_number()
+  claim if result is some(found) {
+    start <= found.day_number() <= end and not is_covered(found.day_number(), tenures)
+  }
+
+  claim every other in start..=end {
+    is_covered(other, tenures) or (result is some(found) and found.day_number() >= other)
+  }
+
   var day = last
   while tenures.first_where(tenure => covers(tenure, day)) is some(covering) {
+    invariant start <= day.day_number() <= end
+    invariant every later in day.day_number() + 1..=end { is_covered(later, tenures) }
+
     if covering.first_day <= first { return none }
     day = covering.first_day.plus_days(-1) else panic("`first` is an earlier date")
   }
@@ -76,6 +234,8 @@ fn last_uncovered_day(first: Date, last: Date, tenures: [Tenure]) -> Date? {
 }
 
 fn covers(tenure: Tenure, day: Date) -> Bool {
+  claim result == includes(tenure, day.day_number())
+
   tenure.first_day <= day <= (tenure.last_day else day)
 }
 

@@ -1,0 +1,63 @@
+// Defines, for the claims, who had a buyer on a day. The code works out stretches of days in two
+// ways, for a deal's claims and for a role's whole history, and both are proved against this.
+//
+// `lineage` is the buyer, and then each company that's ever above it.
+
+import ./history { Company, History }
+import ./policy { Policy, Role }
+import ./records { Tenure }
+
+pub spec fn had_role(
+  role: Role,
+  person: Str,
+  day: Int,
+  lineage: [Company],
+  history: History,
+) -> Bool {
+  opaque
+  match role {
+    :territory_owner => owned_territory(person, day, lineage, history)
+    :account_manager => managed_account(person, day, lineage, history)
+    :introducer => false
+  }
+}
+
+pub spec fn owned_territory(person: Str, day: Int, lineage: [Company], history: History) -> Bool {
+  any level, company in lineage {
+    company.territory is some(territory)
+      and lineage[..level].all(closer => closer.territory is none)
+      and served(person, day, company, history.territory_tenures(territory))
+  }
+}
+
+pub spec fn managed_account(person: Str, day: Int, lineage: [Company], history: History) -> Bool {
+  any level, company in lineage {
+    served(person, day, company, history.account_tenures(company.name))
+      and not had_manager(day, lineage[..level], history)
+  }
+}
+
+pub spec fn had_manager(day: Int, companies: [Company], history: History) -> Bool {
+  any company in companies {
+    any tenure in history.account_tenures(company.name) { includes(tenure, day) }
+  }
+}
+
+pub spec fn served(person: Str, day: Int, company: Company, tenures: [Tenure]) -> Bool {
+  was_above(company, day)
+    and any tenure in tenures { tenure.person == person and includes(tenure, day) }
+}
+
+pub spec fn was_above(company: Company, day: Int) -> Bool {
+  if company.since is some(since) { since.day_number() <= day } else { true }
+}
+
+pub spec fn includes(tenure: Tenure, day: Int) -> Bool {
+  tenure.first_day.day_number() <= day
+    and if tenure.last_day is some(last_day) { day <= last_day.day_number() } else { true }
+}
+
+// Says whether having had the buyer on `day` still gives a claim to a deal that closes on `close`.
+pub spec fn still_counts(day: Int, close: Int, policy: Policy) -> Bool {
+  day == close or 0 < close - day < policy.fade_days
+}
