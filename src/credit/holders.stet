@@ -22,6 +22,19 @@ pub spec fn had_role(
   }
 }
 
+// Says that a person had a role on `last_day`, and not on any later day up to and including `day`.
+pub spec fn has_left(
+  role: Role,
+  person: Str,
+  last_day: Int,
+  day: Int,
+  lineage: [Company],
+  history: History,
+) -> Bool {
+  had_role(role, person, last_day, lineage, history)
+    and every later in last_day + 1..=day { not had_role(role, person, later, lineage, history) }
+}
+
 pub spec fn owned_territory(person: Str, day: Int, lineage: [Company], history: History) -> Bool {
   any level, company in lineage {
     company.territory is some(territory)

@@ -1,11 +1,14 @@
 // Tests the claims of those who hold, or once held, a buyer's territory or account.
 
-import time { Date, days_between }
+import time { Date, DayNumber, days_between }
 import ./history { History, Company }
 import ./claims { Basis, Evidence, Reason, Verdicts }
-import ./departures { Departure, Stint, end_of_time, find_departures }
+import ./departures {
+  Departure, Stint, earliest_first, end_of_time, find_departures, has_stint, in_order,
+  shows_absence, stayed_away,
+}
 import ./holders {
-  had_manager, had_role, includes, managed_account, owned_territory, served, still_counts,
+  had_manager, had_role, has_left, includes, managed_account, owned_territory, served, still_counts,
   was_above,
 }
 import ./policy { Policy, Role }
@@ -239,18 +242,90 @@ fn covers(tenure: Tenure, day: Date) -> Bool {
   tenure.first_day <= day <= (tenure.last_day else day)
 }
 
+// Says that the departures show an absence just where someone who had the role was away.
+pub spec fn are_the_departures(
+  departures: [Departure],
+  role: Role,
+  lineage: [Company],
+  history: History,
+) -> Bool {
+  every day: DayNumber {
+    every last_day: Int {
+      if last_day < day {
+        shows_absence(departures, last_day, day)
+          == any person: Text { has_left(role, person, last_day, day, lineage, history) }
+      }
+    }
+  }
+}
+
+spec fn are_the_stints(stints: [Stint], role: Role, lineage: [Company], history: History) -> Bool {
+  every person: Text {
+    every day: Int {
+      if day <= end_of_time {
+        has_stint(person, day, stints) == had_role(role, person, day, lineage, history)
+      }
+    }
+  }
+}
+
 // Returns every departure from one of a buyer's roles. It isn't told when a deal closed, so that
 // all of the buyer's deals see the same history.
 pub fn departures_from(history: History, buyer: Name, role: Role) -> List<Departure> {
-  find_departures(match role {
+  require history.has_customer(buyer)
+  spec lineage = history.lineage(buyer)
+  claim earliest_first(result) and are_the_departures(result, role, lineage, history)
+
+  stints = match role {
     :territory_owner => territory_stints(history, buyer)
     :account_manager => account_stints(history, buyer)
     :introducer => []
-  })
+  }
+
+  prove are_the_stints(stints, role, lineage, history)
+  prove every person: Text {
+    every last_day: Int {
+      every day: DayNumber {
+        if last_day < day {
+          stayed_away(person, last_day, day, stints)
+            == has_left(role, person, last_day, day, lineage, history)
+        }
+      }
+    }
+  } by {
+    stints_show_who_left(person, last_day, day, stints, role, lineage, history)
+  }
+
+  find_departures(stints)
+}
+
+proof fn stints_show_who_left(
+  person: Text,
+  last_day: Int,
+  day: DayNumber,
+  stints: [Stint],
+  role: Role,
+  lineage: [Company],
+  history: History,
+) {
+  require are_the_stints(stints, role, lineage, history) and last_day < day
+  claim stayed_away(person, last_day, day, stints)
+    == has_left(role, person, last_day, day, lineage, history)
+
+  prove every stint in stints {
+    if stint.person == person and stint.last_day > last_day and stint.first_day <= day {
+      had_role(role, person, max(stint.first_day, last_day + 1), lineage, history)
+    }
+  }
 }
 
 fn territory_stints(history: History, buyer: Name) -> List<Stint> {
-  for company in history.lineage(buyer) {
+  spec lineage = history.lineage(buyer)
+  claim are_the_stints(result, :territory_owner, lineage, history)
+
+  for level, company in history.lineage(buyer) {
+    invariant every closer in lineage[..level] { closer.territory is none }
+
     territory = company.territory else continue
     return stints_under(company, history.territory_tenures(territory))
   }
@@ -259,17 +334,85 @@ fn territory_stints(history: History, buyer: Name) -> List<Stint> {
 }
 
 fn account_stints(history: History, buyer: Name) -> List<Stint> {
+  spec lineage = history.lineage(buyer)
+  claim are_the_stints(result, :account_manager, lineage, history)
+
   var stints = List<Stint>()
-  for company in history.lineage(buyer) {
+  for level, company in history.lineage(buyer) {
+    invariant are_the_stints(stints, :account_manager, lineage[..level], history)
+    invariant every day: Int {
+      if day <= end_of_time and (level == 0 or was_above(lineage[level - 1], day)) {
+        is_taken(day, stints) == had_manager(day, lineage[..level], history)
+      }
+    }
+
     managed = stints_under(company, history.account_tenures(company.name))
-    stints.sort_by(stint => stint.first_day)
-    stints += managed.flat_map(stint => uncovered_parts(stint, closer: stints))
+    proof one_more_account(level, lineage, history)
+    prove every day: Int {
+      if level > 0 and was_above(company, day) { was_above(lineage[level - 1], day) }
+    }
+
+    fill_gaps(edit stints, managed)
   }
 
   stints
 }
 
+spec fn is_taken(day: Int, stints: [Stint]) -> Bool {
+  any stint in stints { stint.includes(day) }
+}
+
+// Adds the parts of `farther` that none of `stints` covers.
+fn fill_gaps(edit stints: List<Stint>, farther: [Stint]) {
+  claim every person: Text {
+    every day: Int {
+      has_stint(person, day, stints)
+        == (has_stint(person, day, old stints)
+          or (has_stint(person, day, farther) and not is_taken(day, old stints)))
+    }
+  }
+
+  claim every day: Int {
+    is_taken(day, stints) == (is_taken(day, old stints) or is_taken(day, farther))
+  }
+
+  stints.sort_by(stint => stint.first_day)
+  prove every day: Int { is_taken(day, stints) == is_taken(day, old stints) }
+
+  var parts = List<Stint>()
+  for at, stint in farther {
+    invariant every person: Text {
+      every day: Int {
+        has_stint(person, day, parts)
+          == (has_stint(person, day, farther[..at]) and not is_taken(day, stints))
+      }
+    }
+
+    invariant every day: Int {
+      is_taken(day, parts) == (is_taken(day, farther[..at]) and not is_taken(day, stints))
+    }
+
+    parts += uncovered_parts(stint, closer: stints)
+  }
+
+  stints += parts
+}
+
 fn stints_under(company: Company, tenures: [Tenure]) -> List<Stint> {
+  claim every person: Text {
+    every day: Int {
+      if day <= end_of_time {
+        has_stint(person, day, result) == served(person, day, company, tenures)
+      }
+    }
+  }
+
+  claim every day: Int {
+    if day <= end_of_time {
+      is_taken(day, result) == (was_above(company, day) and is_covered(day, tenures))
+    }
+  }
+
   tenures.filter_map(tenure => {
     first_day = company.counts_from(tenure.first_day).day_number()
     last_day = tenure.last_day?.day_number() else end_of_time
@@ -277,10 +420,22 @@ fn stints_under(company: Company, tenures: [Tenure]) -> List<Stint> {
   })
 }
 
-// `closer` has to be in the order of its first days.
 fn uncovered_parts(stint: Stint, closer: [Stint]) -> List<Stint> {
+  proved require in_order(closer)
+  claim every part in result { part.person == stint.person }
+  claim every day: Int {
+    is_taken(day, result) == (stint.includes(day) and not is_taken(day, closer))
+  }
+
   var parts = List<Stint>(), first_day: Int = stint.first_day
-  for cover in closer {
+  for at, cover in closer {
+    invariant first_day >= stint.first_day
+    invariant every done in closer[..at] { done.last_day < first_day }
+    invariant every day: Int {
+      is_taken(day, parts)
+        == (day < first_day and stint.includes(day) and not is_taken(day, closer))
+    }
+
     if cover.first_day > stint.last_day { break }
     if cover.first_day > first_day {
       parts.push(Stint { ..stint, first_day, last_day: cover.first_day - 1 })
