@@ -8,6 +8,7 @@ import ./introductions { judge_introductions }
 import ./ownership { departures_from, judge_accounts, judge_territory }
 import ./policy { Policy, Role }
 import ./records { Deal, Meeting, Name }
+import ./rules { Case, has_recent_meeting }
 
 // A place that earns credit. It has one winner, or several whom the evidence can't separate.
 pub data Seat { role: Role, days_gone: Size, contenders: List<Evidence> }
@@ -39,24 +40,56 @@ pub fn Contest.departed_seat(self, days_gone: Size) -> Seat {
     else panic("every leaver who is still fading has a claim that survived")
 }
 
+// Says that each seat has just the unbeaten claimants, and that every best claim has a seat.
+pub spec fn seats_the_unbeaten(contest: Contest, case: Case) -> Bool {
+  opaque
+  contest.departed.all(
+    seat => seat.days_gone > 0 and case.are_the_unbeaten(seat.contenders, seat.days_gone)
+  )
+    and (if contest.current is some(held) {
+      held.role == case.role and case.are_the_unbeaten(held.contenders, 0)
+    } else {
+      true
+    })
+    and every person: Text {
+      every days_gone: Size {
+        if case.has_best_claim(person, days_gone) { contest.has_seat(days_gone) }
+      }
+    }
+}
+
+pub spec fn Contest.has_seat(self, days_gone: Int) -> Bool {
+  if days_gone == 0 {
+    @current is not none
+  } else {
+    @departed.any(seat => seat.days_gone == days_gone)
+  }
+}
+
 pub fn hold_contest(history: History, deal: Deal, role: Role, policy: Policy) -> Contest {
+  require history.has_customer(deal.customer)
+  spec case = Case { role, deal, lineage: history.lineage(deal.customer), history, policy }
   claim result.role == role and is_consistent(result)
   claim result.departed.is_empty()
     or result.departures == departures_from(history, deal.customer, role)
+  claim seats_the_unbeaten(result, case)
 
-  Verdicts { surviving, rejected } = match role {
-    :territory_owner => judge_territory(history, deal, policy)
-    :account_manager => judge_accounts(history, deal, policy)
-    :introducer => judge_introductions(history, deal, policy)
-  }
-
-  var contest = Contest { role, rejected }
-  strongest = contest.keep_strongest(surviving)
-  for equals in strongest.chunks_by(evidence => evidence.days_gone) {
+  var contest = Contest { role }
+  strongest = contest.best_claims(history, deal, policy)
+  groups = equal_claims(strongest)
+  for at, equals in groups {
     invariant contest.role == role and is_consistent(contest)
+    invariant every seat in contest.departed {
+      seat.days_gone > 0 and case.are_the_unbeaten(seat.contenders, seat.days_gone)
+    }
 
-    contenders = contest.break_tie(equals, person => recent_meeting(history, deal, person, policy))
-    seat = Seat { role, days_gone: equals[0].days_gone, contenders }
+    invariant if contest.current is some(held) {
+      held.role == role and case.are_the_unbeaten(held.contenders, 0)
+    }
+
+    invariant every done in groups[..at] { contest.has_seat(done[0].days_gone) }
+
+    seat = contest.seat_for(equals, history, deal, policy)
     if seat.days_gone == 0 { contest.current = seat } else { contest.departed.push(seat) }
   }
 
@@ -68,12 +101,107 @@ pub fn hold_contest(history: History, deal: Deal, role: Role, policy: Policy) ->
   contest
 }
 
+// Returns each person's best claim, with the most recent owners' first.
+fn Contest.best_claims(edit self, history: History, deal: Deal, policy: Policy) -> List<Evidence> {
+  proved require history.has_customer(deal.customer)
+  spec case = Case {
+    role: old @role,
+    deal,
+    lineage: history.lineage(deal.customer),
+    history,
+    policy,
+  }
+
+  claim self == Contest { ..old self, rejected: @rejected }
+  claim latest_first(result) and result.all_distinct(each => each.basis.person())
+  claim every each in result { case.has_best_claim(each.basis.person(), each.days_gone) }
+  claim every person: Text {
+    every days_gone: Size {
+      if case.has_best_claim(person, days_gone) {
+        any each in result {
+          each.basis.person() == person and each.days_gone == days_gone
+        }
+      }
+    }
+  }
+
+  Verdicts { surviving, rejected } = judge(history, deal, @role, policy)
+  @rejected = rejected
+  @keep_strongest(surviving)
+}
+
+fn judge(history: History, deal: Deal, role: Role, policy: Policy) -> Verdicts {
+  proved require history.has_customer(deal.customer)
+  spec case = Case { role, deal, lineage: history.lineage(deal.customer), history, policy }
+  claim every each in result.surviving {
+    if is_earliest(each, result.surviving) { case.has_claim(each.basis.person(), each.days_gone) }
+  }
+
+  claim every person: Text {
+    every days_gone: Size {
+      if case.has_claim(person, days_gone) {
+        any each in result.surviving {
+          is_earliest(each, result.surviving)
+            and each.basis.person() == person
+            and each.days_gone <= days_gone
+        }
+      }
+    }
+  }
+
+  match role {
+    :territory_owner => judge_territory(history, deal, policy)
+    :account_manager => judge_accounts(history, deal, policy)
+    :introducer => judge_introductions(history, deal, policy)
+  }
+}
+
+// Says that no introduction among the survivors came before this claim.
+spec fn is_earliest(evidence: Evidence, surviving: [Evidence]) -> Bool {
+  every other in surviving {
+    if other.basis is :introduction(theirs) {
+      evidence.basis is :introduction(own)
+        and own.registered.day_number() <= theirs.registered.day_number()
+    }
+  }
+}
+
+spec fn latest_first(claims: [Evidence]) -> Bool {
+  every later in 0..claims.size {
+    every earlier in 0..later { claims[earlier].days_gone <= claims[later].days_gone }
+  }
+}
+
 // Keeps each person's best claim, and only the earliest introductions. The most recent owners come
 // first.
 fn Contest.keep_strongest(edit self, surviving: [Evidence]) -> List<Evidence> {
+  claim self == Contest { ..old self, rejected: @rejected }
+  claim latest_first(result) and result.all_distinct(each => each.basis.person())
+  claim every each in result { surviving.has(each) and is_earliest(each, surviving) }
+  claim every each in surviving {
+    if is_earliest(each, surviving) { has_as_good(result, each) }
+  }
+
   earliest = surviving.filter_map(evidence => evidence.basis.registered()).min()
+  prove every each in surviving {
+    (each.basis.registered() == earliest) == is_earliest(each, surviving)
+  }
+
   var kept = List<Evidence>(), people = Set<Name>()
-  for evidence in surviving.sorted_by(each => each.days_gone) {
+  sorted = surviving.sorted_by(each => each.days_gone)
+  for at, evidence in sorted {
+    invariant self == Contest { ..old self, rejected: @rejected }
+    invariant latest_first(kept) and kept.all_distinct(each => each.basis.person())
+    invariant every each in kept {
+      sorted[..at].has(each) and each.basis.registered() == earliest
+    }
+
+    invariant every each in kept { people.has(each.basis.person()) }
+    invariant every person in people { kept.any(each => each.basis.person() == person) }
+    invariant every done in sorted[..at] {
+      if done.basis.registered() == earliest { has_as_good(kept, done) }
+    }
+
     if evidence.basis.registered() != earliest {
       @reject(evidence, :earlier_introduction)
     } else if not people.add(evidence.basis.person()) {
@@ -86,21 +214,130 @@ fn Contest.keep_strongest(edit self, surviving: [Evidence]) -> List<Evidence> {
   kept
 }
 
+spec fn has_as_good(kept: [Evidence], evidence: Evidence) -> Bool {
+  any each in kept {
+    each.basis.person() == evidence.basis.person() and each.days_gone <= evidence.days_gone
+  }
+}
+
+// Says that a group has all the claims with one number of days, and no others.
+spec fn is_one_group(group: [Evidence], claims: [Evidence]) -> Bool {
+  not group.is_empty()
+    and group.all_distinct(each => each.basis.person())
+    and group.all(each => claims.has(each) and each.days_gone == group[0].days_gone)
+    and claims.all(each => each.days_gone != group[0].days_gone or group.has(each))
+}
+
+fn equal_claims(claims: [Evidence]) -> List<[Evidence]> {
+  proved require latest_first(claims) and claims.all_distinct(each => each.basis.person())
+  claim every group in result { is_one_group(group, claims) }
+  claim every each in claims { result.any(group => group.has(each)) }
+
+  proof runs_are_groups(claims)
+  claims.chunks_by(evidence => evidence.days_gone)
+}
+
+proof fn runs_are_groups(claims: [Evidence]) {
+  decreases claims.size
+  require latest_first(claims) and claims.all_distinct(each => each.basis.person())
+
+  spec runs = claims.chunks_by(evidence => evidence.days_gone)
+  claim every run in runs { is_one_group(run, claims) }
+
+  if runs.first() is some(first) {
+    rest = claims[first.size..]
+    prove first == claims[..first.size]
+    prove runs == [first] + rest.chunks_by(evidence => evidence.days_gone)
+    prove every each in first { each.days_gone == claims[0].days_gone }
+    prove rest.is_empty() or rest[0].days_gone != claims[0].days_gone
+    prove every each in rest { each.days_gone > claims[0].days_gone }
+    prove is_one_group(first, claims)
+    runs_are_groups(rest)
+    prove every run in rest.chunks_by(evidence => evidence.days_gone) { is_one_group(run, claims) }
+  }
+}
+
+fn Contest.seat_for(
+  edit self,
+  equals: [Evidence],
+  history: History,
+  deal: Deal,
+  policy: Policy,
+) -> Seat {
+  spec case = Case {
+    role: old @role,
+    deal,
+    lineage: history.lineage(deal.customer),
+    history,
+    policy,
+  }
+
+  require not equals.is_empty()
+  proved require history.has_customer(deal.customer)
+  proved require equals.all_distinct(each => each.basis.person())
+  proved require every each in equals { each.days_gone == equals[0].days_gone }
+  proved require every person: Text {
+    equals.any(each => each.basis.person() == person)
+      == case.has_best_claim(person, equals[0].days_gone)
+  }
+
+  claim self == Contest { ..old self, rejected: @rejected }
+  claim result.role == @role and result.days_gone == equals[0].days_gone and left_together(result)
+  claim case.are_the_unbeaten(result.contenders, result.days_gone)
+
+  Seat {
+    role: @role,
+    days_gone: equals[0].days_gone,
+    contenders: @break_tie(equals, history, deal, policy),
+  }
+}
+
 // Having met the customer recently beats not having done so. More meetings don't beat fewer, since
 // those who both worked on a deal have a real conflict, and meetings are easy to log.
 fn Contest.break_tie(
   edit self,
   take equals: List<Evidence>,
-  find_meeting: fn(Name) -> Meeting?,
+  history: History,
+  deal: Deal,
+  policy: Policy,
 ) -> List<Evidence> {
+  spec case = Case {
+    role: old @role,
+    deal,
+    lineage: history.lineage(deal.customer),
+    history,
+    policy,
+  }
+
+  proved require history.has_customer(deal.customer)
+  proved require equals.all_distinct(each => each.basis.person())
+  claim self == Contest { ..old self, rejected: @rejected }
+  claim result.all_distinct(each => each.basis.person())
   claim every winner in result {
-    any rival in old equals { rival.days_gone == winner.days_gone }
+    any rival in old equals {
+      rival.days_gone == winner.days_gone and rival.basis == winner.basis
+    }
+  }
+
+  claim every rival in old equals {
+    result.any(winner => winner.basis.person() == rival.basis.person())
+      == (case.met_recently(rival.basis.person())
+        or not (old equals).any(each => case.met_recently(each.basis.person())))
   }
 
   if equals.size == 1 { return equals }
 
-  for edit evidence in equals {
-    evidence.recent_meeting = find_meeting(evidence.basis.person())
+  for at, edit evidence in equals {
+    invariant equals.size == (old equals).size
+    invariant every place, each in equals {
+      each.basis == (old equals)[place].basis and each.days_gone == (old equals)[place].days_gone
+    }
+
+    invariant every done in equals[..at] {
+      (done.recent_meeting is not none) == case.met_recently(done.basis.person())
+    }
+
+    evidence.recent_meeting = recent_meeting(history, deal, evidence.basis.person(), policy)
   }
 
   if equals.all(evidence => evidence.recent_meeting is none) { return equals }
@@ -117,6 +354,10 @@ fn Contest.reject(edit self, evidence: Evidence, reason: Reason) {
 }
 
 fn recent_meeting(history: History, deal: Deal, person: Name, policy: Policy) -> Meeting? {
+  spec lineage = history.lineage(deal.customer)
+  claim (result is not none)
+    == has_recent_meeting(person, deal.closed.day_number(), lineage, history, policy)
+
   meetings = history.companies(deal).filter_map(company => {
     meeting = try history.last_meeting(person, company.name, until: deal.closed)
     is_recent = days_between(meeting.date, deal.closed) <= policy.recent_days

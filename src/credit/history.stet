@@ -22,6 +22,24 @@ pub type History {
     if @parent_companies.parent(name) is some(parent) { @customers.has(parent) }
   }
   claim every _, meetings in @meetings_by_customer { are_in_order(meetings) }
+  claim are_regrouped(@meetings_by_attendees, @meetings_by_customer)
+
+spec fn are_regrouped(
+  by_attendees: Map<(Name, Name), List<Meeting>>,
+  by_customer: Map<Name, List<Meeting>>,
+) -> Bool {
+  opaque
+  (every attendees, group in by_attendees {
+    are_in_order(group) and every each in group {
+      each.person == attendees.0 and by_customer.get(attendees.1) is some(all) and all.has(each)
+    }
+  })
+    and every customer, all in by_customer {
+      every each in all {
+        by_attendees.get((each.person, customer)) is some(group) and group.has(each)
+      }
+    }
+}
 
 spec fn are_in_order(meetings: [Meeting]) -> Bool {
   every later in 0..meetings.size {
@@ -68,7 +86,7 @@ internal fn History.new(
     tenures_by_account: by_scope(accounts),
     introductions_by_customer: index_introductions(introductions),
     meetings_by_customer: index_meetings(meetings),
-    meetings_by_attendees: meetings.group_by(meeting => (meeting.person, meeting.customer)),
+    meetings_by_attendees: index_by_attendees(meetings),
   }
 }
 
@@ -95,6 +113,22 @@ fn index_meetings(meetings: [Meeting]) -> Map<Name, List<Meeting>> {
   claim every each in meetings { result.get(each.customer) is some(group) and group.has(each) }
 
   meetings.group_by(meeting => meeting.customer)
+}
+
+fn index_by_attendees(meetings: [Meeting]) -> Map<(Name, Name), List<Meeting>> {
+  proved require are_in_order(meetings)
+  claim every _, group in result { are_in_order(group) }
+  claim every attendees, group in result {
+    every each in group {
+      meetings.has(each) and (each.person, each.customer) == attendees
+    }
+  }
+
+  claim every each in meetings {
+    result.get((each.person, each.customer)) is some(group) and group.has(each)
+  }
+
+  meetings.group_by(meeting => (meeting.person, meeting.customer))
 }
 
 fn by_scope(tenures: [Tenure]) -> Map<Name, List<Tenure>> {
@@ -194,6 +228,16 @@ pub fn History.next_meeting(self, customer: Str, after: Date) -> Meeting? {
 
 // Returns the last meeting that a person had with a customer, on or before a day.
 pub fn History.last_meeting(self, person: Name, customer: Name, until: Date) -> Meeting? {
+  claim if result is some(last) {
+    @meetings(customer).has(last) and last.person == person and last.date <= until
+  }
+
+  claim every other in @meetings(customer) {
+    if other.person == person and other.date <= until {
+      result is some(last) and last.date >= other.date
+    }
+  }
+
   meetings = try @meetings_by_attendees.get((person, customer))
   meetings[..meetings.partition_point(meeting => meeting.date <= until)].last()
 }

@@ -31,29 +31,29 @@ pub spec fn stands(
 // Says that an introduction in the history still covers a deal.
 pub spec fn covers_deal(
   introduction: Introduction,
-  companies: [Company],
+  lineage: [Company],
   history: History,
   closed: Date,
   policy: Policy,
 ) -> Bool {
-  any level, company in companies {
+  any level, company in lineage {
     history.introductions(company.name).has(introduction)
-      and stands(introduction, companies[..=level], history, closed, policy)
+      and stands(introduction, lineage[..=level], history, closed, policy)
   }
 }
 
 pub fn judge_introductions(history: History, deal: Deal, policy: Policy) -> Verdicts {
-  spec family = history.companies(deal)
+  spec lineage = history.lineage(deal.customer)
 
   // The claims that survive are just the introductions that still cover the deal.
   claim every evidence in result.surviving {
     evidence.days_gone == 0
       and evidence.basis is :introduction(introduction)
-      and covers_deal(introduction, family, history, deal.closed, policy)
+      and covers_deal(introduction, lineage, history, deal.closed, policy)
   }
 
   claim every introduction: Introduction {
-    if covers_deal(introduction, family, history, deal.closed, policy) {
+    if covers_deal(introduction, lineage, history, deal.closed, policy) {
       any evidence in result.surviving { evidence.basis == :introduction(introduction) }
     }
   }
@@ -64,7 +64,7 @@ pub fn judge_introductions(history: History, deal: Deal, policy: Policy) -> Verd
     invariant every evidence in verdicts.surviving {
       evidence.days_gone == 0
         and evidence.basis is :introduction(introduction)
-        and covers_deal(introduction, family, history, deal.closed, policy)
+        and covers_deal(introduction, lineage, history, deal.closed, policy)
     }
 
     invariant every done in 0..level {
@@ -81,7 +81,7 @@ pub fn judge_introductions(history: History, deal: Deal, policy: Policy) -> Verd
       invariant every evidence in verdicts.surviving {
         evidence.days_gone == 0
           and evidence.basis is :introduction(passed)
-          and covers_deal(passed, family, history, deal.closed, policy)
+          and covers_deal(passed, lineage, history, deal.closed, policy)
       }
 
       invariant every evidence in before { verdicts.surviving.has(evidence) }

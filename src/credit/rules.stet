@@ -1,0 +1,91 @@
+// Defines, for the claims, who wins or ties for a role on a deal. It calls none of the code that
+// decides that.
+
+import ./claims { Evidence }
+import ./history { Company, History }
+import ./holders { had_role, still_counts, was_above }
+import ./introductions { covers_deal }
+import ./policy { Policy, Role }
+import ./records { Deal, Introduction }
+
+// One role on one deal. `lineage` is the buyer, and then each company that's ever above it.
+pub spec data Case {
+  role: Role,
+  deal: Deal,
+  lineage: List<Company>,
+  history: History,
+  policy: Policy,
+}
+
+pub spec fn Case.close(self) -> Int { @deal.closed.day_number() }
+
+// An owner's claim is for a day on which they had the buyer, `days_gone` before the close.
+pub spec fn Case.has_claim(self, person: Str, days_gone: Int) -> Bool {
+  opaque
+  if @role == :introducer {
+    return days_gone == 0 and any introduction: Introduction {
+      introduction.person == person and @is_first(introduction)
+    }
+  }
+
+  day = @close() - days_gone
+  still_counts(day, @close(), @policy) and had_role(@role, person, day, @lineage, @history)
+}
+
+pub spec fn Case.is_covered_by(self, introduction: Introduction) -> Bool {
+  covers_deal(introduction, @lineage, @history, @deal.closed, @policy)
+}
+
+pub spec fn Case.is_first(self, introduction: Introduction) -> Bool {
+  @is_covered_by(introduction) and every other: Introduction {
+    if @is_covered_by(other) {
+      introduction.registered.day_number() <= other.registered.day_number()
+    }
+  }
+}
+
+// Only a person's most recent claim counts. Two such claims are equal if they have the same days.
+pub spec fn Case.has_best_claim(self, person: Str, days_gone: Int) -> Bool {
+  opaque
+  @has_claim(person, days_gone) and every fewer in 0..days_gone { not @has_claim(person, fewer) }
+}
+
+pub spec fn Case.met_recently(self, person: Str) -> Bool {
+  has_recent_meeting(person, @close(), @lineage, @history, @policy)
+}
+
+pub spec fn has_recent_meeting(
+  person: Str,
+  close: Int,
+  lineage: [Company],
+  history: History,
+  policy: Policy,
+) -> Bool {
+  opaque
+  any company in lineage {
+    any met in history.meetings(company.name) {
+      day = met.date.day_number()
+      met.person == person and 0 <= close - day <= policy.recent_days and was_above(company, day)
+    }
+  }
+}
+
+// Says that a person has a claim which no equal one beats. If two people do, they tie.
+pub spec fn Case.is_unbeaten(self, person: Str, days_gone: Int) -> Bool {
+  opaque
+  @has_best_claim(person, days_gone)
+    and (@met_recently(person) or every rival: Text {
+      not (@has_best_claim(rival, days_gone) and @met_recently(rival))
+    })
+}
+
+// Says that the contenders for a share are just the unbeaten, with each listed once.
+pub spec fn Case.are_the_unbeaten(self, contenders: [Evidence], days_gone: Int) -> Bool {
+  opaque
+  not contenders.is_empty()
+    and contenders.all_distinct(each => each.basis.person())
+    and contenders.all(each => each.days_gone == days_gone)
+    and every person: Text {
+      contenders.any(each => each.basis.person() == person) == @is_unbeaten(person, days_gone)
+    }
+}
