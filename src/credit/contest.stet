@@ -1,11 +1,13 @@
 // Weighs the surviving claims to one role against each other.
 
-import time { days_between }
+import time { DayNumber, days_between }
 import ./history { History }
 import ./claims { Evidence, Reason, Rejection, Verdicts }
-import ./departures { Departure, earliest_first }
+import ./departures { Departure, earliest_first, shows_absence }
+import ./fading { is_fading }
+import ./holders { had_role, has_left }
 import ./introductions { judge_introductions }
-import ./ownership { departures_from, judge_accounts, judge_territory }
+import ./ownership { are_the_departures, departures_from, judge_accounts, judge_territory }
 import ./policy { Policy, Role }
 import ./records { Deal, Meeting, Name }
 import ./rules { Case, has_recent_meeting }
@@ -26,7 +28,11 @@ pub data Contest {
 }
 
 pub spec fn is_consistent(contest: Contest) -> Bool {
-  (if contest.current is some(held) { held.days_gone == 0 and left_together(held) } else { true })
+  (if contest.current is some(held) {
+    held.role == contest.role and held.days_gone == 0 and left_together(held)
+  } else {
+    true
+  })
     and contest.departed.all(seat => seat.role == contest.role and left_together(seat))
     and earliest_first(contest.departures)
 }
@@ -35,7 +41,23 @@ pub fn Contest.seats(self) -> List<Seat> {
   if @current is some(seat) { @departed + [seat] } else { @departed }
 }
 
+// Says that the seats and the departures agree on the last days of those who are still fading.
+pub spec fn agrees_on_last_days(contest: Contest, close: DayNumber, policy: Policy) -> Bool {
+  (every departure in contest.departures {
+    if is_fading(departure, close, policy) { contest.has_seat(close - departure.last_day) }
+  })
+    and every seat in contest.departed {
+      any departure in contest.departures {
+        is_fading(departure, close, policy) and seat.days_gone == close - departure.last_day
+      }
+    }
+}
+
 pub fn Contest.departed_seat(self, days_gone: Size) -> Seat {
+  proved require days_gone > 0 and @has_seat(days_gone)
+  claim never panics
+  claim @departed.has(result) and result.days_gone == days_gone
+
   @departed.first_where(seat => seat.days_gone == days_gone)
     else panic("every leaver who is still fading has a claim that survived")
 }
@@ -73,6 +95,7 @@ pub fn hold_contest(history: History, deal: Deal, role: Role, policy: Policy) ->
   claim result.departed.is_empty()
     or result.departures == departures_from(history, deal.customer, role)
   claim seats_the_unbeaten(result, case)
+  claim agrees_on_last_days(result, deal.closed.day_number(), policy)
 
   var contest = Contest { role }
   strongest = contest.best_claims(history, deal, policy)
@@ -96,9 +119,71 @@ pub fn hold_contest(history: History, deal: Deal, role: Role, policy: Policy) ->
   contest.departed.reverse()
   if not contest.departed.is_empty() {
     contest.departures = departures_from(history, deal.customer, role)
+    proof last_days_agree(contest, case)
   }
 
   contest
+}
+
+// The seats and the departures are worked out apart, but each is proved against `had_role`.
+proof fn last_days_agree(contest: Contest, case: Case) {
+  require seats_the_unbeaten(contest, case)
+  require are_the_departures(contest.departures, case.role, case.lineage, case.history)
+
+  spec close = case.deal.closed.day_number()
+  claim agrees_on_last_days(contest, close, case.policy)
+
+  prove every seat in contest.departed { case.are_the_unbeaten(seat.contenders, seat.days_gone) }
+  prove every seat in contest.departed {
+    seat.contenders.first() is some(first)
+      and case.is_unbeaten(first.basis.person(), seat.days_gone)
+  }
+
+  prove every seat in contest.departed {
+    any person: Text { case.has_best_claim(person, seat.days_gone) }
+  }
+
+  prove every days_gone: Size {
+    if days_gone > 0 {
+      contest.has_seat(days_gone) == any person: Text { case.has_best_claim(person, days_gone) }
+    }
+  }
+
+  prove every person: Text {
+    every days_gone: Size {
+      if days_gone > 0 {
+        case.has_best_claim(person, days_gone)
+          == (days_gone < case.policy.fade_days
+            and has_left(case.role, person, close - days_gone, close, case.lineage, case.history))
+      }
+    }
+  } by {
+    a_fading_claim_is_a_leavers(case, person, days_gone)
+  }
+
+  prove every days_gone: Size {
+    if days_gone > 0 {
+      contest.has_seat(days_gone)
+        == (days_gone < case.policy.fade_days
+          and shows_absence(contest.departures, close - days_gone, close))
+    }
+  }
+}
+
+proof fn a_fading_claim_is_a_leavers(case: Case, person: Text, days_gone: Size) {
+  require days_gone > 0
+
+  spec close = case.close()
+  claim case.has_best_claim(person, days_gone)
+    == (days_gone < case.policy.fade_days
+      and has_left(case.role, person, close - days_gone, close, case.lineage, case.history))
+
+  if days_gone < case.policy.fade_days and case.role != :introducer {
+    prove every day in close - days_gone..=close {
+      case.has_claim(person, close - day)
+        == had_role(case.role, person, day, case.lineage, case.history)
+    }
+  }
 }
 
 // Returns each person's best claim, with the most recent owners' first.

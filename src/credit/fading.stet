@@ -22,6 +22,14 @@ pub fn stakes_on(
       and stake.part.units == part_on(stake.departure.last_day, role_share, departures, policy)
   }
 
+  // Nobody who is still fading is left out, and what the stakes leave is the owner's part.
+  claim every stake in result { departures.has(stake.departure) }
+  claim every departure in departures {
+    if is_fading(departure, day, policy) { result.any(stake => stake.departure == departure) }
+  }
+
+  claim kept_by_stakes(result, day, policy)
+    == role_share.units - part_on(day, role_share, departures, policy)
   claim kept_by_stakes(result, day, policy) <= role_share.units
 
   // Each leaver's part is fixed in turn, from the stakes that were fading on their last day.
@@ -36,6 +44,11 @@ pub fn stakes_on(
       at > 0 and stake.departure.last_day <= departures[at - 1].last_day
     }
 
+    invariant every stake in stakes { departures.has(stake.departure) }
+    invariant every done in departures[..at] {
+      if is_fading(done, day, policy) { stakes.any(stake => stake.departure == done) }
+    }
+
     invariant at == 0 or departures[at - 1].last_day < day
     invariant kept_by_stakes(stakes, day, policy) <= role_share.units
     invariant every later: DayNumber {
@@ -46,13 +59,16 @@ pub fn stakes_on(
     }
 
     last_day = departure.last_day
-    if last_day >= day { break }
+    if last_day >= day {
+      proof later_departures_change_nothing(day, at, role_share, departures, policy)
+      break
+    }
 
     drop_lapsed(edit stakes, last_day, policy)
     part = role_share - stakes.sum(stake => stake.share_on(last_day, policy))
     prove part.units == role_share.units - kept_by_stakes(stakes, last_day, policy)
     prove part.units == part_on(last_day, role_share, departures[..at], policy)
-    proof later_departures_change_nothing(at, role_share, departures, policy)
+    proof later_departures_change_nothing(last_day, at, role_share, departures, policy)
     proof the_shares_fit(last_day, role_share, departures[..at], policy)
     proof the_shares_fit(day, role_share, departures[..at + 1], policy)
     stakes.push(Stake { departure, part })
@@ -68,6 +84,10 @@ fn drop_lapsed(edit stakes: List<Stake>, day: DayNumber, policy: Policy) {
     (old stakes).has(stake) and is_fading(stake.departure, day, policy)
   }
 
+  claim every stake in old stakes {
+    if is_fading(stake.departure, day, policy) { stakes.has(stake) }
+  }
+
   claim every later: DayNumber {
     if later >= day {
       kept_by_stakes(stakes, later, policy) == kept_by_stakes(old stakes, later, policy)
@@ -77,7 +97,7 @@ fn drop_lapsed(edit stakes: List<Stake>, day: DayNumber, policy: Policy) {
   stakes.retain(stake => is_fading(stake.departure, day, policy))
 }
 
-fn is_fading(departure: Departure, day: DayNumber, policy: Policy) -> Bool {
+pub fn is_fading(departure: Departure, day: DayNumber, policy: Policy) -> Bool {
   departure.last_day < day <= departure.away_until and day - departure.last_day < policy.fade_days
 }
 
@@ -147,17 +167,19 @@ pub proof fn fading_only_shrinks(cents: Int, earlier: Int, later: Int, policy: P
 }
 
 proof fn later_departures_change_nothing(
+  day: Int,
   at: Int,
   role_share: Money,
   departures: [Departure],
   policy: Policy,
 ) {
   require 0 <= at < departures.size and earliest_first(departures)
-  claim part_on(departures[at].last_day, role_share, departures, policy)
-    == part_on(departures[at].last_day, role_share, departures[..at], policy)
+  require day <= departures[at].last_day
+  claim part_on(day, role_share, departures, policy)
+    == part_on(day, role_share, departures[..at], policy)
 
   if at < departures.size - 1 {
-    later_departures_change_nothing(at, role_share, departures[..departures.size - 1], policy)
+    later_departures_change_nothing(day, at, role_share, departures[..departures.size - 1], policy)
   }
 }
 

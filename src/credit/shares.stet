@@ -1,8 +1,8 @@
 // Fits the surviving claims into one deal's value.
 
-import time { Date }
-import ./contest { Contest, Seat, is_consistent, left_together }
-import ./fading { due_to_leavers, kept_by_stakes, stakes_on }
+import time { Date, DayNumber }
+import ./contest { Contest, Seat, agrees_on_last_days, is_consistent, left_together }
+import ./fading { due_to_leavers, kept_by_stakes, part_on, stakes_on }
 import ./policy { Policy }
 import ./records { DealValue, Money }
 
@@ -19,8 +19,9 @@ pub spec fn none_negative(portions: [Portion]) -> Bool {
   every portion in portions { portion.amount >= 0 }
 }
 
-// If the seat is a departed owner's, the portion is exactly their fading share.
-spec fn fades_by_the_rule(
+// A departed owner's portion is exactly their fading share, and a current claimant's is at least
+// what the fading shares leave of their role's.
+spec fn follows_the_rule(
   portion: Portion,
   value: DealValue,
   closed: Date,
@@ -29,7 +30,13 @@ spec fn fades_by_the_rule(
 ) -> Bool {
   seat = portion.seat
   if not left_together(seat) { return false }
-  if seat.days_gone == 0 { return true }
+  if seat.days_gone == 0 {
+    return any at, contest in contests {
+      share = role_share_at(at, value, contests, policy)
+      contest.role == seat.role
+        and portion.amount.units >= part_on(closed.day_number(), share, contest.departures, policy)
+    }
+  }
 
   any at, contest in contests {
     share = role_share_at(at, value, contests, policy)
@@ -38,13 +45,37 @@ spec fn fades_by_the_rule(
   }
 }
 
+pub spec fn is_paid(seat: Seat, portions: [Portion]) -> Bool {
+  any portion in portions {
+    portion.seat.role == seat.role and portion.seat.days_gone == seat.days_gone
+  }
+}
+
+pub spec fn is_seated(seat: Seat, contests: [Contest]) -> Bool {
+  any contest in contests { contest.current == seat or contest.departed.has(seat) }
+}
+
 pub fn divide(value: DealValue, closed: Date, contests: [Contest], policy: Policy) -> Division {
-  proved require every contest in contests { is_consistent(contest) }
+  proved require every contest in contests {
+    is_consistent(contest) and agrees_on_last_days(contest, closed.day_number(), policy)
+  }
+
   claim cents_in(result.portions) + result.unclaimed.units == value.units
   claim result.unclaimed >= 0 and none_negative(result.portions)
   claim every portion in result.portions {
-    fades_by_the_rule(portion, value, closed, contests, policy)
+    follows_the_rule(portion, value, closed, contests, policy)
   }
+
+  // Every seat has a portion, and every portion is a seat's.
+  claim every contest in contests {
+    every seat in contest.departed { is_paid(seat, result.portions) }
+  }
+
+  claim every contest in contests {
+    if contest.current is some(seat) { is_paid(seat, result.portions) }
+  }
+
+  claim every portion in result.portions { is_seated(portion.seat, contests) }
 
   role_shares = split_among_roles(value, contests, policy) else {
     seats = contests.flat_map(contest => contest.seats())
@@ -62,24 +93,27 @@ pub fn divide(value: DealValue, closed: Date, contests: [Contest], policy: Polic
     }
 
     invariant vacant >= 0 and none_negative(current) and none_negative(departed)
-
-    var left = role_shares[at]
-    stakes = stakes_on(close, role_shares[at], contest.departures, policy)
-    for done, stake in stakes {
-      invariant every portion in departed {
-        fades_by_the_rule(portion, value, closed, contests, policy)
-      }
-
-      invariant left.units == role_shares[at].units - kept_by_stakes(stakes[..done], close, policy)
-      invariant cents_in(current) + cents_in(departed) + vacant.units + left.units
-        == role_shares[..at + 1].sum(share => share.units)
-
-      seat = contest.departed_seat(close - stake.departure.last_day)
-      amount = stake.share_on(close, policy)
-      departed.push(Portion { seat, amount })
-      left -= amount
+    invariant every portion in departed {
+      follows_the_rule(portion, value, closed, contests, policy)
     }
 
+    invariant every portion in current {
+      follows_the_rule(portion, value, closed, contests, policy)
+    }
+
+    invariant every portion in departed { is_seated(portion.seat, contests) }
+    invariant every portion in current { is_seated(portion.seat, contests) }
+    invariant every done in contests[..at] {
+      every seat in done.departed { is_paid(seat, departed) }
+    }
+
+    invariant every done in contests[..at] {
+      if done.current is some(seat) { is_paid(seat, current) }
+    }
+
+    fading = fading_portions(contest, role_shares[at], close, policy)
+    left = role_shares[at] - fading.sum(portion => portion.amount)
+    departed += fading
     if contest.current is some(seat) {
       current.push(Portion { seat, amount: left })
     } else {
@@ -90,6 +124,49 @@ pub fn divide(value: DealValue, closed: Date, contests: [Contest], policy: Polic
   // What a missing successor would have had can't go back to the departed, or they'd never fade.
   unclaimed = share_out(vacant, edit current, policy)
   Division { portions: current + departed, unclaimed }
+}
+
+fn fading_portions(
+  contest: Contest,
+  role_share: Money,
+  close: DayNumber,
+  policy: Policy,
+) -> List<Portion> {
+  proved require role_share >= 0
+    and is_consistent(contest)
+    and agrees_on_last_days(contest, close, policy)
+  claim none_negative(result) and cents_in(result) <= role_share.units
+  claim cents_in(result)
+    == role_share.units - part_on(close, role_share, contest.departures, policy)
+  claim every seat in contest.departed { is_paid(seat, result) }
+  claim every portion in result {
+    contest.departed.has(portion.seat)
+      and portion.seat.days_gone > 0
+      and portion.amount.units
+        == due_to_leavers(close, portion.seat.days_gone, role_share, contest.departures, policy)
+  }
+
+  var portions = List<Portion>()
+  stakes = stakes_on(close, role_share, contest.departures, policy)
+  for at, stake in stakes {
+    invariant none_negative(portions)
+      and cents_in(portions) == kept_by_stakes(stakes[..at], close, policy)
+    invariant every done in stakes[..at] {
+      portions.any(portion => portion.seat.days_gone == close - done.departure.last_day)
+    }
+
+    invariant every portion in portions {
+      contest.departed.has(portion.seat)
+        and portion.seat.days_gone > 0
+        and portion.amount.units
+          == due_to_leavers(close, portion.seat.days_gone, role_share, contest.departures, policy)
+    }
+
+    seat = contest.departed_seat(close - stake.departure.last_day)
+    portions.push(Portion { seat, amount: stake.share_on(close, policy) })
+  }
+
+  portions
 }
 
 // Returns a share for each contest, or none if no role that the plan pays has a claim.
@@ -114,7 +191,9 @@ fn share_out(amount: Money, edit portions: List<Portion>, policy: Policy) -> Mon
   claim cents_in(portions) + result.units == cents_in(old portions) + amount.units
   claim result >= 0 and none_negative(portions)
   claim portions.size == (old portions).size
-  claim every at, portion in portions { portion.seat == (old portions)[at].seat }
+  claim every at, portion in portions {
+    portion.seat == (old portions)[at].seat and portion.amount >= (old portions)[at].amount
+  }
 
   weights = portions.map(portion => Int(policy.weight(portion.seat.role)))
   extras = amount.split_by_weights(weights) else return amount
