@@ -96,6 +96,7 @@ pub fn hold_contest(history: History, deal: Deal, role: Role, policy: Policy) ->
     or result.departures == departures_from(history, deal.customer, role)
   claim seats_the_unbeaten(result, case)
   claim agrees_on_last_days(result, deal.closed.day_number(), policy)
+  claim not result.departed.is_empty() or result.departures.is_empty()
 
   var contest = Contest { role }
   strongest = contest.best_claims(history, deal, policy)

@@ -217,3 +217,19 @@ proof fn the_successors_part_only_grows(
     fading_only_shrinks(theirs, day - latest.last_day, later - latest.last_day, policy)
   }
 }
+
+pub proof fn leavers_only_take_away(
+  day: Int,
+  role_share: Money,
+  departures: [Departure],
+  policy: Policy,
+) {
+  require role_share >= 0 and earliest_first(departures)
+  claim part_on(day, role_share, departures, policy) <= role_share.units
+
+  if departures.last() is some(latest) {
+    earlier = departures[..departures.size - 1]
+    leavers_only_take_away(day, role_share, earlier, policy)
+    the_shares_fit(latest.last_day, role_share, earlier, policy)
+  }
+}

@@ -3,14 +3,17 @@
 import json { Json }
 import ./book { Book }
 import ./claims { Evidence, Rejection }
-import ./contest { Contest, hold_contest }
-import ./fading { due_to_leavers, fading_only_shrinks, part_on, the_shares_fit }
+import ./contest { Contest, agrees_on_last_days, hold_contest, is_consistent, seats_the_unbeaten }
+import ./fading {
+  due_to_leavers, fading_only_shrinks, leavers_only_take_away, part_on, the_shares_fit,
+}
 import ./hierarchy { Hierarchy }
 import ./history { History }
 import ./ownership { departures_from }
 import ./policy { Policy, Role }
 import ./records { Deal, DealValue, Money, Name, Percent, Specialist, hundred_percent }
-import ./shares { Portion, cents_in, divide, role_share_at }
+import ./rules { Case }
+import ./shares { Division, Portion, cents_in, divide, none_negative, role_share_at }
 
 // Primary credit that a person has won.
 pub data Award { person: Name, role: Role, amount: Money, evidence: Evidence }
@@ -68,22 +71,53 @@ fn role_share(history: History, deal: Deal, role: Role, policy: Policy) -> Money
   role_share_at(Int(role), deal.value, hold_contests(history, deal, policy), policy)
 }
 
-// If the evidence is a departed owner's, the amount is exactly their fading share.
+// A departed owner's amount is exactly their fading share, and a current claimant's is at least
+// what the fading shares leave of their role's.
 spec fn is_due(
   amount: Money,
   role: Role,
-  evidence: Evidence,
+  days_gone: Int,
   history: History,
   deal: Deal,
   policy: Policy,
 ) -> Bool {
-  evidence.days_gone == 0
-    or amount.units == due_to_leavers(
-      deal.closed.day_number(),
-      evidence.days_gone,
-      role_share(history, deal, role, policy),
-      departures_from(history, deal.customer, role),
-      policy,
+  close = deal.closed.day_number()
+  share = role_share(history, deal, role, policy)
+  departures = departures_from(history, deal.customer, role)
+  if days_gone == 0 {
+    amount.units >= part_on(close, share, departures, policy)
+  } else {
+    amount.units == due_to_leavers(close, days_gone, share, departures, policy)
+  }
+}
+
+// Says that a role's awards went to those who alone were unbeaten, that each of its disputes is
+// between all who tie, and that everyone who is unbeaten is in one or the other.
+pub spec fn settles(case: Case, awards: [Award], disputes: [Dispute]) -> Bool {
+  opaque
+  (every award in awards {
+    if award.role == case.role {
+      award.person == award.evidence.basis.person()
+        and case.are_the_unbeaten([award.evidence], award.evidence.days_gone)
+    }
+  })
+    and (every dispute in disputes {
+      if dispute.role == case.role {
+        dispute.claimants.size > 1
+          and case.are_the_unbeaten(dispute.claimants, dispute.claimants[0].days_gone)
+      }
+    })
+    and every person: Text {
+      every days_gone: Size {
+        if case.is_unbeaten(person, days_gone) { has_share(case.role, days_gone, awards, disputes) }
+      }
+    }
+}
+
+pub spec fn has_share(role: Role, days_gone: Int, awards: [Award], disputes: [Dispute]) -> Bool {
+  awards.any(award => award.role == role and award.evidence.days_gone == days_gone)
+    or disputes.any(
+      dispute => dispute.role == role and dispute.claimants.first()?.days_gone == days_gone
     )
 }
 
@@ -104,14 +138,23 @@ internal fn settle_known_deal(book: Book, deal: Deal, policy: Policy) -> Settlem
   claim result.deal == deal
   claim every dispute in result.disputes { has_impartial_judge(dispute, book.reporting_lines) }
   claim every award in result.awards {
-    is_due(award.amount, award.role, award.evidence, book.history, deal, policy)
+    is_due(award.amount, award.role, award.evidence.days_gone, book.history, deal, policy)
   }
 
   claim every dispute in result.disputes {
     every claimant in dispute.claimants {
       dispute.role is some(role)
-        and is_due(dispute.amount, role, claimant, book.history, deal, policy)
+        and is_due(dispute.amount, role, claimant.days_gone, book.history, deal, policy)
     }
+  }
+
+  spec lineage = book.history.lineage(deal.customer)
+  claim every role: Role {
+    settles(
+      Case { role, deal, lineage, history: book.history, policy },
+      result.awards,
+      result.disputes,
+    )
   }
 
   Primary { awards, disputes, rejected } =
@@ -120,35 +163,192 @@ internal fn settle_known_deal(book: Book, deal: Deal, policy: Policy) -> Settlem
   Settlement { deal, awards, disputes, extras, rejected }
 }
 
-data Primary { awards: List<Award>, disputes: List<Dispute>, rejected: List<Rejection> }
+data Primary {
+  awards: List<Award> = [],
+  disputes: List<Dispute> = [],
+  rejected: List<Rejection> = [],
+}
 
 // This isn't given the book, so that it can't see the specialists.
 fn primary_credit(history: History, lines: Hierarchy, deal: Deal, policy: Policy) -> Primary {
+  proved require history.has_customer(deal.customer)
+  spec lineage = history.lineage(deal.customer)
+  claim cents_settled(result) == deal.value.units and is_fair(result, lines)
+  claim every award in result.awards {
+    is_due(award.amount, award.role, award.evidence.days_gone, history, deal, policy)
+  }
+
+  claim every dispute in result.disputes {
+    every claimant in dispute.claimants {
+      dispute.role is some(role)
+        and is_due(dispute.amount, role, claimant.days_gone, history, deal, policy)
+    }
+  }
+
+  claim every role: Role {
+    settles(Case { role, deal, lineage, history, policy }, result.awards, result.disputes)
+  }
+
   contests = hold_contests(history, deal, policy)
   division = divide(deal.value, deal.closed, contests, policy)
+  prove every portion in division.portions {
+    is_due(portion.amount, portion.seat.role, portion.seat.days_gone, history, deal, policy)
+  } by {
+    leavers_only_take_away(
+      deal.closed.day_number(),
+      role_share(history, deal, portion.seat.role, policy),
+      departures_from(history, deal.customer, portion.seat.role),
+      policy,
+    )
+  }
 
-  var awards = List<Award>(), disputes = List<Dispute>()
+  prove every portion in division.portions {
+    Case { role: portion.seat.role, deal, lineage, history, policy }.are_the_unbeaten(
+      portion.seat.contenders, portion.seat.days_gone,
+    )
+  }
+
+  prove every role: Role {
+    every person: Text {
+      every days_gone: Size {
+        if Case { role, deal, lineage, history, policy }.is_unbeaten(person, days_gone) {
+          any portion in division.portions {
+            portion.seat.role == role and portion.seat.days_gone == days_gone
+          }
+        }
+      }
+    }
+  } by {
+    prove contests[Int(role)].has_seat(days_gone)
+  }
+
+  var primary = award_or_hold(division, deal, lines)
+  prove every role: Role {
+    settles(Case { role, deal, lineage, history, policy }, primary.awards, primary.disputes)
+  } by {
+    the_portions_settle(Case { role, deal, lineage, history, policy }, division.portions, primary)
+  }
+
+  primary.rejected = contests.flat_map(contest => contest.rejected)
+  primary
+}
+
+spec fn cents_settled(primary: Primary) -> Int {
+  primary.awards.sum(award => award.amount.units)
+    + primary.disputes.sum(dispute => dispute.amount.units)
+}
+
+spec fn is_fair(primary: Primary, lines: Hierarchy) -> Bool {
+  primary.awards.all(award => award.amount >= 0)
+    and primary.disputes.all(dispute => dispute.amount >= 0 and has_impartial_judge(dispute, lines))
+}
+
+fn hold_contests(history: History, deal: Deal, policy: Policy) -> List<Contest> {
+  require history.has_customer(deal.customer)
+  spec lineage = history.lineage(deal.customer)
+  claim result.size == 3
+  claim every at, contest in result {
+    Int(contest.role) == at
+      and is_consistent(contest)
+      and agrees_on_last_days(contest, deal.closed.day_number(), policy)
+      and seats_the_unbeaten(contest, Case { role: contest.role, deal, lineage, history, policy })
+  }
+
+  Role.all.map(role => hold_contest(history, deal, role, policy))
+}
+
+// A portion with one contender is theirs, and any other is held.
+fn award_or_hold(division: Division, deal: Deal, lines: Hierarchy) -> Primary {
+  spec portions = division.portions
+  proved require division.unclaimed >= 0 and none_negative(portions)
+  claim cents_settled(result) == cents_in(portions) + division.unclaimed.units
+    and is_fair(result, lines)
+  claim is_made_of(result, portions)
+  claim every dispute in result.disputes {
+    dispute.role is not none or dispute.claimants.is_empty()
+  }
+
+  var primary = Primary {}
   for at, portion in division.portions {
-    invariant awards.sum(award => award.amount.units)
-        + disputes.sum(dispute => dispute.amount.units)
-      == cents_in(division.portions[..at])
+    invariant cents_settled(primary) == cents_in(portions[..at]) and is_fair(primary, lines)
+    invariant every award in primary.awards { portions.any(each => is_awarded(each, award)) }
+    invariant every dispute in primary.disputes { portions.any(each => is_held(each, dispute)) }
+    invariant every done in portions[..at] {
+      primary.awards.any(award => is_awarded(done, award))
+        or primary.disputes.any(dispute => is_held(done, dispute))
+    }
 
     if award_for(portion) is some(award) {
-      awards.push(award)
+      primary.awards.push(award)
     } else {
-      disputes.push(dispute_over(portion, deal, lines))
+      primary.disputes.push(dispute_over(portion, deal, lines))
     }
   }
 
   if division.unclaimed > 0 {
-    disputes.push(Dispute { deal: deal.id, amount: division.unclaimed })
+    primary.disputes.push(Dispute { deal: deal.id, amount: division.unclaimed })
   }
 
-  Primary { awards, disputes, rejected: contests.flat_map(contest => contest.rejected) }
+  primary
 }
 
-fn hold_contests(history: History, deal: Deal, policy: Policy) -> List<Contest> {
-  Role.all.map(role => hold_contest(history, deal, role, policy))
+spec fn is_made_of(primary: Primary, portions: [Portion]) -> Bool {
+  opaque
+  primary.awards.all(award => portions.any(portion => is_awarded(portion, award)))
+    and primary.disputes.all(
+      dispute => dispute.role is none or portions.any(portion => is_held(portion, dispute))
+    )
+    and every portion in portions {
+      primary.awards.any(award => is_awarded(portion, award))
+        or primary.disputes.any(dispute => is_held(portion, dispute))
+    }
+}
+
+proof fn the_portions_settle(case: Case, portions: [Portion], primary: Primary) {
+  require is_made_of(primary, portions)
+  require every portion in portions {
+    if portion.seat.role == case.role {
+      case.are_the_unbeaten(portion.seat.contenders, portion.seat.days_gone)
+    }
+  }
+
+  require every person: Text {
+    every days_gone: Size {
+      if case.is_unbeaten(person, days_gone) {
+        any portion in portions {
+          portion.seat.role == case.role and portion.seat.days_gone == days_gone
+        }
+      }
+    }
+  }
+
+  claim settles(case, primary.awards, primary.disputes)
+
+  prove every portion in portions {
+    if portion.seat.role == case.role {
+      portion.seat.contenders.first()?.days_gone == portion.seat.days_gone
+    }
+  }
+
+  prove every portion in portions {
+    if portion.seat.role == case.role {
+      has_share(case.role, portion.seat.days_gone, primary.awards, primary.disputes)
+    }
+  }
+}
+
+spec fn is_awarded(portion: Portion, award: Award) -> Bool {
+  portion.seat.contenders == [award.evidence]
+    and award.person == award.evidence.basis.person()
+    and award.role == portion.seat.role
+    and award.amount == portion.amount
+}
+
+spec fn is_held(portion: Portion, dispute: Dispute) -> Bool {
+  portion.seat.contenders.size != 1
+    and dispute.claimants == portion.seat.contenders
+    and dispute.role == portion.seat.role
+    and dispute.amount == portion.amount
 }
 
 fn award_for(portion: Portion) -> Award? {
@@ -181,13 +381,13 @@ spec fn gives_leavers(settlement: Settlement, role: Role, last_day: Int, amount:
     award.role == role and award.amount == amount and award.evidence.days_gone == days_gone
   }
 
-  is_held = any dispute in settlement.disputes {
+  is_disputed = any dispute in settlement.disputes {
     dispute.role == role
       and dispute.amount == amount
       and dispute.claimants.any(claimant => claimant.days_gone == days_gone)
   }
 
-  is_credited or is_held
+  is_credited or is_disputed
 }
 
 // Of two deals with the same buyer and the same role share, the later one never gives more to those
