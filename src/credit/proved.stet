@@ -1,9 +1,11 @@
 // Rules that span several calls, from the records as they were supplied to the answer.
 
 import ./book { Book }
-import ./policy { Policy }
-import ./records { Deal, Records, Specialist }
-import ./settlement { settle_deal }
+import ./history { Company }
+import ./policy { Policy, Role }
+import ./records { Deal, Introduction, Records, Specialist }
+import ./rules { Case }
+import ./settlement { Dispute, Settlement, has_share, settle_deal, settles }
 
 // Whoever the specialists are, the same people get the same primary credit on the same evidence,
 // and the same amounts are held for the same managers.
@@ -18,4 +20,130 @@ pub fn specialists_change_no_primary_credit(
   before = settle_deal(Book(records), deal, policy)
   after = settle_deal(Book(Records { ..records, specialists: others }), deal, policy)
   after.awards == before.awards and after.disputes == before.disputes
+}
+
+// Says that a person is credited with a share of a role, or is among those it's held between.
+spec fn has_a_part(settlement: Settlement, role: Role, person: Str) -> Bool {
+  settlement.awards.any(award => award.role == role and award.person == person)
+    or settlement.disputes.any(dispute => {
+      dispute.role == role and dispute.claimants.any(claimant => claimant.basis.person() == person)
+    })
+}
+
+// `lineage` is the buyer, and then each company that's ever above it.
+spec fn was_followed_up(
+  introduction: Introduction,
+  records: Records,
+  lineage: [Company],
+  deal: Deal,
+  policy: Policy,
+) -> Bool {
+  start = Int(introduction.registered.day_number())
+  close = Int(deal.closed.day_number())
+  deadline = start + policy.follow_up_days
+  any level, introduced in lineage {
+    was_met = any meeting in records.meetings {
+      start < meeting.date.day_number() <= min(deadline, close)
+        and lineage[..=level].any(company => company.name == meeting.customer)
+    }
+
+    introduced.name == introduction.customer
+      and start < close <= start + policy.introduction_days
+      and (close <= deadline or was_met)
+  }
+}
+
+// Nobody is paid or disputes as an introducer, unless the records have their introduction, and
+// either a meeting in the records or the close itself came by its deadline.
+pub fn an_expired_introduction_earns_nothing(
+  records: Records,
+  deal: Deal,
+  policy: Policy,
+  person: Text,
+) -> ProofOnly<Bool> {
+  claim if succeeds { result }
+
+  book = Book(records)
+  settlement = settle_deal(book, deal, policy)
+  lineage = book.history.lineage(deal.customer)
+  spec case = Case { role: :introducer, deal, lineage, history: book.history, policy }
+  prove settles(case, settlement.awards, settlement.disputes)
+  prove if has_a_part(settlement, :introducer, person) { case.has_claim(person, 0) } by {
+    only_the_unbeaten_have_a_part(case, settlement, person)
+  }
+
+  prove every introduction: Introduction {
+    if case.is_covered_by(introduction) {
+      records.introductions.has(introduction)
+        and was_followed_up(introduction, records, lineage, deal, policy)
+    }
+  }
+
+  proof_only(
+    not has_a_part(settlement, :introducer, person) or any introduction in records.introductions {
+      introduction.person == person
+        and was_followed_up(introduction, records, lineage, deal, policy)
+    }
+  )
+}
+
+proof fn only_the_unbeaten_have_a_part(case: Case, settlement: Settlement, person: Text) {
+  require settles(case, settlement.awards, settlement.disputes)
+    and has_a_part(settlement, case.role, person)
+  claim any days_gone: Size { case.is_unbeaten(person, days_gone) }
+}
+
+// If the evidence can't separate two people, their share is held between them, and is awarded to
+// nobody. Neither of them is named to decide.
+pub fn a_tie_is_held(
+  book: Book,
+  deal: Deal,
+  policy: Policy,
+  role: Role,
+  people: (Text, Text),
+  days_gone: Size,
+) -> ProofOnly<Bool> {
+  claim if succeeds { result }
+
+  (one, other) = people
+  settlement = settle_deal(book, deal, policy)
+  lineage = book.history.lineage(deal.customer)
+  spec case = Case { role, deal, lineage, history: book.history, policy }
+  spec is_tie =
+    one != other and case.is_unbeaten(one, days_gone) and case.is_unbeaten(other, days_gone)
+  spec is_awarded =
+    settlement.awards.any(award => award.role == role and award.evidence.days_gone == days_gone)
+  spec is_held = any dispute in settlement.disputes {
+    dispute.role == role
+      and is_between(dispute, one, days_gone)
+      and is_between(dispute, other, days_gone)
+      and dispute.manager != one
+      and dispute.manager != other
+  }
+
+  prove settles(case, settlement.awards, settlement.disputes)
+  prove if is_tie { not is_awarded }
+  prove if is_tie {
+    has_share(role, days_gone, settlement.awards, settlement.disputes)
+  }
+
+  prove every dispute in settlement.disputes {
+    if is_tie and dispute.role == role and dispute.claimants.first()?.days_gone == days_gone {
+      case.are_the_unbeaten(dispute.claimants, days_gone)
+        and is_between(dispute, one, days_gone)
+        and is_between(dispute, other, days_gone)
+    }
+  }
+
+  prove every dispute in settlement.disputes {
+    every claimant in dispute.claimants { dispute.manager != claimant.basis.person() }
+  }
+
+  proof_only(not is_tie or (is_held and not is_awarded))
+}
+
+spec fn is_between(dispute: Dispute, person: Str, days_gone: Int) -> Bool {
+  any claimant in dispute.claimants {
+    claimant.basis.person() == person and claimant.days_gone == days_gone
+  }
 }
