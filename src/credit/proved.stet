@@ -17,8 +17,15 @@ pub fn specialists_change_no_primary_credit(
 ) -> Bool {
   claim if succeeds { result }
 
-  before = settle_deal(Book(records), deal, policy)
-  after = settle_deal(Book(Records { ..records, specialists: others }), deal, policy)
+  book = Book(records)
+  changed = Book(Records { ..records, specialists: others })
+
+  // These two are all that primary credit is worked out from.
+  prove identical(changed.history, book.history)
+    and identical(changed.reporting_lines, book.reporting_lines)
+
+  before = settle_deal(book, deal, policy)
+  after = settle_deal(changed, deal, policy)
   after.awards == before.awards and after.disputes == before.disputes
 }
 

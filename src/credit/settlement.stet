@@ -148,6 +148,10 @@ internal fn settle_known_deal(book: Book, deal: Deal, policy: Policy) -> Settlem
     }
   }
 
+  // The specialists have no part in primary credit.
+  spec primary = primary_credit(book.history, book.reporting_lines, deal, policy)
+  claim result.awards == primary.awards and result.disputes == primary.disputes
+
   spec lineage = book.history.lineage(deal.customer)
   claim every role: Role {
     settles(
