@@ -24,7 +24,9 @@ pub fn Book.new(take records: Records) -> Book fails Invalid {
   claim if succeeds { is_permutation(result.deals, old records.deals) }
   claim if succeeds { is_permutation(result.people, old records.people) }
   claim if succeeds {
-    result.history.has_just(old records.introductions, old records.meetings)
+    (old records.customers).all(customer => result.history.customer(customer.name) == customer)
+      and result.history.has_tenures(old records.territories, old records.accounts)
+      and result.history.has_events(old records.introductions, old records.meetings)
   }
 
   validate(records)

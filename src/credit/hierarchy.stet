@@ -79,8 +79,15 @@ pub fn Hierarchy.line(self, name: Str) -> List<Text> {
     every earlier in 0..=later { @is_within(result[earlier], result[later]) }
   }
 
+  claim terminates
+  claim result.first() == name
+  claim every at, member in result { @parent(member) == result.get(at + 1) }
+
   var line = List<Text>(), next = name
   while @nodes.get(next)?.parent is some(parent) {
+    decreases @depth(next)
+    invariant (line + [next]).first() == name
+    invariant every at, member in line { @parent(member) == (line + [next]).get(at + 1) }
     invariant every top: Text {
       line.count(member => member == top) + (if @is_within(next, top) { 1 } else { 0 })
         == if @is_within(name, top) { 1 } else { 0 }

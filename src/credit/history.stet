@@ -21,6 +21,9 @@ pub type History {
   claim every name: Text {
     if @parent_companies.parent(name) is some(parent) { @customers.has(parent) }
   }
+  claim every name, customer in @customers {
+    customer.name == name and @parent_companies.parent(name) == customer.parent
+  }
   claim every _, meetings in @meetings_by_customer { are_in_order(meetings) }
   claim are_regrouped(@meetings_by_attendees, @meetings_by_customer)
 
@@ -48,7 +51,7 @@ spec fn are_in_order(meetings: [Meeting]) -> Bool {
 }
 
 // Says that the history has just these introductions and meetings, each under its own customer.
-pub spec fn History.has_just(self, introductions: [Introduction], meetings: [Meeting]) -> Bool {
+pub spec fn History.has_events(self, introductions: [Introduction], meetings: [Meeting]) -> Bool {
   every customer: Text {
     (every each in @introductions(customer) {
       introductions.has(each) and each.customer == customer
@@ -56,6 +59,16 @@ pub spec fn History.has_just(self, introductions: [Introduction], meetings: [Mee
   }
     and introductions.all(each => @introductions(each.customer).has(each))
     and meetings.all(each => @meetings(each.customer).has(each))
+}
+
+// Says that the history has just these tenures, each under its own territory or account.
+pub spec fn History.has_tenures(self, territories: [Tenure], accounts: [Tenure]) -> Bool {
+  every scope: Text {
+    every tenure: Tenure {
+      @territory_tenures(scope).has(tenure) == (territories.has(tenure) and tenure.scope == scope)
+        and @account_tenures(scope).has(tenure) == (accounts.has(tenure) and tenure.scope == scope)
+    }
+  }
 }
 
 internal fn History.new(
@@ -66,6 +79,11 @@ internal fn History.new(
   take introductions: List<Introduction>,
   take meetings: List<Meeting>,
 ) -> History {
+  proved require customers.all_distinct(customer => customer.name)
+  proved require every customer in customers {
+    parent_companies.parent(customer.name) == customer.parent
+  }
+
   proved require every name: Text {
     if parent_companies.parent(name) is some(parent) { customers.any(each => each.name == parent) }
   }
@@ -74,7 +92,9 @@ internal fn History.new(
     result.has_customer(name) == customers.any(each => each.name == name)
   }
 
-  claim result.has_just(old introductions, old meetings)
+  claim every customer in customers { result.customer(customer.name) == customer }
+  claim result.has_tenures(territories, accounts)
+  claim result.has_events(old introductions, old meetings)
 
   meetings.sort_by(meeting => (meeting.date, meeting.person[..]))
   prove are_in_order(meetings)
@@ -132,10 +152,18 @@ fn index_by_attendees(meetings: [Meeting]) -> Map<(Name, Name), List<Meeting>> {
 }
 
 fn by_scope(tenures: [Tenure]) -> Map<Name, List<Tenure>> {
+  claim every scope, group in result {
+    every each in group { tenures.has(each) and each.scope == scope }
+  }
+
+  claim every each in tenures { result.get(each.scope) is some(group) and group.has(each) }
+
   tenures
     .sorted_by(t => (t.first_day, t.person[..], t.last_day is none, t.last_day else t.first_day))
     .group_by(tenure => tenure.scope)
 }
+
+pub spec fn History.customer(self, name: Str) -> Customer? { @customers.get(name) }
 
 pub fn History.has_customer(self, name: Str) -> Bool { @customers.has(name) }
 
@@ -179,14 +207,52 @@ pub fn History.companies(self, deal: Deal) -> List<Company> {
   companies
 }
 
+// Says that the companies run from the buyer, by each one's parent, up to one that has none.
+spec fn History.is_lineage(self, companies: [Company], buyer: Str) -> Bool {
+  opaque
+  companies.first() is some(first)
+    and first.name == buyer
+    and first.since is none
+    and every level, company in companies {
+      @customer(company.name) is some(customer)
+        and company.territory == customer.territory
+        and if companies.get(level + 1) is some(above) {
+          customer.parent == above.name and above.since == @since_above(company)
+        } else {
+          customer.parent is none
+        }
+    }
+}
+
+// The buyer came under a company's parent once it was under the company, and that was bought.
+spec fn History.since_above(self, company: Company) -> Date? {
+  acquired = @customer(company.name)?.parent_since else return company.since
+  if company.since is some(since) and since > acquired { since } else { acquired }
+}
+
 // Returns a buyer, and then each company that's ever above it.
 pub fn History.lineage(self, buyer: Name) -> List<Company> {
   require @has_customer(buyer)
   claim never panics
+  claim terminates
+  claim @is_lineage(result, buyer)
   claim nearest_first(result)
 
   var companies = List<Company>(), since: Date? = none
-  for name in @parent_companies.line(buyer) {
+  names = @parent_companies.line(buyer)
+  for level, name in names {
+    invariant companies.size == level
+    invariant every at, each in companies {
+      each.name == names[at] and each.territory == @customer(each.name)?.territory
+    }
+
+    invariant every at in 1..level { companies[at].since == @since_above(companies[at - 1]) }
+    invariant if level == 0 {
+      since is none
+    } else {
+      companies[0].since is none and since == @since_above(companies[level - 1])
+    }
+
     invariant nearest_first(companies)
     invariant every closer in companies { is_no_later(closer.since, since) }
 
