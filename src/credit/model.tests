@@ -2,8 +2,9 @@
 // The model walks the calendar a day at a time, and calls none of the library's code.
 
 import random
-import time { Date }
+import time { Date, days_between }
 import ./book { Book }
+import ./claims { Evidence }
 import ./policy { Policy, Role }
 import ./records { Customer, Deal, Introduction, Money, Name, Percent, Records, Specialist, Tenure }
 import ./report { Report, settle }
@@ -397,4 +398,81 @@ fn move_future_end(edit held: Tenure, edit rng: random.Rng) {
   if held.last_day is some(last) and last < day(0) { return }
   earliest = if held.first_day > day(0) { held.first_day } else { day(0) }
   held.last_day = if rng.below(3) == 0 { none } else { earliest.plus_days(rng.below(3)) }
+}
+
+test "the evidence that's given is in the records, and supports its claim" (seed: u64) {
+  var rng = random.new(seed)
+  for _ in 0..10 {
+    world = any_world(edit rng)
+    outcome = world.settled().deals[0]
+    for award in outcome.awards { world.check_evidence(award.role, award.evidence) }
+    for dispute in outcome.disputes {
+      role = dispute.role else continue
+      expect dispute.deal == outcome.deal.id
+      for claimant in dispute.claimants { world.check_evidence(role, claimant) }
+    }
+  }
+}
+
+fn World.check_evidence(self, role: Role, evidence: Evidence) {
+  last_day = -evidence.days_gone
+  match evidence.basis {
+    :territory(held) => {
+      expect role == :territory_owner and @facts.territories.has(held)
+      expect holders_of([held], held.scope, day(last_day)) == [held.person]
+      expect @facts.customers.any(
+        each => @family(last_day).has(each.name) and each.territory == held.scope
+      )
+    }
+    :account(held) => {
+      expect role == :account_manager and @facts.accounts.has(held)
+      expect holders_of([held], held.scope, day(last_day)) == [held.person]
+      expect @family(last_day).has(held.scope)
+    }
+    :introduction(introduced) => {
+      offset = days_between(day(0), introduced.registered)
+      deadline = offset + @plan.follow_up_days
+      expect role == :introducer
+        and @facts.introductions.has(introduced)
+        and @stands(introduced, offset)
+      if evidence.follow_up is some(met) {
+        expect @facts.meetings.has(met) and @family(offset).has(met.customer)
+        expect day(offset) < met.date <= day(min(deadline, 0))
+      } else {
+        expect deadline >= 0
+      }
+    }
+  }
+
+  if evidence.recent_meeting is some(met) {
+    expect @facts.meetings.has(met) and met.person == evidence.basis.person()
+    expect day(-Int(@plan.recent_days)) <= met.date <= day(0) and @family(0).has(met.customer)
+  }
+}
+
+test "each specialist gets their percentage of their own deal, and it's in their total" (
+  seed: u64,
+) {
+  var rng = random.new(seed)
+  var world = any_world(edit rng)
+  edit facts = world.facts
+  facts.deals.push(Deal { ..facts.deals[0], id: "D2", value: Money.units(rng.below(1000)) })
+  for person in facts.people {
+    for deal in facts.deals {
+      percent = Percent.units(rng.below(10_001))
+      if rng.below(2) == 0 {
+        facts.specialists.push(Specialist { person: person.name, deal: deal.id, percent })
+      }
+    }
+  }
+
+  for total in world.settled().people {
+    var cents = 0
+    for helper in world.facts.specialists.filter(each => each.person == total.name) {
+      value = world.facts.deals[if helper.deal == "D1" { 0 } else { 1 }].value
+      cents += (value.units * helper.percent.units + 5_000) / 10_000
+    }
+
+    expect total.extra.units == cents
+  }
 }
