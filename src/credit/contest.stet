@@ -134,20 +134,9 @@ proof fn last_days_agree(contest: Contest, case: Case) {
   spec close = case.deal.closed.day_number()
   claim agrees_on_last_days(contest, close, case.policy)
 
-  prove every seat in contest.departed { case.are_the_unbeaten(seat.contenders, seat.days_gone) }
   prove every seat in contest.departed {
     seat.contenders.first() is some(first)
       and case.is_unbeaten(first.basis.person(), seat.days_gone)
-  }
-
-  prove every seat in contest.departed {
-    any person: Text { case.has_best_claim(person, seat.days_gone) }
-  }
-
-  prove every days_gone: Size {
-    if days_gone > 0 {
-      contest.has_seat(days_gone) == any person: Text { case.has_best_claim(person, days_gone) }
-    }
   }
 
   prove every person: Text {
@@ -178,13 +167,6 @@ proof fn a_fading_claim_is_a_leavers(case: Case, person: Text, days_gone: Size) 
   claim case.has_best_claim(person, days_gone)
     == (days_gone < case.policy.fade_days
       and has_left(case.role, person, close - days_gone, close, case.lineage, case.history))
-
-  if days_gone < case.policy.fade_days and case.role != :introducer {
-    prove every day in close - days_gone..=close {
-      case.has_claim(person, close - day)
-        == had_role(case.role, person, day, case.lineage, case.history)
-    }
-  }
 }
 
 // Returns each person's best claim, with the most recent owners' first.
@@ -276,8 +258,6 @@ fn Contest.keep_strongest(edit self, surviving: [Evidence]) -> List<Evidence> {
   var kept = List<Evidence>(), people = Set<Name>()
   sorted = surviving.sorted_by(each => each.days_gone)
   for at, evidence in sorted {
-    invariant self == Contest { ..old self, rejected: @rejected }
-    invariant latest_first(kept) and kept.all_distinct(each => each.basis.person())
     invariant every each in kept {
       sorted[..at].has(each) and each.basis.registered() == earliest
     }
@@ -333,11 +313,8 @@ proof fn runs_are_groups(claims: [Evidence]) {
   if runs.first() is some(first) {
     rest = claims[first.size..]
     prove first == claims[..first.size]
-    prove runs == [first] + rest.chunks_by(evidence => evidence.days_gone)
     prove every each in first { each.days_gone == claims[0].days_gone }
     prove rest.is_empty() or rest[0].days_gone != claims[0].days_gone
-    prove every each in rest { each.days_gone > claims[0].days_gone }
-    prove is_one_group(first, claims)
     runs_are_groups(rest)
     prove every run in rest.chunks_by(evidence => evidence.days_gone) { is_one_group(run, claims) }
   }

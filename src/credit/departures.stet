@@ -71,13 +71,6 @@ pub fn find_departures(take stints: List<Stint>) -> List<Departure> {
   claim are_real(result, old stints) and miss_nobody(result, old stints)
 
   stints.sort_by(stint => stint.first_day)
-  prove every person: Text {
-    every last_day: Int {
-      every day: Int {
-        stayed_away(person, last_day, day, stints) == stayed_away(person, last_day, day, old stints)
-      }
-    }
-  }
 
   one_for_each_day(personal_departures(stints))
 }
@@ -96,7 +89,6 @@ fn personal_departures(stints: [Stint]) -> List<Departure> {
       last_days.get(done.person) is some(last) and done.last_day <= last
     }
 
-    invariant are_real(departures, stints)
     invariant every comeback in stints[..at] {
       every left: Int {
         every day: DayNumber {
@@ -114,15 +106,13 @@ fn personal_departures(stints: [Stint]) -> List<Departure> {
   }
 
   spec returns_found = departures
-  for person, last_day in last_days {
-    invariant are_real(departures, stints)
+  for _, last_day in last_days {
     invariant every found in returns_found { departures.has(found) }
     invariant every other, last in last_days {
       _rest.has(other) or last >= end_of_time or shows_absence(departures, last, end_of_time)
     }
 
     if last_day < end_of_time {
-      prove stayed_away(person, last_day, end_of_time, stints)
       departures.push(Departure { last_day, away_until: end_of_time })
     }
   }

@@ -253,7 +253,6 @@ pub fn History.lineage(self, buyer: Name) -> List<Company> {
       companies[0].since is none and since == @since_above(companies[level - 1])
     }
 
-    invariant nearest_first(companies)
     invariant every closer in companies { is_no_later(closer.since, since) }
 
     customer = @customers[name]

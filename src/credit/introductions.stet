@@ -75,7 +75,6 @@ pub fn judge_introductions(history: History, deal: Deal, policy: Policy) -> Verd
       }
     }
 
-    spec before = verdicts.surviving
     introductions = history.introductions(company.name)
     for at, introduction in introductions {
       invariant every evidence in verdicts.surviving {
@@ -84,7 +83,6 @@ pub fn judge_introductions(history: History, deal: Deal, policy: Policy) -> Verd
           and covers_deal(passed, lineage, history, deal.closed, policy)
       }
 
-      invariant every evidence in before { verdicts.surviving.has(evidence) }
       invariant every done in introductions[..at] {
         if stands(done, companies[..=level], history, deal.closed, policy) {
           any evidence in verdicts.surviving { evidence.basis == :introduction(done) }

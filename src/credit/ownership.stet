@@ -53,7 +53,6 @@ pub fn judge_territory(history: History, deal: Deal, policy: Policy) -> Verdicts
 
   var verdicts = Verdicts {}
   for level, company in history.companies(deal) {
-    invariant verdicts.surviving.is_empty()
     invariant every closer in lineage[..level] { closer.territory is none }
 
     territory = company.territory else continue
@@ -157,15 +156,7 @@ fn judge_tenures(
     }
   }
 
-  for at, tenure in tenures {
-    invariant every done in tenures[..at] {
-      every day: Int {
-        if still_counts(day, close, policy) and gave_buyer(done, day, company, closer) {
-          has_claim_since(day, done.person, verdicts.surviving, close)
-        }
-      }
-    }
-
+  for tenure in tenures {
     basis: Basis = if role == :territory_owner { :territory(tenure) } else { :account(tenure) }
     verdicts.judge(basis, _ => {
       Evidence { basis, days_gone: days_gone(tenure, company, closer, closed, policy) }
@@ -226,7 +217,6 @@ fn last_uncovered_day(first: Date, last: Date, tenures: [Tenure]) -> Date? {
 
   var day = last
   while tenures.first_where(tenure => covers(tenure, day)) is some(covering) {
-    invariant start <= day.day_number() <= end
     invariant every later in day.day_number() + 1..=end { is_covered(later, tenures) }
 
     if covering.first_day <= first { return none }
@@ -282,7 +272,6 @@ pub fn departures_from(history: History, buyer: Name, role: Role) -> List<Depart
     :introducer => []
   }
 
-  prove are_the_stints(stints, role, lineage, history)
   prove every person: Text {
     every last_day: Int {
       every day: DayNumber {
@@ -339,7 +328,6 @@ fn account_stints(history: History, buyer: Name) -> List<Stint> {
 
   var stints = List<Stint>()
   for level, company in history.lineage(buyer) {
-    invariant are_the_stints(stints, :account_manager, lineage[..level], history)
     invariant every day: Int {
       if day <= end_of_time and (level == 0 or was_above(lineage[level - 1], day)) {
         is_taken(day, stints) == had_manager(day, lineage[..level], history)
@@ -386,10 +374,6 @@ fn fill_gaps(edit stints: List<Stint>, farther: [Stint]) {
         has_stint(person, day, parts)
           == (has_stint(person, day, farther[..at]) and not is_taken(day, stints))
       }
-    }
-
-    invariant every day: Int {
-      is_taken(day, parts) == (is_taken(day, farther[..at]) and not is_taken(day, stints))
     }
 
     parts += uncovered_parts(stint, closer: stints)

@@ -327,18 +327,6 @@ proof fn the_portions_settle(case: Case, portions: [Portion], primary: Primary) 
   }
 
   claim settles(case, primary.awards, primary.disputes)
-
-  prove every portion in portions {
-    if portion.seat.role == case.role {
-      portion.seat.contenders.first()?.days_gone == portion.seat.days_gone
-    }
-  }
-
-  prove every portion in portions {
-    if portion.seat.role == case.role {
-      has_share(case.role, portion.seat.days_gone, primary.awards, primary.disputes)
-    }
-  }
 }
 
 spec fn is_awarded(portion: Portion, award: Award) -> Bool {
