@@ -264,6 +264,8 @@ spec fn are_the_stints(stints: [Stint], role: Role, lineage: [Company], history:
 pub fn departures_from(history: History, buyer: Name, role: Role) -> List<Departure> {
   require history.has_customer(buyer)
   spec lineage = history.lineage(buyer)
+  claim never panics
+  claim terminates
   claim earliest_first(result) and are_the_departures(result, role, lineage, history)
 
   stints = match role {

@@ -177,6 +177,10 @@ fn split_among_roles(value: DealValue, contests: [Contest], policy: Policy) -> L
 }
 
 pub fn role_share_at(at: Int, value: DealValue, contests: [Contest], policy: Policy) -> Money {
+  require 0 <= at < contests.size
+  claim never panics
+  claim terminates
+
   role_shares = split_among_roles(value, contests, policy) else return 0
   role_shares[at]
 }
