@@ -1,16 +1,18 @@
 // Weighs the surviving claims to one role against each other.
 
+part lemmas/contest
+
 import time { DayNumber, days_between }
-import ./history { History }
 import ./claims { Evidence, Reason, Rejection, Verdicts }
 import ./departures { Departure, earliest_first, shows_absence }
 import ./fading { is_fading }
+import ./history { History }
 import ./holders { had_role, has_left }
 import ./introductions { judge_introductions }
 import ./ownership { are_the_departures, departures_from, judge_accounts, judge_territory }
 import ./policy { Policy, Role }
 import ./records { Deal, Meeting, Name }
-import ./rules { Case, has_recent_meeting }
+import ./rules { Case, case_of, has_recent_meeting }
 
 // A place that earns credit. It has one winner, or several whom the evidence can't separate.
 pub data Seat { role: Role, days_gone: Size, contenders: List<Evidence> }
@@ -90,7 +92,7 @@ pub spec fn Contest.has_seat(self, days_gone: Int) -> Bool {
 
 pub fn hold_contest(history: History, deal: Deal, role: Role, policy: Policy) -> Contest {
   require history.has_customer(deal.customer)
-  spec case = Case { role, deal, lineage: history.lineage(deal.customer), history, policy }
+  spec case = case_of(history, deal, role, policy)
   claim result.role == role and is_consistent(result)
   claim result.departed.is_empty()
     or result.departures == departures_from(history, deal.customer, role)
@@ -126,60 +128,10 @@ pub fn hold_contest(history: History, deal: Deal, role: Role, policy: Policy) ->
   contest
 }
 
-// The seats and the departures are worked out apart, but each is proved against `had_role`.
-proof fn last_days_agree(contest: Contest, case: Case) {
-  require seats_the_unbeaten(contest, case)
-  require are_the_departures(contest.departures, case.role, case.lineage, case.history)
-
-  spec close = case.deal.closed.day_number()
-  claim agrees_on_last_days(contest, close, case.policy)
-
-  prove every seat in contest.departed {
-    seat.contenders.first() is some(first)
-      and case.is_unbeaten(first.basis.person(), seat.days_gone)
-  }
-
-  prove every person: Text {
-    every days_gone: Size {
-      if days_gone > 0 {
-        case.has_best_claim(person, days_gone)
-          == (days_gone < case.policy.fade_days
-            and has_left(case.role, person, close - days_gone, close, case.lineage, case.history))
-      }
-    }
-  } by {
-    a_fading_claim_is_a_leavers(case, person, days_gone)
-  }
-
-  prove every days_gone: Size {
-    if days_gone > 0 {
-      contest.has_seat(days_gone)
-        == (days_gone < case.policy.fade_days
-          and shows_absence(contest.departures, close - days_gone, close))
-    }
-  }
-}
-
-proof fn a_fading_claim_is_a_leavers(case: Case, person: Text, days_gone: Size) {
-  require days_gone > 0
-
-  spec close = case.close()
-  claim case.has_best_claim(person, days_gone)
-    == (days_gone < case.policy.fade_days
-      and has_left(case.role, person, close - days_gone, close, case.lineage, case.history))
-}
-
 // Returns each person's best claim, with the most recent owners' first.
 fn Contest.best_claims(edit self, history: History, deal: Deal, policy: Policy) -> List<Evidence> {
   proved require history.has_customer(deal.customer)
-  spec case = Case {
-    role: old @role,
-    deal,
-    lineage: history.lineage(deal.customer),
-    history,
-    policy,
-  }
-
+  spec case = case_of(history, deal, old @role, policy)
   claim self == Contest { ..old self, rejected: @rejected }
   claim latest_first(result) and result.all_distinct(each => each.basis.person())
   claim every each in result { case.has_best_claim(each.basis.person(), each.days_gone) }
@@ -200,7 +152,7 @@ fn Contest.best_claims(edit self, history: History, deal: Deal, policy: Policy) 
 
 fn judge(history: History, deal: Deal, role: Role, policy: Policy) -> Verdicts {
   proved require history.has_customer(deal.customer)
-  spec case = Case { role, deal, lineage: history.lineage(deal.customer), history, policy }
+  spec case = case_of(history, deal, role, policy)
   claim every each in result.surviving {
     if is_earliest(each, result.surviving) { case.has_claim(each.basis.person(), each.days_gone) }
   }
@@ -303,23 +255,6 @@ fn equal_claims(claims: [Evidence]) -> List<[Evidence]> {
   claims.chunks_by(evidence => evidence.days_gone)
 }
 
-proof fn runs_are_groups(claims: [Evidence]) {
-  decreases claims.size
-  require latest_first(claims) and claims.all_distinct(each => each.basis.person())
-
-  spec runs = claims.chunks_by(evidence => evidence.days_gone)
-  claim every run in runs { is_one_group(run, claims) }
-
-  if runs.first() is some(first) {
-    rest = claims[first.size..]
-    prove first == claims[..first.size]
-    prove every each in first { each.days_gone == claims[0].days_gone }
-    prove rest.is_empty() or rest[0].days_gone != claims[0].days_gone
-    runs_are_groups(rest)
-    prove every run in rest.chunks_by(evidence => evidence.days_gone) { is_one_group(run, claims) }
-  }
-}
-
 fn Contest.seat_for(
   edit self,
   equals: [Evidence],
@@ -327,16 +262,9 @@ fn Contest.seat_for(
   deal: Deal,
   policy: Policy,
 ) -> Seat {
-  spec case = Case {
-    role: old @role,
-    deal,
-    lineage: history.lineage(deal.customer),
-    history,
-    policy,
-  }
-
   require not equals.is_empty()
   proved require history.has_customer(deal.customer)
+  spec case = case_of(history, deal, old @role, policy)
   proved require equals.all_distinct(each => each.basis.person())
   proved require every each in equals { each.days_gone == equals[0].days_gone }
   proved require every person: Text {
@@ -364,15 +292,8 @@ fn Contest.break_tie(
   deal: Deal,
   policy: Policy,
 ) -> List<Evidence> {
-  spec case = Case {
-    role: old @role,
-    deal,
-    lineage: history.lineage(deal.customer),
-    history,
-    policy,
-  }
-
   proved require history.has_customer(deal.customer)
+  spec case = case_of(history, deal, old @role, policy)
   proved require equals.all_distinct(each => each.basis.person())
   claim self == Contest { ..old self, rejected: @rejected }
   claim result.all_distinct(each => each.basis.person())

@@ -1,8 +1,8 @@
 // Tests the claims of those who introduced a buyer, or a company above it.
 
 import time { Date, days_between }
-import ./history { History, Company }
 import ./claims { Evidence, Reason, Verdicts }
+import ./history { Company, History }
 import ./policy { Policy }
 import ./records { Deal, Introduction, Meeting }
 

@@ -1,12 +1,14 @@
 // Tests the claims of those who hold, or once held, a buyer's territory or account.
 
+part lemmas/ownership
+
 import time { Date, DayNumber, days_between }
-import ./history { History, Company }
 import ./claims { Basis, Evidence, Reason, Verdicts }
 import ./departures {
   Departure, Stint, earliest_first, end_of_time, find_departures, has_stint, in_order,
   shows_absence, stayed_away,
 }
+import ./history { Company, History }
 import ./holders {
   had_manager, had_role, has_left, includes, managed_account, owned_territory, served, still_counts,
   was_above,
@@ -100,26 +102,6 @@ pub fn judge_accounts(history: History, deal: Deal, policy: Policy) -> Verdicts 
   }
 
   verdicts
-}
-
-proof fn one_more_account(level: Int, lineage: [Company], history: History) {
-  require 0 <= level < lineage.size
-
-  spec company = lineage[level]
-  spec tenures = history.account_tenures(company.name)
-  claim every day: Int {
-    had_manager(day, lineage[..level + 1], history)
-      == (had_manager(day, lineage[..level], history) or is_covered(day, tenures))
-  }
-
-  claim every person: Text {
-    every day: Int {
-      had_role(:account_manager, person, day, lineage[..level + 1], history)
-        == (had_role(:account_manager, person, day, lineage[..level], history)
-          or (served(person, day, company, tenures)
-            and not had_manager(day, lineage[..level], history)))
-    }
-  }
 }
 
 spec fn is_covered(day: Int, tenures: [Tenure]) -> Bool {
@@ -288,26 +270,6 @@ pub fn departures_from(history: History, buyer: Name, role: Role) -> List<Depart
   }
 
   find_departures(stints)
-}
-
-proof fn stints_show_who_left(
-  person: Text,
-  last_day: Int,
-  day: DayNumber,
-  stints: [Stint],
-  role: Role,
-  lineage: [Company],
-  history: History,
-) {
-  require are_the_stints(stints, role, lineage, history) and last_day < day
-  claim stayed_away(person, last_day, day, stints)
-    == has_left(role, person, last_day, day, lineage, history)
-
-  prove every stint in stints {
-    if stint.person == person and stint.last_day > last_day and stint.first_day <= day {
-      had_role(role, person, max(stint.first_day, last_day + 1), lineage, history)
-    }
-  }
 }
 
 fn territory_stints(history: History, buyer: Name) -> List<Stint> {

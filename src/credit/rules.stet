@@ -17,6 +17,12 @@ pub spec data Case {
   policy: Policy,
 }
 
+pub spec fn case_of(history: History, deal: Deal, role: Role, policy: Policy) -> Case {
+  require history.has_customer(deal.customer)
+
+  Case { role, deal, lineage: history.lineage(deal.customer), history, policy }
+}
+
 pub spec fn Case.close(self) -> Int { @deal.closed.day_number() }
 
 // An owner's claim is for a day on which they had the buyer, `days_gone` before the close.

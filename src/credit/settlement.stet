@@ -1,5 +1,7 @@
 // Settles one deal: who is credited, on what evidence, and what's held for a manager.
 
+part lemmas/settlement
+
 import json { Json }
 import ./book { Book }
 import ./claims { Evidence, Rejection }
@@ -12,7 +14,7 @@ import ./history { History }
 import ./ownership { departures_from }
 import ./policy { Policy, Role }
 import ./records { Deal, DealValue, Money, Name, Percent, Specialist, hundred_percent }
-import ./rules { Case }
+import ./rules { Case, case_of }
 import ./shares { Division, Portion, cents_in, divide, none_negative, role_share_at }
 
 // Primary credit that a person has won.
@@ -152,13 +154,8 @@ internal fn settle_known_deal(book: Book, deal: Deal, policy: Policy) -> Settlem
   spec primary = primary_credit(book.history, book.reporting_lines, deal, policy)
   claim result.awards == primary.awards and result.disputes == primary.disputes
 
-  spec lineage = book.history.lineage(deal.customer)
   claim every role: Role {
-    settles(
-      Case { role, deal, lineage, history: book.history, policy },
-      result.awards,
-      result.disputes,
-    )
+    settles(case_of(book.history, deal, role, policy), result.awards, result.disputes)
   }
 
   Primary { awards, disputes, rejected } =
@@ -176,7 +173,6 @@ data Primary {
 // This isn't given the book, so that it can't see the specialists.
 fn primary_credit(history: History, lines: Hierarchy, deal: Deal, policy: Policy) -> Primary {
   proved require history.has_customer(deal.customer)
-  spec lineage = history.lineage(deal.customer)
   claim cents_settled(result) == deal.value.units and is_fair(result, lines)
   claim every award in result.awards {
     is_due(award.amount, award.role, award.evidence.days_gone, history, deal, policy)
@@ -190,7 +186,7 @@ fn primary_credit(history: History, lines: Hierarchy, deal: Deal, policy: Policy
   }
 
   claim every role: Role {
-    settles(Case { role, deal, lineage, history, policy }, result.awards, result.disputes)
+    settles(case_of(history, deal, role, policy), result.awards, result.disputes)
   }
 
   contests = hold_contests(history, deal, policy)
@@ -207,15 +203,14 @@ fn primary_credit(history: History, lines: Hierarchy, deal: Deal, policy: Policy
   }
 
   prove every portion in division.portions {
-    Case { role: portion.seat.role, deal, lineage, history, policy }.are_the_unbeaten(
-      portion.seat.contenders, portion.seat.days_gone,
-    )
+    case_of(history, deal, portion.seat.role, policy)
+      .are_the_unbeaten(portion.seat.contenders, portion.seat.days_gone)
   }
 
   prove every role: Role {
     every person: Text {
       every days_gone: Size {
-        if Case { role, deal, lineage, history, policy }.is_unbeaten(person, days_gone) {
+        if case_of(history, deal, role, policy).is_unbeaten(person, days_gone) {
           any portion in division.portions {
             portion.seat.role == role and portion.seat.days_gone == days_gone
           }
@@ -228,9 +223,9 @@ fn primary_credit(history: History, lines: Hierarchy, deal: Deal, policy: Policy
 
   var primary = award_or_hold(division, deal, lines)
   prove every role: Role {
-    settles(Case { role, deal, lineage, history, policy }, primary.awards, primary.disputes)
+    settles(case_of(history, deal, role, policy), primary.awards, primary.disputes)
   } by {
-    the_portions_settle(Case { role, deal, lineage, history, policy }, division.portions, primary)
+    the_portions_settle(case_of(history, deal, role, policy), division.portions, primary)
   }
 
   primary.rejected = contests.flat_map(contest => contest.rejected)
@@ -249,13 +244,12 @@ spec fn is_fair(primary: Primary, lines: Hierarchy) -> Bool {
 
 fn hold_contests(history: History, deal: Deal, policy: Policy) -> List<Contest> {
   require history.has_customer(deal.customer)
-  spec lineage = history.lineage(deal.customer)
   claim result.size == 3
   claim every at, contest in result {
     Int(contest.role) == at
       and is_consistent(contest)
       and agrees_on_last_days(contest, deal.closed.day_number(), policy)
-      and seats_the_unbeaten(contest, Case { role: contest.role, deal, lineage, history, policy })
+      and seats_the_unbeaten(contest, case_of(history, deal, contest.role, policy))
   }
 
   Role.all.map(role => hold_contest(history, deal, role, policy))
@@ -306,27 +300,6 @@ spec fn is_made_of(primary: Primary, portions: [Portion]) -> Bool {
       primary.awards.any(award => is_awarded(portion, award))
         or primary.disputes.any(dispute => is_held(portion, dispute))
     }
-}
-
-proof fn the_portions_settle(case: Case, portions: [Portion], primary: Primary) {
-  require is_made_of(primary, portions)
-  require every portion in portions {
-    if portion.seat.role == case.role {
-      case.are_the_unbeaten(portion.seat.contenders, portion.seat.days_gone)
-    }
-  }
-
-  require every person: Text {
-    every days_gone: Size {
-      if case.is_unbeaten(person, days_gone) {
-        any portion in portions {
-          portion.seat.role == case.role and portion.seat.days_gone == days_gone
-        }
-      }
-    }
-  }
-
-  claim settles(case, primary.awards, primary.disputes)
 }
 
 spec fn is_awarded(portion: Portion, award: Award) -> Bool {
