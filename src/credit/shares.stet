@@ -194,6 +194,7 @@ fn share_out(amount: Money, edit portions: List<Portion>, policy: Policy) -> Mon
   proved require amount >= 0 and none_negative(portions)
   claim cents_in(portions) + result.units == cents_in(old portions) + amount.units
   claim result >= 0 and none_negative(portions)
+  claim result == 0 or portions.all(portion => policy.weight(portion.seat.role) == 0)
   claim portions.size == (old portions).size
   claim every at, portion in portions {
     portion.seat == (old portions)[at].seat and portion.amount >= (old portions)[at].amount
