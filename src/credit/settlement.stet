@@ -151,16 +151,24 @@ internal fn settle_known_deal(book: Book, deal: Deal, policy: Policy) -> Settlem
   }
 
   // The specialists have no part in primary credit.
-  spec primary = primary_credit(book.history, book.reporting_lines, deal, policy)
-  claim result.awards == primary.awards and result.disputes == primary.disputes
+  spec alone = primary_credit(book.history, book.reporting_lines, deal, policy)
+  claim result.awards == alone.awards and result.disputes == alone.disputes
 
   claim every role: Role {
     settles(case_of(book.history, deal, role, policy), result.awards, result.disputes)
   }
 
-  Primary { awards, disputes, rejected } =
-    primary_credit(book.history, book.reporting_lines, deal, policy)
-  extras = book.specialists(deal.id).map(specialist => extra_for(specialist, deal.value))
+  primary = primary_credit(book.history, book.reporting_lines, deal, policy)
+  with_extras(primary, deal, book.specialists(deal.id))
+}
+
+fn with_extras(take primary: Primary, deal: Deal, specialists: [Specialist]) -> Settlement {
+  proved require cents_settled(primary) == deal.value.units
+  proved require every award in primary.awards { award.amount >= 0 }
+  proved require every dispute in primary.disputes { dispute.amount >= 0 }
+
+  Primary { awards, disputes, rejected } = take primary
+  extras = specialists.map(specialist => extra_for(specialist, deal.value))
   Settlement { deal, awards, disputes, extras, rejected }
 }
 
