@@ -78,15 +78,34 @@ test "an account manager with no rival gets the whole deal" {
 }
 ```
 
-## What's proved
-These hold for every answer that the library returns.
+`settle_deal` settles a single deal, and fails with `UnknownCustomer` if the book doesn't have its customer.
 
-- Every deal in a book is settled once. Its primary credit, with what's held, equals its value to the cent, whatever specialists get, and no part of it is negative.
-- A person's total is the sum of their credits. A manager's total counts each amount credited to them or to anyone under them exactly once, with extra credit kept apart, and its primary credit is never more than was sold.
-- If a dispute names a manager, that manager is above every claimant, and isn't one of them.
-- An introduction passes its test only if the next meeting or the close came by its deadline. Finding that meeting, and paying only the claims that passed, are only tested.
-- Of two deals with the same buyer and the same share for a role, the later one never credits or holds more for those who left that role on a given day. That's so for every plan and every history. Finding each person's last day, and choosing among those who left together, are only tested.
-- A departed owner's amount is exactly the fading share of what was theirs on their last day, going by the departures that were found, and it ends at nothing. Finding those departures in the records, and leaving out nobody who is still fading, are only tested.
+## What's proved
+These hold for every answer that the library returns, under every plan. holders.stet and rules.stet define who has a claim and who beats whom, and proved.stet has the rules that span several calls.
+
+**The records**
+- A book has just the deals, people, reporting lines, tenures, introductions and meetings of its records, and a buyer's parent companies are those that the records give. Refusing a record that names an unknown person, and accepting every consistent set of records, are only tested.
+- `settle_deal` fails just when the book doesn't have the deal's customer, and every deal in a book has its customer there.
+
+**Who is paid**
+- A share is awarded only to someone who alone has an unbeaten claim to it, going by the dated records. Everyone with such a claim, including each leaver who is still fading, is awarded the share or is in its dispute. Which record is shown as their evidence is only tested.
+- Nobody is paid or disputes as an introducer unless the records have their introduction, it hadn't run out, and either a meeting in the records or the close came by its deadline.
+- If the evidence can't separate two people, their share is held between them and awarded to nobody.
+- A dispute goes to the nearest manager who is above every claimant, and so never to a claimant. A tie names no manager only if there's no such person.
+- Changing the specialists changes no award and no dispute.
+
+**How much**
+- Every deal in a book is settled once. Its primary credit, with what's held, equals its value to the cent, and no part of it is negative.
+- An amount that's credited or held for a departed owner is exactly the fading share of what was theirs on their last day, and it ends at nothing. The last days that it's worked out from are those of the records, and agree with those of the deal's claims.
+- An amount for a current claimant, or for several who tie, is at least what the fading shares leave of their role's share.
+- Of two deals with the same buyer and the same share for a role, the later one never credits or holds more for those who left that role on a given day.
+- These take each role's share as given. Dividing the value among the roles by their weights, handing on what a missing successor would have had, and listing no share twice are only tested.
+
+**The report**
+- Each person has one total, which is the sum of their credits. Each manager has one for their team, which counts each amount credited to them or to anyone under them exactly once. Extra credit is kept apart, and no team's primary credit is more than was sold.
+- The short list has each dispute that holds any money once, with the largest first. With the awards, it adds up to all that was sold.
 
 ## What's only tested
-Who wins, who ties and what each gets are compared with a separate day-by-day model, on generated records. Other generated tests follow each leaver's amount from one close to the next, and check that specialists, the order of the records and anything dated after the close change nobody's primary credit. Examples cover reading and checking the records, building the reporting lines from them, choosing the nearest manager, specialists' amounts, and what's listed and printed. Arithmetic is checked for overflow at run time, and values too large to add up are refused.
+Who wins, who ties and what each gets are compared with a separate day-by-day model, on generated records and plans that vary every weight and period. Other generated tests check the evidence that's shown and specialists' amounts, follow each leaver's amount from one close to the next, and check that the order of the records and anything dated after the close change nobody's primary credit. Examples cover reading and checking the records, the reasons given for rejected claims, and what's printed.
+
+Arithmetic is checked for overflow at run time, and values too large to add up are refused. It isn't proved that a settlement never panics, only that looking up a buyer's parents, a role's departures and a leaver's claim can't.
