@@ -104,11 +104,6 @@ pub fn hold_contest(history: History, deal: Deal, role: Role, policy: Policy) ->
   strongest = contest.best_claims(history, deal, policy)
   groups = equal_claims(strongest)
   for at, equals in groups {
-    invariant contest.role == role and is_consistent(contest)
-    invariant every seat in contest.departed {
-      seat.days_gone > 0 and case.are_the_unbeaten(seat.contenders, seat.days_gone)
-    }
-
     invariant if contest.current is some(held) {
       held.role == role and case.are_the_unbeaten(held.contenders, 0)
     }

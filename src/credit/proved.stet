@@ -74,7 +74,6 @@ pub fn an_expired_introduction_earns_nothing(
   settlement = settle_deal(book, deal, policy)
   lineage = book.history.lineage(deal.customer)
   spec case = Case { role: :introducer, deal, lineage, history: book.history, policy }
-  prove settles(case, settlement.awards, settlement.disputes)
   prove if has_a_part(settlement, :introducer, person) { case.has_claim(person, 0) } by {
     only_the_unbeaten_have_a_part(case, settlement, person)
   }

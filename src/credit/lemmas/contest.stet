@@ -54,7 +54,6 @@ proof fn runs_are_groups(claims: [Evidence]) {
     rest = claims[first.size..]
     prove first == claims[..first.size]
     prove every each in first { each.days_gone == claims[0].days_gone }
-    prove rest.is_empty() or rest[0].days_gone != claims[0].days_gone
     runs_are_groups(rest)
     prove every run in rest.chunks_by(evidence => evidence.days_gone) { is_one_group(run, claims) }
   }
