@@ -1,11 +1,8 @@
 // Words the library's answers for people to read.
 
+import credit { Basis, Dispute, Evidence, Meeting, Money, Report, Settlement, Tenure, Total }
 import printf
 import unicode { Align }
-import ./credit/claims { Basis, Evidence }
-import ./credit/records { Meeting, Money, Tenure }
-import ./credit/report { Report, Total }
-import ./credit/settlement { Dispute, Settlement }
 
 pub fn summary(report: Report) -> Text {
   sold = report.deals.sum(settlement => settlement.deal.value)

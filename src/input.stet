@@ -1,15 +1,13 @@
 // Reads the command's files: a folder with a CSV file for each kind of record, and a policy.
 
+import credit {
+  Book, Customer, Deal, Introduction, Meeting, Name, Person, Policy, Records, Specialist, Table,
+  Tenure,
+}
 import csv { Csv }
 import io
 import json
 import time { Date }
-import ./credit/book { Book }
-import ./credit/policy { Policy }
-import ./credit/records {
-  Customer, Deal, Introduction, Meeting, Name, Person, Records, Specialist, Tenure,
-}
-import ./credit/validation { Table }
 
 // The message says where the mistake is.
 pub data BadInput { message: Text }

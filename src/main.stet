@@ -1,12 +1,10 @@
-// The command that drives the library in credit/.
+// The command that drives the library.
 
 import cli
+import credit { Policy, settle, settle_deal }
 import io
 import json
 import system
-import ./credit/policy { Policy }
-import ./credit/report { settle }
-import ./credit/settlement { settle_deal }
 import ./display
 import ./input { BadInput }
 
