@@ -53,19 +53,16 @@ The numbers are defaults. To change some, pass `--policy plan.json`, with a file
 NOTES.md has the finer points and the open questions.
 
 ## The library
-It's in src/credit, and uses no files or clock. Start with records.stet and report.stet. From a file in src/:
+It uses no files or clock. credit.stet lists what a caller sees, and the code is in src/credit, where records.stet and report.stet are the places to start. In your own project, run `stet add FOLDER sales/credit` with this project's folder, and then:
 
 ```stet
+import sales/credit { Book, Customer, Deal, Person, Policy, Records, Tenure, settle }
 import time { Date }
-import ./credit/book { Book }
-import ./credit/policy { Policy }
-import ./credit/records { Customer, Deal, Person, Records, Tenure }
-import ./credit/report { settle }
 
 test "an account manager with no rival gets the whole deal" {
   day = Date { year: 2026, month: 6, day: 30 }
 
-  // This fails with a validation.Invalid if the records contradict each other.
+  // This fails with a credit.Invalid if the records contradict each other.
   book = Book(Records {
     people: [Person { name: "Cal" }],
     customers: [Customer { name: "Acme" }],

@@ -8,8 +8,8 @@ import ./validation { Invalid, Table, validate }
 pub type Book {
   pub readonly people: List<Person>,
   pub readonly deals: List<Deal>,
-  pub readonly reporting_lines: Hierarchy,
-  pub readonly history: History,
+  internal readonly reporting_lines: Hierarchy,
+  internal readonly history: History,
   specialists_by_deal: Map<Name, List<Specialist>>,
 }
   // The reporting lines are those that the people give, and no others.
