@@ -38,7 +38,7 @@ The folder needs all eight files, as in example/, though one may hold just its h
 | deals.csv | id, customer, closed, value |
 | specialists.csv | person, deal, percent |
 
-It exits with 0 even if there are disputes, with 1 for a mistake in the input, which it names by file and line, and with 2 for a wrong option or a file that it can't read. A million deals with five million meetings take about 30 seconds and 5.5 GB, or 8.5 GB as JSON. The cost grows with the number of claims on each deal, since the rejected ones are kept too. A deal with a departed owner also works through all of that role's handovers.
+It exits with 0 even if there are disputes, with 1 for a mistake in the input, which it names by file and line, and with 2 for a wrong option or a file that it can't read. A million deals with five million meetings take about 30 seconds and 5.5 GB, or 8.5 GB as JSON. The cost grows with the number of claims on each deal, since the rejected ones are kept too. A deal with a departed owner also works through all of that role's handovers, and each tenure of a parent's account is compared with each of a closer one's.
 
 ## How a deal is settled
 The numbers are defaults. To change some, pass `--policy plan.json`, with a file such as `{"fade_days": 180}`.

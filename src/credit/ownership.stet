@@ -98,7 +98,7 @@ pub fn judge_accounts(history: History, deal: Deal, policy: Policy) -> Verdicts 
     tenures = history.account_tenures(company.name)
     proof one_more_account(level, lineage, history)
     judge_tenures(edit verdicts, :account_manager, tenures, company, closer, deal.closed, policy)
-    closer.extend(tenures)
+    add_in_order(edit closer, tenures)
   }
 
   verdicts
@@ -106,6 +106,22 @@ pub fn judge_accounts(history: History, deal: Deal, policy: Policy) -> Verdicts 
 
 spec fn is_covered(day: Int, tenures: [Tenure]) -> Bool {
   any tenure in tenures { includes(tenure, day) }
+}
+
+spec fn in_starting_order(tenures: [Tenure]) -> Bool {
+  every later in 0..tenures.size {
+    every earlier in 0..later { tenures[earlier].first_day <= tenures[later].first_day }
+  }
+}
+
+fn add_in_order(edit tenures: List<Tenure>, more: [Tenure]) {
+  claim in_starting_order(tenures)
+  claim every day: Int {
+    is_covered(day, tenures) == (is_covered(day, old tenures) or is_covered(day, more))
+  }
+
+  tenures.extend(more)
+  tenures.sort_by(tenure => tenure.first_day)
 }
 
 fn judge_tenures(
@@ -117,6 +133,7 @@ fn judge_tenures(
   closed: Date,
   policy: Policy,
 ) {
+  proved require in_starting_order(closer)
   spec close = closed.day_number()
   claim every evidence in old verdicts.surviving { verdicts.surviving.has(evidence) }
   claim every evidence in verdicts.surviving {
@@ -158,6 +175,7 @@ fn days_gone(
   closed: Date,
   policy: Policy,
 ) -> Size fails Reason {
+  proved require in_starting_order(closer)
   spec close = closed.day_number()
   claim if succeeds {
     still_counts(close - result, close, policy)
@@ -185,8 +203,9 @@ fn days_gone(
   days
 }
 
+// One pass is enough, since a step back goes before the start of every tenure that's been passed.
 fn last_uncovered_day(first: Date, last: Date, tenures: [Tenure]) -> Date? {
-  proved require first <= last
+  proved require first <= last and in_starting_order(tenures)
   spec start = first.day_number()
   spec end = last.day_number()
   claim if result is some(found) {
@@ -198,11 +217,13 @@ fn last_uncovered_day(first: Date, last: Date, tenures: [Tenure]) -> Date? {
   }
 
   var day = last
-  while tenures.first_where(tenure => covers(tenure, day)) is some(covering) {
+  for at, tenure in reverse tenures {
     invariant every later in day.day_number() + 1..=end { is_covered(later, tenures) }
+    invariant every passed in tenures[at..] { not includes(passed, day.day_number()) }
 
-    if covering.first_day <= first { return none }
-    day = covering.first_day.plus_days(-1) else panic("`first` is an earlier date")
+    if not covers(tenure, day) { continue }
+    if tenure.first_day <= first { return none }
+    day = tenure.first_day.plus_days(-1) else panic("`first` is an earlier date")
   }
 
   day
@@ -290,11 +311,12 @@ fn account_stints(history: History, buyer: Name) -> List<Stint> {
   spec lineage = history.lineage(buyer)
   claim are_the_stints(result, :account_manager, lineage, history)
 
-  var stints = List<Stint>()
+  // `closer` has whole stints, since there can be far more of the parts that `stints` has.
+  var stints = List<Stint>(), closer = List<Stint>()
   for level, company in history.lineage(buyer) {
     invariant every day: Int {
       if day <= end_of_time and (level == 0 or was_above(lineage[level - 1], day)) {
-        is_taken(day, stints) == had_manager(day, lineage[..level], history)
+        is_taken(day, closer) == had_manager(day, lineage[..level], history)
       }
     }
 
@@ -304,7 +326,8 @@ fn account_stints(history: History, buyer: Name) -> List<Stint> {
       if level > 0 and was_above(company, day) { was_above(lineage[level - 1], day) }
     }
 
-    fill_gaps(edit stints, managed)
+    stints += parts_in_gaps(managed, closer)
+    closer += managed
   }
 
   stints
@@ -314,36 +337,31 @@ spec fn is_taken(day: Int, stints: [Stint]) -> Bool {
   any stint in stints { stint.includes(day) }
 }
 
-// Adds the parts of `farther` that none of `stints` covers.
-fn fill_gaps(edit stints: List<Stint>, farther: [Stint]) {
+// Returns the parts of `farther` that none of `closer` covers.
+fn parts_in_gaps(farther: [Stint], closer: [Stint]) -> List<Stint> {
   claim every person: Text {
     every day: Int {
-      has_stint(person, day, stints)
-        == (has_stint(person, day, old stints)
-          or (has_stint(person, day, farther) and not is_taken(day, old stints)))
+      has_stint(person, day, result)
+        == (has_stint(person, day, farther) and not is_taken(day, closer))
     }
   }
 
-  claim every day: Int {
-    is_taken(day, stints) == (is_taken(day, old stints) or is_taken(day, farther))
-  }
-
-  stints.sort_by(stint => stint.first_day)
-  prove every day: Int { is_taken(day, stints) == is_taken(day, old stints) }
+  sorted = closer.sorted_by(stint => stint.first_day)
+  prove every day: Int { is_taken(day, sorted) == is_taken(day, closer) }
 
   var parts = List<Stint>()
   for at, stint in farther {
     invariant every person: Text {
       every day: Int {
         has_stint(person, day, parts)
-          == (has_stint(person, day, farther[..at]) and not is_taken(day, stints))
+          == (has_stint(person, day, farther[..at]) and not is_taken(day, sorted))
       }
     }
 
-    parts += uncovered_parts(stint, closer: stints)
+    parts += uncovered_parts(stint, closer: sorted)
   }
 
-  stints += parts
+  parts
 }
 
 fn stints_under(company: Company, tenures: [Tenure]) -> List<Stint> {
