@@ -92,7 +92,7 @@ These hold for every answer that the library returns, under every plan. holders.
 - Changing the specialists changes no award and no dispute.
 
 **How much**
-- Every deal in a book is settled once. Its primary credit, with what's held, equals its value to the cent, and no part of it is negative.
+- Every deal in a book is settled once, just as `settle_deal` would settle it. Its primary credit, with what's held, equals its value to the cent, and no part of it is negative.
 - An amount that's credited or held for a departed owner is exactly the fading share of what was theirs on their last day, and it ends at nothing. The last days that it's worked out from are those of the records, and agree with those of the deal's claims.
 - An amount for a current claimant, or for several who tie, is at least what the fading shares leave of their role's share.
 - Of two deals with the same buyer and the same share for a role, the later one never credits or holds more for those who left that role on a given day.

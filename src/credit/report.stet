@@ -44,6 +44,9 @@ pub fn settle(book: Book, policy: Policy) -> Report {
   // Every deal is settled, once.
   claim result.deals.map(settlement => settlement.deal) == book.deals
 
+  // Each is settled just as it would be alone, so all that's proved of one deal holds here too.
+  claim every at, deal in book.deals { result.deals[at] == settle_known_deal(book, deal, policy) }
+
   // Everyone has one total, and so does the team of everyone who has someone under them.
   claim result.people.map(total => total.name) == book.people.map(person => person.name)
   claim result.teams.all_distinct(team => team.name)
