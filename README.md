@@ -81,7 +81,7 @@ test "an account manager with no rival gets the whole deal" {
 These hold for every answer that the library returns, under every plan. holders.stet and rules.stet define who has a claim and who beats whom, and proved.stet has the rules that span several calls.
 
 **The records**
-- A book has just the deals, people, reporting lines, tenures, introductions and meetings of its records, and a buyer's parent companies are those that the records give. Refusing a record that names an unknown person, and accepting every consistent set of records, are only tested.
+- A book has just the deals, people, reporting lines, tenures, introductions, meetings and specialists of its records, and a buyer's parent companies are those that the records give. Refusing a record that names an unknown person, and accepting every consistent set of records, are only tested.
 - `settle_deal` fails just when the book doesn't have the deal's customer, and every deal in a book has its customer there.
 
 **Who is paid**
@@ -97,12 +97,13 @@ These hold for every answer that the library returns, under every plan. holders.
 - An amount for a current claimant, or for several who tie, is at least what the fading shares leave of their role's share.
 - Of two deals with the same buyer and the same share for a role, the later one never credits or holds more for those who left that role on a given day.
 - These take each role's share as given. Dividing the value among the roles by their weights, handing on what a missing successor would have had, and listing no share twice are only tested.
+- Each specialist on a deal, and nobody else, gets their percentage of it as extra credit, rounded half up.
 
 **The report**
 - Each person has one total, which is the sum of their credits. Each manager has one for their team, which counts each amount credited to them or to anyone under them exactly once. Extra credit is kept apart, and no team's primary credit is more than was sold.
 - The short list has each dispute that holds any money once, with the largest first. With the awards, it adds up to all that was sold.
 
 ## What's only tested
-Who wins, who ties and what each gets are compared with a separate day-by-day model, on generated records and plans that vary every weight and period. Other generated tests check the evidence that's shown and specialists' amounts, follow each leaver's amount from one close to the next, and check that the order of the records and anything dated after the close change nobody's primary credit. Examples cover reading and checking the records, the reasons given for rejected claims, and what's printed.
+Who wins, who ties and what each gets are compared with a separate day-by-day model, on generated records and plans that vary every weight and period. Other generated tests check the evidence that's shown, follow each leaver's amount from one close to the next, and check that the order of the records and anything dated after the close change nobody's primary credit. Examples cover reading and checking the records, the reasons given for rejected claims, and what's printed.
 
 Arithmetic is checked for overflow at run time, and values too large to add up are refused. It isn't proved that a settlement never panics, only that looking up a buyer's parents, a role's departures and a leaver's claim can't.

@@ -29,6 +29,12 @@ pub fn Book.new(take records: Records) -> Book fails Invalid {
       and result.history.has_events(old records.introductions, old records.meetings)
   }
 
+  claim if succeeds {
+    every deal_id: Text {
+      are_on_deal(result.specialists(deal_id), deal_id, old records.specialists)
+    }
+  }
+
   validate(records)
   reporting_lines = hierarchy_of(:people, records.people.map(p => (p.name, p.manager)))
   history = History(
@@ -42,15 +48,37 @@ pub fn Book.new(take records: Records) -> Book fails Invalid {
 
   records.people.sort_by(person => person.name[..])
   records.deals.sort_by(deal => (deal.closed, deal.id[..]))
-  records.specialists.sort_by(specialist => specialist.person[..])
 
   Book {
     reporting_lines,
     history,
-    specialists_by_deal: records.specialists.group_by(specialist => specialist.deal),
+    specialists_by_deal: by_deal(records.specialists),
     people: records.people,
     deals: records.deals,
   }
+}
+
+// Says that `listed` has each of a deal's specialists as often as `all` does, and no others.
+spec fn are_on_deal(listed: [Specialist], deal_id: Str, all: [Specialist]) -> Bool {
+  is_permutation(listed, all.filter(specialist => specialist.deal == deal_id))
+}
+
+fn by_deal(specialists: [Specialist]) -> Map<Name, List<Specialist>> {
+  claim every deal_id: Text {
+    are_on_deal(result.get(deal_id) else [], deal_id, specialists)
+  }
+
+  sorted = specialists.sorted_by(specialist => specialist.person[..])
+  groups = sorted.group_by(specialist => specialist.deal)
+  prove every deal_id: Text {
+    (groups.get(deal_id) else []) == sorted.filter(each => each.deal == deal_id)
+  }
+
+  prove every deal_id: Text {
+    are_on_deal(sorted.filter(each => each.deal == deal_id), deal_id, specialists)
+  }
+
+  groups
 }
 
 fn hierarchy_of(table: Table, rows: [(Name, Name?)]) -> Hierarchy {

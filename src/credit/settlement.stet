@@ -150,6 +150,8 @@ internal fn settle_known_deal(book: Book, deal: Deal, policy: Policy) -> Settlem
     }
   }
 
+  claim are_the_extras(result.extras, book.specialists(deal.id), deal.value)
+
   // The specialists have no part in primary credit.
   spec alone = primary_credit(book.history, book.reporting_lines, deal, policy)
   claim result.awards == alone.awards and result.disputes == alone.disputes
@@ -162,10 +164,21 @@ internal fn settle_known_deal(book: Book, deal: Deal, policy: Policy) -> Settlem
   with_extras(primary, deal, book.specialists(deal.id))
 }
 
+// Each specialist gets their percentage of the value, to the nearest cent. Half a cent goes up.
+spec fn are_the_extras(extras: [Extra], specialists: [Specialist], value: DealValue) -> Bool {
+  opaque
+  extras.size == specialists.size and every at, extra in extras {
+    extra.person == specialists[at].person
+      and extra.percent == specialists[at].percent
+      and -5_000 < extra.amount.units * 10_000 - value.units * extra.percent.units <= 5_000
+  }
+}
+
 fn with_extras(take primary: Primary, deal: Deal, specialists: [Specialist]) -> Settlement {
   proved require cents_settled(primary) == deal.value.units
   proved require every award in primary.awards { award.amount >= 0 }
   proved require every dispute in primary.disputes { dispute.amount >= 0 }
+  claim are_the_extras(result.extras, specialists, deal.value)
 
   Primary { awards, disputes, rejected } = take primary
   extras = specialists.map(specialist => extra_for(specialist, deal.value))
