@@ -93,10 +93,11 @@ These hold for every answer that the library returns, under every plan. holders.
 
 **How much**
 - Every deal in a book is settled once, just as `settle_deal` would settle it. Its primary credit, with what's held, equals its value to the cent, and no part of it is negative.
+- Each role's share is less than a cent from its exact part of the value, by the plan's weights, among the roles that someone has a claim to.
 - An amount that's credited or held for a departed owner is exactly the fading share of what was theirs on their last day, and it ends at nothing. The last days that it's worked out from are those of the records, and agree with those of the deal's claims.
 - An amount for a current claimant, or for several who tie, is at least what the fading shares leave of their role's share.
 - Of two deals with the same buyer and the same share for a role, the later one never credits or holds more for those who left that role on a given day.
-- These take each role's share as given. Dividing the value among the roles by their weights, handing on what a missing successor would have had, and listing no share twice are only tested.
+- Which role gets a spare cent, handing on what a missing successor would have had, and listing no share twice are only tested.
 - Each specialist on a deal, and nobody else, gets their percentage of it as extra credit, rounded half up.
 
 **The report**

@@ -56,6 +56,28 @@ pub spec fn Case.has_best_claim(self, person: Str, days_gone: Int) -> Bool {
   @has_claim(person, days_gone) and every fewer in 0..days_gone { not @has_claim(person, fewer) }
 }
 
+// A role counts in the division of a deal only if someone has a claim to it.
+pub spec fn Case.weight(self) -> Int {
+  is_claimed = any person: Text {
+    any days_gone: Size { @has_best_claim(person, days_gone) }
+  }
+
+  if not is_claimed { return 0 }
+  match @role {
+    :territory_owner => @policy.territory_weight
+    :account_manager => @policy.account_weight
+    :introducer => @policy.introducer_weight
+  }
+}
+
+pub spec fn claimed_weight(history: History, deal: Deal, policy: Policy) -> Int {
+  require history.has_customer(deal.customer)
+
+  case_of(history, deal, :territory_owner, policy).weight()
+    + case_of(history, deal, :account_manager, policy).weight()
+    + case_of(history, deal, :introducer, policy).weight()
+}
+
 pub spec fn Case.met_recently(self, person: Str) -> Bool {
   has_recent_meeting(person, @close(), @lineage, @history, @policy)
 }

@@ -14,8 +14,11 @@ import ./history { History }
 import ./ownership { departures_from }
 import ./policy { Policy, Role }
 import ./records { Deal, DealValue, Money, Name, Percent, Specialist, hundred_percent }
-import ./rules { Case, case_of }
-import ./shares { Division, Portion, cents_in, divide, none_negative, role_share_at }
+import ./rules { Case, case_of, claimed_weight }
+import ./shares {
+  Division, Portion, cents_in, divide, is_in_proportion, none_negative, role_share_at, weight_of,
+  whole_weight,
+}
 
 // Primary credit that a person has won.
 pub data Award { person: Name, role: Role, amount: Money, evidence: Evidence }
@@ -71,6 +74,30 @@ spec fn has_impartial_judge(dispute: Dispute, reporting_lines: Hierarchy) -> Boo
 // A role's share of a deal, before any fading share comes out of it. Only claims ask for this.
 fn role_share(history: History, deal: Deal, role: Role, policy: Policy) -> Money {
   role_share_at(Int(role), deal.value, hold_contests(history, deal, policy), policy)
+}
+
+// A deal is divided by the plan's weights, among the roles that someone has a claim to.
+pub proof fn the_roles_share_by_weight(history: History, deal: Deal, role: Role, policy: Policy) {
+  require history.has_customer(deal.customer)
+
+  spec weight = case_of(history, deal, role, policy).weight()
+  spec whole = claimed_weight(history, deal, policy)
+  claim if hold_contests(history, deal, policy) returns _ {
+    is_in_proportion(role_share(history, deal, role, policy), deal.value, weight, whole)
+  }
+
+  if hold_contests(history, deal, policy) returns contests {
+    the_weights_are_the_claims(contests, history, deal, role, policy)
+    share = role_share_at(Int(role), deal.value, contests, policy)
+    prove is_in_proportion(
+      share,
+      deal.value,
+      weight_of(contests[Int(role)], policy),
+      whole_weight(contests, policy),
+    )
+    prove is_in_proportion(share, deal.value, weight, whole)
+    prove role_share(history, deal, role, policy) == share
+  }
 }
 
 // A departed owner's amount is exactly their fading share, and a current claimant's is at least

@@ -171,9 +171,7 @@ fn fading_portions(
 
 // Returns a share for each contest, or none if no role that the plan pays has a claim.
 fn split_among_roles(value: DealValue, contests: [Contest], policy: Policy) -> List<Money>? {
-  weights =
-    contests.map(contest => if is_claimed(contest) { Int(policy.weight(contest.role)) } else { 0 })
-  value.split_by_weights(weights)
+  value.split_by_weights(contests.map(contest => weight_of(contest, policy)))
 }
 
 pub fn role_share_at(at: Int, value: DealValue, contests: [Contest], policy: Policy) -> Money {
@@ -181,12 +179,26 @@ pub fn role_share_at(at: Int, value: DealValue, contests: [Contest], policy: Pol
   claim never panics
   claim terminates
 
+  spec whole = whole_weight(contests, policy)
+  claim is_in_proportion(result, value, weight_of(contests[at], policy), whole)
+
   role_shares = split_among_roles(value, contests, policy) else return 0
   role_shares[at]
 }
 
-fn is_claimed(contest: Contest) -> Bool {
-  contest.current is not none or not contest.departed.is_empty()
+pub fn weight_of(contest: Contest, policy: Policy) -> Int {
+  is_claimed = contest.current is not none or not contest.departed.is_empty()
+  if is_claimed { policy.weight(contest.role) } else { 0 }
+}
+
+pub spec fn whole_weight(contests: [Contest], policy: Policy) -> Int {
+  contests.sum(contest => weight_of(contest, policy))
+}
+
+// Says that a share is less than a cent from its exact part of the value.
+pub spec fn is_in_proportion(share: Money, value: Money, weight: Int, whole: Int) -> Bool {
+  opaque
+  if whole == 0 { share == 0 } else { -whole < share.units * whole - value.units * weight < whole }
 }
 
 // Adds an amount to the portions by their roles' weights. Returns it instead if none can take it.
