@@ -78,6 +78,18 @@ pub spec fn claimed_weight(history: History, deal: Deal, policy: Policy) -> Int 
     + case_of(history, deal, :introducer, policy).weight()
 }
 
+// Says that someone has a current claim to a role that the plan pays.
+pub spec fn has_paid_claimant(history: History, deal: Deal, policy: Policy) -> Bool {
+  opaque
+
+  require history.has_customer(deal.customer)
+
+  any role: Role {
+    case = case_of(history, deal, role, policy)
+    policy.weight(role) > 0 and any person: Text { case.has_best_claim(person, 0) }
+  }
+}
+
 pub spec fn Case.met_recently(self, person: Str) -> Bool {
   has_recent_meeting(person, @close(), @lineage, @history, @policy)
 }

@@ -14,7 +14,7 @@ import ./history { History }
 import ./ownership { departures_from }
 import ./policy { Policy, Role }
 import ./records { Deal, DealValue, Money, Name, Percent, Specialist, hundred_percent }
-import ./rules { Case, case_of, claimed_weight }
+import ./rules { Case, case_of, claimed_weight, has_paid_claimant }
 import ./shares {
   Division, Portion, cents_in, divide, is_in_proportion, none_negative, role_share_at, weight_of,
   whole_weight,
@@ -177,6 +177,11 @@ internal fn settle_known_deal(book: Book, deal: Deal, policy: Policy) -> Settlem
     }
   }
 
+  claim result.disputes.all(dispute => dispute.deal == deal.id)
+  claim if has_paid_claimant(book.history, deal, policy) {
+    result.disputes.all(dispute => dispute.role is not none)
+  }
+
   claim are_the_extras(result.extras, book.specialists(deal.id), deal.value)
 
   // The specialists have no part in primary credit.
@@ -237,8 +242,14 @@ fn primary_credit(history: History, lines: Hierarchy, deal: Deal, policy: Policy
     settles(case_of(history, deal, role, policy), result.awards, result.disputes)
   }
 
+  claim result.disputes.all(dispute => dispute.deal == deal.id)
+  claim if has_paid_claimant(history, deal, policy) {
+    result.disputes.all(dispute => dispute.role is not none)
+  }
+
   contests = hold_contests(history, deal, policy)
   division = divide(deal.value, deal.closed, contests, policy)
+  prove if has_paid_claimant(history, deal, policy) { division.unclaimed == 0 }
   prove every portion in division.portions {
     is_due(portion.amount, portion.seat.role, portion.seat.days_gone, history, deal, policy)
   } by {
@@ -300,6 +311,12 @@ fn hold_contests(history: History, deal: Deal, policy: Policy) -> List<Contest> 
       and seats_the_unbeaten(contest, case_of(history, deal, contest.role, policy))
   }
 
+  claim if has_paid_claimant(history, deal, policy) {
+    any contest in result {
+      contest.current is not none and policy.weight(contest.role) > 0
+    }
+  }
+
   Role.all.map(role => hold_contest(history, deal, role, policy))
 }
 
@@ -310,6 +327,8 @@ fn award_or_hold(division: Division, deal: Deal, lines: Hierarchy) -> Primary {
   claim cents_settled(result) == cents_in(portions) + division.unclaimed.units
     and is_fair(result, lines)
   claim is_made_of(result, portions)
+  claim result.disputes.all(dispute => dispute.deal == deal.id)
+  claim division.unclaimed > 0 or result.disputes.all(dispute => dispute.role is not none)
   claim every dispute in result.disputes {
     dispute.role is not none or dispute.claimants.is_empty()
   }

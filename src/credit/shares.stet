@@ -66,6 +66,11 @@ pub fn divide(value: DealValue, closed: Date, contests: [Contest], policy: Polic
     follows_the_rule(portion, value, closed, contests, policy)
   }
 
+  // Nothing is left over while a role that the plan pays has a current claimant.
+  claim every contest in contests {
+    if contest.current is not none and policy.weight(contest.role) > 0 { result.unclaimed == 0 }
+  }
+
   // Every seat has a portion, and every portion is a seat's.
   claim every contest in contests {
     every seat in contest.departed { is_paid(seat, result.portions) }
