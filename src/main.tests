@@ -97,6 +97,47 @@ test "a policy changes the numbers that it names" with scenarios {
   })
 }
 
+test "a policy applies to the summary and the JSON too" with scenarios {
+  with_example(() => {
+    write_file("plan.json", `{"territory_weight": 0}`)
+    expect run_command("example --policy plan.json").stdout.lines()[0]
+      == "3 deals worth 173,000.50: 165,000.00 credited, 8,000.50 held"
+    printed = json.parse(run_command("example --json --policy plan.json").stdout)
+    expect printed.at("people").item(2).json() == `{"name":"Cal","primary":72000.00,"extra":0.00}`
+  })
+}
+
+test "an account's last day and the day of an acquisition are read" with scenarios {
+  expected = """
+    D-101: Acme Labs, closed on 2025-03-31 for 1,000.00
+
+    Credited  Primary  Evidence
+    Ann        642.86  owned the territory West from 2024-01-01 to 2026-05-16
+    Eli        257.14  introduced Acme Group on 2025-03-02; closed before a follow-up was due
+    Cal        100.00  managed Acme Group from 2025-01-01 to 2025-03-01; fading for 30 days
+
+    Specialist   Extra  Rate
+    Sam         100.00  10%
+
+    Rejected  Why
+    Bob       owned the territory West from 2026-05-17, but it began after the close
+    Dev       introduced Acme Group on 2025-02-28, but the buyer wasn't yet part of that company
+
+    """
+  with_example(() => {
+    write_file("example/deals.csv", "id,customer,closed,value\nD-101,Acme Labs,2025-03-31,1000\n")
+    write_file(
+      "example/accounts.csv",
+      "customer,person,first_day,last_day\nAcme Group,Cal,2025-01-01,2025-03-01\n",
+    )
+    write_file(
+      "example/introductions.csv",
+      "person,customer,registered\nDev,Acme Group,2025-02-28\nEli,Acme Group,2025-03-02\n",
+    )
+    expect run_command("example --deal D-101") == CommandResult { stdout: expected }
+  })
+}
+
 test "a policy with a misspelled name or an impossible number is refused" with scenarios {
   with_example(() => {
     write_file("plan.json", `{"fade_day": 180}`)
@@ -149,5 +190,13 @@ test "a missing file or header isn't taken for an empty list" with scenarios {
     write_file("example/meetings.csv", each("", "Ann,Cobalt,2026-01-01\n"))
     expect run_command("example")
       == refused(1, "meetings.csv: the header has no column named person")
+  })
+}
+
+test "a loop in the reporting lines is reported with its line" with scenarios {
+  with_example(() => {
+    write_file("example/people.csv", "name,manager\nAnn,\nBob,\nCal,Dev\nDev,Cal\nEli,\nSam,\n")
+    expect run_command("example")
+      == refused(1, `people.csv: the line above "Cal" leads back to "Cal", on line 4`)
   })
 }
