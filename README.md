@@ -106,6 +106,6 @@ These hold for every answer that the library returns, under every plan. holders.
 - The short list has each dispute that holds any money once, with the largest first. With the awards, it adds up to all that was sold.
 
 ## What's only tested
-Who wins, who ties and what each gets are compared with a separate day-by-day model, on generated records and plans that vary every weight and period. Other generated tests check the evidence that's shown, follow each leaver's amount from one close to the next, and check that the order of the records and anything dated after the close change nobody's primary credit. Examples cover reading and checking the records, the reasons given for rejected claims, and what's printed.
+Who wins, who ties and what each gets are compared with a separate day-by-day model, on generated records and plans that vary every weight and period. Other generated tests check the evidence that's shown and the reasons given for rejected claims, limit the time that a long history takes, follow each leaver's amount from one close to the next, and check that the order of the records and anything dated after the close change nobody's primary credit. Examples cover reading and checking the records, and what's printed.
 
 Arithmetic is checked for overflow at run time, and values too large to add up are refused. It isn't proved that a settlement never panics, only that looking up a buyer's parents, a role's departures and a leaver's claim can't.

@@ -4,7 +4,7 @@
 import random
 import time { Date, days_between }
 import ./book { Book }
-import ./claims { Evidence }
+import ./claims { Basis, Evidence, Reason, Rejection }
 import ./policy { Policy, Role }
 import ./records { Customer, Deal, Introduction, Money, Name, Percent, Records, Specialist, Tenure }
 import ./report { Report, settle }
@@ -447,6 +447,74 @@ fn World.check_evidence(self, role: Role, evidence: Evidence) {
   if evidence.recent_meeting is some(met) {
     expect @facts.meetings.has(met) and met.person == evidence.basis.person()
     expect day(-Int(@plan.recent_days)) <= met.date <= day(0) and @family(0).has(met.customer)
+  }
+}
+
+test "a claim is rejected for a reason that's true" (seed: u64) {
+  var rng = random.new(seed)
+  for _ in 0..10 {
+    world = any_world(edit rng)
+    outcome = world.settled().deals[0]
+    for lost in outcome.rejected { expect world.is_true(lost, outcome) }
+  }
+}
+
+fn World.is_true(self, lost: Rejection, outcome: Settlement) -> Bool {
+  person = lost.basis.person()
+  rivals = finalists(outcome).filter(basis => role_of(basis) == role_of(lost.basis))
+  match (lost.reason, lost.basis) {
+    (:already_claiming, _) => rivals.any(rival => rival.person() == person)
+    (:no_recent_meeting, _) => {
+      not @met_recently(person) and rivals.any(rival => @met_recently(rival.person()))
+    }
+    (:earlier_introduction, :introduction(own)) => {
+      rivals.any(rival => rival.registered() is some(theirs) and theirs < own.registered)
+    }
+    (reason, :introduction(own)) => @is_true_of_introduction(reason, own)
+    (reason, :territory(held)) | (reason, :account(held)) => @is_true_of_tenure(reason, held)
+  }
+}
+
+// Gives the claims that won, tied, or lost only for want of a recent meeting.
+fn finalists(outcome: Settlement) -> List<Basis> {
+  outcome.awards.map(award => award.evidence.basis)
+    + outcome.disputes.flat_map(dispute => dispute.claimants.map(claimant => claimant.basis))
+    + outcome.rejected.filter(lost => lost.reason == :no_recent_meeting).map(lost => lost.basis)
+}
+
+table role_of(basis: Basis) -> Role {
+  :territory(_)    => :territory_owner
+  :account(_)      => :account_manager
+  :introduction(_) => :introducer
+}
+
+fn World.is_true_of_introduction(self, reason: Reason, introduced: Introduction) -> Bool {
+  offset = days_between(day(0), introduced.registered)
+  was_in_family = @family(offset).has(introduced.customer)
+  match reason {
+    :before_acquisition => not was_in_family
+    :registered_too_late => offset >= 0
+    :not_followed_up => was_in_family and offset < 0 and not @stands(introduced, offset)
+    :too_old => -offset > @plan.introduction_days
+    else => false
+  }
+}
+
+fn World.is_true_of_tenure(self, reason: Reason, held: Tenure) -> Bool {
+  last = min(0, days_between(day(0), held.last_day else day(0)))
+  family = @family(last)
+  match reason {
+    :started_after_close => held.first_day > day(0)
+    :faded => last < 0 and -last >= @plan.fade_days
+    :before_acquisition => {
+      members = @facts.customers.filter(each => family.has(each.name))
+      members.all(each => each.name != held.scope and each.territory != held.scope)
+    }
+    :closer_account => {
+      level = family.find(held.scope) else return false
+      family[..level].any(name => not holders_of(@facts.accounts, name, day(last)).is_empty())
+    }
+    else => false
   }
 }
 
