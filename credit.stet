@@ -12,11 +12,12 @@ import ./src/credit/report
 import ./src/credit/settlement
 import ./src/credit/validation
 
-// Settles every deal in a book, and adds up the credit.
-pub fn settle(book: Book, policy: Policy) -> Report {
-  claim same as report.settle
+// Settles every deal in a book, and adds up the credit. Each deal rejects most of its customer's
+// history, so to save memory, leave the rejected claims out unless you need them.
+pub fn settle(book: Book, policy: Policy, keep_rejected: Bool = true) -> Report {
+  claim result == report.settle(book, policy, keep_rejected)
 
-  report.settle(book, policy)
+  report.settle(book, policy, keep_rejected)
 }
 
 // Settles one deal. It needn't be one of the book's, but its customer has to be.

@@ -30,7 +30,7 @@ fn answer(options: Options) -> Text {
 
     if options.as_json { json.encode(settlement) + "\n" } else { display.explanation(settlement) }
   } else {
-    report = settle(book, policy)
+    report = settle(book, policy, keep_rejected: options.as_json)
     if options.as_json { json.encode(report) + "\n" } else { display.summary(report) }
   }
 }

@@ -40,12 +40,19 @@ spec fn is_short_list(listed: [Dispute], deals: [Settlement]) -> Bool {
     and every at in 1..listed.size { listed[at - 1].amount >= listed[at].amount }
 }
 
-pub fn settle(book: Book, policy: Policy) -> Report {
+pub fn settle(book: Book, policy: Policy, keep_rejected: Bool = true) -> Report {
   // Every deal is settled, once.
   claim result.deals.map(settlement => settlement.deal) == book.deals
 
   // Each is settled just as it would be alone, so all that's proved of one deal holds here too.
-  claim every at, deal in book.deals { result.deals[at] == settle_known_deal(book, deal, policy) }
+  claim every at, deal in book.deals {
+    alone = settle_known_deal(book, deal, policy)
+    listed = result.deals[at]
+    listed.awards == alone.awards
+      and listed.disputes == alone.disputes
+      and listed.extras == alone.extras
+      and if keep_rejected { listed.rejected == alone.rejected } else { listed.rejected.is_empty() }
+  }
 
   // Everyone has one total, and so does the team of everyone who has someone under them.
   claim result.people.map(total => total.name) == book.people.map(person => person.name)
@@ -79,7 +86,11 @@ pub fn settle(book: Book, policy: Policy) -> Report {
   claim awarded(result.deals, _ => true) + result.disputes.sum(dispute => dispute.amount.units)
     == result.deals.sum(each => each.deal.value.units)
 
-  deals = book.deals.map(deal => settle_known_deal(book, deal, policy))
+  deals = book.deals.map(deal => {
+    settlement = settle_known_deal(book, deal, policy)
+    if keep_rejected { settlement } else { settlement.without_rejected() }
+  })
+
   primary = primary_credits(deals)
   extra = extra_credits(deals)
 

@@ -40,6 +40,16 @@ test "held credit is in nobody's total, and the short list starts with the large
   expect rows(outcome.teams) == [("mia", 0, 0), ("vic", 0, 0)]
 }
 
+test "leaving the rejected claims out changes nothing else" {
+  accounts = [tenure("ann", "Acme", -300, -200), tenure("bob", "Acme", -199)]
+  book = Book(Records { ..one_deal(), accounts })
+  whole = settle(book, Policy {})
+  brief = settle(book, Policy {}, keep_rejected: false)
+  expect whole.deals[0].rejected.size == 1 and brief.deals[0].rejected.is_empty()
+  expect brief.deals[0].awards == whole.deals[0].awards
+  expect Report { ..brief, deals: whole.deals } == whole
+}
+
 test "no records make an empty report" {
   expect settle(Book(Records {}), Policy {})
     == Report { people: [], teams: [], disputes: [], deals: [] }

@@ -50,6 +50,10 @@ pub type Settlement {
 
 pub Settlement is Json
 
+internal fn Settlement.without_rejected(take self) -> Settlement {
+  Settlement { ..self, rejected: [] }
+}
+
 spec fn can_judge(manager: Str, dispute: Dispute, reporting_lines: Hierarchy) -> Bool {
   not dispute.claimants.is_empty() and every claimant in dispute.claimants {
     claimant.basis.person() != manager
