@@ -38,7 +38,7 @@ The folder needs all eight files, as in example/, though one may hold just its h
 | deals.csv | id, customer, closed, value |
 | specialists.csv | person, deal, percent |
 
-It exits with 0 even if there are disputes, with 1 for a mistake in the input, which it names by file and line, and with 2 for a wrong option or a file that it can't read. A million deals with five million meetings take under a minute and 4.2 GB, or 8.5 GB as JSON. Each deal tests every tenure and introduction that its buyer's line of companies ever had, so the time grows with those, and so does the memory for JSON, which lists the rejected ones. A deal with a departed owner also works through all of that role's handovers, and each tenure of a parent's account is compared with each of a closer one's.
+It exits with 0 even if there are disputes, with 1 for a mistake in the input, which it names by file and line, with 2 for a wrong option or a file that it can't read, such as a CSV that isn't UTF-8 or that links outside the folder, and with 3 if it can't write its output. A million deals with five million meetings take under a minute and 4.2 GB, or 8.5 GB as JSON. Each deal tests every tenure and introduction that its buyer's line of companies ever had, so the time grows with those, and so does the memory for JSON, which lists the rejected ones. A deal with a departed owner also works through all of that role's handovers, and each tenure of a parent's account is compared with each of a closer one's.
 
 ## How a deal is settled
 The numbers are defaults. To change some, pass `--policy plan.json`, with a file such as `{"fade_days": 180}`.

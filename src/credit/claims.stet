@@ -1,5 +1,6 @@
-// Claims to a deal's credit, and what becomes of them. Nobody has to file one: each record that
-// ties a person to the buyer, or to a company above it, is a claim.
+// Claims to a deal's credit, and what becomes of them. Nobody has to file one: each tenure of
+// the buyer's territory is a claim, and so is each account tenure and introduction of the buyer or
+// a company above it.
 
 import time { Date }
 import ./records { Introduction, Meeting, Name, Tenure }
