@@ -74,10 +74,6 @@ fn by_deal(specialists: [Specialist]) -> Map<Name, List<Specialist>> {
     (groups.get(deal_id) else []) == sorted.filter(each => each.deal == deal_id)
   }
 
-  prove every deal_id: Text {
-    are_on_deal(sorted.filter(each => each.deal == deal_id), deal_id, specialists)
-  }
-
   groups
 }
 

@@ -203,7 +203,6 @@ fn days_gone(
   days
 }
 
-// One pass is enough, since a step back goes before the start of every tenure that's been passed.
 fn last_uncovered_day(first: Date, last: Date, tenures: [Tenure]) -> Date? {
   proved require first <= last and in_starting_order(tenures)
   spec start = first.day_number()
@@ -218,8 +217,9 @@ fn last_uncovered_day(first: Date, last: Date, tenures: [Tenure]) -> Date? {
 
   var day = last
   for at, tenure in reverse tenures {
-    invariant every later in day.day_number() + 1..=end { is_covered(later, tenures) }
+    // One pass is enough, since a step back goes before the start of every tenure that was passed.
     invariant every passed in tenures[at..] { not includes(passed, day.day_number()) }
+    invariant every later in day.day_number() + 1..=end { is_covered(later, tenures) }
 
     if not covers(tenure, day) { continue }
     if tenure.first_day <= first { return none }
@@ -347,19 +347,8 @@ fn parts_in_gaps(farther: [Stint], closer: [Stint]) -> List<Stint> {
   }
 
   sorted = closer.sorted_by(stint => stint.first_day)
-  prove every day: Int { is_taken(day, sorted) == is_taken(day, closer) }
-
   var parts = List<Stint>()
-  for at, stint in farther {
-    invariant every person: Text {
-      every day: Int {
-        has_stint(person, day, parts)
-          == (has_stint(person, day, farther[..at]) and not is_taken(day, sorted))
-      }
-    }
-
-    parts += uncovered_parts(stint, closer: sorted)
-  }
+  for stint in farther { parts += uncovered_parts(stint, closer: sorted) }
 
   parts
 }

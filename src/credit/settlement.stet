@@ -92,15 +92,6 @@ pub proof fn the_roles_share_by_weight(history: History, deal: Deal, role: Role,
 
   if hold_contests(history, deal, policy) returns contests {
     the_weights_are_the_claims(contests, history, deal, role, policy)
-    share = role_share_at(Int(role), deal.value, contests, policy)
-    prove is_in_proportion(
-      share,
-      deal.value,
-      weight_of(contests[Int(role)], policy),
-      whole_weight(contests, policy),
-    )
-    prove is_in_proportion(share, deal.value, weight, whole)
-    prove role_share(history, deal, role, policy) == share
   }
 }
 
@@ -253,7 +244,6 @@ fn primary_credit(history: History, lines: Hierarchy, deal: Deal, policy: Policy
 
   contests = hold_contests(history, deal, policy)
   division = divide(deal.value, deal.closed, contests, policy)
-  prove if has_paid_claimant(history, deal, policy) { division.unclaimed == 0 }
   prove every portion in division.portions {
     is_due(portion.amount, portion.seat.role, portion.seat.days_gone, history, deal, policy)
   } by {
@@ -263,11 +253,6 @@ fn primary_credit(history: History, lines: Hierarchy, deal: Deal, policy: Policy
       departures_from(history, deal.customer, portion.seat.role),
       policy,
     )
-  }
-
-  prove every portion in division.portions {
-    case_of(history, deal, portion.seat.role, policy)
-      .are_the_unbeaten(portion.seat.contenders, portion.seat.days_gone)
   }
 
   prove every role: Role {

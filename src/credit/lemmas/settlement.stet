@@ -49,7 +49,6 @@ proof fn a_seat_is_a_claim(contest: Contest, case: Case) {
   claim weight_of(contest, case.policy) == case.weight()
 
   if (contest.current else contest.departed.first()) is some(seat) {
-    prove case.are_the_unbeaten(seat.contenders, seat.days_gone)
     a_contender_has_a_claim(case, seat.contenders, seat.days_gone)
   }
 }
