@@ -85,7 +85,7 @@ These hold for every answer that the library returns, under every plan. holders.
 - `settle_deal` fails just when the book doesn't have the deal's customer, and every deal in a book has its customer there.
 
 **Who is paid**
-- A share is awarded only to someone who alone has an unbeaten claim to it, going by the dated records. Everyone with such a claim, including each leaver who is still fading, is awarded the share or is in its dispute. Which record is shown as their evidence is only tested.
+- A share is awarded only to someone who alone has an unbeaten claim to it, going by the dated records. Everyone with an unbeaten claim, whether current or fading, is awarded the share or is in its dispute. Which record is shown as their evidence is only tested.
 - Nobody is paid or disputes as an introducer unless the records have their introduction, it hadn't run out, and either a meeting in the records or the close came by its deadline.
 - If the evidence can't separate two people, their share is held between them and awarded to nobody.
 - A dispute names its deal, and goes to the nearest manager who is above all who tie, and so never to one of them. That manager may have another claim to the deal. A tie names no manager only if there's no such person.
@@ -96,7 +96,7 @@ These hold for every answer that the library returns, under every plan. holders.
 - Each role's share is less than a cent from its exact part of the value, by the plan's weights, among the roles that someone has a claim to.
 - An amount that's credited or held for a departed owner is exactly the fading share of what was theirs on their last day, and it ends at nothing. The last days that it's worked out from are those of the records, and agree with those of the deal's claims.
 - An amount for a current claimant, or for several who tie, is at least what the fading shares leave of their role's share.
-- Of two deals with the same buyer and the same share for a role, the later one never credits or holds more for those who left that role on a given day.
+- Of two deals with the same buyer and the same share for a role, the later one never credits or holds more for those who left that role on a given day. That's their one share between them, and who gets it can change (NOTES.md, question 7).
 - No credit is held as unclaimed while someone has a current claim to a role that the plan pays.
 - Which role gets a spare cent, how the other roles divide what a missing successor would have had, and listing no share twice are only tested.
 - Each specialist on a deal, and nobody else, gets their percentage of it as extra credit, rounded half up.
