@@ -8,8 +8,8 @@ import ./settlement { settle_deal }
 
 const from_full = Policy { departing_percent: 100 }
 
-fn date(day: Str) -> Date {
-  Date.parse("2026-{day}") else panic("a test's days are real")
+fn date(day: Str, year: Int = 2026) -> Date {
+  Date.parse("{year}-{day}") else panic("a test's days are real")
 }
 
 fn holds(person: Name, first: Str, last: Str? = none) -> Tenure {
@@ -18,6 +18,10 @@ fn holds(person: Name, first: Str, last: Str? = none) -> Tenure {
 
 fn since_2025(person: Name, last: Str? = none) -> Tenure {
   Tenure { ..holds(person, "01-01", last), first_day: Date { year: 2025, month: 1, day: 1 } }
+}
+
+fn met(person: Name, day: Str, year: Int = 2026) -> Meeting {
+  Meeting { person, customer: "Acme", date: date(day, year) }
 }
 
 // Ann owns the buyer's territory until March 31, and then these people do.
@@ -133,6 +137,73 @@ test "recent meetings decide who gets a share between two, and it shrinks whoeve
   expect paid(facts, "04-16", from_full) == "Ann 74000.00, Cal 1166.67, Dev 14833.33"
   expect paid(facts, "05-20", from_full)
     == "Ann 40000.00, Cal 40833.34, Bob/Dev 9166.66 held for Mia"
+}
+
+// Ann and Bob own the territory together, until Bob leaves on March 31.
+fn bob_leaves_ann(meetings: List<Meeting>) -> Records {
+  Records {
+    ..after_ann([]),
+    territories: [since_2025("Ann"), since_2025("Bob", "03-31")],
+    meetings,
+  }
+}
+
+test "a joint owner who would have lost on their last day gains nothing by leaving" {
+  var facts = bob_leaves_ann([each(met("Ann", "03-20"), met("Ann", "12-31", year: 2025))])
+  expect paid(facts, "03-31") == "Ann 90000.00"
+  expect paid(facts, "04-01") == "Ann 90000.00"
+
+  facts.meetings.push(met("Bob", "04-01"))
+  expect paid(facts, "03-31") == "Ann 90000.00"
+  expect paid(facts, "04-01") == "Ann 90000.00"
+}
+
+test "a joint owner who would have won or tied on their last day has a fading share" {
+  facts = bob_leaves_ann([each(met("Bob", "03-20"), met("Ann", "12-30", year: 2025))])
+  expect paid(facts, "04-01") == "Ann 45500.00, Bob 44500.00"
+}
+
+// Ann and Bob both leave on March 31, and Cal takes over.
+fn both_leave(meetings: List<Meeting>) -> Records {
+  Records { ..after_ann([since_2025("Bob", "03-31"), holds("Cal", "04-01")]), meetings }
+}
+
+test "of two who left together, the one who won on their last day keeps the share" {
+  facts = both_leave([met("Ann", "01-02"), met("Bob", "04-05")])
+  expect paid(facts, "04-01") == "Ann 44500.00, Cal 45500.00"
+  expect paid(facts, "04-06") == "Ann 42000.00, Cal 48000.00"
+}
+
+test "two who tied on their last day aren't separated by a later meeting, or one going stale" {
+  held = "Cal 48000.00, Ann/Bob 42000.00 held for Mia"
+  expect paid(both_leave([met("Bob", "04-05")]), "04-06") == held
+  expect paid(both_leave([met("Ann", "01-02"), met("Bob", "03-31")]), "04-06") == held
+}
+
+test "someone who lost on their last day gets nothing when the winner comes back" {
+  var facts = both_leave([met("Ann", "01-02"), met("Bob", "04-05")])
+  facts.territories[2].last_day = date("04-15")
+  facts.territories.push(holds("Ann", "04-16"))
+  expect paid(facts, "04-16") == "Ann 64041.67, Cal 25958.33"
+}
+
+test "someone who lost on their last day takes nothing from a later leaver's part" {
+  managers = [since_2025("Ann", "04-15"), since_2025("Bob", "03-31"), holds("Cal", "04-16")]
+  facts = Records {
+    people: after_ann([]).people,
+    customers: [Customer { name: "Acme" }],
+    accounts: managers.map(held => Tenure { ..held, scope: "Acme" }),
+    meetings: [met("Ann", "03-20")],
+  }
+
+  expect paid(facts, "04-16") == "Ann 44500.00, Cal 45500.00"
+}
+
+test "losing on the latest departure doesn't revive an older share" {
+  var facts = after_ann([holds("Bob", "04-01"), holds("Ann", "04-10", "04-15")])
+  facts.meetings = [met("Bob", "04-05")]
+  expect paid(facts, "04-09") == "Ann 40500.00, Bob 49500.00"
+  expect paid(facts, each("04-15", "04-16")) == "Bob 90000.00"
 }
 
 test "a history can run from the calendar's first day to its last" {
