@@ -290,30 +290,14 @@ test "a later close never gives a leaver more, unless they came back" (seed: u64
   for person in world.facts.people {
     var most: Money = 0
     for at, outcome in outcomes {
-      if world.holders(role, closes[at]).has(person.name) {
-        most = outcome.deal.value
-      } else if credited_or_held(outcome, role, person.name) is some(amount) {
-        expect amount <= most
-        most = amount
-      }
+      amount = credited_or_held(outcome, role, person.name)
+      expect amount <= most or world.holders(role, closes[at]).has(person.name)
+      most = amount
     }
   }
 }
 
-// This is none if the person has a share between them and others, and a meeting gave it to those.
-fn credited_or_held(outcome: Settlement, role: Role, person: Name) -> Money? {
-  for lost in outcome.rejected {
-    is_in_role = if role == :territory_owner {
-      lost.basis is :territory(_)
-    } else {
-      lost.basis is :account(_)
-    }
-
-    if is_in_role and lost.basis.person() == person and lost.reason == :no_recent_meeting {
-      return none
-    }
-  }
-
+fn credited_or_held(outcome: Settlement, role: Role, person: Name) -> Money {
   credited = outcome.awards.filter(award => award.role == role and award.person == person)
   held = outcome.disputes.filter(dispute => {
     dispute.role == role and dispute.claimants.any(claimant => claimant.basis.person() == person)

@@ -11,6 +11,7 @@ import ./fading {
 }
 import ./hierarchy { Hierarchy }
 import ./history { History }
+import ./holders { has_left }
 import ./ownership { departures_from }
 import ./policy { Policy, Role }
 import ./records { Deal, DealValue, Money, Name, Percent, Specialist, hundred_percent }
@@ -440,4 +441,45 @@ pub proof fn a_later_close_never_gives_a_leaver_more(
     later.closed.day_number() - last_day,
     policy,
   )
+}
+
+// Says whether an amount is credited to a person for a role, or held between them and others.
+spec fn gives_person(settlement: Settlement, role: Role, person: Str, amount: Money) -> Bool {
+  is_credited = any award in settlement.awards {
+    award.role == role and award.amount == amount and award.person == person
+  }
+
+  is_disputed = any dispute in settlement.disputes {
+    dispute.role == role
+      and dispute.amount == amount
+      and dispute.claimants.any(claimant => claimant.basis.person() == person)
+  }
+
+  is_credited or is_disputed
+}
+
+// Whatever a leaver gets, they themselves got at least as much out of the same role share on their
+// last day, and at every close since.
+pub proof fn nobody_gains_by_being_away(
+  book: Book,
+  earlier: Deal,
+  later: Deal,
+  role: Role,
+  person: Text,
+  last_day: Int,
+  after: Money,
+  policy: Policy,
+) {
+  require earlier.customer == later.customer and book.history.has_customer(earlier.customer)
+
+  spec close = later.closed.day_number()
+  spec lineage = book.history.lineage(later.customer)
+  require last_day <= earlier.closed.day_number() < close
+  require has_left(role, person, last_day, close, lineage, book.history)
+  require role_share(book.history, earlier, role, policy)
+    == role_share(book.history, later, role, policy)
+  require gives_person(settle_known_deal(book, later, policy), role, person, after)
+
+  spec settled = settle_known_deal(book, earlier, policy)
+  claim any before: Money { gives_person(settled, role, person, before) and after <= before }
 }
