@@ -2,16 +2,17 @@
 
 part lemmas/contest
 
-import time { DayNumber, days_between }
+import time { DayNumber }
 import ./claims { Evidence, Reason, Rejection, Verdicts }
 import ./departures { Departure, earliest_first, shows_absence }
 import ./fading { is_fading }
 import ./history { History }
 import ./holders { had_role, has_left }
 import ./introductions { judge_introductions }
+import ./meetings { recent_meeting }
 import ./ownership { are_the_departures, departures_from, judge_accounts, judge_territory }
 import ./policy { Policy, Role }
-import ./records { Deal, Meeting, Name }
+import ./records { Deal, Name }
 import ./rules { Case, case_of, has_recent_meeting }
 
 // A place that earns credit. It has one winner, or several whom the evidence can't separate.
@@ -306,6 +307,7 @@ fn Contest.break_tie(
 
   if equals.size == 1 { return equals }
 
+  lineage = history.lineage(deal.customer)
   for at, edit evidence in equals {
     invariant equals.size == (old equals).size
     invariant every place, each in equals {
@@ -316,7 +318,8 @@ fn Contest.break_tie(
       (done.recent_meeting is not none) == case.met_recently(done.basis.person())
     }
 
-    evidence.recent_meeting = recent_meeting(history, deal, evidence.basis.person(), policy)
+    evidence.recent_meeting =
+      recent_meeting(evidence.basis.person(), deal.closed.day_number(), lineage, history, policy)
   }
 
   if equals.all(evidence => evidence.recent_meeting is none) { return equals }
@@ -330,18 +333,4 @@ fn Contest.break_tie(
 
 fn Contest.reject(edit self, evidence: Evidence, reason: Reason) {
   @rejected.push(Rejection { basis: evidence.basis, reason })
-}
-
-fn recent_meeting(history: History, deal: Deal, person: Name, policy: Policy) -> Meeting? {
-  spec lineage = history.lineage(deal.customer)
-  claim (result is not none)
-    == has_recent_meeting(person, deal.closed.day_number(), lineage, history, policy)
-
-  meetings = history.companies(deal).filter_map(company => {
-    meeting = try history.last_meeting(person, company.name, until: deal.closed)
-    is_recent = days_between(meeting.date, deal.closed) <= policy.recent_days
-    if is_recent and company.had_buyer(meeting.date) { meeting } else { none }
-  })
-
-  meetings.max_by(meeting => meeting.date)
 }

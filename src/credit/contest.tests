@@ -1,5 +1,5 @@
 import ./book { Book }
-import ./records { Introduction, Records, Tenure }
+import ./records { Introduction, Meeting, Records, Tenure }
 import ./samples { day, introduction, meeting, one_deal, tenure }
 
 // Gives a line such as "ann 10, bob/cal 0, mia faded", with the seats first.

@@ -96,7 +96,7 @@ pub spec fn Case.met_recently(self, person: Str) -> Bool {
 
 pub spec fn has_recent_meeting(
   person: Str,
-  close: Int,
+  today: Int,
   lineage: [Company],
   history: History,
   policy: Policy,
@@ -105,7 +105,7 @@ pub spec fn has_recent_meeting(
   any company in lineage {
     any met in history.meetings(company.name) {
       day = met.date.day_number()
-      met.person == person and 0 <= close - day <= policy.recent_days and was_above(company, day)
+      met.person == person and 0 <= today - day <= policy.recent_days and was_above(company, day)
     }
   }
 }

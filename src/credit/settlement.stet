@@ -474,6 +474,7 @@ pub proof fn nobody_gains_by_being_away(
 
   spec close = later.closed.day_number()
   spec lineage = book.history.lineage(later.customer)
+
   require last_day <= earlier.closed.day_number() < close
   require has_left(role, person, last_day, close, lineage, book.history)
   require role_share(book.history, earlier, role, policy)
@@ -481,5 +482,7 @@ pub proof fn nobody_gains_by_being_away(
   require gives_person(settle_known_deal(book, later, policy), role, person, after)
 
   spec settled = settle_known_deal(book, earlier, policy)
-  claim any before: Money { gives_person(settled, role, person, before) and after <= before }
+  claim any before: Money {
+    gives_person(settled, role, person, before) and after <= before
+  }
 }

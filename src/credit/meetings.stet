@@ -1,0 +1,26 @@
+// Finds the meeting that breaks a tie between equal claims.
+
+import time { Date, DayNumber }
+import ./history { Company, History }
+import ./policy { Policy }
+import ./records { Meeting, Name }
+import ./rules { has_recent_meeting }
+
+// Returns a person's latest meeting with the buyer or a parent, if it was still recent on `day`.
+pub fn recent_meeting(
+  person: Name,
+  day: DayNumber,
+  lineage: [Company],
+  history: History,
+  policy: Policy,
+) -> Meeting? {
+  claim (result is not none) == has_recent_meeting(person, day, lineage, history, policy)
+
+  meetings = lineage.filter_map(company => {
+    meeting = try history.last_meeting(person, company.name, until: Date.from_day_number(day))
+    is_recent = day - meeting.date.day_number() <= policy.recent_days
+    if is_recent and company.had_buyer(meeting.date) { meeting } else { none }
+  })
+
+  meetings.max_by(meeting => meeting.date)
+}
