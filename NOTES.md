@@ -9,8 +9,6 @@ SPEC.md is a brief, so each of these has an answer for now.
 4. **How does a manager's decision come back?** For now, sales operations corrects the records and settles again. So a manager can choose a winner, but can't split a disputed amount.
 5. **Do reporting lines and a customer's territory need a history?** For now they have no dates, so changing one also changes past deals. A customer has one parent company, which may have a starting date.
 6. **Are there refunds, or several currencies?** For now, no. A negative value is refused.
-7. **Should those who left on the same day be told apart once and for all?** For now, no, and this breaks rule 5 for the person who lost. Their one share only shrinks, but each close decides afresh who gets it. So someone who lost it to a colleague's recent meeting can win it or tie for it on a later deal, if they meet the customer, the colleague's meeting goes stale or the colleague comes back. On a deal of 90,000.00, a leaver can go from nothing to 42,000.00 in five days. Always holding that share for a manager would keep rule 5, but the owner also asked that it be "credited or held as now".
-8. **Should a joint owner gain by leaving?** For now, they can. If Ann and Bob own a territory and only Ann has met the customer, Bob gets nothing of 90,000.00 on his last day, and 44,500.00 of it the day after. The alternative is that only those who would have won or tied on their last day get a fading share.
 9. **May a manager decide a dispute on a deal that they have a claim to?** For now, yes, unless they're among those who tie. That includes one who claimed the same share, and lost it for want of a recent meeting. The alternative is to go to the next manager up.
 10. **May an expired introduction be registered again?** For now, yes. So someone who registers a customer every 30 days gets the introducer's share without any meeting. The alternative is that a repeat needs a real follow-up.
 
@@ -19,7 +17,7 @@ SPEC.md is a brief, so each of these has an answer for now.
 2. A specialist's extra credit never takes a cent from anyone's primary credit.
 3. A manager's total counts each credited amount once, however many of their people worked on the deal.
 4. An introduction that nobody followed up in time earns nothing.
-5. Out of the same role share, a departed owner's fading share, whether credited or held, is never larger for a later close, unless they themselves came back in between. It ends at nothing. Question 7 has the one case in which this fails today.
+5. Out of the same role share, what's credited to or held for each departed owner is never more than on their last day, or at any earlier close since, unless they themselves came back. It ends at nothing.
 6. When the evidence can't separate two people, the money is held, and neither of them gets to decide.
 7. Neither the order of the records, nor anything dated after the close, changes who is paid.
 
@@ -28,9 +26,13 @@ SPEC.md is a brief, so each of these has an answer for now.
 - A parent company's records count for a buyer only from `parent_since`. A sister company's or a subsidiary's never do.
 - The owner of a parent's territory has no claim if the buyer has a closer one, and isn't listed among the rejected.
 - A parent's account manager counts as departing on the day that a closer account gets its own manager.
-- A departing owner's share, of a territory or an account, fades from the part of the role's share that was theirs on their last day. That part is this deal's role share, less the fading shares that earlier leavers had on that day, each worked out by this same rule and rounded down to the cent. The successor gets what the fading shares leave.
+- A departing owner of a territory or an account has a fading share only if they would have won that role for this buyer, or tied for it, on their last day. They're compared with everyone who held it that day, whether those left or stayed, by the meetings that were recent then. A sole owner needs no meeting, and nobody has to show other work on the deal.
+- Someone who would have lost gets nothing, even if the winner leaves or comes back, and takes nothing from a later leaver's part. They're rejected for having no recent meeting on their last day, or as faded once the fading period is over.
+- Only a person's latest departure counts. Losing on that day doesn't revive an older share.
+- A leaver's evidence shows the meeting that was recent on their last day, if anyone else held the role that day.
+- A departing owner's share fades from the part of the role's share that was theirs on their last day. That part is this deal's role share, less the fading shares that earlier leavers had on that day, each worked out by this same rule and rounded down to the cent. The successor gets what the fading shares leave.
 - Nothing after that last day changes the part. An earlier leaver who was fading on that day still counts against it, even if they have since faded out or come back.
-- Those who left on the same day have equal claims to one share, which goes on fading while any of them is still away.
+- Those who tied and left on the same day have one share, held between them. No later meeting, and no meeting going stale, separates them. If some come back, it goes on for the others who tied.
 - With no successor, the rest of a role's share goes to the other roles' current claimants, by their weights.
 - When one role's last claim lapses, the other roles' shares grow, and so does any fading share that's taken from them.
 - Credit that nobody can take is held for sales operations, and so is a tie with no manager above every claimant.

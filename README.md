@@ -38,7 +38,7 @@ The folder needs all eight files, as in example/, though one may hold just its h
 | deals.csv | id, customer, closed, value |
 | specialists.csv | person, deal, percent |
 
-It exits with 0 even if there are disputes, with 1 for a mistake in the input, which it names by file and line, with 2 for a wrong option or a file that it can't read, such as a CSV that isn't UTF-8 or that links outside the folder, and with 3 if it can't write its output. A million deals with five million meetings take under a minute and 4.2 GB, or 8.5 GB as JSON. Each deal tests every tenure and introduction that its buyer's line of companies ever had, so the time grows with those, and so does the memory for JSON, which lists the rejected ones. A deal with a departed owner also works through all of that role's handovers, and each tenure of a parent's account is compared with each of a closer one's.
+It exits with 0 even if there are disputes, with 1 for a mistake in the input, which it names by file and line, with 2 for a wrong option or a file that it can't read, such as a CSV that isn't UTF-8 or that links outside the folder, and with 3 if it can't write its output. A million deals with five million meetings take under a minute and 4.2 GB, or 8.5 GB as JSON. Each deal tests every tenure and introduction that its buyer's line of companies ever had, so the time grows with those, and so does the memory for JSON, which lists the rejected ones. A deal with a departed owner also works through all of that role's handovers, with each person who held it on each last day, and each tenure of a parent's account is compared with each of a closer one's.
 
 ## How a deal is settled
 The numbers are defaults. To change some, pass `--policy plan.json`, with a file such as `{"fade_days": 180}`.
@@ -46,8 +46,8 @@ The numbers are defaults. To change some, pass `--policy plan.json`, with a file
 1. **Territory owners** claim by the buyer's territory, or else that of its nearest parent company. **Account managers** claim by the closest account, from the buyer upward, that had a manager.
 2. **An introduction** to the buyer or a parent expires unless someone meets the customer, or the deal closes, in the next 30 days (`follow_up_days`). It covers deals for 365 days (`introduction_days`). The earliest one that stands wins.
 3. **The value is divided** 50 : 30 : 20 (`territory_weight`, `account_weight`, `introducer_weight`) among the roles that have a surviving claim.
-4. **A departing owner** of a territory or an account keeps part of that role's share. It starts at 50% (`departing_percent`) of what was theirs on their last day, after the shares that earlier leavers had on that day, and falls evenly to nothing over 90 days (`fade_days`). The successor gets the rest.
-5. **Between equal claims,** those who met the customer in the 90 days before the close (`recent_days`) beat those who didn't. If several remain, their share is held, and the dispute goes to the nearest manager above them all.
+4. **A departing owner** of a territory or an account keeps part of that role's share, if they would have won or tied for it on their last day, by step 5. It starts at 50% (`departing_percent`) of what was theirs on their last day, after the shares that earlier leavers had on that day, and falls evenly to nothing over 90 days (`fade_days`). The successor gets the rest.
+5. **Between equal claims,** those who met the customer in the 90 days before the close (`recent_days`) beat those who didn't. For a departed owner, those days are counted back from their last day, and their rivals are all who held the role then. If several remain, their share is held, and the dispute goes to the nearest manager above them all.
 6. **A specialist** gets a percentage of the value on top.
 
 NOTES.md has the finer points and the open questions.
@@ -86,6 +86,7 @@ These hold for every answer that the library returns, under every plan. holders.
 
 **Who is paid**
 - A share is awarded only to someone who alone has an unbeaten claim to it, going by the dated records. Everyone with an unbeaten claim, whether current or fading, is awarded the share or is in its dispute. Which record is shown as their evidence is only tested.
+- A leaver's claim is unbeaten just if it's from their latest departure, hasn't faded away, and won or tied against everyone who held the role on that last day.
 - Nobody is paid or disputes as an introducer unless the records have their introduction, it hadn't run out, and either a meeting in the records or the close came by its deadline.
 - If the evidence can't separate two people, their share is held between them and awarded to nobody.
 - A dispute names its deal, and goes to the nearest manager who is above all who tie, and so never to one of them. That manager may have another claim to the deal. A tie names no manager only if there's no such person.
@@ -94,9 +95,9 @@ These hold for every answer that the library returns, under every plan. holders.
 **How much**
 - Every deal in a book is settled once, just as `settle_deal` would settle it. Its primary credit, with what's held, equals its value to the cent, and no part of it is negative.
 - Each role's share is less than a cent from its exact part of the value, by the plan's weights, among the roles that someone has a claim to.
-- An amount that's credited or held for a departed owner is exactly the fading share of what was theirs on their last day, and it ends at nothing. The last days that it's worked out from are those of the records, and agree with those of the deal's claims.
+- An amount that's credited or held for a departed owner is exactly the fading share of what was theirs on their last day, and it ends at nothing. The last days that it's worked out from are those of the leavers in the records who won or tied, and agree with those of the deal's claims.
 - An amount for a current claimant, or for several who tie, is at least what the fading shares leave of their role's share.
-- Of two deals with the same buyer and the same share for a role, the later one never credits or holds more for those who left that role on a given day. That's their one share between them, and who gets it can change (NOTES.md, question 7).
+- Of two deals with the same buyer and the same share for a role, the later one never credits or holds more for those who left that role on a given day. Until a leaver comes back, they get nothing out of that share unless they themselves got at least as much on their last day, and at every close since.
 - No credit is held as unclaimed while someone has a current claim to a role that the plan pays.
 - Which role gets a spare cent, how the other roles divide what a missing successor would have had, and listing no share twice are only tested.
 - Each specialist on a deal, and nobody else, gets their percentage of it as extra credit, rounded half up.

@@ -22,9 +22,12 @@ pub fn Basis.registered(self) -> Date? {
 // A claim that passed its test, and what supports it.
 pub data Evidence {
   basis: Basis,
-  days_gone: Size = 0,  // From a departing owner's last day with the buyer to the close.
+  days_gone: Size = 0,         // From a departing owner's last day with the buyer to the close.
   follow_up: Meeting? = none,  // The meeting that kept an introduction from expiring.
-  recent_meeting: Meeting? = none,  // The claimant's own, which is only looked for in a tie.
+
+  // The claimant's own, which is only looked for in a tie. A departing owner's is the one that was
+  // recent on their last day.
+  recent_meeting: Meeting? = none,
 }
 
 pub table Reason       | explanation: Str {
@@ -38,6 +41,7 @@ pub table Reason       | explanation: Str {
   already_claiming     | "the same person has another claim to this role that's at least as strong"
   earlier_introduction | "an earlier introduction still stood"
   no_recent_meeting    | "someone with an equal claim had met the customer recently"
+  lost_on_last_day     | "they had no recent meeting on their last day, and a joint owner did"
 }
 
 pub data Rejection { basis: Basis, reason: Reason }

@@ -4,16 +4,17 @@ part lemmas/contest
 
 import time { DayNumber }
 import ./claims { Evidence, Reason, Rejection, Verdicts }
-import ./departures { Departure, earliest_first, shows_absence }
+import ./departures { Departure, earliest_first, needed_meeting, shows_absence }
 import ./fading { is_fading }
 import ./history { History }
 import ./holders { had_role, has_left }
 import ./introductions { judge_introductions }
 import ./meetings { recent_meeting }
-import ./ownership { are_the_departures, departures_from, judge_accounts, judge_territory }
+import ./ownership { judge_accounts, judge_territory }
 import ./policy { Policy, Role }
 import ./records { Deal, Name }
-import ./rules { Case, case_of, has_recent_meeting }
+import ./rules { Case, case_of, has_recent_meeting, wins_or_ties }
+import ./succession { are_the_departures, departures_from, show_who_lost }
 
 // A place that earns credit. It has one winner, or several whom the evidence can't separate.
 pub data Seat { role: Role, days_gone: Size, contenders: List<Evidence> }
@@ -65,7 +66,7 @@ pub fn Contest.departed_seat(self, days_gone: Size) -> Seat {
     else panic("every leaver who is still fading has a claim that survived")
 }
 
-// Says that each seat has just the unbeaten claimants, and that every best claim has a seat.
+// Says that each seat has just the unbeaten claimants, and that all of those have a seat.
 pub spec fn seats_the_unbeaten(contest: Contest, case: Case) -> Bool {
   opaque
   contest.departed.all(
@@ -78,7 +79,7 @@ pub spec fn seats_the_unbeaten(contest: Contest, case: Case) -> Bool {
     })
     and every person: Text {
       every days_gone: Size {
-        if case.has_best_claim(person, days_gone) { contest.has_seat(days_gone) }
+        if case.is_unbeaten(person, days_gone) { contest.has_seat(days_gone) }
       }
     }
 }
@@ -96,28 +97,40 @@ pub fn hold_contest(history: History, deal: Deal, role: Role, policy: Policy) ->
   spec case = case_of(history, deal, role, policy)
   claim result.role == role and is_consistent(result)
   claim result.departed.is_empty()
-    or result.departures == departures_from(history, deal.customer, role)
+    or result.departures == departures_from(history, deal.customer, role, policy)
   claim seats_the_unbeaten(result, case)
   claim agrees_on_last_days(result, deal.closed.day_number(), policy)
   claim not result.departed.is_empty() or result.departures.is_empty()
 
   var contest = Contest { role }
   strongest = contest.best_claims(history, deal, policy)
+  has_leavers = strongest.any(evidence => evidence.days_gone > 0)
+  departures = if has_leavers {
+    departures_from(history, deal.customer, role, policy)
+  } else {
+    List<Departure>()
+  }
+
   groups = equal_claims(strongest)
   for at, equals in groups {
     invariant if contest.current is some(held) {
       held.role == role and case.are_the_unbeaten(held.contenders, 0)
     }
 
-    invariant every done in groups[..at] { contest.has_seat(done[0].days_gone) }
+    invariant has_leavers or contest.departed.is_empty()
+    invariant every done in groups[..at] {
+      every person: Text {
+        if case.is_unbeaten(person, done[0].days_gone) { contest.has_seat(done[0].days_gone) }
+      }
+    }
 
-    seat = contest.seat_for(equals, history, deal, policy)
+    seat = contest.seat_for(equals, departures, history, deal, policy) else continue
     if seat.days_gone == 0 { contest.current = seat } else { contest.departed.push(seat) }
   }
 
   contest.departed.reverse()
   if not contest.departed.is_empty() {
-    contest.departures = departures_from(history, deal.customer, role)
+    contest.departures = departures
     proof last_days_agree(contest, case)
   }
 
@@ -251,13 +264,15 @@ fn equal_claims(claims: [Evidence]) -> List<[Evidence]> {
   claims.chunks_by(evidence => evidence.days_gone)
 }
 
+// Returns none if they all left, and had lost on their last day.
 fn Contest.seat_for(
   edit self,
   equals: [Evidence],
+  departures: List<Departure>,
   history: History,
   deal: Deal,
   policy: Policy,
-) -> Seat {
+) -> Seat? {
   require not equals.is_empty()
   proved require history.has_customer(deal.customer)
   spec case = case_of(history, deal, old @role, policy)
@@ -268,15 +283,66 @@ fn Contest.seat_for(
       == case.has_best_claim(person, equals[0].days_gone)
   }
 
+  proved require equals[0].days_gone == 0
+    or show_who_lost(departures, case.role, case.lineage, history, policy)
   claim self == Contest { ..old self, rejected: @rejected }
-  claim result.role == @role and result.days_gone == equals[0].days_gone and left_together(result)
-  claim case.are_the_unbeaten(result.contenders, result.days_gone)
-
-  Seat {
-    role: @role,
-    days_gone: equals[0].days_gone,
-    contenders: @break_tie(equals, history, deal, policy),
+  claim if result is some(seat) {
+    seat.role == @role
+      and seat.days_gone == equals[0].days_gone
+      and left_together(seat)
+      and case.are_the_unbeaten(seat.contenders, seat.days_gone)
+  } else {
+    every person: Text { not case.is_unbeaten(person, equals[0].days_gone) }
   }
+
+  days_gone = equals[0].days_gone
+  day: DayNumber = deal.closed.day_number() - days_gone
+  needs_meeting = if days_gone == 0 {
+    is_contested(equals, history, deal, policy)
+  } else {
+    needed_meeting(departures, day)
+  }
+
+  prove every each in equals {
+    case.is_unbeaten(each.basis.person(), days_gone)
+      == (not needs_meeting or case.met_recently(each.basis.person(), days_gone))
+  } by {
+    if days_gone > 0 {
+      a_fading_claim_is_a_leavers(case, each.basis.person(), days_gone)
+    } else {
+      prove every rival: Text { case.has_claim(rival, 0) == case.has_best_claim(rival, 0) }
+    }
+  }
+
+  contenders = if needs_meeting {
+    @break_tie(equals, day, history, deal, policy)
+  } else {
+    copy equals
+  }
+
+  if contenders.is_empty() { none } else { Seat { role: @role, days_gone, contenders } }
+}
+
+// Says whether there are several current claimants, and one of them has met the customer recently.
+fn is_contested(current: [Evidence], history: History, deal: Deal, policy: Policy) -> Bool {
+  claim result
+    == (current.size != 1 and any each in current {
+      has_recent_meeting(
+        each.basis.person(),
+        deal.closed.day_number(),
+        history.lineage(deal.customer),
+        history,
+        policy,
+      )
+    })
+
+  if current.size == 1 { return false }
+
+  lineage = history.lineage(deal.customer)
+  close = deal.closed.day_number()
+  current.any(
+    each => recent_meeting(each.basis.person(), close, lineage, history, policy) is not none
+  )
 }
 
 // Having met the customer recently beats not having done so. More meetings don't beat fewer, since
@@ -284,12 +350,12 @@ fn Contest.seat_for(
 fn Contest.break_tie(
   edit self,
   take equals: List<Evidence>,
+  day: DayNumber,
   history: History,
   deal: Deal,
   policy: Policy,
 ) -> List<Evidence> {
   proved require history.has_customer(deal.customer)
-  spec case = case_of(history, deal, old @role, policy)
   proved require equals.all_distinct(each => each.basis.person())
   claim self == Contest { ..old self, rejected: @rejected }
   claim result.all_distinct(each => each.basis.person())
@@ -300,12 +366,14 @@ fn Contest.break_tie(
   }
 
   claim every rival in old equals {
-    result.any(winner => winner.basis.person() == rival.basis.person())
-      == (case.met_recently(rival.basis.person())
-        or not (old equals).any(each => case.met_recently(each.basis.person())))
+    result.any(winner => winner.basis.person() == rival.basis.person()) == has_recent_meeting(
+      rival.basis.person(),
+      day,
+      history.lineage(deal.customer),
+      history,
+      policy,
+    )
   }
-
-  if equals.size == 1 { return equals }
 
   lineage = history.lineage(deal.customer)
   for at, edit evidence in equals {
@@ -315,17 +383,20 @@ fn Contest.break_tie(
     }
 
     invariant every done in equals[..at] {
-      (done.recent_meeting is not none) == case.met_recently(done.basis.person())
+      (done.recent_meeting is not none)
+        == has_recent_meeting(done.basis.person(), day, lineage, history, policy)
     }
 
-    evidence.recent_meeting =
-      recent_meeting(evidence.basis.person(), deal.closed.day_number(), lineage, history, policy)
+    evidence.recent_meeting = recent_meeting(evidence.basis.person(), day, lineage, history, policy)
   }
 
-  if equals.all(evidence => evidence.recent_meeting is none) { return equals }
-
   for evidence in equals {
-    if evidence.recent_meeting is none { @reject(evidence, :no_recent_meeting) }
+    if evidence.recent_meeting is none {
+      @reject(
+        evidence,
+        if evidence.days_gone == 0 { :no_recent_meeting } else { :lost_on_last_day },
+      )
+    }
   }
 
   equals.filter(evidence => evidence.recent_meeting is not none)

@@ -57,6 +57,39 @@ test "departed owners are seated in the order they left, and tie if they left to
   expect managers(history) == "ann 60, bob/cal 10, mia 0"
 }
 
+test "a leaver who had lost on their last day is rejected, whether the winner stayed or left" {
+  bobs = tenure("bob", "Acme", -300, -10)
+  meetings = [meeting("ann", "Group", each(-100, -10)), meeting("bob", "Acme", each(-101, -9))]
+  expect managers([tenure("ann", "Acme", -10), bobs], meetings) == "ann 0, bob lost_on_last_day"
+  expect managers([tenure("ann", "Acme", -10, -10), bobs], meetings)
+    == "ann 10, bob lost_on_last_day"
+}
+
+test "a leaver isn't compared with anyone who didn't have the buyer on their last day" {
+  bobs = tenure("bob", "Acme", -300, -10)
+  anns = each(tenure("ann", "Acme", -9), tenure("ann", "Group", -300))
+  expect managers([anns, bobs], [meeting("ann", "Acme", -20)]) == "bob 10, ann 0"
+}
+
+test "a parent's managers are compared on the day before the buyer got its own" {
+  accounts = overlapping() + [tenure("mia", "Acme Labs", -9)]
+  expect managers(accounts, [meeting("ann", "Acme", -100), meeting("bob", "Acme", -9)])
+    == "ann 10, mia 0, bob lost_on_last_day, cal lost_on_last_day"
+}
+
+test "a leaver's evidence has the meeting that counted on their last day, if they needed one" {
+  rival: Name = each("ann", "bob")
+  sample = Records {
+    ..one_deal(),
+    accounts: [tenure("ann", "Acme", -300, -10), tenure(rival, "Acme", -200, -10)],
+    meetings: [meeting("ann", "Acme", -95), meeting("ann", "Acme", -5)],
+  }
+
+  held = hold_contest(Book(sample).history, sample.deals[0], :account_manager, Policy {})
+  expected: Meeting? = if rival == "ann" { none } else { sample.meetings[0] }
+  expect held.departed[0].contenders.map(evidence => evidence.recent_meeting) == [expected]
+}
+
 test "nobody competes with themselves, or fades while they're still the owner" {
   expect managers([tenure("ann", "Acme", -300, each(-10, 5)), tenure("ann", "Acme", -9)])
     == "ann 0, ann already_claiming"

@@ -10,10 +10,20 @@ pub const end_of_time: DayNumber = Date { year: 9999, month: 12, day: 31 }.day_n
 pub data Stint { person: Name, first_day: DayNumber, last_day: DayNumber }
   where first_day <= last_day
 
-// Stands for everyone who left after the same last day, since they have one share between them.
+// A person had the buyer on `last_day`, and then not again up to and including `away_until`.
+pub data Absence { person: Name, last_day: DayNumber, away_until: DayNumber }
+
+// Stands for all who won or tied on the same last day, since they have one share between them.
 pub data Departure {
   last_day: DayNumber,
-  away_until: DayNumber,  // The last day before all of them had come back.
+  away_until: DayNumber,        // The last day before all of them had come back.
+  was_contested: Bool = false,  // Whether it took a recent meeting to win or tie.
+}
+
+// Says whether someone who left after `last_day` needed a recent meeting to get a share. If that
+// day has no departure, they all lost for want of one.
+pub fn needed_meeting(departures: [Departure], last_day: DayNumber) -> Bool {
+  departures.all(departure => departure.last_day != last_day or departure.was_contested)
 }
 
 pub spec fn earliest_first(departures: [Departure]) -> Bool {
@@ -42,19 +52,25 @@ pub spec fn shows_absence(departures: [Departure], last_day: Int, day: Int) -> B
   }
 }
 
-pub spec fn are_real(departures: [Departure], stints: [Stint]) -> Bool {
-  every departure in departures {
-    any stint in stints {
-      stayed_away(stint.person, departure.last_day, departure.away_until, stints)
-    }
+pub spec fn was_absent(absences: [Absence], person: Str, last_day: Int, day: Int) -> Bool {
+  any absence in absences {
+    absence.person == person and absence.last_day == last_day and day <= absence.away_until
   }
 }
 
-pub spec fn miss_nobody(departures: [Departure], stints: [Stint]) -> Bool {
+pub spec fn are_real(absences: [Absence], stints: [Stint]) -> Bool {
+  every absence in absences {
+    stayed_away(absence.person, absence.last_day, absence.away_until, stints)
+  }
+}
+
+pub spec fn miss_nobody(absences: [Absence], stints: [Stint]) -> Bool {
   every person: Text {
     every last_day: Int {
       every day: DayNumber {
-        if stayed_away(person, last_day, day, stints) { shows_absence(departures, last_day, day) }
+        if stayed_away(person, last_day, day, stints) {
+          was_absent(absences, person, last_day, day)
+        }
       }
     }
   }
@@ -66,20 +82,11 @@ pub spec fn in_order(stints: [Stint]) -> Bool {
   }
 }
 
-pub fn find_departures(take stints: List<Stint>) -> List<Departure> {
-  claim earliest_first(result)
-  claim are_real(result, old stints) and miss_nobody(result, old stints)
-
-  stints.sort_by(stint => stint.first_day)
-
-  one_for_each_day(personal_departures(stints))
-}
-
-fn personal_departures(stints: [Stint]) -> List<Departure> {
+pub fn find_absences(stints: [Stint]) -> List<Absence> {
   proved require in_order(stints)
   claim are_real(result, stints) and miss_nobody(result, stints)
 
-  var departures = List<Departure>(), last_days = Map<Name, DayNumber>()
+  var absences = List<Absence>(), last_days = Map<Name, DayNumber>()
   for at, stint in stints {
     invariant every person, last in last_days {
       any done in stints[..at] { done.person == person and done.last_day == last }
@@ -93,7 +100,7 @@ fn personal_departures(stints: [Stint]) -> List<Departure> {
       every left: Int {
         every day: DayNumber {
           if stayed_away(comeback.person, left, day, stints) and comeback.first_day > left {
-            shows_absence(departures, left, day)
+            was_absent(absences, comeback.person, left, day)
           }
         }
       }
@@ -101,30 +108,43 @@ fn personal_departures(stints: [Stint]) -> List<Departure> {
 
     edit last_day = last_days.get_or_insert(stint.person, stint.last_day)
     away_until = stint.first_day - 1
-    if away_until > last_day { departures.push(Departure { last_day, away_until }) }
+    if away_until > last_day {
+      absences.push(Absence { person: stint.person, last_day, away_until })
+    }
+
     last_day = max(last_day, stint.last_day)
   }
 
-  spec returns_found = departures
-  for _, last_day in last_days {
-    invariant every found in returns_found { departures.has(found) }
+  spec returns_found = absences
+  for person, last_day in last_days {
+    invariant every found in returns_found { absences.has(found) }
     invariant every other, last in last_days {
-      _rest.has(other) or last >= end_of_time or shows_absence(departures, last, end_of_time)
+      _rest.has(other) or last >= end_of_time or was_absent(absences, other, last, end_of_time)
     }
 
     if last_day < end_of_time {
-      departures.push(Departure { last_day, away_until: end_of_time })
+      absences.push(Absence { person, last_day, away_until: end_of_time })
     }
   }
 
-  departures
+  absences
 }
 
 // Of those who left on the same day, keeps the one who stayed away longest.
-fn one_for_each_day(take departures: List<Departure>) -> List<Departure> {
+pub fn one_for_each_day(absences: [Absence], contested_days: Set<DayNumber>) -> List<Departure> {
   claim earliest_first(result)
-  claim every kept in result { (old departures).has(kept) }
-  claim every each in old departures { shows_absence(result, each.last_day, each.away_until) }
+  claim every kept in result {
+    absences.any(each => each.last_day == kept.last_day and each.away_until == kept.away_until)
+  }
+
+  claim every kept in result { kept.was_contested == contested_days.has(kept.last_day) }
+  claim every each in absences { shows_absence(result, each.last_day, each.away_until) }
+
+  var departures = absences.map(each => Departure {
+    last_day: each.last_day,
+    away_until: each.away_until,
+    was_contested: contested_days.has(each.last_day),
+  })
 
   departures.sort_by(departure => (departure.last_day, -departure.away_until))
   departures.dedup_by(departure => departure.last_day)

@@ -127,16 +127,12 @@ test "a share between two counts against a later leaver until both have come bac
   expect paid(facts, "04-16", from_full) == "Bob 89000.00, Ann/Dev 1000.00 held for Mia"
 }
 
-test "recent meetings decide who gets a share between two, and it shrinks whoever does" {
+test "meetings by their last day decide who gets a share between two, and it only shrinks" {
   var facts = bob_covers()
   facts.territories.push(holds("Dev", "04-01", "04-15"))
-  facts.meetings = [
-    Meeting { person: "Dev", customer: "Acme", date: date("04-10") },
-    Meeting { person: "Bob", customer: "Acme", date: date("05-01") },
-  ]
+  facts.meetings = [met("Dev", "04-10"), met("Bob", "05-01")]
   expect paid(facts, "04-16", from_full) == "Ann 74000.00, Cal 1166.67, Dev 14833.33"
-  expect paid(facts, "05-20", from_full)
-    == "Ann 40000.00, Cal 40833.34, Bob/Dev 9166.66 held for Mia"
+  expect paid(facts, "05-20", from_full) == "Ann 40000.00, Cal 40833.34, Dev 9166.66"
 }
 
 // Ann and Bob own the territory together, until Bob leaves on March 31.

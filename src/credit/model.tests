@@ -146,8 +146,8 @@ fn World.first_introducers(self) -> List<Name> {
   []
 }
 
-fn World.met_recently(self, person: Name) -> Bool {
-  for offset in -Int(@plan.recent_days)..=0 {
+fn World.met_recently(self, person: Name, today: Int = 0) -> Bool {
+  for offset in today - @plan.recent_days..=today {
     if @family(offset).any(name => @facts.meetings.has(meeting(person, name, offset))) {
       return true
     }
@@ -159,26 +159,29 @@ fn World.met_recently(self, person: Name) -> Bool {
 // Cents for one person, or held between several, or with no role and nobody, unclaimed.
 data Line { role: Role?, people: List<Name>, cents: Int }
 
-fn World.line(self, role: Role, people: [Name], cents: Int) -> Line {
+// Gives those of `people` who would win or tie on a deal that closed on `today`.
+fn World.winners(self, people: [Name], today: Int) -> List<Name> {
   equals = Set.of(people).keys().sorted()
-  active = equals.filter(person => @met_recently(person))
-  Line { role, people: if active.is_empty() { equals } else { active }, cents }
+  active = equals.filter(person => @met_recently(person, today))
+  if active.is_empty() { equals } else { active }
 }
 
 fn World.weight(self, role: Role?) -> Int {
   [@plan.territory_weight, @plan.account_weight, @plan.introducer_weight][Int(role else return 0)]
 }
 
-// Gives those who last had the role on each day, from long ago up to `today`.
-fn World.last_holders(self, role: Role, today: Int = 0) -> List<(Int, List<Name>)> {
+// Gives those who won or tied on their last day in the role, from long ago up to `today`.
+fn World.last_winners(self, role: Role, today: Int = 0) -> List<(Int, List<Name>)> {
   var found = List<(Int, List<Name>)>()
   if role == :introducer {
-    found.push((0, @first_introducers()))
+    found.push((0, @winners(@first_introducers(), 0)))
   } else {
+    var held_later = List<Name>()
     for gone in 0..max(1, Int(@plan.fade_days)) {
-      leavers =
-        @holders(role, today - gone).filter(person => not found.any(each => each.1.has(person)))
+      holders = @holders(role, today - gone)
+      leavers = @winners(holders, today - gone).filter(person => not held_later.has(person))
       found.insert(0, (gone, leavers))
+      held_later += holders
     }
   }
 
@@ -189,7 +192,7 @@ fn World.last_holders(self, role: Role, today: Int = 0) -> List<(Int, List<Name>
 fn World.fading_cents(self, role: Role, role_share: Int, today: Int, gone: Int) -> Int {
   last_day = today - gone
   var theirs = role_share
-  for (earlier, _) in @last_holders(role, last_day) {
+  for (earlier, _) in @last_winners(role, last_day) {
     if earlier > 0 { theirs -= @fading_cents(role, role_share, last_day, earlier) }
   }
 
@@ -211,7 +214,7 @@ fn apportion(cents: Int, weights: [Int]) -> List<Int> {
 
 fn World.expected(self) -> List<Line> {
   value = @facts.deals[0].value.units
-  var pots = apportion(value, Role.all.map(role => if @last_holders(role).is_empty() {
+  var pots = apportion(value, Role.all.map(role => if @last_winners(role).is_empty() {
     0
   } else {
     @weight(role)
@@ -220,11 +223,11 @@ fn World.expected(self) -> List<Line> {
   var lines = List<Line>(), current = List<Line>()
   for at, role in Role.all {
     role_share = pots[at]
-    for (gone, people) in @last_holders(role) {
+    for (gone, people) in @last_winners(role) {
       cents = if gone == 0 { pots[at] } else { @fading_cents(role, role_share, 0, gone) }
       pots[at] -= cents
       edit list = if gone == 0 { current } else { lines }
-      list.push(@line(role, people, cents))
+      list.push(Line { role, people, cents })
     }
   }
 
@@ -430,7 +433,8 @@ fn World.check_evidence(self, role: Role, evidence: Evidence) {
 
   if evidence.recent_meeting is some(met) {
     expect @facts.meetings.has(met) and met.person == evidence.basis.person()
-    expect day(-Int(@plan.recent_days)) <= met.date <= day(0) and @family(0).has(met.customer)
+    expect day(last_day - @plan.recent_days) <= met.date <= day(last_day)
+    expect @family(last_day).has(met.customer)
   }
 }
 
@@ -449,7 +453,15 @@ fn World.is_true(self, lost: Rejection, outcome: Settlement) -> Bool {
   match (lost.reason, lost.basis) {
     (:already_claiming, _) => rivals.any(rival => rival.person() == person)
     (:no_recent_meeting, _) => {
-      not @met_recently(person) and rivals.any(rival => @met_recently(rival.person()))
+      role = role_of(lost.basis)
+      is_current = role == :introducer or @holders(role, 0).has(person)
+      is_current
+        and not @met_recently(person)
+        and rivals.any(rival => @met_recently(rival.person()))
+    }
+    (:lost_on_last_day, basis) => {
+      last_day = @last_day_in(role_of(basis), person) else return false
+      last_day < 0 and not @winners(@holders(role_of(basis), last_day), last_day).has(person)
     }
     (:earlier_introduction, :introduction(own)) => {
       rivals.any(rival => rival.registered() is some(theirs) and theirs < own.registered)
@@ -459,11 +471,21 @@ fn World.is_true(self, lost: Rejection, outcome: Settlement) -> Bool {
   }
 }
 
+fn World.last_day_in(self, role: Role, person: Name) -> Int? {
+  for gone in 0..Int(@plan.fade_days) {
+    if @holders(role, -gone).has(person) { return -gone }
+  }
+
+  none
+}
+
 // Gives the claims that won, tied, or lost only for want of a recent meeting.
 fn finalists(outcome: Settlement) -> List<Basis> {
   outcome.awards.map(award => award.evidence.basis)
     + outcome.disputes.flat_map(dispute => dispute.claimants.map(claimant => claimant.basis))
-    + outcome.rejected.filter(lost => lost.reason == :no_recent_meeting).map(lost => lost.basis)
+    + outcome.rejected
+      .filter(lost => lost.reason is :no_recent_meeting | :lost_on_last_day)
+      .map(lost => lost.basis)
 }
 
 table role_of(basis: Basis) -> Role {

@@ -4,10 +4,7 @@ part lemmas/ownership
 
 import time { Date, DayNumber, days_between }
 import ./claims { Basis, Evidence, Reason, Verdicts }
-import ./departures {
-  Departure, Stint, earliest_first, end_of_time, find_departures, has_stint, in_order,
-  shows_absence, stayed_away,
-}
+import ./departures { Stint, end_of_time, has_stint, in_order, stayed_away }
 import ./history { Company, History }
 import ./holders {
   had_manager, had_role, has_left, includes, managed_account, owned_territory, served, still_counts,
@@ -235,24 +232,12 @@ fn covers(tenure: Tenure, day: Date) -> Bool {
   tenure.first_day <= day <= (tenure.last_day else day)
 }
 
-// Says that the departures show an absence just where someone who had the role was away.
-pub spec fn are_the_departures(
-  departures: [Departure],
+pub spec fn are_the_stints(
+  stints: [Stint],
   role: Role,
   lineage: [Company],
   history: History,
 ) -> Bool {
-  every day: DayNumber {
-    every last_day: Int {
-      if last_day < day {
-        shows_absence(departures, last_day, day)
-          == any person: Text { has_left(role, person, last_day, day, lineage, history) }
-      }
-    }
-  }
-}
-
-spec fn are_the_stints(stints: [Stint], role: Role, lineage: [Company], history: History) -> Bool {
   every person: Text {
     every day: Int {
       if day <= end_of_time {
@@ -262,35 +247,21 @@ spec fn are_the_stints(stints: [Stint], role: Role, lineage: [Company], history:
   }
 }
 
-// Returns every departure from one of a buyer's roles. It isn't told when a deal closed, so that
-// all of the buyer's deals see the same history.
-pub fn departures_from(history: History, buyer: Name, role: Role) -> List<Departure> {
+// Returns all the stretches of days in which anyone had one of a buyer's roles.
+pub fn role_stints(history: History, buyer: Name, role: Role) -> List<Stint> {
   require history.has_customer(buyer)
-  spec lineage = history.lineage(buyer)
   claim never panics
   claim terminates
-  claim earliest_first(result) and are_the_departures(result, role, lineage, history)
+  claim in_order(result) and are_the_stints(result, role, history.lineage(buyer), history)
 
-  stints = match role {
+  var stints = match role {
     :territory_owner => territory_stints(history, buyer)
     :account_manager => account_stints(history, buyer)
     :introducer => []
   }
 
-  prove every person: Text {
-    every last_day: Int {
-      every day: DayNumber {
-        if last_day < day {
-          stayed_away(person, last_day, day, stints)
-            == has_left(role, person, last_day, day, lineage, history)
-        }
-      }
-    }
-  } by {
-    stints_show_who_left(person, last_day, day, stints, role, lineage, history)
-  }
-
-  find_departures(stints)
+  stints.sort_by(stint => stint.first_day)
+  stints
 }
 
 fn territory_stints(history: History, buyer: Name) -> List<Stint> {

@@ -50,7 +50,7 @@ pub spec fn Case.is_first(self, introduction: Introduction) -> Bool {
   }
 }
 
-// Only a person's most recent claim counts. Two such claims are equal if they have the same days.
+// Only a person's most recent claim counts.
 pub spec fn Case.has_best_claim(self, person: Str, days_gone: Int) -> Bool {
   opaque
   @has_claim(person, days_gone) and every fewer in 0..days_gone { not @has_claim(person, fewer) }
@@ -90,8 +90,8 @@ pub spec fn has_paid_claimant(history: History, deal: Deal, policy: Policy) -> B
   }
 }
 
-pub spec fn Case.met_recently(self, person: Str) -> Bool {
-  has_recent_meeting(person, @close(), @lineage, @history, @policy)
+pub spec fn Case.met_recently(self, person: Str, days_gone: Int) -> Bool {
+  has_recent_meeting(person, @close() - days_gone, @lineage, @history, @policy)
 }
 
 pub spec fn has_recent_meeting(
@@ -110,12 +110,29 @@ pub spec fn has_recent_meeting(
   }
 }
 
-// Says that a person has a claim which no equal one beats. If two people do, they tie.
+// Says that nobody who had a role on a day would have beaten this holder, on a deal closing then.
+pub spec fn wins_or_ties(
+  role: Role,
+  person: Str,
+  day: Int,
+  lineage: [Company],
+  history: History,
+  policy: Policy,
+) -> Bool {
+  opaque
+  has_recent_meeting(person, day, lineage, history, policy) or every rival: Text {
+    not (had_role(role, rival, day, lineage, history)
+      and has_recent_meeting(rival, day, lineage, history, policy))
+  }
+}
+
+// Says that a person has a claim which no equal one beats. If two people do, they tie. A leaver's
+// rivals are all who had the role on their last day, including those who stayed or came back.
 pub spec fn Case.is_unbeaten(self, person: Str, days_gone: Int) -> Bool {
   opaque
   @has_best_claim(person, days_gone)
-    and (@met_recently(person) or every rival: Text {
-      not (@has_best_claim(rival, days_gone) and @met_recently(rival))
+    and (@met_recently(person, days_gone) or every rival: Text {
+      not (@has_claim(rival, days_gone) and @met_recently(rival, days_gone))
     })
 }
 

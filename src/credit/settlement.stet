@@ -12,7 +12,6 @@ import ./fading {
 import ./hierarchy { Hierarchy }
 import ./history { History }
 import ./holders { has_left }
-import ./ownership { departures_from }
 import ./policy { Policy, Role }
 import ./records { Deal, DealValue, Money, Name, Percent, Specialist, hundred_percent }
 import ./rules { Case, case_of, claimed_weight, has_paid_claimant }
@@ -20,6 +19,7 @@ import ./shares {
   Division, Portion, cents_in, divide, is_in_proportion, none_negative, role_share_at, weight_of,
   whole_weight,
 }
+import ./succession { departures_from }
 
 // Primary credit that a person has won.
 pub data Award { person: Name, role: Role, amount: Money, evidence: Evidence }
@@ -108,7 +108,7 @@ spec fn is_due(
 ) -> Bool {
   close = deal.closed.day_number()
   share = role_share(history, deal, role, policy)
-  departures = departures_from(history, deal.customer, role)
+  departures = departures_from(history, deal.customer, role, policy)
   if days_gone == 0 {
     amount.units >= part_on(close, share, departures, policy)
   } else {
@@ -251,7 +251,7 @@ fn primary_credit(history: History, lines: Hierarchy, deal: Deal, policy: Policy
     leavers_only_take_away(
       deal.closed.day_number(),
       role_share(history, deal, portion.seat.role, policy),
-      departures_from(history, deal.customer, portion.seat.role),
+      departures_from(history, deal.customer, portion.seat.role, policy),
       policy,
     )
   }
@@ -305,6 +305,17 @@ fn hold_contests(history: History, deal: Deal, policy: Policy) -> List<Contest> 
     any contest in result {
       contest.current is not none and policy.weight(contest.role) > 0
     }
+  }
+
+  prove every role: Role {
+    case = case_of(history, deal, role, policy)
+    every person: Text {
+      if case.has_best_claim(person, 0) {
+        any winner: Text { case.is_unbeaten(winner, 0) }
+      }
+    }
+  } by {
+    one_of_the_latest_is_unbeaten(case_of(history, deal, role, policy), 0)
   }
 
   Role.all.map(role => hold_contest(history, deal, role, policy))
@@ -425,7 +436,8 @@ pub proof fn a_later_close_never_gives_a_leaver_more(
   policy: Policy,
 ) {
   require earlier.customer == later.customer and book.history.has_customer(earlier.customer)
-  require last_day < earlier.closed.day_number() <= later.closed.day_number()
+  require last_day <= earlier.closed.day_number() <= later.closed.day_number()
+  require last_day < later.closed.day_number()
   require role_share(book.history, earlier, role, policy)
     == role_share(book.history, later, role, policy)
   require gives_leavers(settle_known_deal(book, earlier, policy), role, last_day, before)
@@ -433,7 +445,7 @@ pub proof fn a_later_close_never_gives_a_leaver_more(
   claim after <= before
 
   share = role_share(book.history, earlier, role, policy)
-  departures = departures_from(book.history, earlier.customer, role)
+  departures = departures_from(book.history, earlier.customer, role, policy)
   the_shares_fit(last_day, share, departures, policy)
   fading_only_shrinks(
     part_on(last_day, share, departures, policy),
@@ -481,8 +493,25 @@ pub proof fn nobody_gains_by_being_away(
     == role_share(book.history, later, role, policy)
   require gives_person(settle_known_deal(book, later, policy), role, person, after)
 
-  spec settled = settle_known_deal(book, earlier, policy)
-  claim any before: Money {
-    gives_person(settled, role, person, before) and after <= before
+  claim if settle_known_deal(book, earlier, policy) returns settled {
+    any before: Money {
+      gives_person(settled, role, person, before) and after <= before
+    }
+  }
+
+  earlier_case = case_of(book.history, earlier, role, policy)
+  later_case = case_of(book.history, later, role, policy)
+  an_amount_is_a_winners(later_case, settle_known_deal(book, later, policy), person, after)
+  a_leaver_won_all_along(earlier_case, later_case, person, last_day)
+  prove gives_leavers(settle_known_deal(book, later, policy), role, last_day, after)
+
+  days_gone = earlier.closed.day_number() - last_day
+  if settle_known_deal(book, earlier, policy) returns settled {
+    a_winner_has_an_amount(earlier_case, settled, person, days_gone)
+    if amount_of_share(settled, role, days_gone) is some(before) {
+      a_later_close_never_gives_a_leaver_more(
+        book, earlier, later, role, last_day, before, after, policy,
+      )
+    }
   }
 }

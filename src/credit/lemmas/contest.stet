@@ -3,7 +3,7 @@ part of contest
 // The seats and the departures are worked out apart, but each is proved against `had_role`.
 proof fn last_days_agree(contest: Contest, case: Case) {
   require seats_the_unbeaten(contest, case)
-  require are_the_departures(contest.departures, case.role, case.lineage, case.history)
+  require are_the_departures(contest.departures, case.role, case.lineage, case.history, case.policy)
 
   spec close = case.deal.closed.day_number()
   claim agrees_on_last_days(contest, close, case.policy)
@@ -16,9 +16,17 @@ proof fn last_days_agree(contest: Contest, case: Case) {
   prove every person: Text {
     every days_gone: Size {
       if days_gone > 0 {
-        case.has_best_claim(person, days_gone)
+        case.is_unbeaten(person, days_gone)
           == (days_gone < case.policy.fade_days
-            and has_left(case.role, person, close - days_gone, close, case.lineage, case.history))
+            and has_left(case.role, person, close - days_gone, close, case.lineage, case.history)
+            and wins_or_ties(
+              case.role,
+              person,
+              close - days_gone,
+              case.lineage,
+              case.history,
+              case.policy,
+            ))
       }
     }
   } by {
@@ -41,6 +49,16 @@ proof fn a_fading_claim_is_a_leavers(case: Case, person: Text, days_gone: Size) 
   claim case.has_best_claim(person, days_gone)
     == (days_gone < case.policy.fade_days
       and has_left(case.role, person, close - days_gone, close, case.lineage, case.history))
+  claim case.is_unbeaten(person, days_gone)
+    == (case.has_best_claim(person, days_gone)
+      and wins_or_ties(
+        case.role,
+        person,
+        close - days_gone,
+        case.lineage,
+        case.history,
+        case.policy,
+      ))
 }
 
 proof fn runs_are_groups(claims: [Evidence]) {

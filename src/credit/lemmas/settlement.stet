@@ -50,6 +50,49 @@ proof fn a_seat_is_a_claim(contest: Contest, case: Case) {
 
   if (contest.current else contest.departed.first()) is some(seat) {
     a_contender_has_a_claim(case, seat.contenders, seat.days_gone)
+  } else {
+    prove every person: Text {
+      every days_gone: Size { not case.has_claim(person, days_gone) }
+    } by {
+      no_winner_means_no_claim(case, days_gone)
+    }
+  }
+}
+
+// The most recent claims can't all be beaten, so a leaver's loss never takes away a role's weight.
+proof fn no_winner_means_no_claim(case: Case, days_gone: Size) {
+  decreases days_gone
+  require every person: Text {
+    every days: Size { not case.is_unbeaten(person, days) }
+  }
+
+  claim every person: Text {
+    every days in 0..=days_gone { not case.has_claim(person, days) }
+  }
+
+  if days_gone > 0 { no_winner_means_no_claim(case, days_gone - 1) }
+  one_of_the_latest_is_unbeaten(case, days_gone)
+}
+
+proof fn one_of_the_latest_is_unbeaten(case: Case, days_gone: Size) {
+  require every person: Text {
+    every fewer in 0..days_gone { not case.has_claim(person, fewer) }
+  }
+
+  claim every person: Text {
+    if case.has_claim(person, days_gone) {
+      any winner: Text { case.is_unbeaten(winner, days_gone) }
+    }
+  }
+
+  prove every person: Text {
+    case.has_claim(person, days_gone) == case.has_best_claim(person, days_gone)
+  }
+
+  prove every person: Text {
+    if case.has_claim(person, days_gone) and case.met_recently(person, days_gone) {
+      case.is_unbeaten(person, days_gone)
+    }
   }
 }
 
@@ -66,4 +109,82 @@ proof fn three_weights_add_up(contests: [Contest], policy: Policy) {
     == weight_of(contests[0], policy)
       + weight_of(contests[1], policy)
       + weight_of(contests[2], policy)
+}
+
+proof fn an_amount_is_a_winners(case: Case, settlement: Settlement, person: Text, amount: Money) {
+  require settles(case, settlement.awards, settlement.disputes)
+  require gives_person(settlement, case.role, person, amount)
+  claim any days_gone: Size {
+    case.is_unbeaten(person, days_gone)
+      and gives_leavers(
+        settlement,
+        case.role,
+        settlement.deal.closed.day_number() - days_gone,
+        amount,
+      )
+  }
+}
+
+spec fn amount_of_share(settlement: Settlement, role: Role, days_gone: Int) -> Money? {
+  award = settlement.awards.first_where(
+    each => each.role == role and each.evidence.days_gone == days_gone
+  )
+  dispute = settlement.disputes.first_where(
+    each => each.role == role and each.claimants.first()?.days_gone == days_gone
+  )
+  award?.amount else dispute?.amount
+}
+
+proof fn a_winner_has_an_amount(case: Case, settlement: Settlement, person: Text, days_gone: Size) {
+  require settles(case, settlement.awards, settlement.disputes)
+  require case.is_unbeaten(person, days_gone)
+  claim amount_of_share(settlement, case.role, days_gone) is some(amount)
+    and gives_person(settlement, case.role, person, amount)
+    and gives_leavers(
+      settlement,
+      case.role,
+      settlement.deal.closed.day_number() - days_gone,
+      amount,
+    )
+
+  prove has_share(case.role, days_gone, settlement.awards, settlement.disputes)
+  prove every award in settlement.awards {
+    if award.role == case.role and award.evidence.days_gone == days_gone {
+      gives_person(settlement, case.role, person, award.amount)
+    }
+  }
+
+  prove every dispute in settlement.disputes {
+    if dispute.role == case.role and dispute.claimants.first()?.days_gone == days_gone {
+      gives_person(settlement, case.role, person, dispute.amount)
+    }
+  }
+}
+
+proof fn a_leaver_won_all_along(earlier: Case, later: Case, person: Text, last_day: Int) {
+  require identical(earlier, Case { ..later, deal: earlier.deal })
+  require last_day <= earlier.close() < later.close()
+  require has_left(later.role, person, last_day, later.close(), later.lineage, later.history)
+  claim every days_gone: Size {
+    if later.is_unbeaten(person, days_gone) {
+      days_gone == later.close() - last_day
+        and earlier.is_unbeaten(person, earlier.close() - last_day)
+    }
+  }
+
+  prove later.role != :introducer
+  prove every days_gone: Size {
+    if later.has_best_claim(person, days_gone) {
+      later.has_claim(person, later.close() - last_day)
+        and days_gone == later.close() - last_day
+        and earlier.has_best_claim(person, earlier.close() - last_day)
+    }
+  }
+
+  prove every rival: Text {
+    if later.has_claim(person, later.close() - last_day) {
+      earlier.has_claim(rival, earlier.close() - last_day)
+        == later.has_claim(rival, later.close() - last_day)
+    }
+  }
 }
