@@ -8,7 +8,7 @@ import ./settlement { settle_deal }
 
 const from_full = Policy { departing_percent: 100 }
 
-fn date(day: Str, year: Int = 2026) -> Date {
+pub fn date(day: Str, year: Int = 2026) -> Date {
   Date.parse("{year}-{day}") else panic("a test's days are real")
 }
 
@@ -16,16 +16,16 @@ fn holds(person: Name, first: Str, last: Str? = none) -> Tenure {
   Tenure { person, scope: "West", first_day: date(first), last_day: last.map(day => date(day)) }
 }
 
-fn since_2025(person: Name, last: Str? = none) -> Tenure {
+pub fn since_2025(person: Name, last: Str? = none) -> Tenure {
   Tenure { ..holds(person, "01-01", last), first_day: Date { year: 2025, month: 1, day: 1 } }
 }
 
-fn met(person: Name, day: Str, year: Int = 2026) -> Meeting {
+pub fn met(person: Name, day: Str, year: Int = 2026) -> Meeting {
   Meeting { person, customer: "Acme", date: date(day, year) }
 }
 
 // Ann owns the buyer's territory until March 31, and then these people do.
-fn after_ann(successors: List<Tenure>) -> Records {
+pub fn after_ann(successors: List<Tenure>) -> Records {
   team: List<Name> = ["Ann", "Bob", "Cal", "Dev"]
   Records {
     people: team.map(name => Person { name, manager: "Mia" }) + [Person { name: "Mia" }],
@@ -42,7 +42,7 @@ fn bob_covers() -> Records {
 }
 
 // Gives a line such as "Ann 600.00, Bob/Dev 400.00 held for Mia".
-fn paid(facts: Records, closed: Str, plan: Policy = Policy {}) -> Text {
+pub fn paid(facts: Records, closed: Str, plan: Policy = Policy {}) -> Text {
   deal = Deal { id: "D1", customer: "Acme", closed: date(closed), value: 90_000 }
   outcome = settle_deal(Book(Records { ..facts, deals: [deal] }), deal, plan)
   credited = outcome.awards.map(award => "{award.person} {award.amount}").sorted()
