@@ -309,6 +309,24 @@ fn credited_or_held(outcome: Settlement, role: Role, person: Name) -> Money {
   credited.sum(award => award.amount) + held.sum(dispute => dispute.amount)
 }
 
+test "registering again, with no meeting to follow, changes nobody's credit" (seed: u64) {
+  var rng = random.new(seed)
+  var world = any_world(edit rng)
+  last_meeting_day = any_day(edit rng)
+  world.facts.meetings.retain(met => met.date <= day(last_meeting_day) or met.date > day(0))
+  before = world.actual()
+
+  for first in copy world.facts.introductions {
+    offset = days_between(day(0), first.registered)
+    if not world.family(offset).has(first.customer) { continue }
+    for later in max(offset + 1, last_meeting_day)..=0 {
+      world.facts.introductions.push(introduction(first.person, any_customer(edit rng), later))
+    }
+  }
+
+  expect world.actual() == before
+}
+
 test "the order of the records changes nothing in the report" (seed: u64) {
   var rng = random.new(seed)
   for _ in 0..10 { check_shuffled_world(edit rng) }

@@ -2,6 +2,7 @@
 
 import ./book { Book }
 import ./history { Company }
+import ./holders { was_above }
 import ./policy { Policy, Role }
 import ./records { Deal, Introduction, Records, Specialist }
 import ./rules { Case }
@@ -48,6 +49,13 @@ spec fn was_followed_up(
   start = Int(introduction.registered.day_number())
   close = Int(deal.closed.day_number())
   deadline = start + policy.follow_up_days
+  is_repeat = any earlier in records.introductions {
+    day = earlier.registered.day_number()
+    earlier.person == introduction.person
+      and day < start
+      and lineage.any(company => company.name == earlier.customer and was_above(company, day))
+  }
+
   any level, introduced in lineage {
     was_met = any meeting in records.meetings {
       start < meeting.date.day_number() <= min(deadline, close)
@@ -56,12 +64,13 @@ spec fn was_followed_up(
 
     introduced.name == introduction.customer
       and start < close <= start + policy.introduction_days
-      and (close <= deadline or was_met)
+      and (was_met or (close <= deadline and not is_repeat))
   }
 }
 
 // Nobody is paid or disputes as an introducer, unless the records have their introduction, and
-// either a meeting in the records or the close itself came by its deadline.
+// a meeting that followed it up in time. The close can stand in for that meeting, but only if they
+// hadn't registered the buyer or a parent before.
 pub fn an_expired_introduction_earns_nothing(
   records: Records,
   deal: Deal,
