@@ -10,13 +10,12 @@ SPEC.md is a brief, so each of these has an answer for now.
 5. **Do reporting lines and a customer's territory need a history?** For now they have no dates, so changing one also changes past deals. A customer has one parent company, which may have a starting date.
 6. **Are there refunds, or several currencies?** For now, no. A negative value is refused.
 9. **May a manager decide a dispute on a deal that they have a claim to?** For now, yes, unless they're among those who tie. That includes one who claimed the same share, and lost it for want of a recent meeting. The alternative is to go to the next manager up.
-10. **May an expired introduction be registered again?** For now, yes. So someone who registers a customer every 30 days gets the introducer's share without any meeting. The alternative is that a repeat needs a real follow-up.
 
 ## Rules that must always hold
 1. A deal's primary credit, with what's held in dispute, equals its value to the cent, and nobody's credit is negative.
 2. A specialist's extra credit never takes a cent from anyone's primary credit.
 3. A manager's total counts each credited amount once, however many of their people worked on the deal.
-4. An introduction that nobody followed up in time earns nothing.
+4. An introduction that nobody followed up in time earns nothing. A repeated one earns nothing without a follow-up meeting.
 5. Out of the same role share, what's credited to or held for each departed owner is never more than on their last day, or at any earlier close since, unless they themselves came back. It ends at nothing.
 6. When the evidence can't separate two people, the money is held, and neither of them gets to decide.
 7. Neither the order of the records, nor anything dated after the close, changes who is paid.
@@ -38,6 +37,8 @@ SPEC.md is a brief, so each of these has an answer for now.
 - Credit that nobody can take is held for sales operations, and so is a tie with no manager above every claimant.
 - A person can win several roles on a deal, and be its specialist too, but only their best claim to each role counts.
 - An introduction has to be registered before the day of the close. Two from the same day are equal claims.
+- For a deal, an introduction is a repeat if the same person registered the buyer or one of its parents on an earlier day, however long before. Someone else's earlier introduction doesn't make it one.
+- A repeat needs a follow-up by its own deadline, and no later than the day of the close. Otherwise it's rejected as a repeat with no meeting, whether or not that deadline has passed.
 - A follow-up is anyone's meeting with the introduced company, the buyer or a company between them. One on the day of registration doesn't count, since it may be the introduction itself.
 - A meeting that breaks a tie is the claimant's own, with the buyer or any parent. More meetings don't beat fewer.
 - Spare cents go to the roles that lost most by rounding, and then in the order territory, account, introducer. A fading share rounds down, and a specialist's credit rounds half up.

@@ -44,7 +44,7 @@ It exits with 0 even if there are disputes, with 1 for a mistake in the input, w
 The numbers are defaults. To change some, pass `--policy plan.json`, with a file such as `{"fade_days": 180}`.
 
 1. **Territory owners** claim by the buyer's territory, or else that of its nearest parent company. **Account managers** claim by the closest account, from the buyer upward, that had a manager.
-2. **An introduction** to the buyer or a parent expires unless someone meets the customer, or the deal closes, in the next 30 days (`follow_up_days`). It covers deals for 365 days (`introduction_days`). The earliest one that stands wins.
+2. **An introduction** to the buyer or a parent expires unless someone meets the customer, or the deal closes, in the next 30 days (`follow_up_days`). If the same person had registered the buyer or a parent on an earlier day, it's a repeat, and only a meeting will do. An introduction covers deals for 365 days (`introduction_days`). The earliest one that stands wins.
 3. **The value is divided** 50 : 30 : 20 (`territory_weight`, `account_weight`, `introducer_weight`) among the roles that have a surviving claim.
 4. **A departing owner** of a territory or an account keeps part of that role's share, if they would have won or tied for it on their last day, by step 5. It starts at 50% (`departing_percent`) of what was theirs on their last day, after the shares that earlier leavers had on that day, and falls evenly to nothing over 90 days (`fade_days`). The successor gets the rest.
 5. **Between equal claims,** those who met the customer in the 90 days before the close (`recent_days`) beat those who didn't. For a departed owner, those days are counted back from their last day, and their rivals are all who held the role then. If several remain, their share is held, and the dispute goes to the nearest manager above them all.
@@ -87,7 +87,7 @@ These hold for every answer that the library returns, under every plan. holders.
 **Who is paid**
 - A share is awarded only to someone who alone has an unbeaten claim to it, going by the dated records. Everyone with an unbeaten claim, whether current or fading, is awarded the share or is in its dispute. Which record is shown as their evidence is only tested.
 - A leaver's claim is unbeaten just if it's from their latest departure, hasn't faded away, and won or tied against everyone who held the role on that last day.
-- Nobody is paid or disputes as an introducer unless the records have their introduction, it hadn't run out, and either a meeting in the records or the close came by its deadline.
+- Nobody is paid or disputes as an introducer unless the records have their introduction, it hadn't run out, and a meeting in the records followed it up by its deadline and by the close. A close by that deadline stands in for the meeting only if the introduction isn't a repeat.
 - If the evidence can't separate two people, their share is held between them and awarded to nobody.
 - A dispute names its deal, and goes to the nearest manager who is above all who tie, and so never to one of them. That manager may have another claim to the deal. A tie names no manager only if there's no such person.
 - Changing the specialists changes no award and no dispute.

@@ -68,6 +68,33 @@ test "a deal's explanation gives the evidence that won, and why a claim lost" wi
   })
 }
 
+test "an explanation says who had lost on their last day, and who only repeated" with scenarios {
+  territories = """
+    territory,person,first_day,last_day
+    West,Ann,2024-01-01,
+    West,Bob,2025-01-01,2026-05-16
+    East,Dev,2025-01-01,
+    """
+  introductions = """
+    person,customer,registered
+    Eli,Acme Labs,2026-04-01
+    Eli,Acme Labs,2026-06-20
+    """
+  with_example(() => {
+    write_file("example/territories.csv", territories)
+    write_file("example/introductions.csv", introductions)
+    printed = run_command("example --deal D-101").stdout
+    expect printed.lines().last_items(4) == [
+      "Rejected  Why",
+      "Bob       owned the territory West from 2025-01-01 to 2026-05-16, "
+        + "but they had no recent meeting on their last day, and a joint owner did",
+      "Eli       introduced Acme Labs on 2026-04-01, but nobody followed it up in time",
+      "Eli       introduced Acme Labs on 2026-06-20, "
+        + "but it was a repeat with no meeting to follow it up in time",
+    ]
+  })
+}
+
 test "a disputed deal's explanation gives the manager each side's evidence" with scenarios {
   expected = """
     D-102: Birch Foods, closed on 2026-07-10 for 45,000.00

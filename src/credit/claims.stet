@@ -30,18 +30,19 @@ pub data Evidence {
   recent_meeting: Meeting? = none,
 }
 
-pub table Reason       | explanation: Str {
-  started_after_close  | "it began after the close"
-  before_acquisition   | "the buyer wasn't yet part of that company"
-  closer_account       | "an account closer to the buyer had its own manager"
-  faded                | "it ended so long ago that the share has faded away"
-  registered_too_late  | "it wasn't registered before the day of the close"
-  not_followed_up      | "nobody followed it up in time"
-  too_old              | "it had run out before the close"
-  already_claiming     | "the same person has another claim to this role that's at least as strong"
-  earlier_introduction | "an earlier introduction still stood"
-  no_recent_meeting    | "someone with an equal claim had met the customer recently"
-  lost_on_last_day     | "they had no recent meeting on their last day, and a joint owner did"
+pub table Reason         | explanation: Str {
+  started_after_close    | "it began after the close"
+  before_acquisition     | "the buyer wasn't yet part of that company"
+  closer_account         | "an account closer to the buyer had its own manager"
+  faded                  | "it ended so long ago that the share has faded away"
+  registered_too_late    | "it wasn't registered before the day of the close"
+  not_followed_up        | "nobody followed it up in time"
+  too_old                | "it had run out before the close"
+  already_claiming       | "the same person has another claim to this role that's at least as strong"
+  earlier_introduction   | "an earlier introduction still stood"
+  no_recent_meeting      | "someone with an equal claim had met the customer recently"
+  lost_on_last_day       | "they had no recent meeting on their last day, and a joint owner did"
+  repeat_without_meeting | "it was a repeat with no meeting to follow it up in time"
 }
 
 pub data Rejection { basis: Basis, reason: Reason }

@@ -51,3 +51,33 @@ test "an introduction doesn't cover a company that's bought later" {
   expect outline(judged(-10, [], acquired: day(-10))) == "ann 0"
   expect outline(judged(-10, [], acquired: day(-9))) == "ann before_acquisition"
 }
+
+// Ann registers the buyer ten days before the close, and nobody meets it.
+fn beside(other: Introduction, acquired: Date? = none) -> Text {
+  var sample = Records {
+    ..one_deal(),
+    introductions: [introduction("ann", "Acme Labs", -10), other],
+  }
+
+  sample.customers[0].parent_since = acquired
+  outline(judge_introductions(Book(sample).history, sample.deals[0], Policy {}))
+}
+
+test "an introduction repeats the same person's to the buyer or a parent, however long before" {
+  expect beside(introduction("ann", each("Acme", "Group"), -700_000))
+    == "ann repeat_without_meeting, ann not_followed_up"
+  expect beside(introduction("ann", each("Acme Labs", "Group"), each(-11, -9)))
+    == "ann 0, ann repeat_without_meeting"
+}
+
+test "it doesn't repeat someone else's, a sister company's or one from the same day" {
+  expect beside(introduction("bob", "Acme Labs", -50)) == "ann 0, bob not_followed_up"
+  expect beside(introduction("ann", "Sister", -50)) == "ann 0"
+  expect beside(introduction("ann", each("Acme Labs", "Acme"), -10)) == "ann 0, ann 0"
+}
+
+test "it doesn't repeat one to a parent that hadn't yet bought the buyer" {
+  earlier = introduction("ann", "Group", -50)
+  expect beside(earlier, acquired: day(-49)) == "ann 0, ann before_acquisition"
+  expect beside(earlier, acquired: day(-50)) == "ann repeat_without_meeting, ann not_followed_up"
+}

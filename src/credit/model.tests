@@ -123,14 +123,23 @@ fn World.holders(self, role: Role, offset: Int) -> List<Name> {
   []
 }
 
+fn World.is_repeat(self, introduced: Introduction) -> Bool {
+  @facts.introductions.any(earlier => {
+    earlier.person == introduced.person
+      and earlier.registered < introduced.registered
+      and @family(days_between(day(0), earlier.registered)).has(earlier.customer)
+  })
+}
+
 fn World.stands(self, introduced: Introduction, offset: Int) -> Bool {
   family = @family(offset)
   level = family.find(introduced.customer) else return false
   for later in offset + 1..=offset + @plan.follow_up_days {
-    if later == 0 { return true }
     if @facts.meetings.any(m => m.date == day(later) and family[..=level].has(m.customer)) {
       return true
     }
+
+    if later == 0 { return not @is_repeat(introduced) }
   }
 
   false
@@ -515,10 +524,12 @@ table role_of(basis: Basis) -> Role {
 fn World.is_true_of_introduction(self, reason: Reason, introduced: Introduction) -> Bool {
   offset = days_between(day(0), introduced.registered)
   was_in_family = @family(offset).has(introduced.customer)
+  lacks_meeting = was_in_family and offset < 0 and not @stands(introduced, offset)
   match reason {
     :before_acquisition => not was_in_family
     :registered_too_late => offset >= 0
-    :not_followed_up => was_in_family and offset < 0 and not @stands(introduced, offset)
+    :not_followed_up => lacks_meeting and not @is_repeat(introduced)
+    :repeat_without_meeting => lacks_meeting and @is_repeat(introduced)
     :too_old => -offset > @plan.introduction_days
     else => false
   }

@@ -29,6 +29,13 @@ test "a repeat earns its share only if it's followed up by the day of the close"
     == "Ann 90000.00"
 }
 
+test "a repeat's follow-up has to come by its own deadline" {
+  expect paid(Records { ..every_30_days(), meetings: [met("Ann", "04-01")] }, "05-01")
+    == "Ann 64285.71, Eli 25714.29"
+  expect paid(Records { ..every_30_days(), meetings: [met("Ann", "04-02")] }, "05-01")
+    == "Ann 90000.00"
+}
+
 test "registering the buyer after its parent is a repeat, but someone else's first isn't" {
   facts = introduced([
     registers("Eli", "01-01", "Group"),
