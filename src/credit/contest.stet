@@ -377,11 +377,6 @@ fn Contest.break_tie(
 
   lineage = history.lineage(deal.customer)
   for at, edit evidence in equals {
-    invariant equals.size == (old equals).size
-    invariant every place, each in equals {
-      each.basis == (old equals)[place].basis and each.days_gone == (old equals)[place].days_gone
-    }
-
     invariant every done in equals[..at] {
       (done.recent_meeting is not none)
         == has_recent_meeting(done.basis.person(), day, lineage, history, policy)

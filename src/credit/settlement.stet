@@ -503,7 +503,6 @@ pub proof fn nobody_gains_by_being_away(
   later_case = case_of(book.history, later, role, policy)
   an_amount_is_a_winners(later_case, settle_known_deal(book, later, policy), person, after)
   a_leaver_won_all_along(earlier_case, later_case, person, last_day)
-  prove gives_leavers(settle_known_deal(book, later, policy), role, last_day, after)
 
   days_gone = earlier.closed.day_number() - last_day
   if settle_known_deal(book, earlier, policy) returns settled {

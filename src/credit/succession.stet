@@ -94,6 +94,8 @@ pub fn departures_from(
 
   departures = one_for_each_day(with_a_share, contested_days)
   proof the_winners_depart(departures, with_a_share, absences, role, lineage, history, policy)
+
+  // A last day has no departure only if it was contested, so a deal needs just the departures.
   prove every each in absences {
     needed_meeting(departures, each.last_day) == contested_days.has(each.last_day)
   }

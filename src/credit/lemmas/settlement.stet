@@ -71,7 +71,6 @@ proof fn no_winner_means_no_claim(case: Case, days_gone: Size) {
   }
 
   if days_gone > 0 { no_winner_means_no_claim(case, days_gone - 1) }
-  one_of_the_latest_is_unbeaten(case, days_gone)
 }
 
 proof fn one_of_the_latest_is_unbeaten(case: Case, days_gone: Size) {
@@ -82,16 +81,6 @@ proof fn one_of_the_latest_is_unbeaten(case: Case, days_gone: Size) {
   claim every person: Text {
     if case.has_claim(person, days_gone) {
       any winner: Text { case.is_unbeaten(winner, days_gone) }
-    }
-  }
-
-  prove every person: Text {
-    case.has_claim(person, days_gone) == case.has_best_claim(person, days_gone)
-  }
-
-  prove every person: Text {
-    if case.has_claim(person, days_gone) and case.met_recently(person, days_gone) {
-      case.is_unbeaten(person, days_gone)
     }
   }
 }
@@ -169,22 +158,6 @@ proof fn a_leaver_won_all_along(earlier: Case, later: Case, person: Text, last_d
     if later.is_unbeaten(person, days_gone) {
       days_gone == later.close() - last_day
         and earlier.is_unbeaten(person, earlier.close() - last_day)
-    }
-  }
-
-  prove later.role != :introducer
-  prove every days_gone: Size {
-    if later.has_best_claim(person, days_gone) {
-      later.has_claim(person, later.close() - last_day)
-        and days_gone == later.close() - last_day
-        and earlier.has_best_claim(person, earlier.close() - last_day)
-    }
-  }
-
-  prove every rival: Text {
-    if later.has_claim(person, later.close() - last_day) {
-      earlier.has_claim(rival, earlier.close() - last_day)
-        == later.has_claim(rival, later.close() - last_day)
     }
   }
 }

@@ -76,10 +76,6 @@ proof fn only_a_contest_is_lost(
   claim wins_or_ties(role, person, day, lineage, history, policy)
     == (not was_contested(day, stints, lineage, history, policy)
       or has_recent_meeting(person, day, lineage, history, policy))
-
-  prove every stint in stints {
-    if stint.includes(day) { had_role(role, stint.person, day, lineage, history) }
-  }
 }
 
 proof fn the_winners_depart(
