@@ -1,15 +1,7 @@
 # Notes
 
 ## Open questions for the owner
-SPEC.md is a brief, so each of these has an answer for now.
-
-1. **What are the plan's numbers?** The shares and the periods are guesses, and a policy can change each one.
-2. **Should a departing owner have to show work on the deal?** For now, no. Having held the territory or the account is enough.
-3. **Should an introduction count if others were already meeting the customer?** For now, yes, even if it was registered the day before the close.
-4. **How does a manager's decision come back?** For now, sales operations corrects the records and settles again. So a manager can choose a winner, but can't split a disputed amount.
-5. **Do reporting lines and a customer's territory need a history?** For now they have no dates, so changing one also changes past deals. A customer has one parent company, which may have a starting date.
-6. **Are there refunds, or several currencies?** For now, no. A negative value is refused.
-9. **May a manager decide a dispute on a deal that they have a claim to?** For now, yes, unless they're among those who tie. That includes one who claimed the same share, and lost it for want of a recent meeting. The alternative is to go to the next manager up.
+There are none.
 
 ## Rules that must always hold
 1. A deal's primary credit, with what's held in dispute, equals its value to the cent, and nobody's credit is negative.
@@ -21,6 +13,8 @@ SPEC.md is a brief, so each of these has an answer for now.
 7. Neither the order of the records, nor anything dated after the close, changes who is paid.
 
 ## Other rules that a user would notice
+- Reporting lines and a customer's territory have no dates, so changing one also changes past deals. A customer has one parent company, which may have a starting date.
+- There are no refunds, and there's one currency. A negative value is refused.
 - A tenure includes its first and last days, so two that share a handover day tie on that day.
 - A parent company's records count for a buyer only from `parent_since`. A sister company's or a subsidiary's never do.
 - The owner of a parent's territory has no claim if the buyer has a closer one, and isn't listed among the rejected.
@@ -35,8 +29,10 @@ SPEC.md is a brief, so each of these has an answer for now.
 - With no successor, the rest of a role's share goes to the other roles' current claimants, by their weights.
 - When one role's last claim lapses, the other roles' shares grow, and so does any fading share that's taken from them.
 - Credit that nobody can take is held for sales operations, and so is a tie with no manager above every claimant.
+- A manager may decide a dispute on a deal that they have a claim to, unless they're among those who tie. That includes one who claimed the same share, and lost it.
+- When a manager has decided, sales operations corrects the records and settles again. So a manager can choose a winner, but can't split a disputed amount.
 - A person can win several roles on a deal, and be its specialist too, but only their best claim to each role counts.
-- An introduction has to be registered before the day of the close. Two from the same day are equal claims.
+- An introduction has to be registered before the day of the close. The day before will do, even if others were already meeting the customer. Two from the same day are equal claims.
 - For a deal, an introduction is a repeat if the same person registered the buyer or one of its parents on an earlier day, however long before. Someone else's earlier introduction doesn't make it one.
 - A repeat needs a follow-up by its own deadline, and no later than the day of the close. Otherwise it's rejected as a repeat with no meeting, whether or not that deadline has passed.
 - A follow-up is anyone's meeting with the introduced company, the buyer or a company between them. One on the day of registration doesn't count, since it may be the introduction itself.

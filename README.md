@@ -50,7 +50,7 @@ The numbers are defaults. To change some, pass `--policy plan.json`, with a file
 5. **Between equal claims,** those who met the customer in the 90 days before the close (`recent_days`) beat those who didn't. For a departed owner, those days are counted back from their last day, and their rivals are all who held the role then. If several remain, their share is held, and the dispute goes to the nearest manager above them all.
 6. **A specialist** gets a percentage of the value on top.
 
-NOTES.md has the finer points and the open questions.
+NOTES.md has the finer points.
 
 ## The library
 It uses no files or clock. credit.stet lists what a caller sees, and the code is in src/credit, where records.stet and report.stet are the places to start. In your own project, run `stet add FOLDER sales/credit` with this project's folder, and then:
@@ -78,7 +78,7 @@ test "an account manager with no rival gets the whole deal" {
 `settle_deal` settles a single deal, and fails with `UnknownCustomer` if the book doesn't have its customer. If you don't need to know why claims lost, `settle(book, policy, keep_rejected: false)` takes less memory.
 
 ## What's proved
-These hold for every answer that the library returns, under every plan. holders.stet and rules.stet define who has a claim and who beats whom, and proved.stet has the rules that span several calls.
+These hold for every answer that the library returns, under every plan. holders.stet, introductions.stet and rules.stet define who has a claim and who beats whom, and proved.stet and the end of settlement.stet have the rules that span several calls.
 
 **The records**
 - A book has just the deals, people, reporting lines, tenures, introductions, meetings and specialists of its records, and a buyer's parent companies are those that the records give. Refusing a record that names an unknown person, and accepting every consistent set of records, are only tested.
@@ -97,7 +97,7 @@ These hold for every answer that the library returns, under every plan. holders.
 - Each role's share is less than a cent from its exact part of the value, by the plan's weights, among the roles that someone has a claim to.
 - An amount that's credited or held for a departed owner is exactly the fading share of what was theirs on their last day, and it ends at nothing. The last days that it's worked out from are those of the leavers in the records who won or tied, and agree with those of the deal's claims.
 - An amount for a current claimant, or for several who tie, is at least what the fading shares leave of their role's share.
-- Of two deals with the same buyer and the same share for a role, the later one never credits or holds more for those who left that role on a given day. Until a leaver comes back, they get nothing out of that share unless they themselves got at least as much on their last day, and at every close since.
+- Of two deals with the same buyer and the same share for a role, the later one never credits or holds more for those who left that role on a given day. Nor does any one leaver gain while they're away: for each amount credited to or held for them, they had one at least as large out of the same role share on their last day, and at every close since.
 - No credit is held as unclaimed while someone has a current claim to a role that the plan pays.
 - Which role gets a spare cent, how the other roles divide what a missing successor would have had, and listing no share twice are only tested.
 - Each specialist on a deal, and nobody else, gets their percentage of it as extra credit, rounded half up.
@@ -107,6 +107,6 @@ These hold for every answer that the library returns, under every plan. holders.
 - The short list has each dispute that holds any money once, with the largest first. With the awards, it adds up to all that was sold.
 
 ## What's only tested
-Who wins, who ties and what each gets are compared with a separate day-by-day model, on generated records and plans that vary every weight and period. Other generated tests check the evidence that's shown and the reasons given for rejected claims, limit the time that a long history takes, follow each leaver's amount from one close to the next, and check that the order of the records and anything dated after the close change nobody's primary credit. Examples cover reading and checking the records, and what's printed.
+Who wins, who ties and what each gets are compared with a separate day-by-day model, on generated records and plans that vary every weight and period. Other generated tests check the evidence that's shown and the reasons given for rejected claims, limit the time that a long history takes, follow each leaver's amount from their last day on, and check that the order of the records, registering again with no meeting and anything dated after the close change nobody's primary credit. Examples cover reading and checking the records, and what's printed.
 
 Arithmetic is checked for overflow at run time, and values too large to add up are refused. It isn't proved that a settlement never panics, only that looking up a buyer's parents, a role's departures and a leaver's claim can't.
