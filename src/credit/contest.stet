@@ -325,17 +325,6 @@ fn Contest.seat_for(
 
 // Says whether there are several current claimants, and one of them has met the customer recently.
 fn is_contested(current: [Evidence], history: History, deal: Deal, policy: Policy) -> Bool {
-  claim result
-    == (current.size != 1 and any each in current {
-      has_recent_meeting(
-        each.basis.person(),
-        deal.closed.day_number(),
-        history.lineage(deal.customer),
-        history,
-        policy,
-      )
-    })
-
   if current.size == 1 { return false }
 
   lineage = history.lineage(deal.customer)

@@ -2,12 +2,12 @@
 
 part lemmas/ownership
 
-import time { Date, DayNumber, days_between }
+import time { Date, days_between }
 import ./claims { Basis, Evidence, Reason, Verdicts }
-import ./departures { Stint, end_of_time, has_stint, in_order, stayed_away }
+import ./departures { Stint, end_of_time, has_stint, in_order }
 import ./history { Company, History }
 import ./holders {
-  had_manager, had_role, has_left, includes, managed_account, owned_territory, served, still_counts,
+  had_manager, had_role, includes, managed_account, owned_territory, served, still_counts,
   was_above,
 }
 import ./policy { Policy, Role }

@@ -161,13 +161,11 @@ fn contested_among(
 
     prove every stint in holders { stints.has(stint) and stint.includes(day) }
 
-    is_shared = holders.any(stint => stint.person != holders[0].person)
-    if is_shared
-        and holders.any(
-          stint => recent_meeting(stint.person, day, lineage, history, policy) is not none
-        ) {
-      contested.add(day)
-    }
+    // A sole owner needs no meeting, even if they have several tenures.
+    if holders.all(stint => stint.person == holders[0].person) { continue }
+    someone_met =
+      holders.any(stint => recent_meeting(stint.person, day, lineage, history, policy) is not none)
+    if someone_met { contested.add(day) }
   }
 
   contested
