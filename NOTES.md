@@ -4,6 +4,8 @@
 There are none.
 
 ## Rules that must always hold
+Rules 4 to 7 describe the settlement before rulings. The others hold of the final answer.
+
 1. A deal's primary credit, with what's held in dispute, equals its value to the cent, and nobody's credit is negative.
 2. A specialist's extra credit never takes a cent from anyone's primary credit.
 3. A manager's total counts each credited amount once, however many of their people worked on the deal.
@@ -11,6 +13,9 @@ There are none.
 5. Out of the same role share, what's credited to or held for each departed owner is never more than on their last day, or at any earlier close since, unless they themselves came back. It ends at nothing.
 6. When the evidence can't separate two people, the money is held, and neither of them gets to decide.
 7. Neither the order of the records, nor anything dated after the close, changes who is paid.
+8. A ruling moves all the money held in its own dispute, to the cent, and nothing else.
+9. A tie's money goes only to those who tied, and never on a ruling by one of them.
+10. The order of the rows, in the rulings or any other table, changes nobody's credit.
 
 ## Other rules that a user would notice
 - Reporting lines and a customer's territory have no dates, so changing one also changes past deals. A customer has one parent company, which may have a starting date.
@@ -30,7 +35,14 @@ There are none.
 - When one role's last claim lapses, the other roles' shares grow, and so does any fading share that's taken from them.
 - Credit that nobody can take is held for sales operations, and so is a tie with no manager above every claimant.
 - A manager may decide a dispute on a deal that they have a claim to, unless they're among those who tie. That includes one who claimed the same share, and lost it.
-- When a manager has decided, sales operations corrects the records and settles again. So a manager can choose a winner, but can't split a disputed amount.
+- A ruling on credit that nobody has a claim to may pay anyone, including someone whose claim expired or faded. Someone it names at 0 isn't listed, since they had no claim to reject.
+- "Given 0" means 0 percent. Someone whose percent comes to 0.00 is credited with 0.00, and isn't rejected. A tie that holds 0.00 can be ruled on like any other.
+- Two rulings that are left on one dispute conflict even if they give the same percents. They still supersede the others, so an older or lower ruling doesn't come back.
+- A ruling may be dated any time from the close on, even in the future, since there's no clock.
+- Rulings' ids and people's names are ordered as text, by their bytes. So R10 comes before R2, and Zed gets a spare cent before ann.
+- A ruling's rows needn't be next to each other. Percents that don't add up are reported at its first row, and a row that differs from the first at its own line.
+- rulings.csv may be missing, but if it's there it needs every column, including the note.
+- The JSON leaves out a list of unapplied rulings that's empty. An award of credit that nobody had a claim to has no role and no evidence.
 - A person can win several roles on a deal, and be its specialist too, but only their best claim to each role counts.
 - An introduction has to be registered before the day of the close. The day before will do, even if others were already meeting the customer. Two from the same day are equal claims.
 - For a deal, an introduction is a repeat if the same person registered the buyer or one of its parents on an earlier day, however long before. Someone else's earlier introduction doesn't make it one.
@@ -40,5 +52,5 @@ There are none.
 - Spare cents go to the roles that lost most by rounding, and then in the order territory, account, introducer. A fading share rounds down, and a specialist's credit rounds half up.
 - Each specialist gets 0 to 100% of a deal, and together they may get more than its value.
 - Held credit is in nobody's total. The short list of disputes has the largest first, and leaves out any that hold 0.00.
-- The library settles a single deal that isn't in the book, such as a forecast, but refuses one whose customer isn't. It gets the specialists of the book's deal with the same id, if there is one.
+- The library settles a single deal that isn't in the book, such as a forecast, but refuses one whose customer isn't. It gets the specialists and the rulings of the book's deal with the same id, if there is one. Those rulings are tested against its own close and disputes.
 - One bad record stops the whole run. That includes a customer whose territory has no history, which is likely to be a misspelling.
