@@ -36,6 +36,7 @@ pub type Introduction = records.Introduction
 pub type Meeting = records.Meeting
 pub type Deal = records.Deal
 pub type Specialist = records.Specialist
+pub type RulingRow = records.RulingRow
 pub type Name = records.Name
 pub type Money = records.Money
 pub type DealValue = records.DealValue

@@ -1,8 +1,8 @@
 // Reads the command's files: a folder with a CSV file for each kind of record, and a policy.
 
 import credit {
-  Book, Customer, Deal, Introduction, Meeting, Name, Person, Policy, Records, Specialist, Table,
-  Tenure,
+  Book, Customer, Deal, Introduction, Meeting, Name, Person, Policy, Records, RulingRow, Specialist,
+  Table, Tenure,
 }
 import csv { Csv }
 import io
@@ -20,7 +20,8 @@ pub fn read_policy(file: Path) -> Policy {
 data TerritoryRow is Csv { territory: Name, person: Name, first_day: Date, last_day: Date? }
 data AccountRow is Csv { customer: Name, person: Name, first_day: Date, last_day: Date? }
 
-// Every file has to be there, since a misnamed meetings.csv would quietly expire introductions.
+// Every file but the rulings has to be there, since a misnamed meetings.csv would quietly expire
+// introductions.
 pub fn read_book(folder: Path) -> Book {
   var source = Source { folder }
   records = Records {
@@ -46,6 +47,7 @@ pub fn read_book(folder: Path) -> Book {
     meetings: source.rows<Meeting>(:meetings),
     deals: source.rows<Deal>(:deals),
     specialists: source.rows<Specialist>(:specialists),
+    rulings: if io.exists(source.file(:rulings)) { source.rows<RulingRow>(:rulings) } else { [] },
   }
 
   Book(records) catch invalid {
@@ -56,8 +58,10 @@ pub fn read_book(folder: Path) -> Book {
 
 type Source { folder: Path, line_numbers: Map<Table, List<Int>> = Map() }
 
+fn Source.file(self, table: Table) -> Path { "{@folder}/{table.name}.csv" }
+
 fn Source.rows<Row: Csv + Owned>(edit self, table: Table) -> List<Row> {
-  text = io.read_text("{@folder}/{table.name}.csv")
+  text = io.read_text(@file(table))
   var rows = List<Row>()
   {
     var reader = csv.named_reader(text, ',')

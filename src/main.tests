@@ -227,3 +227,57 @@ test "a loop in the reporting lines is reported with its line" with scenarios {
       == refused(1, `people.csv: the line above "Cal" leads back to "Cal", on line 4`)
   })
 }
+
+fn write_rulings(rows: [Text]) {
+  header = "id,deal,role,decided_by,decided,person,percent,note"
+  write_file("example/rulings.csv", "{header}\n{rows.join("\n")}")
+}
+
+// Gives the rows of a ruling on D-102, in which Dev and Eli tie.
+fn dev_or_eli(id: Str, decider: Str, date: Str, parts: [Str]) -> List<Text> {
+  parts.map(part => "{id},D-102,territory_owner,{decider},2026-{date},{part}")
+}
+
+fn r1(decider: Str = "Noor", date: Str = "07-20") -> List<Text> {
+  dev_or_eli("R1", decider, date, ["Dev,60,led the negotiation", "Eli,40,"])
+}
+
+const rows_differ = `the rows of the ruling "R1" differ in deal, role, decider or date, on line 3`
+
+table BadRuling | good: Str         | bad: Str   | message: Str {
+  short         | ",40,"            | ",39.99,"  | `the percents of the ruling "R1" don't add up to 100, on line 2`
+  too_fine      | ",40,"            | ",40.001," | "percent: must be a number with at most 2 decimal places, on line 3"
+  too_much      | ",40,"            | ",140,"    | "percent: must be 0 to 100, on line 3"
+  twice         | "Eli"             | "Dev"      | `"Dev" is listed twice, on line 3`
+  stranger      | "Eli"             | "Zed"      | `"Zed" isn't among the people, on line 3`
+  other_date    | "07-20"           | "07-21"    | rows_differ
+  other_decider | "Noor"            | "Vera"     | rows_differ
+  no_such_role  | "territory_owner" | "owner"    | "role: must be one of the allowed values (territory_owner, account_manager, introducer), on line 3"
+}
+
+test "a mistake in a ruling is reported with one of its lines" with scenarios {
+  change = each(BadRuling.all)
+  with_example(() => {
+    write_rulings([r1()[0], r1()[1].replace(change.good, change.bad)])
+    expect run_command("example") == refused(1, "rulings.csv: {change.message}")
+  })
+}
+
+test "a ruling on an unknown deal, or with no header, is refused" with scenarios {
+  with_example(() => {
+    write_rulings(r1().map(row => row.replace("D-102", "D-999")))
+    expect run_command("example")
+      == refused(1, `rulings.csv: "D-999" isn't among the deals, on line 2`)
+    write_file("example/rulings.csv", each("", r1()[0]))
+    expect run_command("example") == refused(1, "rulings.csv: the header has no column named id")
+  })
+}
+
+test "a table of rulings with just its header gives the same answers as none" with scenarios {
+  command = each("example", "example --json", "example --deal D-102")
+  with_example(() => {
+    without = run_command(command)
+    write_rulings([])
+    expect without.exit_code == 0 and run_command(command) == without
+  })
+}

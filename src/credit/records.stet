@@ -2,6 +2,7 @@
 
 import csv { Csv }
 import time { Date }
+import ./policy { Role }
 
 pub type Money = Decimal(2)
 pub type DealValue = Money where it >= 0, "can't be negative"
@@ -35,6 +36,26 @@ pub data Deal is Csv { id: Name, customer: Name, closed: Date, value: DealValue 
 // A specialist who helped with a deal, and gets this much of its value as extra credit.
 pub data Specialist is Csv { person: Name, deal: Name, percent: Percent }
 
+// One person's part of the answer to a dispute. The rows that share an id make one ruling.
+pub data RulingRow is Csv {
+  id: Name,
+  deal: Name,
+  role: Role? = none,        // With none, it's about credit that nobody has a claim to.
+  decided_by: Name? = none,  // With none, sales operations decided.
+  decided: Date,
+  person: Name,
+  percent: Percent,
+  note: Text? = none,
+}
+
+// Says whether two rows could be of the same ruling.
+pub fn RulingRow.agrees_with(self, other: RulingRow) -> Bool {
+  @deal == other.deal
+    and @role == other.role
+    and @decided_by == other.decided_by
+    and @decided == other.decided
+}
+
 pub data Records {
   people: List<Person> = [],
   customers: List<Customer> = [],
@@ -44,6 +65,7 @@ pub data Records {
   meetings: List<Meeting> = [],
   deals: List<Deal> = [],
   specialists: List<Specialist> = [],
+  rulings: List<RulingRow> = [],
 }
 
 pub spec fn Records.has_customer(self, name: Str) -> Bool {

@@ -2,7 +2,10 @@
 
 import time { Date }
 import ./claims { Verdicts }
-import ./records { Customer, Deal, Introduction, Meeting, Name, Person, Records, Tenure }
+import ./policy { Role }
+import ./records {
+  Customer, Deal, Introduction, Meeting, Name, Percent, Person, Records, RulingRow, Tenure,
+}
 
 pub fn day(offset: Int) -> Date {
   Date { year: 2026, month: 6, day: 30 }.plus_days(offset) else panic("a test's days are near")
@@ -38,6 +41,19 @@ pub fn introduction(person: Name, customer: Name, offset: Int) -> Introduction {
 
 pub fn meeting(person: Name, customer: Name, offset: Int) -> Meeting {
   Meeting { person, customer, date: day(offset) }
+}
+
+// Gives the rows of a ruling on the one deal.
+pub fn ruling(
+  id: Name,
+  role: Role?,
+  decided_by: Name?,
+  offset: Int,
+  parts: [(Name, Percent)],
+) -> List<RulingRow> {
+  parts.map(((person, percent)) => {
+    RulingRow { id, deal: "D1", role, decided_by, decided: day(offset), person, percent }
+  })
 }
 
 // Gives a line such as "ann 0, bob faded", where a number is a survivor's days gone.

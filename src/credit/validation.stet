@@ -1,7 +1,7 @@
 // Refuses records that contradict each other. A misspelled name would otherwise move credit to the
 // wrong person, with no sign that anything was amiss.
 
-import ./records { Money, Name, Records, Tenure }
+import ./records { Money, Name, Records, RulingRow, Tenure, hundred_percent }
 
 // One of the lists in `Records`.
 pub type Table =
@@ -13,6 +13,7 @@ pub type Table =
   | meetings
   | deals
   | specialists
+  | rulings
 
 pub type Problem =
   | repeated(Text)
@@ -24,6 +25,8 @@ pub type Problem =
   | date_without_parent
   | ends_before_it_starts
   | total_too_large
+  | rows_differ(Text)
+  | not_100_percent(Text)
 
 // `index` is the record's position in its list, from 0.
 pub data Invalid { table: Table, index: Int, problem: Problem }
@@ -39,6 +42,8 @@ pub fn Problem.message(self) -> Text {
     :date_without_parent => "there's a parent_since, but no parent"
     :ends_before_it_starts => "the last day is before the first"
     :total_too_large => "the deals' values add up to more than {Money.units(Int.max_value())}"
+    :rows_differ(id) => "the rows of the ruling \"{id}\" differ in deal, role, decider or date"
+    :not_100_percent(id) => "the percents of the ruling \"{id}\" don't add up to 100"
   }
 }
 
@@ -59,10 +64,10 @@ pub fn validate(records: Records) fails Invalid {
     people: unique_names(:people, records.people.map(person => person.name)),
     customers: unique_names(:customers, records.customers.map(customer => customer.name)),
     territories: Set.of(records.territories.map(tenure => tenure.scope)),
+    deals: unique_names(:deals, records.deals.map(deal => deal.id)),
   }
 
   prove every name: Name { known.customers.has(name) == records.has_customer(name) }
-  _ = unique_names(:deals, records.deals.map(deal => deal.id))
 
   check_each(:people, records.people, person => {
     if person.manager is some(manager) { known.check_person(manager) }
@@ -98,6 +103,13 @@ pub fn validate(records: Records) fails Invalid {
   })
 
   check_deals_and_specialists(records, known)
+  check_each(:rulings, records.rulings, row => {
+    known.check_deal(row.deal)
+    known.check_person(row.person)
+    if row.decided_by is some(decider) { known.check_person(decider) }
+  })
+
+  check_whole_rulings(records.rulings)
 }
 
 // Every total in a report is at most one of the two sums here, so none of them can overflow.
@@ -125,6 +137,22 @@ fn check_deals_and_specialists(records: Records, known: Known) {
   })
 }
 
+fn check_whole_rulings(rows: [RulingRow]) {
+  rulings = rows.group_by(row => row.id)
+  var seen = Set<(Text, Text)>()
+  check_each(:rulings, rows, row => {
+    if not row.agrees_with(rulings[row.id][0]) { fail Problem.rows_differ(row.id) }
+    if not seen.add((row.id, row.person)) { fail Problem.repeated(row.person) }
+  })
+
+  for id, ruling in rulings {
+    if ruling.sum(row => row.percent.units) != hundred_percent.units {
+      index = rows.find_where(row => row.id == id) else panic("a ruling is made of rows")
+      fail Invalid { table: :rulings, index, problem: :not_100_percent(id) }
+    }
+  }
+}
+
 fn unique_names(table: Table, names: [Name]) -> Set<Name> {
   claim if succeeds { names.all_distinct(name => name) }
   claim if succeeds {
@@ -145,7 +173,7 @@ fn check_each<T>(table: Table, rows: [T], check_row: fn(T) fails Problem) {
   }
 }
 
-type Known { people: Set<Name>, customers: Set<Name>, territories: Set<Name> }
+type Known { people: Set<Name>, customers: Set<Name>, territories: Set<Name>, deals: Set<Name> }
 
 fn Known.check_person(self, name: Name) {
   if not @people.has(name) { fail Problem.unknown_person(name) }
@@ -157,6 +185,10 @@ fn Known.check_customer(self, name: Name) {
 
 fn Known.check_territory(self, name: Name) {
   if not @territories.has(name) { fail Problem.unknown_territory(name) }
+}
+
+fn Known.check_deal(self, id: Name) {
+  if not @deals.has(id) { fail Problem.unknown_deal(id) }
 }
 
 fn Known.check_tenure(self, tenure: Tenure) {

@@ -1,5 +1,6 @@
+import ./policy { Role }
 import ./records { Customer, Deal, Person, Specialist }
-import ./samples { day, introduction, meeting, one_deal, tenure }
+import ./samples { day, introduction, meeting, one_deal, ruling, tenure }
 
 // Says what's wrong with the sample records after a change.
 fn refusal(change: fn(edit Records)) -> Text {
@@ -66,4 +67,42 @@ test "values that can't be added up are refused" {
     r.specialists.push(Specialist { person: "ann", deal: "D1", percent: 100 })
     r.specialists.push(Specialist { person: "bob", deal: "D1", percent: 100 })
   }) == "specialists 1: {too_large}"
+}
+
+// Says what's wrong after a change to two rulings, whose rows alternate.
+fn ruling_refusal(change: fn(edit List<RulingRow>)) -> Text {
+  refusal(r => {
+    r.deals.push(Deal { ..r.deals[0], id: "D2" })
+    r.rulings = ruling("R1", :introducer, "mia", 0, [("ann", 60), ("bob", 40)])
+      + ruling("R2", none, none, 1, [("ann", 0), ("bob", 100)])
+    r.rulings.swap(1, 2)
+    change(edit r.rulings)
+  })
+}
+
+test "a ruling's rows needn't be together, and each has its own note" {
+  expect ruling_refusal(rows => rows[0].note = "led the negotiation") == "accepted"
+}
+
+test "a ruling is refused if it names a stranger, an unknown deal, or someone twice" {
+  stranger = `"zed" isn't among the people`
+  expect ruling_refusal(rows => rows[1].person = "zed") == "rulings 1: {stranger}"
+  expect ruling_refusal(rows => rows[2].decided_by = "zed") == "rulings 2: {stranger}"
+  expect ruling_refusal(rows => rows[3].deal = "D9") == `rulings 3: "D9" isn't among the deals`
+  expect ruling_refusal(rows => rows[2].person = "ann") == `rulings 2: "ann" is listed twice`
+}
+
+test "a ruling's rows have to agree" {
+  differ = `rulings 2: the rows of the ruling "R1" differ in deal, role, decider or date`
+  expect ruling_refusal(rows => rows[2].deal = "D2") == differ
+  expect ruling_refusal(rows => rows[2].role = each(none, Role.account_manager)) == differ
+  expect ruling_refusal(rows => rows[2].decided_by = each(none, "vic")) == differ
+  expect ruling_refusal(rows => rows[2].decided = day(1)) == differ
+}
+
+test "a ruling's percents have to add up to exactly 100" {
+  expect ruling_refusal(rows => rows[2].percent = each(39.99, 40.01))
+    == `rulings 0: the percents of the ruling "R1" don't add up to 100`
+  expect ruling_refusal(rows => rows[3].percent = 0)
+    == `rulings 1: the percents of the ruling "R2" don't add up to 100`
 }
