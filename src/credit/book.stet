@@ -3,6 +3,7 @@
 import ./hierarchy { Hierarchy }
 import ./history { History }
 import ./records { Deal, Name, Person, Records, Specialist }
+import ./rulings { Ruling, rulings_of }
 import ./validation { Invalid, Table, validate }
 
 pub type Book {
@@ -11,6 +12,7 @@ pub type Book {
   internal readonly reporting_lines: Hierarchy,
   internal readonly history: History,
   specialists_by_deal: Map<Name, List<Specialist>>,
+  rulings_by_deal: Map<Name, List<Ruling>>,
 }
   // The reporting lines are those that the people give, and no others.
   claim every person in @people { @reporting_lines.parent(person.name) == person.manager }
@@ -53,6 +55,7 @@ pub fn Book.new(take records: Records) -> Book fails Invalid {
     reporting_lines,
     history,
     specialists_by_deal: by_deal(records.specialists),
+    rulings_by_deal: rulings_of(records.rulings).group_by(ruling => ruling.deal),
     people: records.people,
     deals: records.deals,
   }
@@ -109,3 +112,6 @@ fn hierarchy_of(table: Table, rows: [(Name, Name?)]) -> Hierarchy {
 pub fn Book.specialists(self, deal_id: Str) -> [Specialist] {
   @specialists_by_deal.get(deal_id) else []
 }
+
+// Returns a deal's rulings in order of id.
+internal fn Book.rulings(self, deal_id: Str) -> [Ruling] { @rulings_by_deal.get(deal_id) else [] }
