@@ -18,7 +18,7 @@ test "a caller can settle a book or a deal, and read the evidence that won" {
   book = Book(one_account())
   report = credit.settle(book, Policy {})
   expect report.people[0].primary == 500 and report.disputes.is_empty()
-  expect report.deals[0].awards[0].evidence.basis == :account(one_account().accounts[0])
+  expect report.deals[0].awards[0].evidence?.basis == :account(one_account().accounts[0])
   expect credit.settle_deal(book, book.deals[0], Policy {}) == report.deals[0]
 }
 

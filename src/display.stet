@@ -1,6 +1,9 @@
 // Words the library's answers for people to read.
 
-import credit { Basis, Dispute, Evidence, Meeting, Money, Report, Settlement, Tenure, Total }
+import credit {
+  Award, Basis, Dispute, Evidence, Meeting, Money, Percent, Rejection, Report, RulingRow,
+  Settlement, Tenure, Total,
+}
 import printf
 import unicode { Align }
 
@@ -24,7 +27,7 @@ fn totals_table(title: Text, totals: [Total]) -> Text {
 
 fn disputes_table(disputes: [Dispute]) -> Text {
   section(["Dispute", "Held", "Goes to", "Why"], [:left, :right], disputes, dispute => {
-    [dispute.deal, money(dispute.amount), dispute.manager else "sales operations", cause(dispute)]
+    [dispute.deal, money(dispute.amount), decider(dispute.manager), cause(dispute)]
   })
 }
 
@@ -43,12 +46,10 @@ pub fn explanation(settlement: Settlement) -> Text {
     ["Credited", "Primary", "Evidence"],
     [:left, :right],
     settlement.awards,
-    award => {
-      [award.person, money(award.amount), describe_evidence(award.evidence)]
-    },
+    award => { [award.person, money(award.amount), describe_award(award)] },
   )
   extras = section(["Specialist", "Extra", "Rate"], [:left, :right], settlement.extras, extra => {
-    [extra.person, money(extra.amount), "{extra.percent.text().without_trailing_zeros()}%"]
+    [extra.person, money(extra.amount), percentage(extra.percent)]
   })
 
   claimants = settlement.disputes.flat_map(dispute => dispute.claimants)
@@ -57,11 +58,40 @@ pub fn explanation(settlement: Settlement) -> Text {
   })
 
   rejected = section(["Rejected", "Why"], [], settlement.rejected, lost => {
-    [lost.basis.person(), "{describe_basis(lost.basis)}, but {lost.reason.explanation}"]
+    [lost.basis.person(), describe_rejection(lost)]
   })
 
   disputes = disputes_table(settlement.disputes)
   "{printf.replace_control_chars(heading)}\n{awards}{extras}{disputes}{tied}{rejected}"
+}
+
+fn describe_award(award: Award) -> Text {
+  var parts = List<Text>()
+  if award.evidence is some(evidence) { parts.push(describe_evidence(evidence)) }
+  if award.ruling is some(row) { parts.push(describe_ruling(row)) }
+  parts.join("; ")
+}
+
+fn describe_rejection(lost: Rejection) -> Text {
+  grounds = if lost.evidence is some(tied) {
+    describe_evidence(tied)
+  } else {
+    describe_basis(lost.basis)
+  }
+
+  outcome: Text = if lost.ruling is some(row) {
+    describe_ruling(row)
+  } else {
+    lost.reason.explanation
+  }
+
+  "{grounds}, but {outcome}"
+}
+
+fn describe_ruling(row: RulingRow) -> Text {
+  ruled = "ruling {row.id} by {decider(row.decided_by)} on {row.decided}"
+  given = "{ruled} gave them {percentage(row.percent)}"
+  if row.note is some(note) { "{given}: {note}" } else { given }
 }
 
 fn describe_evidence(evidence: Evidence) -> Text {
@@ -110,5 +140,9 @@ fn section<T>(
   if items.is_empty() { return "" }
   "\n" + unicode.format_table([header] + items.map(cells), alignments)
 }
+
+fn decider(manager: Str?) -> Text { manager else "sales operations" }
+
+fn percentage(percent: Percent) -> Text { "{percent.text().without_trailing_zeros()}%" }
 
 fn money(amount: Money) -> Text { amount.text().with_commas() }

@@ -281,3 +281,50 @@ test "a table of rulings with just its header gives the same answers as none" wi
     expect without.exit_code == 0 and run_command(command) == without
   })
 }
+
+test "an explanation shows each person's part of a ruling, beside what tied" with scenarios {
+  expected = """
+    D-102: Birch Foods, closed on 2026-07-10 for 45,000.00
+
+    Credited    Primary  Evidence
+    Ann       12,857.14  introduced Birch Foods on 2026-05-04; Dev met Birch Foods on 2026-05-20
+    Dev       19,285.72  owned the territory East from 2025-01-01; Dev met Birch Foods on 2026-05-20; ruling R1 by Noor on 2026-07-20 gave them 60%: led the negotiation
+    Eli       12,857.14  owned the territory East from 2026-04-01; Eli met Birch Foods on 2026-06-02; ruling R1 by Noor on 2026-07-20 gave them 40%
+
+    """
+  with_example(() => {
+    write_rulings(r1())
+    expect run_command("example --deal D-102") == CommandResult { stdout: expected }
+  })
+}
+
+fn r2(decider: Str = "") -> List<Text> {
+  ["Cal,33.33,", "Bob,33.33,", "Ann,33.34,"].map(part => "R2,D-103,,{decider},2026-07-20,{part}")
+}
+
+test "an explanation shows a ruling on unclaimed credit" with scenarios {
+  expected = """
+    D-103: Cobalt, closed on 2026-07-15 for 8,000.50
+
+    Credited   Primary  Evidence
+    Ann       2,667.37  ruling R2 by sales operations on 2026-07-20 gave them 33.34%
+    Bob       2,666.57  ruling R2 by sales operations on 2026-07-20 gave them 33.33%
+    Cal       2,666.56  ruling R2 by sales operations on 2026-07-20 gave them 33.33%
+
+    """
+  with_example(() => {
+    write_rulings(r2())
+    expect run_command("example --deal D-103") == CommandResult { stdout: expected }
+  })
+}
+
+test "an explanation rejects someone who is given 0, and keeps a note on one line" with scenarios {
+  with_example(() => {
+    write_rulings(dev_or_eli("R3", "Noor", "07-25", ["Dev,0,\"left\nearly\"", "Eli,100,"]))
+    expect run_command("example --deal D-102").stdout.lines().last_items(2) == [
+      "Rejected  Why",
+      "Dev       owned the territory East from 2025-01-01; Dev met Birch Foods on 2026-05-20, "
+        + "but ruling R3 by Noor on 2026-07-25 gave them 0%: left\u{fffd}early",
+    ]
+  })
+}

@@ -3,7 +3,7 @@
 // a company above it.
 
 import time { Date }
-import ./records { Introduction, Meeting, Name, Tenure }
+import ./records { Introduction, Meeting, Name, RulingRow, Tenure }
 
 // The record that a claim rests on.
 pub type Basis = territory(Tenure) | account(Tenure) | introduction(Introduction)
@@ -43,9 +43,18 @@ pub table Reason         | explanation: Str {
   no_recent_meeting      | "someone with an equal claim had met the customer recently"
   lost_on_last_day       | "they had no recent meeting on their last day, and a joint owner did"
   repeat_without_meeting | "it was a repeat with no meeting to follow it up in time"
+  ruled_out              | "a ruling gave them nothing"
 }
 
-pub data Rejection { basis: Basis, reason: Reason }
+pub data Rejection {
+  basis: Basis,
+  reason: Reason,
+
+  // Someone who is ruled out has the evidence that tied, and their row of the ruling. A report may
+  // hold millions of other rejections, so these two are kept out of line.
+  evidence: Frozen<Evidence>? = none,
+  ruling: Frozen<RulingRow>? = none,
+}
 
 // The claims to one role on one deal.
 pub data Verdicts { surviving: List<Evidence> = [], rejected: List<Rejection> = [] }

@@ -419,7 +419,11 @@ test "the evidence that's given is in the records, and supports its claim" (seed
   for _ in 0..10 {
     world = any_world(edit rng)
     outcome = world.settled().deals[0]
-    for award in outcome.awards { world.check_evidence(award.role, award.evidence) }
+    for award in outcome.awards {
+      (some(role), some(evidence)) = (award.role, award.evidence) else panic("there's no ruling")
+      world.check_evidence(role, evidence)
+    }
+
     for dispute in outcome.disputes {
       role = dispute.role else continue
       expect dispute.deal == outcome.deal.id
@@ -508,7 +512,7 @@ fn World.last_day_in(self, role: Role, person: Name) -> Int? {
 
 // Gives the claims that won, tied, or lost only for want of a recent meeting.
 fn finalists(outcome: Settlement) -> List<Basis> {
-  outcome.awards.map(award => award.evidence.basis)
+  outcome.awards.filter_map(award => award.evidence?.basis)
     + outcome.disputes.flat_map(dispute => dispute.claimants.map(claimant => claimant.basis))
     + outcome.rejected
       .filter(lost => lost.reason is :no_recent_meeting | :lost_on_last_day)

@@ -6,7 +6,9 @@ import ./holders { was_above }
 import ./policy { Policy, Role }
 import ./records { Deal, Introduction, Records, Specialist }
 import ./rules { Case }
-import ./settlement { Dispute, Settlement, has_share, settle_deal, settles }
+import ./settlement {
+  Dispute, Settlement, UnknownCustomer, has_share, settle_by_evidence, settle_deal, settles,
+}
 
 // Whoever the specialists are, the same people get the same primary credit on the same evidence,
 // and the same amounts are held for the same managers.
@@ -28,6 +30,11 @@ pub fn specialists_change_no_primary_credit(
   before = settle_deal(book, deal, policy)
   after = settle_deal(changed, deal, policy)
   after.awards == before.awards and after.disputes == before.disputes
+}
+
+fn before_rulings(book: Book, deal: Deal, policy: Policy) -> Settlement {
+  if not book.history.has_customer(deal.customer) { fail UnknownCustomer { name: deal.customer } }
+  settle_by_evidence(book, deal, policy)
 }
 
 // Says that a person is credited with a share of a role, or is among those it's held between.
@@ -80,7 +87,7 @@ pub fn an_expired_introduction_earns_nothing(
   claim if succeeds { result }
 
   book = Book(records)
-  settlement = settle_deal(book, deal, policy)
+  settlement = before_rulings(book, deal, policy)
   lineage = book.history.lineage(deal.customer)
   spec case = Case { role: :introducer, deal, lineage, history: book.history, policy }
   prove if has_a_part(settlement, :introducer, person) { case.has_claim(person, 0) } by {
@@ -109,7 +116,7 @@ proof fn only_the_unbeaten_have_a_part(case: Case, settlement: Settlement, perso
 }
 
 // If the evidence can't separate two people, their share is held between them, and is awarded to
-// nobody. Neither of them is named to decide.
+// nobody before rulings. Neither of them is named to decide.
 pub fn a_tie_is_held(
   book: Book,
   deal: Deal,
@@ -121,13 +128,13 @@ pub fn a_tie_is_held(
   claim if succeeds { result }
 
   (one, other) = people
-  settlement = settle_deal(book, deal, policy)
+  settlement = before_rulings(book, deal, policy)
   lineage = book.history.lineage(deal.customer)
   spec case = Case { role, deal, lineage, history: book.history, policy }
   spec is_tie =
     one != other and case.is_unbeaten(one, days_gone) and case.is_unbeaten(other, days_gone)
   spec is_awarded =
-    settlement.awards.any(award => award.role == role and award.evidence.days_gone == days_gone)
+    settlement.awards.any(award => award.role == role and award.evidence?.days_gone == days_gone)
   spec is_held = any dispute in settlement.disputes {
     dispute.role == role
       and is_between(dispute, one, days_gone)

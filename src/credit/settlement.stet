@@ -12,17 +12,26 @@ import ./fading {
 import ./hierarchy { Hierarchy }
 import ./history { History }
 import ./holders { has_left }
+import ./payouts { pay_out, ruled_out }
 import ./policy { Policy, Role }
-import ./records { Deal, DealValue, Money, Name, Percent, Specialist, hundred_percent }
+import ./records { Deal, DealValue, Money, Name, Percent, RulingRow, Specialist, hundred_percent }
 import ./rules { Case, case_of, claimed_weight, has_paid_claimant }
+import ./rulings { Ruling, hear }
 import ./shares {
   Division, Portion, cents_in, divide, is_in_proportion, none_negative, role_share_at, weight_of,
   whole_weight,
 }
 import ./succession { departures_from }
 
-// Primary credit that a person has won.
-pub data Award { person: Name, role: Role, amount: Money, evidence: Evidence }
+// Primary credit that a person has won, or been given by a ruling. It has a role and evidence
+// unless it's from a ruling on credit that nobody had a claim to.
+pub data Award {
+  person: Name,
+  role: Role?,
+  amount: Money,
+  evidence: Evidence?,
+  ruling: Frozen<RulingRow>? = none,  // This person's row of it.
+}
 
 // Primary credit that's held until someone decides whose it is.
 pub data Dispute {
@@ -122,8 +131,9 @@ pub spec fn settles(case: Case, awards: [Award], disputes: [Dispute]) -> Bool {
   opaque
   (every award in awards {
     if award.role == case.role {
-      award.person == award.evidence.basis.person()
-        and case.are_the_unbeaten([award.evidence], award.evidence.days_gone)
+      award.evidence is some(evidence)
+        and award.person == evidence.basis.person()
+        and case.are_the_unbeaten([evidence], evidence.days_gone)
     }
   })
     and (every dispute in disputes {
@@ -140,7 +150,7 @@ pub spec fn settles(case: Case, awards: [Award], disputes: [Dispute]) -> Bool {
 }
 
 pub spec fn has_share(role: Role, days_gone: Int, awards: [Award], disputes: [Dispute]) -> Bool {
-  awards.any(award => award.role == role and award.evidence.days_gone == days_gone)
+  awards.any(award => award.role == role and award.evidence?.days_gone == days_gone)
     or disputes.any(
       dispute => dispute.role == role and dispute.claimants.first()?.days_gone == days_gone
     )
@@ -160,10 +170,36 @@ pub fn settle_deal(book: Book, deal: Deal, policy: Policy) -> Settlement fails U
 // Every settlement is made here.
 internal fn settle_known_deal(book: Book, deal: Deal, policy: Policy) -> Settlement {
   proved require book.history.has_customer(deal.customer)
+
+  settle_by_evidence(book, deal, policy).with_rulings(book.rulings(deal.id), book.reporting_lines)
+}
+
+fn Settlement.with_rulings(take self, rulings: [Ruling], lines: Hierarchy) -> Settlement {
+  if rulings.is_empty() { return self }
+
+  hearings = @disputes.map(dispute => hear(dispute, rulings, @deal.closed, lines))
+  var awards = @awards, disputes = List<Dispute>(), rejected = @rejected
+  for hearing in hearings {
+    if hearing.decision() is some(ruling) {
+      awards += pay_out(hearing.dispute, ruling)
+      rejected += ruled_out(hearing.dispute, ruling)
+    } else {
+      disputes.push(hearing.dispute)
+    }
+  }
+
+  Settlement { deal: @deal, awards, disputes, extras: @extras, rejected }
+}
+
+// Returns the settlement before rulings.
+internal fn settle_by_evidence(book: Book, deal: Deal, policy: Policy) -> Settlement {
+  proved require book.history.has_customer(deal.customer)
   claim result.deal == deal
   claim every dispute in result.disputes { has_impartial_judge(dispute, book.reporting_lines) }
   claim every award in result.awards {
-    is_due(award.amount, award.role, award.evidence.days_gone, book.history, deal, policy)
+    award.role is some(role)
+      and award.evidence is some(evidence)
+      and is_due(award.amount, role, evidence.days_gone, book.history, deal, policy)
   }
 
   claim every dispute in result.disputes {
@@ -224,7 +260,9 @@ fn primary_credit(history: History, lines: Hierarchy, deal: Deal, policy: Policy
   proved require history.has_customer(deal.customer)
   claim cents_settled(result) == deal.value.units and is_fair(result, lines)
   claim every award in result.awards {
-    is_due(award.amount, award.role, award.evidence.days_gone, history, deal, policy)
+    award.role is some(role)
+      and award.evidence is some(evidence)
+      and is_due(award.amount, role, evidence.days_gone, history, deal, policy)
   }
 
   claim every dispute in result.disputes {
@@ -371,8 +409,9 @@ spec fn is_made_of(primary: Primary, portions: [Portion]) -> Bool {
 }
 
 spec fn is_awarded(portion: Portion, award: Award) -> Bool {
-  portion.seat.contenders == [award.evidence]
-    and award.person == award.evidence.basis.person()
+  award.evidence is some(evidence)
+    and portion.seat.contenders == [evidence]
+    and award.person == evidence.basis.person()
     and award.role == portion.seat.role
     and award.amount == portion.amount
 }
@@ -411,7 +450,7 @@ fn extra_for(specialist: Specialist, value: DealValue) -> Extra {
 spec fn gives_leavers(settlement: Settlement, role: Role, last_day: Int, amount: Money) -> Bool {
   days_gone = settlement.deal.closed.day_number() - last_day
   is_credited = any award in settlement.awards {
-    award.role == role and award.amount == amount and award.evidence.days_gone == days_gone
+    award.role == role and award.amount == amount and award.evidence?.days_gone == days_gone
   }
 
   is_disputed = any dispute in settlement.disputes {
@@ -423,8 +462,9 @@ spec fn gives_leavers(settlement: Settlement, role: Role, last_day: Int, amount:
   is_credited or is_disputed
 }
 
-// Of two deals with the same buyer and the same role share, the later one never gives more to those
-// who left after `last_day`. Someone who came back in between has a new last day.
+// Before rulings, of two deals with the same buyer and the same role share, the later one never
+// gives more to those who left after `last_day`. Someone who came back in between has a new last
+// day.
 pub proof fn a_later_close_never_gives_a_leaver_more(
   book: Book,
   earlier: Deal,
@@ -440,8 +480,8 @@ pub proof fn a_later_close_never_gives_a_leaver_more(
   require last_day < later.closed.day_number()
   require role_share(book.history, earlier, role, policy)
     == role_share(book.history, later, role, policy)
-  require gives_leavers(settle_known_deal(book, earlier, policy), role, last_day, before)
-  require gives_leavers(settle_known_deal(book, later, policy), role, last_day, after)
+  require gives_leavers(settle_by_evidence(book, earlier, policy), role, last_day, before)
+  require gives_leavers(settle_by_evidence(book, later, policy), role, last_day, after)
   claim after <= before
 
   share = role_share(book.history, earlier, role, policy)
@@ -470,8 +510,8 @@ spec fn gives_person(settlement: Settlement, role: Role, person: Str, amount: Mo
   is_credited or is_disputed
 }
 
-// Whatever a leaver gets, they themselves got at least as much out of the same role share on their
-// last day, and at every close since.
+// Whatever a leaver gets before rulings, they themselves got at least as much out of the same role
+// share on their last day, and at every close since.
 pub proof fn nobody_gains_by_being_away(
   book: Book,
   earlier: Deal,
@@ -491,9 +531,9 @@ pub proof fn nobody_gains_by_being_away(
   require has_left(role, person, last_day, close, lineage, book.history)
   require role_share(book.history, earlier, role, policy)
     == role_share(book.history, later, role, policy)
-  require gives_person(settle_known_deal(book, later, policy), role, person, after)
+  require gives_person(settle_by_evidence(book, later, policy), role, person, after)
 
-  claim if settle_known_deal(book, earlier, policy) returns settled {
+  claim if settle_by_evidence(book, earlier, policy) returns settled {
     any before: Money {
       gives_person(settled, role, person, before) and after <= before
     }
@@ -501,11 +541,11 @@ pub proof fn nobody_gains_by_being_away(
 
   earlier_case = case_of(book.history, earlier, role, policy)
   later_case = case_of(book.history, later, role, policy)
-  an_amount_is_a_winners(later_case, settle_known_deal(book, later, policy), person, after)
+  an_amount_is_a_winners(later_case, settle_by_evidence(book, later, policy), person, after)
   a_leaver_won_all_along(earlier_case, later_case, person, last_day)
 
   days_gone = earlier.closed.day_number() - last_day
-  if settle_known_deal(book, earlier, policy) returns settled {
+  if settle_by_evidence(book, earlier, policy) returns settled {
     a_winner_has_an_amount(earlier_case, settled, person, days_gone)
     if amount_of_share(settled, role, days_gone) is some(before) {
       a_later_close_never_gives_a_leaver_more(

@@ -116,7 +116,7 @@ proof fn an_amount_is_a_winners(case: Case, settlement: Settlement, person: Text
 
 spec fn amount_of_share(settlement: Settlement, role: Role, days_gone: Int) -> Money? {
   award = settlement.awards.first_where(
-    each => each.role == role and each.evidence.days_gone == days_gone
+    each => each.role == role and each.evidence?.days_gone == days_gone
   )
   dispute = settlement.disputes.first_where(
     each => each.role == role and each.claimants.first()?.days_gone == days_gone
@@ -138,7 +138,7 @@ proof fn a_winner_has_an_amount(case: Case, settlement: Settlement, person: Text
 
   prove has_share(case.role, days_gone, settlement.awards, settlement.disputes)
   prove every award in settlement.awards {
-    if award.role == case.role and award.evidence.days_gone == days_gone {
+    if award.role == case.role and award.evidence?.days_gone == days_gone {
       gives_person(settlement, case.role, person, award.amount)
     }
   }
