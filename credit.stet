@@ -9,6 +9,7 @@ import ./src/credit/claims
 import ./src/credit/policy as policies
 import ./src/credit/records
 import ./src/credit/report
+import ./src/credit/rulings
 import ./src/credit/settlement
 import ./src/credit/validation
 
@@ -62,3 +63,5 @@ pub type Evidence = claims.Evidence
 pub type Basis = claims.Basis
 pub type Rejection = claims.Rejection
 pub type Reason = claims.Reason
+pub type UnappliedRuling = rulings.UnappliedRuling
+pub type Obstacle = rulings.Obstacle

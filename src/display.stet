@@ -2,7 +2,7 @@
 
 import credit {
   Award, Basis, Dispute, Evidence, Meeting, Money, Percent, Rejection, Report, RulingRow,
-  Settlement, Tenure, Total,
+  Settlement, Tenure, Total, UnappliedRuling,
 }
 import printf
 import unicode { Align }
@@ -17,6 +17,7 @@ pub fn summary(report: Report) -> Text {
     + totals_table("Person", report.people)
     + totals_table("Manager's team", report.teams)
     + disputes_table(report.disputes)
+    + unapplied_table(report.unapplied_rulings)
 }
 
 fn totals_table(title: Text, totals: [Total]) -> Text {
@@ -28,6 +29,12 @@ fn totals_table(title: Text, totals: [Total]) -> Text {
 fn disputes_table(disputes: [Dispute]) -> Text {
   section(["Dispute", "Held", "Goes to", "Why"], [:left, :right], disputes, dispute => {
     [dispute.deal, money(dispute.amount), decider(dispute.manager), cause(dispute)]
+  })
+}
+
+fn unapplied_table(rulings: [UnappliedRuling]) -> Text {
+  section(["Ruling", "Deal", "Decided by", "Why it doesn't apply"], [], rulings, ruling => {
+    [ruling.id, ruling.deal, decider(ruling.decided_by), ruling.reason.explanation]
   })
 }
 
@@ -62,7 +69,8 @@ pub fn explanation(settlement: Settlement) -> Text {
   })
 
   disputes = disputes_table(settlement.disputes)
-  "{printf.replace_control_chars(heading)}\n{awards}{extras}{disputes}{tied}{rejected}"
+  unapplied = unapplied_table(settlement.unapplied_rulings)
+  "{printf.replace_control_chars(heading)}\n{awards}{extras}{disputes}{tied}{rejected}{unapplied}"
 }
 
 fn describe_award(award: Award) -> Text {

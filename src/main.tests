@@ -328,3 +328,58 @@ test "an explanation rejects someone who is given 0, and keeps a note on one lin
     ]
   })
 }
+
+test "the summary lists each unapplied ruling by id, and a deal lists its own" with scenarios {
+  with_example(() => {
+    write_rulings(dev_or_eli("R3", "", "07-09", ["Dev,100,"]) + r2("Vera") + r1("Mia"))
+    no_authority = "no authority: by today's reporting lines, the dispute isn't its decider's"
+    expect run_command("example").stdout.lines().last_items(4) == [
+      "Ruling  Deal   Decided by        Why it doesn't apply",
+      "R1      D-102  Mia               {no_authority}",
+      "R2      D-103  Vera              {no_authority}",
+      "R3      D-102  sales operations  "
+        + "before the close: it's dated earlier than the day that the deal closed",
+    ]
+    expect run_command("example --deal D-103").stdout.lines().last_items(2) == [
+      "Ruling  Deal   Decided by  Why it doesn't apply",
+      "R2      D-103  Vera        {no_authority}",
+    ]
+  })
+}
+
+test "the JSON has ruled credit, who was ruled out, and the unapplied rulings" with scenarios {
+  with_example(() => {
+    write_rulings(r1() + r2() + dev_or_eli("R3", "Noor", "07-25", ["Dev,0,left", "Eli,100,"]))
+    printed = json.parse(run_command("example --json").stdout)
+    superseded = `[{"id":"R1","deal":"D-102","decided_by":"Noor","reason":"superseded"}]`
+    tied = printed.at("deals").item(1)
+    expect printed.at("unapplied_rulings").json() == superseded
+    expect tied.at("unapplied_rulings").json() == superseded
+
+    elis = tied.at("awards").item(1)
+    expect elis.at("role").text() == "territory_owner" and elis.at("ruling").at("id").text() == "R3"
+    expect elis.at("evidence").at("recent_meeting").at("date").text() == "2026-06-02"
+
+    devs = tied.at("rejected").item(0)
+    expect devs.at("reason").text() == "ruled_out"
+    expect devs.at("evidence").at("recent_meeting").at("date").text() == "2026-05-20"
+    expect devs.at("ruling").json()
+      == `{"id":"R3","deal":"D-102","role":"territory_owner","decided_by":"Noor",`
+        + `"decided":"2026-07-25","person":"Dev","percent":0.00,"note":"left"}`
+
+    expect printed.at("deals").item(2).at("awards").item(0).json()
+      == `{"person":"Ann","amount":2667.37,"ruling":{"id":"R2","deal":"D-103",`
+        + `"decided":"2026-07-20","person":"Ann","percent":33.34}}`
+  })
+}
+
+test "with no rulings, the JSON has just the fields that it always had" with scenarios {
+  with_example(() => {
+    expect not run_command("example --json").stdout.contains("ruling")
+    expect run_command("example --json --deal D-103").stdout
+      == `{"deal":{"id":"D-103","customer":"Cobalt","closed":"2026-07-15","value":8000.50},`
+        + `"awards":[],"disputes":[{"deal":"D-103","amount":8000.50,"claimants":[]}],`
+        + `"extras":[],"rejected":[]}`
+        + "\n"
+  })
+}

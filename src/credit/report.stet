@@ -5,17 +5,23 @@ import ./book { Book }
 import ./hierarchy { Hierarchy }
 import ./policy { Policy }
 import ./records { Money, Name, Person }
+import ./rulings { UnappliedRuling }
 import ./settlement { Dispute, Settlement, settle_known_deal }
 import ./totals { Credit, Totals, by_person, by_team, own_cents, team_cents }
 
 pub data Total { name: Name, primary: Money, extra: Money }
 
-pub data Report is Json {
+pub data Report {
   people: List<Total>,      // Everyone's own credit, by name.
   teams: List<Total>,       // Each manager's own credit plus that of everyone under them, by name.
   disputes: List<Dispute>,  // Those that hold any money, with the largest first.
   deals: List<Settlement>,  // In the order in which they closed.
+
+  // Those of every deal, in order of id.
+  unapplied_rulings: List<UnappliedRuling> = [],
 }
+
+Report is Json { omits_defaults = true }
 
 // These read the settlements directly, so that the claims don't rely on the lists that `settle`
 // adds up.
@@ -51,6 +57,7 @@ pub fn settle(book: Book, policy: Policy, keep_rejected: Bool = true) -> Report 
     listed.awards == alone.awards
       and listed.disputes == alone.disputes
       and listed.extras == alone.extras
+      and listed.unapplied_rulings == alone.unapplied_rulings
       and if keep_rejected { listed.rejected == alone.rejected } else { listed.rejected.is_empty() }
   }
 
@@ -110,6 +117,9 @@ pub fn settle(book: Book, policy: Policy, keep_rejected: Bool = true) -> Report 
     people: totals_for(everyone, by_person(primary), by_person(extra)),
     teams,
     disputes: short_list(deals),
+    unapplied_rulings: deals
+      .flat_map(deal => deal.unapplied_rulings)
+      .sorted_by(each => each.id[..]),
     deals,
   }
 }

@@ -43,24 +43,63 @@ fn Ruling.authority(self, dispute: Dispute, lines: Hierarchy) -> Int? {
   lines.line(manager).find(try @decided_by)
 }
 
-// A ruling on a dispute supersedes any that has a lower rank. It has none if it's dated before the
-// close, is about something else or has no authority.
-fn Ruling.rank(self, dispute: Dispute, closed: Date, lines: Hierarchy) -> (Int, Int)? {
+// A ruling's authority, and then its day. It supersedes any on its dispute that has a lower rank.
+type Rank = (Int, Int)
+
+// Returns none if it's dated before the close, is about something else or has no authority.
+fn Ruling.rank(self, dispute: Dispute, closed: Date, lines: Hierarchy) -> Rank? {
   if @decided < closed or not @is_about(dispute) { return none }
   (try @authority(dispute, lines), @decided.day_number())
 }
 
 // A dispute, and the rulings on it that nothing supersedes.
-pub data Hearing { dispute: Dispute, standing: List<Ruling> }
+pub type Hearing { pub readonly dispute: Dispute, highest: Rank?, standing: List<Ruling> }
 
 pub fn hear(dispute: Dispute, rulings: [Ruling], closed: Date, lines: Hierarchy) -> Hearing {
   highest = rulings.filter_map(ruling => ruling.rank(dispute, closed, lines)).max()
-    else return Hearing { dispute, standing: [] }
-  standing = rulings.filter(ruling => ruling.rank(dispute, closed, lines) == highest)
-  Hearing { dispute, standing }
+  standing =
+    rulings.filter(ruling => ruling.rank(dispute, closed, lines) is some(rank) and rank == highest)
+  Hearing { dispute, highest, standing }
 }
 
 // Returns the ruling that applies. If several stand, they conflict, and none does.
 pub fn Hearing.decision(self) -> read Ruling? {
   if @standing.size == 1 { @standing[0] } else { none }
+}
+
+// Why a ruling doesn't apply.
+pub table Obstacle | explanation: Str {
+  before_the_close | "before the close: it's dated earlier than the day that the deal closed"
+  no_such_dispute  | "no such dispute: nothing that the evidence leaves held has its role and people"
+  no_authority     | "no authority: by today's reporting lines, the dispute isn't its decider's"
+  superseded       | "superseded: another ruling has a higher decider, or the same one and a later date"
+  conflicting      | "conflicting: its decider made another ruling on the dispute that day"
+}
+
+pub data UnappliedRuling {
+  id: Name,
+  deal: Name,
+  decided_by: Name?,  // With none, sales operations decided.
+  reason: Obstacle,
+}
+
+// `hearings` has one for each of the deal's disputes.
+pub fn unapplied(
+  rulings: [Ruling],
+  hearings: [Hearing],
+  closed: Date,
+  lines: Hierarchy,
+) -> List<UnappliedRuling> {
+  rulings.filter_map(ruling => {
+    reason = try ruling.obstacle(hearings, closed, lines)
+    UnappliedRuling { id: ruling.id, deal: ruling.deal, decided_by: ruling.decided_by, reason }
+  })
+}
+
+fn Ruling.obstacle(self, hearings: [Hearing], closed: Date, lines: Hierarchy) -> Obstacle? {
+  if @decided < closed { return :before_the_close }
+  hearing = hearings.first_where(each => @is_about(each.dispute)) else return :no_such_dispute
+  rank = @rank(hearing.dispute, closed, lines) else return :no_authority
+  if rank != hearing.highest { return :superseded }
+  if hearing.decision() is none { :conflicting } else { none }
 }

@@ -62,3 +62,40 @@ test "a ruling that fails an earlier test supersedes nothing" {
   void = halves("R2", "vic", -1) + halves("R3", "vic", other: "cal") + halves("R4", "cal", 9)
   expect standing(tie(["ann", "bob"], halves("R1", "mia") + void)) == ["R1"]
 }
+
+fn reasons(sample: Records) -> List<(Name, Obstacle)> {
+  settle_deal(Book(sample), sample.deals[0], Policy {}).unapplied_rulings
+    .map(each => (each.id, each.reason))
+}
+
+test "a ruling that doesn't apply is given the first reason that fits" {
+  rows = halves("R7", "vic")
+    + halves("R6", "vic")
+    + halves("R5", "mia")
+    + halves("R4", "mia")
+    + halves("R3", "cal")
+    + halves("R2", "cal", other: "cal")
+    + halves("R1", "cal", -1, other: "cal")
+  expect reasons(tie(["ann", "bob"], rows)) == [
+    ("R1", :before_the_close),
+    ("R2", :no_such_dispute),
+    ("R3", :no_authority),
+    ("R4", :superseded),
+    ("R5", :superseded),
+    ("R6", :conflicting),
+    ("R7", :conflicting),
+  ]
+}
+
+test "a ruling that applies isn't listed, until a reorganization undoes it" {
+  var sample = tie(["ann", "bob"], halves("R1", "mia"))
+  expect reasons(sample) == []
+  sample.people[1].manager = "cal"
+  expect reasons(sample) == [("R1", :no_authority)]
+}
+
+test "a deal with no value has no unclaimed credit to rule on" {
+  var sample = tie([], ruling("R1", none, none, 1, [("cal", 100)]))
+  sample.deals[0].value = 0
+  expect reasons(sample) == [("R1", :no_such_dispute)]
+}

@@ -16,7 +16,7 @@ import ./payouts { pay_out, ruled_out }
 import ./policy { Policy, Role }
 import ./records { Deal, DealValue, Money, Name, Percent, RulingRow, Specialist, hundred_percent }
 import ./rules { Case, case_of, claimed_weight, has_paid_claimant }
-import ./rulings { Ruling, hear }
+import ./rulings { Ruling, UnappliedRuling, hear, unapplied }
 import ./shares {
   Division, Portion, cents_in, divide, is_in_proportion, none_negative, role_share_at, weight_of,
   whole_weight,
@@ -51,6 +51,7 @@ pub type Settlement {
   pub readonly disputes: List<Dispute>,
   pub readonly extras: List<Extra>,
   pub readonly rejected: List<Rejection>,
+  pub readonly unapplied_rulings: List<UnappliedRuling> = [],  // In order of id.
 }
   // Primary credit, including any held in dispute, equals the deal's value to the cent.
   claim @awards.sum(award => award.amount.units) + @disputes.sum(dispute => dispute.amount.units)
@@ -58,7 +59,7 @@ pub type Settlement {
   claim every award in @awards { award.amount >= 0 }
   claim every dispute in @disputes { dispute.amount >= 0 }
 
-pub Settlement is Json
+pub Settlement is Json { omits_defaults = true }
 
 internal fn Settlement.without_rejected(take self) -> Settlement {
   Settlement { ..self, rejected: [] }
@@ -188,7 +189,8 @@ fn Settlement.with_rulings(take self, rulings: [Ruling], lines: Hierarchy) -> Se
     }
   }
 
-  Settlement { deal: @deal, awards, disputes, extras: @extras, rejected }
+  unapplied_rulings = unapplied(rulings, hearings, @deal.closed, lines)
+  Settlement { deal: @deal, awards, disputes, extras: @extras, rejected, unapplied_rulings }
 }
 
 // Returns the settlement before rulings.
