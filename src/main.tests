@@ -383,3 +383,162 @@ test "with no rulings, the JSON has just the fields that it always had" with sce
         + "\n"
   })
 }
+
+// Gives a line for each award, dispute and rejection of a deal, and each ruling that doesn't apply.
+fn outcome(deal: Str, rulings: [Text]) -> List<Text> {
+  write_rulings(rulings)
+  ran = run_command("example --json --deal {deal}")
+  expect ran.exit_code == 0
+
+  printed = json.parse(ran.stdout)
+  var lines = List<Text>()
+  for award in printed.at("awards").items() {
+    lines.push("{award.at("person").text()} {award.at("amount").json()}")
+  }
+
+  for held in printed.at("disputes").items() {
+    lines.push("{held.at("amount").json()} for {held.at("manager").opt_text() else "operations"}")
+  }
+
+  for lost in printed.at("rejected").items() {
+    lines.push("{lost.at("basis").at("territory").at("person").text()} {lost.at("reason").text()}")
+  }
+
+  unapplied = printed.root().get("unapplied_rulings") else return lines
+  for ruling in unapplied.items() {
+    lines.push("{ruling.at("id").text()} {ruling.at("reason").text()}")
+  }
+
+  lines
+}
+
+// What Ann has on D-102 as its introducer, whatever is ruled, and what's held between Dev and Eli.
+const anns = "Ann 12857.14"
+const held_for_noor = "32142.86 for Noor"
+
+test "a ruling releases its own dispute into the totals" with scenarios {
+  with_example(() => {
+    expect outcome("D-102", r1()) == [anns, "Dev 19285.72", "Eli 12857.14"]
+    expect run_command("example").stdout.lines().last_items(7) == [
+      "Manager's team     Primary      Extra",
+      "Mia             108,857.14       0.00",
+      "Noor             56,142.86       0.00",
+      "Vera            165,000.00  12,000.00",
+      "",
+      "Dispute      Held  Goes to           Why",
+      "D-103    8,000.50  sales operations  nobody has a claim to it",
+    ]
+  })
+}
+
+test "only sales operations rules on unclaimed credit" with scenarios {
+  with_example(() => {
+    expect outcome("D-103", r2()) == ["Ann 2667.37", "Bob 2666.57", "Cal 2666.56"]
+    expect outcome("D-103", r2("Vera")) == ["8000.50 for operations", "R2 no_authority"]
+  })
+}
+
+test "a ruling needs authority, and a date from the close on" with scenarios {
+  with_example(() => {
+    for rows in [r1("Vera"), r1(date: "07-10")] {
+      expect outcome("D-102", rows) == [anns, "Dev 19285.72", "Eli 12857.14"]
+    }
+
+    for decider in ["Mia", "Dev", ""] {
+      expect outcome("D-102", r1(decider)) == [anns, held_for_noor, "R1 no_authority"]
+    }
+
+    expect outcome("D-102", r1(date: "07-09")) == [anns, held_for_noor, "R1 before_the_close"]
+  })
+}
+
+test "a later or higher ruling supersedes, and two of a rank conflict" with scenarios {
+  r3 = dev_or_eli("R3", "Noor", "07-25", ["Dev,0,", "Eli,100,"])
+  r4 = dev_or_eli("R4", "Vera", "07-15", ["Dev,50,", "Eli,50,"])
+  r5 = dev_or_eli("R5", "Vera", "07-15", ["Dev,100,", "Eli,0,"])
+  with_example(() => {
+    expect outcome("D-102", r1() + r3) == [anns, "Eli 32142.86", "Dev ruled_out", "R1 superseded"]
+    expect outcome("D-102", r1() + r3 + r4)
+      == [anns, "Dev 16071.43", "Eli 16071.43", "R1 superseded", "R3 superseded"]
+    expect outcome("D-102", r1() + r3 + r4 + r5)
+      == [anns, held_for_noor, "R1 superseded", "R3 superseded", "R4 conflicting", "R5 conflicting"]
+  })
+}
+
+test "a ruling follows a corrected value" with scenarios {
+  with_example(() => {
+    write_file("example/specialists.csv", "person,deal,percent\n")
+    write_file(
+      "example/deals.csv",
+      "id,customer,closed,value\nD-102,Birch Foods,2026-07-10,70000\n",
+    )
+    expect outcome("D-102", r1()) == ["Ann 20000.00", "Dev 30000.00", "Eli 20000.00"]
+  })
+}
+
+test "a ruling lapses unless it names just those who tie" with scenarios {
+  with_example(() => {
+    too_few = dev_or_eli("R1", "Noor", "07-20", ["Dev,100,"])
+    too_many = dev_or_eli("R1", "Noor", "07-20", ["Dev,60,", "Eli,30,", "Ann,10,"])
+    for rows in [too_few, too_many] {
+      expect outcome("D-102", rows) == [anns, held_for_noor, "R1 no_such_dispute"]
+    }
+
+    write_file("example/meetings.csv", "person,customer,date\nDev,Birch Foods,2026-05-20\n")
+    expect outcome("D-102", r1())
+      == ["Dev 32142.86", anns, "Eli no_recent_meeting", "R1 no_such_dispute"]
+  })
+}
+
+// Leaves the example's people with one deal, which only these owners of its territory can claim.
+fn write_owners(tenures: [Text]) {
+  write_file(
+    "example/territories.csv",
+    "person,first_day,last_day,territory\n" + tenures.map(tenure => "{tenure},North\n").join(""),
+  )
+  write_file("example/customers.csv", "name,territory,parent,parent_since\nDune,North,,\n")
+  write_file("example/deals.csv", "id,customer,closed,value\nD,Dune,2026-04-06,90000\n")
+  write_file("example/accounts.csv", "customer,person,first_day,last_day\n")
+  write_file("example/introductions.csv", "person,customer,registered\n")
+  write_file("example/meetings.csv", "person,customer,date\n")
+  write_file("example/specialists.csv", "person,deal,percent\n")
+}
+
+fn on_owners(id: Str, decider: Str, parts: [Str]) -> List<Text> {
+  parts.map(part => "{id},D,territory_owner,{decider},2026-07-20,{part},")
+}
+
+test "two ties for one role are ruled on apart" with scenarios {
+  mias = on_owners("R1", "Mia", ["Ann,75", "Bob,25"])
+  veras = on_owners("R2", "Vera", ["Cal,50", "Dev,50"])
+  with_example(() => {
+    write_owners([
+      "Ann,2025-01-01,2026-03-31", "Bob,2025-01-01,2026-03-31", "Cal,2026-04-01,",
+      "Dev,2026-04-01,",
+    ])
+    expect outcome("D", mias) == ["Ann 31500.00", "Bob 10500.00", "48000.00 for Vera"]
+    expect outcome("D", mias + veras)
+      == ["Cal 24000.00", "Dev 24000.00", "Ann 31500.00", "Bob 10500.00"]
+  })
+}
+
+test "a manager who ties can't rule on it" with scenarios {
+  with_example(() => {
+    write_owners(["Mia,2025-01-01,", "Ann,2025-01-01,"])
+    expect outcome("D", on_owners("R1", "Mia", ["Mia,50", "Ann,50"]))
+      == ["90000.00 for Vera", "R1 no_authority"]
+    expect outcome("D", on_owners("R1", "Vera", ["Mia,50", "Ann,50"]))
+      == ["Ann 45000.00", "Mia 45000.00"]
+    expect json.parse(run_command("example --json").stdout).at("teams").item(0).json()
+      == `{"name":"Mia","primary":90000.00,"extra":0.00}`
+
+    write_owners(["Vera,2025-01-01,", "Ann,2025-01-01,"])
+    for decider in ["Vera", "Mia", "Ann"] {
+      expect outcome("D", on_owners("R1", decider, ["Vera,50", "Ann,50"]))
+        == ["90000.00 for operations", "R1 no_authority"]
+    }
+
+    expect outcome("D", on_owners("R1", "", ["Vera,50", "Ann,50"]))
+      == ["Ann 45000.00", "Vera 45000.00"]
+  })
+}
