@@ -4,8 +4,8 @@ import random
 import tasks
 import ./book { Book }
 import ./policy { Policy }
-import ./records { Records }
-import ./samples { introduction, meeting, one_deal, tenure }
+import ./records { Name, Percent, Person, Records }
+import ./samples { introduction, meeting, one_deal, ruling, tenure }
 import ./settlement { Settlement, settle_deal }
 
 fn settled_in_time(sample: Records) -> Settlement {
@@ -48,4 +48,18 @@ test "a deal is settled promptly, however its group's long histories overlap" (s
   outcome = settled_in_time(sample)
   tied = outcome.disputes.sum(dispute => dispute.claimants.size)
   expect outcome.awards.size + tied + outcome.rejected.size == 7 * 800
+}
+
+test "a deal is settled promptly with thousands of rulings, or of people in one" {
+  var sample = one_deal(), parts = List<(Name, Percent)>()
+  for number in 0..5000 {
+    person: Name = "p{number}"
+    sample.people.push(Person { name: person })
+    parts.push((person, 0.02))
+    sample.rulings += ruling("R{number}", none, none, number % 2, [(person, 100)])
+  }
+
+  sample.rulings += ruling("last", none, none, 2, parts)
+  outcome = settled_in_time(sample)
+  expect outcome.awards.size == 5000 and outcome.unapplied_rulings.size == 5000
 }

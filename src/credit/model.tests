@@ -11,9 +11,9 @@ import ./report { Report, settle }
 import ./samples { day, introduction, meeting, one_deal, tenure }
 import ./settlement { Settlement }
 
-data World { facts: Records, plan: Policy }
+pub data World { facts: Records, plan: Policy }
 
-fn any_person(edit rng: random.Rng) -> Name { one_deal().people[rng.below(5)].name }
+pub fn any_person(edit rng: random.Rng) -> Name { one_deal().people[rng.below(5)].name }
 fn any_customer(edit rng: random.Rng) -> Name { one_deal().customers[rng.below(4)].name }
 fn any_day(edit rng: random.Rng) -> Int { rng.below(12) - 9 }
 
@@ -33,7 +33,7 @@ fn any_tenure(edit rng: random.Rng, scope: Name) -> Tenure {
   tenure(any_person(edit rng), scope, first, last)
 }
 
-fn any_world(edit rng: random.Rng) -> World {
+pub fn any_world(edit rng: random.Rng) -> World {
   var facts = one_deal()
   facts.deals[0].value = Money.units(rng.below(100_000))
   for _ in 0..rng.below(7) {
@@ -78,7 +78,7 @@ fn any_world(edit rng: random.Rng) -> World {
 }
 
 // Gives a world in which the buyer's territory and account change hands every day or two.
-fn any_restless_world(edit rng: random.Rng) -> World {
+pub fn any_restless_world(edit rng: random.Rng) -> World {
   var world = any_world(edit rng)
   world.facts.customers[rng.below(3)].territory = "west"
   for first in -14..0 by 2 {
@@ -209,7 +209,7 @@ fn World.fading_cents(self, role: Role, role_share: Int, today: Int, gone: Int) 
   theirs * @plan.departing_percent.units * (fade - gone) / (10_000 * fade)
 }
 
-fn apportion(cents: Int, weights: [Int]) -> List<Int> {
+pub fn apportion(cents: Int, weights: [Int]) -> List<Int> {
   whole = weights.sum()
   if whole == 0 { return weights }
   var parts = weights.map(weight => cents * weight / whole)
