@@ -2,7 +2,7 @@
 
 import ./hierarchy { Hierarchy }
 import ./history { History }
-import ./records { Deal, Name, Person, Records, Specialist }
+import ./records { Deal, Name, Person, Records, RulingRow, Specialist, are_whole_rulings }
 import ./rulings { Ruling, rulings_of }
 import ./validation { Invalid, Table, validate }
 
@@ -37,6 +37,12 @@ pub fn Book.new(take records: Records) -> Book fails Invalid {
     }
   }
 
+  claim if succeeds {
+    every deal_id: Text {
+      are_its_rulings(result.rulings(deal_id), deal_id, old records.rulings)
+    }
+  }
+
   validate(records)
   reporting_lines = hierarchy_of(:people, records.people.map(p => (p.name, p.manager)))
   history = History(
@@ -55,7 +61,7 @@ pub fn Book.new(take records: Records) -> Book fails Invalid {
     reporting_lines,
     history,
     specialists_by_deal: by_deal(records.specialists),
-    rulings_by_deal: rulings_of(records.rulings).group_by(ruling => ruling.deal),
+    rulings_by_deal: index_rulings(records.rulings),
     people: records.people,
     deals: records.deals,
   }
@@ -75,6 +81,27 @@ fn by_deal(specialists: [Specialist]) -> Map<Name, List<Specialist>> {
   groups = sorted.group_by(specialist => specialist.deal)
   prove every deal_id: Text {
     (groups.get(deal_id) else []) == sorted.filter(each => each.deal == deal_id)
+  }
+
+  groups
+}
+
+// Says that `listed` has each ruling that the rows make on a deal, once, and no others.
+pub spec fn are_its_rulings(listed: [Ruling], deal_id: Str, rows: [RulingRow]) -> Bool {
+  opaque
+  listed.all_distinct(ruling => ruling.id)
+    and listed.all(ruling => ruling.deal == deal_id and ruling.is_made_of(rows))
+    and rows.all(row => row.deal != deal_id or listed.any(ruling => ruling.id == row.id))
+}
+
+fn index_rulings(rows: [RulingRow]) -> Map<Name, List<Ruling>> {
+  proved require are_whole_rulings(rows)
+  claim every deal_id: Text { are_its_rulings(result.get(deal_id) else [], deal_id, rows) }
+
+  rulings = rulings_of(rows)
+  groups = rulings.group_by(ruling => ruling.deal)
+  prove every deal_id: Text {
+    (groups.get(deal_id) else []) == rulings.filter(each => each.deal == deal_id)
   }
 
   groups

@@ -23,9 +23,10 @@ pub fn specialists_change_no_primary_credit(
   book = Book(records)
   changed = Book(Records { ..records, specialists: others })
 
-  // These two are all that primary credit is worked out from.
+  // These three are all that primary credit is worked out from.
   prove identical(changed.history, book.history)
     and identical(changed.reporting_lines, book.reporting_lines)
+    and identical(changed.rulings(deal.id), book.rulings(deal.id))
 
   before = settle_deal(book, deal, policy)
   after = settle_deal(changed, deal, policy)

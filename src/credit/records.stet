@@ -56,6 +56,19 @@ pub fn RulingRow.agrees_with(self, other: RulingRow) -> Bool {
     and @decided == other.decided
 }
 
+// Says that some rows make one ruling, which names nobody twice and gives out exactly 100 percent.
+pub spec fn is_whole(rows: [RulingRow]) -> Bool {
+  not rows.is_empty()
+    and rows.all(row => row.id == rows[0].id and row.agrees_with(rows[0]))
+    and rows.all_distinct(row => row.person)
+    and rows.sum(row => row.percent.units) == 10_000
+}
+
+pub spec fn are_whole_rulings(rows: [RulingRow]) -> Bool {
+  opaque
+  every row in rows { is_whole(rows.filter(each => each.id == row.id)) }
+}
+
 pub data Records {
   people: List<Person> = [],
   customers: List<Customer> = [],

@@ -3,7 +3,7 @@
 import time { Date }
 import ./hierarchy { Hierarchy }
 import ./policy { Role }
-import ./records { Name, RulingRow }
+import ./records { Name, RulingRow, are_whole_rulings, is_whole }
 import ./settlement { Dispute }
 
 pub type Ruling {
@@ -14,22 +14,113 @@ pub type Ruling {
   pub readonly decided: Date,
   pub readonly rows: List<RulingRow>,  // In order of name, which is who gets a spare cent first.
 }
+  claim is_whole(@rows)
+  claim every row in @rows {
+    row.id == @id
+      and row.deal == @deal
+      and row.role == @role
+      and row.decided_by == @decided_by
+      and row.decided == @decided
+  }
 
 fn Ruling.new(take rows: List<RulingRow>) -> Ruling {
+  proved require is_whole(rows)
+  claim is_permutation(result.rows, old rows) and result.id == (old rows)[0].id
+
   rows.sort_by(row => row.person[..])
   RulingRow { id, deal, role, decided_by, decided, .. } = rows[0]
   Ruling { id, deal, role, decided_by, decided, rows }
 }
 
+// Says that a ruling has just those of the rows that have its id.
+pub spec fn Ruling.is_made_of(self, rows: [RulingRow]) -> Bool {
+  is_permutation(@rows, rows.filter(row => row.id == @id))
+}
+
 // Puts together the rows that share an id, and returns the rulings in order of id.
 internal fn rulings_of(rows: [RulingRow]) -> List<Ruling> {
-  var rulings = rows.group_by(row => row.id).map((_, group) => Ruling(group))
-  rulings.sort_by(ruling => ruling.id[..])
+  proved require are_whole_rulings(rows)
+  claim result.all_distinct(ruling => ruling.id)
+  claim every ruling in result { ruling.is_made_of(rows) }
+  claim every row in rows { result.any(ruling => ruling.id == row.id) }
+
+  groups = rows.group_by(row => row.id)
+  prove every id, group in groups {
+    group == rows.filter(row => row.id == id) and is_whole(group)
+  }
+
+  ids = groups.keys().sorted()
+  prove ids.all_distinct(id => id)
+  prove every row in rows { ids.has(row.id) }
+  rulings = ids.map(id => Ruling(groups[id]))
+  prove every at, ruling in rulings { ruling.id == ids[at] and ruling.is_made_of(rows) }
   rulings
+}
+
+// These four define, for the claims, which ruling applies. They call none of the code that decides.
+//
+// Says that a ruling isn't before the close, is on this very dispute, and has authority over it.
+pub spec fn is_valid(ruling: Ruling, dispute: Dispute, closed: Date, lines: Hierarchy) -> Bool {
+  opaque
+  names_the_tied = every person: Text {
+    ruling.rows.any(row => row.person == person)
+      == dispute.claimants.any(claimant => claimant.basis.person() == person)
+  }
+
+  has_authority = if dispute.manager is some(manager) {
+    ruling.decided_by is some(decider) and lines.is_within(manager, decider)
+  } else {
+    ruling.decided_by is none
+  }
+
+  ruling.decided.day_number() >= closed.day_number()
+    and ruling.role == dispute.role
+    and (ruling.role is none or names_the_tied)
+    and has_authority
+}
+
+spec fn supersedes(other: Ruling, ruling: Ruling, lines: Hierarchy) -> Bool {
+  if other.decided_by == ruling.decided_by {
+    return other.decided.day_number() > ruling.decided.day_number()
+  }
+
+  ruling.decided_by is some(lower)
+    and other.decided_by is some(higher)
+    and lines.is_within(lower, higher)
+}
+
+spec fn is_left(
+  ruling: Ruling,
+  dispute: Dispute,
+  all: [Ruling],
+  closed: Date,
+  lines: Hierarchy,
+) -> Bool {
+  opaque
+  is_valid(ruling, dispute, closed, lines)
+    and not all.any(
+      other => is_valid(other, dispute, closed, lines) and supersedes(other, ruling, lines)
+    )
+}
+
+pub spec fn ruling_on(dispute: Dispute, all: [Ruling], closed: Date, lines: Hierarchy) -> Ruling? {
+  opaque
+
+  claim if result is some(ruling) { all.has(ruling) and is_valid(ruling, dispute, closed, lines) }
+
+  left = all.filter(ruling => is_left(ruling, dispute, all, closed, lines))
+  if left.size == 1 { left[0] } else { none }
 }
 
 // Says whether a dispute is over this ruling's role, and any tie is between just those it names.
 fn Ruling.is_about(self, dispute: Dispute) -> Bool {
+  claim result
+    == (@role == dispute.role
+      and (@role is none or every person: Text {
+        @rows.any(row => row.person == person)
+          == dispute.claimants.any(claimant => claimant.basis.person() == person)
+      }))
+
   if @role != dispute.role { return false }
   @role is none
     or Set.of(@rows.map(row => row.person))
@@ -48,17 +139,55 @@ type Rank = (Int, Int)
 
 // Returns none if it's dated before the close, is about something else or has no authority.
 fn Ruling.rank(self, dispute: Dispute, closed: Date, lines: Hierarchy) -> Rank? {
+  claim (result is not none) == is_valid(self, dispute, closed, lines)
+  claim if result is some(rank) {
+    rank.1 == @decided.day_number() and rank.0 == @authority(dispute, lines)
+  }
+
   if @decided < closed or not @is_about(dispute) { return none }
   (try @authority(dispute, lines), @decided.day_number())
+}
+
+proof fn rank_orders(
+  ruling: Ruling,
+  other: Ruling,
+  dispute: Dispute,
+  closed: Date,
+  lines: Hierarchy,
+) {
+  claim if ruling.rank(dispute, closed, lines) is some(own)
+      and other.rank(dispute, closed, lines) is some(theirs) {
+    supersedes(other, ruling, lines) == (theirs > own)
+  }
 }
 
 // A dispute, and the rulings on it that nothing supersedes.
 pub type Hearing { pub readonly dispute: Dispute, highest: Rank?, standing: List<Ruling> }
 
 pub fn hear(dispute: Dispute, rulings: [Ruling], closed: Date, lines: Hierarchy) -> Hearing {
+  claim result.dispute == dispute
+    and result.decision() == ruling_on(dispute, rulings, closed, lines)
+
   highest = rulings.filter_map(ruling => ruling.rank(dispute, closed, lines)).max()
   standing =
     rulings.filter(ruling => ruling.rank(dispute, closed, lines) is some(rank) and rank == highest)
+  prove every ruling in rulings {
+    every other in rulings {
+      if ruling.rank(dispute, closed, lines) is some(own)
+          and other.rank(dispute, closed, lines) is some(theirs) {
+        supersedes(other, ruling, lines) == (theirs > own)
+      }
+    }
+  } by {
+    rank_orders(ruling, other, dispute, closed, lines)
+  }
+
+  prove every ruling in rulings {
+    is_left(ruling, dispute, rulings, closed, lines)
+      == (ruling.rank(dispute, closed, lines) is some(rank) and rank == highest)
+  }
+
+  prove standing == rulings.filter(ruling => is_left(ruling, dispute, rulings, closed, lines))
   Hearing { dispute, highest, standing }
 }
 

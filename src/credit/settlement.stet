@@ -3,6 +3,7 @@
 part lemmas/settlement
 
 import json { Json }
+import time { Date }
 import ./book { Book }
 import ./claims { Evidence, Rejection }
 import ./contest { Contest, agrees_on_last_days, hold_contest, is_consistent, seats_the_unbeaten }
@@ -16,7 +17,7 @@ import ./payouts { pay_out, ruled_out }
 import ./policy { Policy, Role }
 import ./records { Deal, DealValue, Money, Name, Percent, RulingRow, Specialist, hundred_percent }
 import ./rules { Case, case_of, claimed_weight, has_paid_claimant }
-import ./rulings { Ruling, UnappliedRuling, hear, unapplied }
+import ./rulings { Ruling, UnappliedRuling, hear, ruling_on, unapplied }
 import ./shares {
   Division, Portion, cents_in, divide, is_in_proportion, none_negative, role_share_at, weight_of,
   whole_weight,
@@ -171,26 +172,77 @@ pub fn settle_deal(book: Book, deal: Deal, policy: Policy) -> Settlement fails U
 // Every settlement is made here.
 internal fn settle_known_deal(book: Book, deal: Deal, policy: Policy) -> Settlement {
   proved require book.history.has_customer(deal.customer)
+  claim result.deal == deal and are_the_extras(result.extras, book.specialists(deal.id), deal.value)
+  claim follows_rulings(
+    result,
+    settle_by_evidence(book, deal, policy),
+    book.rulings(deal.id),
+    book.reporting_lines,
+  )
 
   settle_by_evidence(book, deal, policy).with_rulings(book.rulings(deal.id), book.reporting_lines)
 }
 
+// Says that each dispute to which a ruling applies is paid out, and that all else is as it was.
+pub spec fn follows_rulings(
+  after: Settlement,
+  before: Settlement,
+  rulings: [Ruling],
+  lines: Hierarchy,
+) -> Bool {
+  closed = before.deal.closed
+  after.deal == before.deal
+    and after.extras == before.extras
+    and after.disputes
+      == before.disputes.filter(each => ruling_on(each, rulings, closed, lines) is none)
+    and after.awards
+      == before.awards + before.disputes.flat_map(each => released(each, rulings, closed, lines))
+}
+
+pub spec fn released(
+  dispute: Dispute,
+  rulings: [Ruling],
+  closed: Date,
+  lines: Hierarchy,
+) -> [Award] {
+  if ruling_on(dispute, rulings, closed, lines) is some(ruling) {
+    pay_out(dispute, ruling)
+  } else {
+    []
+  }
+}
+
 fn Settlement.with_rulings(take self, rulings: [Ruling], lines: Hierarchy) -> Settlement {
+  claim follows_rulings(result, old self, rulings, lines)
+
   if rulings.is_empty() { return self }
 
   hearings = @disputes.map(dispute => hear(dispute, rulings, @deal.closed, lines))
-  var awards = @awards, disputes = List<Dispute>(), rejected = @rejected
-  for hearing in hearings {
+  var ruled = List<Award>(), held = List<Dispute>(), lost = List<Rejection>()
+  for at, hearing in hearings {
+    invariant ruled.sum(award => award.amount.units) + held.sum(each => each.amount.units)
+      == @disputes[..at].sum(each => each.amount.units)
+    invariant held
+      == @disputes[..at].filter(each => ruling_on(each, rulings, @deal.closed, lines) is none)
+    invariant ruled
+      == @disputes[..at].flat_map(each => released(each, rulings, @deal.closed, lines))
+    invariant ruled.all(award => award.amount >= 0) and held.all(each => each.amount >= 0)
+
     if hearing.decision() is some(ruling) {
-      awards += pay_out(hearing.dispute, ruling)
-      rejected += ruled_out(hearing.dispute, ruling)
+      ruled += pay_out(hearing.dispute, ruling)
+      lost += ruled_out(hearing.dispute, ruling)
     } else {
-      disputes.push(hearing.dispute)
+      held.push(hearing.dispute)
     }
   }
 
-  unapplied_rulings = unapplied(rulings, hearings, @deal.closed, lines)
-  Settlement { deal: @deal, awards, disputes, extras: @extras, rejected, unapplied_rulings }
+  Settlement {
+    ..self,
+    awards: @awards + ruled,
+    disputes: held,
+    rejected: @rejected + lost,
+    unapplied_rulings: unapplied(rulings, hearings, @deal.closed, lines),
+  }
 }
 
 // Returns the settlement before rulings.

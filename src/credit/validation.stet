@@ -1,7 +1,9 @@
 // Refuses records that contradict each other. A misspelled name would otherwise move credit to the
 // wrong person, with no sign that anything was amiss.
 
-import ./records { Money, Name, Records, RulingRow, Tenure, hundred_percent }
+import ./records {
+  Money, Name, Records, RulingRow, Tenure, are_whole_rulings, is_whole, hundred_percent,
+}
 
 // One of the lists in `Records`.
 pub type Table =
@@ -55,6 +57,7 @@ pub spec fn is_sound(records: Records) -> Bool {
       each => each.parent is none or (each.parent is some(parent) and records.has_customer(parent))
     )
     and records.deals.all(deal => records.has_customer(deal.customer))
+    and are_whole_rulings(records.rulings)
 }
 
 pub fn validate(records: Records) fails Invalid {
@@ -138,6 +141,8 @@ fn check_deals_and_specialists(records: Records, known: Known) {
 }
 
 fn check_whole_rulings(rows: [RulingRow]) {
+  claim if succeeds { are_whole_rulings(rows) }
+
   rulings = rows.group_by(row => row.id)
   var seen = Set<(Text, Text)>()
   check_each(:rulings, rows, row => {
@@ -145,7 +150,18 @@ fn check_whole_rulings(rows: [RulingRow]) {
     if not seen.add((row.id, row.person)) { fail Problem.repeated(row.person) }
   })
 
+  prove every row in rows { row.agrees_with(rulings[row.id][0]) }
+  prove rows.all_distinct(row => (row.id, row.person))
+  prove every id, ruling in rulings { ruling == rows.filter(row => row.id == id) }
+  prove every _, ruling in rulings { ruling.all_distinct(row => (row.id, row.person)) }
+  prove every _, ruling in rulings { ruling.all_distinct(row => row.person) }
+  prove every id, ruling in rulings {
+    ruling.all(row => row.id == id and row.agrees_with(ruling[0]))
+  }
+
   for id, ruling in rulings {
+    invariant every done, its_rows in rulings { _rest.has(done) or is_whole(its_rows) }
+
     if ruling.sum(row => row.percent.units) != hundred_percent.units {
       index = rows.find_where(row => row.id == id) else panic("a ruling is made of rows")
       fail Invalid { table: :rulings, index, problem: :not_100_percent(id) }
