@@ -1,13 +1,20 @@
 // Rules that span several calls, from the records as they were supplied to the answer.
 
-import ./book { Book }
+part lemmas/proved
+
+import time { Date }
+import ./book { Book, are_its_rulings }
+import ./hierarchy { Hierarchy }
 import ./history { Company }
 import ./holders { was_above }
+import ./payouts { is_ruled_part }
 import ./policy { Policy, Role }
-import ./records { Deal, Introduction, Records, Specialist }
+import ./records { Deal, Introduction, Records, RulingRow, Specialist }
+import ./rulings { Ruling, is_valid, rows_make_the_same_rulings, ruling_on }
 import ./rules { Case }
 import ./settlement {
-  Dispute, Settlement, UnknownCustomer, has_share, settle_by_evidence, settle_deal, settles,
+  Award, Dispute, Settlement, UnknownCustomer, follows_rulings, has_impartial_judge, has_share,
+  released, settle_by_evidence, settle_deal, settles,
 }
 
 // Whoever the specialists are, the same people get the same primary credit on the same evidence,
@@ -169,4 +176,68 @@ spec fn is_between(dispute: Dispute, person: Str, days_gone: Int) -> Bool {
   any claimant in dispute.claimants {
     claimant.basis.person() == person and claimant.days_gone == days_gone
   }
+}
+
+// Rulings take nothing from anyone. Each award that they add is from a row that was supplied for
+// this deal, and comes out of a dispute that's no longer held. If that was a tie, it goes to one of
+// those who tied, and none of them decided.
+pub fn a_ties_money_stays_with_those_who_tied(
+  records: Records,
+  deal: Deal,
+  policy: Policy,
+) -> ProofOnly<Bool> {
+  claim if succeeds { result }
+
+  book = Book(records)
+  before = before_rulings(book, deal, policy)
+  after = settle_deal(book, deal, policy)
+  proof ruled_awards_are_fair(
+    before,
+    after,
+    book.rulings(deal.id),
+    book.reporting_lines,
+    records.rulings,
+  )
+  proof_only(only_adds_fair_awards(before, after, records.rulings))
+}
+
+spec fn only_adds_fair_awards(before: Settlement, after: Settlement, rows: [RulingRow]) -> Bool {
+  opaque
+  before.awards.is_prefix_of(after.awards) and every award in after.awards[before.awards.size..] {
+    any dispute in before.disputes {
+      not after.disputes.has(dispute) and is_fair_to_the_tied(award, dispute, rows)
+    }
+  }
+}
+
+spec fn is_fair_to_the_tied(award: Award, dispute: Dispute, rows: [RulingRow]) -> Bool {
+  opaque
+  award.ruling is some(row)
+    and rows.has(row.value)
+    and row.deal == dispute.deal
+    and award.role == dispute.role
+    and (dispute.role is none or dispute.claimants.any(each => each.basis.person() == award.person))
+    and dispute.claimants.all(each => each.basis.person() != row.decided_by)
+}
+
+// In whatever order the rulings' rows come, the same people get the same credit.
+pub fn the_order_of_rulings_changes_no_credit(
+  records: Records,
+  reordered: List<RulingRow>,
+  deal: Deal,
+  policy: Policy,
+) -> Bool {
+  proved require is_permutation(reordered, records.rulings)
+  claim if succeeds { result }
+
+  book = Book(records)
+  changed = Book(Records { ..records, rulings: reordered })
+  proof rows_make_the_same_rulings(reordered, records.rulings)
+  prove identical(changed.history, book.history)
+    and identical(changed.reporting_lines, book.reporting_lines)
+    and identical(changed.rulings(deal.id), book.rulings(deal.id))
+
+  before = settle_deal(book, deal, policy)
+  after = settle_deal(changed, deal, policy)
+  after.awards == before.awards and after.disputes == before.disputes
 }

@@ -1,5 +1,7 @@
 // Decides which of a deal's rulings apply to its disputes.
 
+part lemmas/rulings
+
 import time { Date }
 import ./hierarchy { Hierarchy }
 import ./policy { Role }
@@ -15,6 +17,7 @@ pub type Ruling {
   pub readonly rows: List<RulingRow>,  // In order of name, which is who gets a spare cent first.
 }
   claim is_whole(@rows)
+  claim every at in 1..@rows.size { @rows[at - 1].person < @rows[at].person }
   claim every row in @rows {
     row.id == @id
       and row.deal == @deal
@@ -41,6 +44,7 @@ pub spec fn Ruling.is_made_of(self, rows: [RulingRow]) -> Bool {
 internal fn rulings_of(rows: [RulingRow]) -> List<Ruling> {
   proved require are_whole_rulings(rows)
   claim result.all_distinct(ruling => ruling.id)
+  claim every at in 1..result.size { result[at - 1].id < result[at].id }
   claim every ruling in result { ruling.is_made_of(rows) }
   claim every row in rows { result.any(ruling => ruling.id == row.id) }
 
@@ -57,16 +61,11 @@ internal fn rulings_of(rows: [RulingRow]) -> List<Ruling> {
   rulings
 }
 
-// These four define, for the claims, which ruling applies. They call none of the code that decides.
+// These five define, for the claims, which ruling applies. They call none of the code that decides.
 //
 // Says that a ruling isn't before the close, is on this very dispute, and has authority over it.
 pub spec fn is_valid(ruling: Ruling, dispute: Dispute, closed: Date, lines: Hierarchy) -> Bool {
   opaque
-  names_the_tied = every person: Text {
-    ruling.rows.any(row => row.person == person)
-      == dispute.claimants.any(claimant => claimant.basis.person() == person)
-  }
-
   has_authority = if dispute.manager is some(manager) {
     ruling.decided_by is some(decider) and lines.is_within(manager, decider)
   } else {
@@ -75,8 +74,13 @@ pub spec fn is_valid(ruling: Ruling, dispute: Dispute, closed: Date, lines: Hier
 
   ruling.decided.day_number() >= closed.day_number()
     and ruling.role == dispute.role
-    and (ruling.role is none or names_the_tied)
+    and (ruling.role is none or names_the_tied(ruling, dispute))
     and has_authority
+}
+
+spec fn names_the_tied(ruling: Ruling, dispute: Dispute) -> Bool {
+  ruling.rows.all(row => dispute.claimants.any(each => each.basis.person() == row.person))
+    and dispute.claimants.all(each => ruling.rows.any(row => row.person == each.basis.person()))
 }
 
 spec fn supersedes(other: Ruling, ruling: Ruling, lines: Hierarchy) -> Bool {
@@ -114,12 +118,7 @@ pub spec fn ruling_on(dispute: Dispute, all: [Ruling], closed: Date, lines: Hier
 
 // Says whether a dispute is over this ruling's role, and any tie is between just those it names.
 fn Ruling.is_about(self, dispute: Dispute) -> Bool {
-  claim result
-    == (@role == dispute.role
-      and (@role is none or every person: Text {
-        @rows.any(row => row.person == person)
-          == dispute.claimants.any(claimant => claimant.basis.person() == person)
-      }))
+  claim result == (@role == dispute.role and (@role is none or names_the_tied(self, dispute)))
 
   if @role != dispute.role { return false }
   @role is none
@@ -146,19 +145,6 @@ fn Ruling.rank(self, dispute: Dispute, closed: Date, lines: Hierarchy) -> Rank? 
 
   if @decided < closed or not @is_about(dispute) { return none }
   (try @authority(dispute, lines), @decided.day_number())
-}
-
-proof fn rank_orders(
-  ruling: Ruling,
-  other: Ruling,
-  dispute: Dispute,
-  closed: Date,
-  lines: Hierarchy,
-) {
-  claim if ruling.rank(dispute, closed, lines) is some(own)
-      and other.rank(dispute, closed, lines) is some(theirs) {
-    supersedes(other, ruling, lines) == (theirs > own)
-  }
 }
 
 // A dispute, and the rulings on it that nothing supersedes.

@@ -74,7 +74,7 @@ spec fn can_judge(manager: Str, dispute: Dispute, reporting_lines: Hierarchy) ->
 }
 
 // If anyone is above every claimant, the nearest such manager decides. Otherwise none is named.
-spec fn has_impartial_judge(dispute: Dispute, reporting_lines: Hierarchy) -> Bool {
+pub spec fn has_impartial_judge(dispute: Dispute, reporting_lines: Hierarchy) -> Bool {
   opaque
   if dispute.manager is some(named) and not can_judge(named, dispute, reporting_lines) {
     return false
