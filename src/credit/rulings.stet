@@ -164,8 +164,6 @@ pub fn hear(dispute: Dispute, rulings: [Ruling], closed: Date, lines: Hierarchy)
         supersedes(other, ruling, lines) == (theirs > own)
       }
     }
-  } by {
-    rank_orders(ruling, other, dispute, closed, lines)
   }
 
   prove every ruling in rulings {
@@ -173,7 +171,6 @@ pub fn hear(dispute: Dispute, rulings: [Ruling], closed: Date, lines: Hierarchy)
       == (ruling.rank(dispute, closed, lines) is some(rank) and rank == highest)
   }
 
-  prove standing == rulings.filter(ruling => is_left(ruling, dispute, rulings, closed, lines))
   Hearing { dispute, highest, standing }
 }
 

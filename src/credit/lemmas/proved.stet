@@ -27,7 +27,6 @@ proof fn ruled_awards_are_fair(
   }
 
   added = before.disputes.flat_map(each => released(each, rulings, closed, lines))
-  prove after.awards[before.awards.size..] == added
   prove every award in added {
     any dispute in before.disputes {
       not after.disputes.has(dispute) and is_fair_to_the_tied(award, dispute, rows)
@@ -48,10 +47,4 @@ proof fn a_valid_ruling_is_fair(
     and ruling.is_made_of(rows)
     and has_impartial_judge(dispute, lines)
   claim is_fair_to_the_tied(award, dispute, rows)
-
-  prove ruling.rows.any(row => row.person == award.person)
-  prove dispute.role is none
-      or dispute.claimants.any(each => each.basis.person() == award.person) by {
-    unfold is_valid(ruling, dispute, closed, lines) 1
-  }
 }

@@ -24,8 +24,6 @@ pub proof fn rows_make_the_same_rulings(rows: [RulingRow], reordered: [RulingRow
     same_rows_make_one_ruling(ruling, other, rows, reordered)
   }
 
-  prove every ruling in ours { theirs.has(ruling) }
-  prove every ruling in theirs { ours.has(ruling) }
   same_members_sorted(ours, theirs, (a, b) => a.id < b.id)
 }
 
@@ -45,18 +43,5 @@ proof fn same_rows_make_one_ruling(
     prove every row in other.rows { reordered.has(row) and ruling.rows.has(row) }
     same_members_sorted(ruling.rows, other.rows, (a, b) => a.person < b.person)
     prove ruling.rows[0] == other.rows[0]
-  }
-}
-
-proof fn rank_orders(
-  ruling: Ruling,
-  other: Ruling,
-  dispute: Dispute,
-  closed: Date,
-  lines: Hierarchy,
-) {
-  claim if ruling.rank(dispute, closed, lines) is some(own)
-      and other.rank(dispute, closed, lines) is some(theirs) {
-    supersedes(other, ruling, lines) == (theirs > own)
   }
 }
