@@ -21,7 +21,8 @@ pub fn settle(book: Book, policy: Policy, keep_rejected: Bool = true) -> Report 
   report.settle(book, policy, keep_rejected)
 }
 
-// Settles one deal. It needn't be one of the book's, but its customer has to be.
+// Settles one deal. It needn't be one of the book's, but its customer has to be. It gets the book's
+// specialists and rulings for its id.
 pub fn settle_deal(book: Book, deal: Deal, policy: Policy) -> Settlement fails UnknownCustomer {
   claim same as settlement.settle_deal
 

@@ -1,6 +1,9 @@
 // Uses the library by its name, and so sees only what another project would.
 
-import credit { Book, Customer, Deal, Invalid, Person, Policy, Records, Tenure, UnknownCustomer }
+import credit {
+  Book, Customer, Deal, Invalid, Person, Policy, Records, RulingRow, Tenure, UnappliedRuling,
+  UnknownCustomer,
+}
 import time { Date }
 
 const day = Date { year: 2026, month: 6, day: 30 }
@@ -33,4 +36,17 @@ test "a caller can tell why records or a deal were refused" {
   expect credit.settle_deal(Book(one_account()), stray, Policy {}) fails UnknownCustomer {
     name: "Acne",
   }
+}
+
+test "a caller can supply rulings, and read which of them applied" {
+  row = RulingRow { id: "R1", deal: "D-1", decided: day, person: "Cal", percent: 100, note: "his" }
+  rulings: List<RulingRow> = [row, RulingRow { ..row, id: "R2", decided_by: "Cal" }]
+  report = credit.settle(
+    Book(Records { ..one_account(), accounts: [], rulings }),
+    Policy {},
+    keep_rejected: false,
+  )
+  expect report.people[0].primary == 500 and report.deals[0].awards[0].ruling?.note == "his"
+  expect report.unapplied_rulings
+    == [UnappliedRuling { id: "R2", deal: "D-1", decided_by: "Cal", reason: :no_authority }]
 }
