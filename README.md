@@ -1,6 +1,6 @@
 # Who Gets Credit for Deals
 
-A Stet library that settles competing claims to sales credit from territory owners, account managers and introducers, with a small command that drives it. It returns each person's credit, each manager's total, the evidence that won, and a short list of disputes.
+A Stet library that settles competing claims to sales credit from territory owners, account managers and introducers, with a small command that drives it. It returns each person's credit, each manager's total, the evidence that won, and a short list of disputes, whose money a ruling can release.
 
 ## The command
 
@@ -25,7 +25,7 @@ Rejected  Why
 Dev       introduced Acme Labs on 2025-11-03, but nobody followed it up in time
 ```
 
-The folder needs all eight files, as in example/, though one may hold just its header. A cell marked `?` may be empty. Dates look like 2026-06-30, and names have to match exactly.
+The folder needs the first eight files, as in example/, though one may hold just its header. rulings.csv is optional. A cell marked `?` may be empty. Dates look like 2026-06-30, and names have to match exactly.
 
 | File | Columns |
 |-|-|
@@ -37,8 +37,9 @@ The folder needs all eight files, as in example/, though one may hold just its h
 | meetings.csv | person, customer, date |
 | deals.csv | id, customer, closed, value |
 | specialists.csv | person, deal, percent |
+| rulings.csv | id, deal, role?, decided_by?, decided, person, percent, note? |
 
-It exits with 0 even if there are disputes, with 1 for a mistake in the input, which it names by file and line, with 2 for a wrong option or a file that it can't read, such as a CSV that isn't UTF-8 or that links outside the folder, and with 3 if it can't write its output. A million deals with five million meetings take under a minute and 4.2 GB, or 8.5 GB as JSON. Each deal tests every tenure and introduction that its buyer's line of companies ever had, so the time grows with those, and so does the memory for JSON, which lists the rejected ones. A deal with a departed owner also works through all of that role's handovers, with each person who held it on each last day, and each tenure of a parent's account is compared with each of a closer one's.
+It exits with 0 even if there are disputes, with 1 for a mistake in the input, which it names by file and line, with 2 for a wrong option or a file that it can't read, such as a CSV that isn't UTF-8 or that links outside the folder, and with 3 if it can't write its output. A million deals with five million meetings take under a minute and 4.2 GB, or 8.5 GB as JSON. 100,000 deals with a ruling on each take about 2 seconds. Each deal tests every tenure and introduction that its buyer's line of companies ever had, so the time grows with those, and so does the memory for JSON, which lists the rejected ones. A deal with a departed owner also works through all of that role's handovers, with each person who held it on each last day, and each tenure of a parent's account is compared with each of a closer one's.
 
 ## How a deal is settled
 The numbers are defaults. To change some, pass `--policy plan.json`, with a file such as `{"fade_days": 180}`.
@@ -49,6 +50,29 @@ The numbers are defaults. To change some, pass `--policy plan.json`, with a file
 4. **A departing owner** of a territory or an account keeps part of that role's share, if they would have won or tied for it on their last day, by step 5. It starts at 50% (`departing_percent`) of what was theirs on their last day, after the shares that earlier leavers had on that day, and falls evenly to nothing over 90 days (`fade_days`). The successor gets the rest.
 5. **Between equal claims,** those who met the customer in the 90 days before the close (`recent_days`) beat those who didn't. For a departed owner, those days are counted back from their last day, and their rivals are all who held the role then. If several remain, their share is held, and the dispute goes to the nearest manager above them all.
 6. **A specialist** gets a percentage of the value on top.
+
+## Rulings
+A ruling answers one dispute, with a row for each person. Its rows share an id, a deal, a role, a decider and a date, and their percents add up to exactly 100.
+
+```text
+id,deal,role,decided_by,decided,person,percent,note
+R1,D-102,territory_owner,Noor,2026-07-20,Dev,60,led the negotiation
+R1,D-102,territory_owner,Noor,2026-07-20,Eli,40,
+```
+
+The role is `territory_owner`, `account_manager` or `introducer`, or empty for credit that nobody has a claim to. An empty `decided_by` means sales operations. The deal is first settled from the evidence, and then a ruling applies unless one of these stops it. Such a ruling is listed with the first reason that fits, and never stops the run.
+
+1. **Before the close:** it's dated earlier than the day of the close.
+2. **No such dispute:** its role has no tie between exactly the people it names, counting those at 0. So it lapses if late evidence changes who ties. With an empty role it may name anyone, but the deal has to hold unclaimed credit.
+3. **No authority:** its decider is neither the manager that the dispute goes to nor anyone above them. Sales operations alone decides the disputes that go to it, and no others.
+4. **Superseded:** another ruling on that dispute passes those three tests, and has a higher decider, or the same one and a later date.
+5. **Conflicting:** more than one ruling on that dispute is left, so the money stays held.
+
+**Warning: a reorganization can undo a ruling.** Authority goes by the reporting lines in people.csv today, and not by those on the day of the ruling. If its decider is no longer above everyone who tied, the money is held again, or goes by another ruling that has authority. Check the summary's list of rulings that don't apply after you change anyone's manager.
+
+Each person gets their percent of the held amount as primary credit, rounded down. Spare cents go to those who lost most by rounding, and then in order of name. Someone who tied and is given 0 is listed among the rejected.
+
+In the JSON and the library, ruled credit is among a deal's `awards`, with the person's row as its `ruling`. An award has no `role` or `evidence` if nobody had a claim to it. A rejection whose reason is `ruled_out` has the `ruling` and the `evidence` that tied. The report and each deal have `unapplied_rulings`, which the JSON leaves out if there are none.
 
 NOTES.md has the finer points.
 
@@ -78,35 +102,44 @@ test "an account manager with no rival gets the whole deal" {
 `settle_deal` settles a single deal, and fails with `UnknownCustomer` if the book doesn't have its customer. If you don't need to know why claims lost, `settle(book, policy, keep_rejected: false)` takes less memory.
 
 ## What's proved
-These hold for every answer that the library returns, under every plan. holders.stet, introductions.stet and rules.stet define who has a claim and who beats whom, and proved.stet and the end of settlement.stet have the rules that span several calls.
+These hold for every answer that the library returns, under every plan. holders.stet, introductions.stet and rules.stet define who has a claim and who beats whom, rulings.stet defines which ruling applies, and proved.stet and the end of settlement.stet have the rules that span several calls.
 
 **The records**
-- A book has just the deals, people, reporting lines, tenures, introductions, meetings and specialists of its records, and a buyer's parent companies are those that the records give. Refusing a record that names an unknown person, and accepting every consistent set of records, are only tested.
+- A book has just the deals, people, reporting lines, tenures, introductions, meetings, specialists and rulings of its records, and a buyer's parent companies are those that the records give. Each ruling's rows agree, name nobody twice and add up to 100 percent. Refusing a record that names an unknown person, and accepting every consistent set of records, are only tested.
 - `settle_deal` fails just when the book doesn't have the deal's customer, and every deal in a book has its customer there.
 
-**Who is paid**
+**Who is paid, before rulings**
 - A share is awarded only to someone who alone has an unbeaten claim to it, going by the dated records. Everyone with an unbeaten claim, whether current or fading, is awarded the share or is in its dispute. Which record is shown as their evidence is only tested.
 - A leaver's claim is unbeaten just if it's from their latest departure, hasn't faded away, and won or tied against everyone who held the role on that last day.
 - Nobody is paid or disputes as an introducer unless the records have their introduction, it hadn't run out, and a meeting in the records followed it up by its deadline and by the close. A close by that deadline stands in for the meeting only if the introduction isn't a repeat.
 - If the evidence can't separate two people, their share is held between them and awarded to nobody.
 - A dispute names its deal, and goes to the nearest manager who is above all who tie, and so never to one of them. That manager may have another claim to the deal. A tie names no manager only if there's no such person.
-- Changing the specialists changes no award and no dispute.
 
-**How much**
-- Every deal in a book is settled once, just as `settle_deal` would settle it. Its primary credit, with what's held, equals its value to the cent, and no part of it is negative.
+**How much, before rulings**
 - Each role's share is less than a cent from its exact part of the value, by the plan's weights, among the roles that someone has a claim to.
 - An amount that's credited or held for a departed owner is exactly the fading share of what was theirs on their last day, and it ends at nothing. The last days that it's worked out from are those of the leavers in the records who won or tied, and agree with those of the deal's claims.
 - An amount for a current claimant, or for several who tie, is at least what the fading shares leave of their role's share.
 - Of two deals with the same buyer and the same share for a role, the later one never credits or holds more for those who left that role on a given day. Nor does any one leaver gain while they're away: for each amount credited to or held for them, they had one at least as large out of the same role share on their last day, and at every close since.
 - No credit is held as unclaimed while someone has a current claim to a role that the plan pays.
 - Which role gets a spare cent, how the other roles divide what a missing successor would have had, and listing no share twice are only tested.
+
+**Rulings**
+- A dispute is paid out just when one ruling on it is left after the five tests above. It then leaves the deal, and its awards add up to what it held, to the cent. Every other dispute, every award from the evidence and all extra credit stay as they were. That one ruling can't match two disputes is only tested, since it rests on no share being listed twice.
+- Each person whose percent isn't 0 gets one award, which is less than a cent from that percent of what was held. Who gets a spare cent is only tested.
+- A tie's money goes only to those who tied, by a row that was supplied for that deal, and never on a ruling by one of them.
+- The order of the rulings' rows changes no award and no dispute.
+- The list of rulings that don't apply, their reasons, and the rejection of those given 0 are only tested.
+
+**The final answer**
+- Every deal in a book is settled once, just as `settle_deal` would settle it. Its primary credit, with what's held, equals its value to the cent, and no part of it is negative.
 - Each specialist on a deal, and nobody else, gets their percentage of it as extra credit, rounded half up.
+- Changing the specialists changes no award and no dispute.
 
 **The report**
 - Each person has one total, which is the sum of their credits. Each manager has one for their team, which counts each amount credited to them or to anyone under them exactly once. Extra credit is kept apart, and no team's primary credit is more than was sold.
 - The short list has each dispute that holds any money once, with the largest first. With the awards, it adds up to all that was sold.
 
 ## What's only tested
-Who wins, who ties and what each gets are compared with a separate day-by-day model, on generated records and plans that vary every weight and period. Other generated tests check the evidence that's shown and the reasons given for rejected claims, limit the time that a long history takes, follow each leaver's amount from their last day on, and check that the order of the records, registering again with no meeting and anything dated after the close change nobody's primary credit. Examples cover reading and checking the records, and what's printed.
+Who wins, who ties and what each gets are compared with a separate day-by-day model, on generated records and plans that vary every weight and period. Other generated tests check the evidence that's shown and the reasons given for rejected claims, limit the time that a long history takes, follow each leaver's amount from their last day on, and check that the order of the records, registering again with no meeting and any evidence dated after the close change nobody's primary credit. Rulings are compared with a second model, under generated reporting lines. Examples cover reading and checking the records, and what's printed.
 
 Arithmetic is checked for overflow at run time, and values too large to add up are refused. It isn't proved that a settlement never panics, only that looking up a buyer's parents, a role's departures and a leaver's claim can't.
