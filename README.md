@@ -39,7 +39,7 @@ The folder needs the first eight files, as in example/, though one may hold just
 | specialists.csv | person, deal, percent |
 | rulings.csv | id, deal, role?, decided_by?, decided, person, percent, note? |
 
-It exits with 0 even if there are disputes, with 1 for a mistake in the input, which it names by file and line, with 2 for a wrong option or a file that it can't read, such as a CSV that isn't UTF-8 or that links outside the folder, and with 3 if it can't write its output. A million deals with five million meetings take under a minute and 4.2 GB, or 8.5 GB as JSON. 100,000 deals with a ruling on each take about 2 seconds. Each deal tests every tenure and introduction that its buyer's line of companies ever had, so the time grows with those, and so does the memory for JSON, which lists the rejected ones. A deal with a departed owner also works through all of that role's handovers, with each person who held it on each last day, and each tenure of a parent's account is compared with each of a closer one's.
+It exits with 0 even if there are disputes, with 1 for a mistake in the input, which it names by file and line, with 2 for a wrong option or a file that it can't read, such as a CSV that isn't UTF-8 or that links outside the folder, and with 3 if it can't write its output. A million deals with five million meetings take under a minute and 4.2 GB, or 8.5 GB as JSON. A ruling on each of 100,000 deals adds a second or two. Each deal tests every tenure and introduction that its buyer's line of companies ever had, so the time grows with those, and so does the memory for JSON, which lists the rejected ones. A deal with a departed owner also works through all of that role's handovers, with each person who held it on each last day, and each tenure of a parent's account is compared with each of a closer one's.
 
 ## How a deal is settled
 The numbers are defaults. To change some, pass `--policy plan.json`, with a file such as `{"fade_days": 180}`.
@@ -68,7 +68,7 @@ The role is `territory_owner`, `account_manager` or `introducer`, or empty for c
 4. **Superseded:** another ruling on that dispute passes those three tests, and has a higher decider, or the same one and a later date.
 5. **Conflicting:** more than one ruling on that dispute is left, so the money stays held.
 
-**Warning: a reorganization can undo a ruling.** Authority goes by the reporting lines in people.csv today, and not by those on the day of the ruling. If its decider is no longer above everyone who tied, the money is held again, or goes by another ruling that has authority. Check the summary's list of rulings that don't apply after you change anyone's manager.
+**Warning: a reorganization can undo a ruling.** Authority goes by the reporting lines in people.csv today, and not by those on the day of the ruling. If its decider is no longer above everyone who tied, or a tie that sales operations decided now has a manager, the money is held again, or goes by another ruling that has authority. Check the summary's list of rulings that don't apply after you change anyone's manager.
 
 Each person gets their percent of the held amount as primary credit, rounded down. Spare cents go to those who lost most by rounding, and then in order of name. Someone who tied and is given 0 is listed among the rejected.
 
