@@ -1,7 +1,7 @@
 # Notes
 
 ## Open questions for the owner
-There are none.
+- What should happen when a manager's deputy is one of those who tied? The ticket sends the manager's disputes to the deputy with no exception, but then Dev, as Noor's deputy, could award D-102 to Dev, against rules 6 and 9. Those rules are kept: that dispute stays with the manager and has no `deputy`, and the deputy's ruling on it has no authority. The manager's other disputes still go to the deputy.
 
 ## Rules that must always hold
 Rules 4 to 7 describe the settlement before rulings. The others hold of the final answer.
@@ -16,6 +16,7 @@ Rules 4 to 7 describe the settlement before rulings. The others hold of the fina
 8. A ruling moves all the money held in its own dispute, to the cent, and nothing else.
 9. A tie's money goes only to those who tied, and never on a ruling by one of them.
 10. The order of the rows, in the rulings or any other table, changes nobody's credit.
+11. With no rulings, naming a deputy changes nobody's credit, no team's total and no amount held.
 
 ## Other rules that a user would notice
 - Reporting lines and a customer's territory have no dates, so changing one also changes past deals. A customer has one parent company, which may have a starting date.
@@ -35,6 +36,8 @@ Rules 4 to 7 describe the settlement before rulings. The others hold of the fina
 - When one role's last claim lapses, the other roles' shares grow, and so does any fading share that's taken from them.
 - Credit that nobody can take is held for sales operations, and so is a tie with no manager above every claimant.
 - A manager may decide a dispute on a deal that they have a claim to, unless they're among those who tie. That includes one who claimed the same share, and lost it.
+- So may a deputy, even one who reports to someone who ties.
+- A deputy who is already above the manager is still shown as standing in, as in "Vera for Noor".
 - A ruling on credit that nobody has a claim to may pay anyone, including someone whose claim expired or faded. Someone it names at 0 isn't listed, since they had no claim to reject.
 - "Given 0" means 0 percent. Someone whose percent comes to 0.00 is credited with 0.00, and isn't rejected. A tie that holds 0.00 can be ruled on like any other.
 - Two rulings that are left on one dispute conflict even if they give the same percents. They still supersede the others, so an older or lower ruling doesn't come back.
