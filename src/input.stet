@@ -25,7 +25,7 @@ data AccountRow is Csv { customer: Name, person: Name, first_day: Date, last_day
 pub fn read_book(folder: Path) -> Book {
   var source = Source { folder }
   records = Records {
-    people: source.rows<Person>(:people),
+    people: source.rows<Person>(:people, optional_columns: ["deputy"]),
     customers: source.rows<Customer>(:customers),
     territories: source.rows<TerritoryRow>(:territories).map(row => {
       Tenure {
@@ -60,17 +60,23 @@ type Source { folder: Path, line_numbers: Map<Table, List<Int>> = Map() }
 
 fn Source.file(self, table: Table) -> Path { "{@folder}/{table.name}.csv" }
 
-fn Source.rows<Row: Csv + Owned>(edit self, table: Table) -> List<Row> {
+fn Source.rows<Row: Csv + Owned>(
+  edit self,
+  table: Table,
+  optional_columns: [Str] = [],
+) -> List<Row> {
   text = io.read_text(@file(table))
   var rows = List<Row>()
   {
     var reader = csv.named_reader(text, ',')
     for column in csv.column_names<Row>() {
-      if not reader.names.has(column) { fail MissingColumn { column } }
+      if not reader.names.has(column) and not optional_columns.has(column) {
+        fail MissingColumn { column }
+      }
     }
 
     while reader.next() {
-      rows.push(reader.decode<Row>())
+      rows.push(reader.decode<Row>(csv.RecordOptions { allow_missing: optional_columns }))
       @line_numbers.get_or_insert(table, []).push(reader.line)
     }
   } catch e {

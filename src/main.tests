@@ -542,3 +542,47 @@ test "a manager who ties can't rule on it" with scenarios {
       == ["Ann 45000.00", "Vera 45000.00"]
   })
 }
+
+// Adds a deputy column to the example's people. Each pair is a manager and their deputy.
+fn write_deputies(pairs: [(Str, Str)]) {
+  people: List<Str> = [
+    "Vera,", "Mia,Vera", "Noor,Vera", "Ann,Mia", "Bob,Mia", "Cal,Mia", "Dev,Noor", "Eli,Noor",
+    "Sam,Vera",
+  ]
+  rows = people.map(row => {
+    deputy = pairs.first_where(pair => pair.0 == row.cut(',').0)?.1 else ""
+    "{row},{deputy}\n"
+  })
+
+  write_file("example/people.csv", "name,manager,deputy\n" + rows.join(""))
+}
+
+test "an unknown deputy, or someone who is their own, is reported with its line" with scenarios {
+  with_example(() => {
+    write_deputies([("Noor", "Zed")])
+    expect run_command("example")
+      == refused(1, `people.csv: "Zed" isn't among the people, on line 4`)
+    write_deputies([("Noor", "Noor")])
+    expect run_command("example") == refused(1, `people.csv: "Noor" is their own deputy, on line 4`)
+    write_deputies([("Noor", "Mia"), ("Mia", "Noor")])
+    expect run_command("example").exit_code == 0
+  })
+}
+
+test "a deputy column of empty cells gives the same answers as none" with scenarios {
+  command = each("example", "example --json", "example --deal D-102")
+  with_example(() => {
+    without = run_command(command)
+    write_deputies([])
+    expect without.exit_code == 0 and run_command(command) == without
+    expect not without.stdout.contains("deputy")
+  })
+}
+
+test "the people still need their manager column" with scenarios {
+  with_example(() => {
+    write_file("example/people.csv", "name,deputy\n")
+    expect run_command("example")
+      == refused(1, "people.csv: the header has no column named manager")
+  })
+}

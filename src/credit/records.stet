@@ -12,7 +12,14 @@ pub const hundred_percent: Percent = 100
 
 pub type Name = Text where not it.is_blank(), "can't be blank"
 
-pub data Person is Csv { name: Name, manager: Name? = none }
+pub data Person is Csv {
+  name: Name,
+  manager: Name? = none,
+
+  // Who stands in on the disputes that go to this person. It has no dates, so changing it can undo
+  // a ruling.
+  deputy: Name? = none,
+}
 
 pub data Customer is Csv {
   name: Name,

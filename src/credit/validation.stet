@@ -29,6 +29,7 @@ pub type Problem =
   | total_too_large
   | rows_differ(Text)
   | not_100_percent(Text)
+  | own_deputy(Text)
 
 // `index` is the record's position in its list, from 0.
 pub data Invalid { table: Table, index: Int, problem: Problem }
@@ -46,6 +47,7 @@ pub fn Problem.message(self) -> Text {
     :total_too_large => "the deals' values add up to more than {Money.units(Int.max_value())}"
     :rows_differ(id) => "the rows of the ruling \"{id}\" differ in deal, role, decider or date"
     :not_100_percent(id) => "the percents of the ruling \"{id}\" don't add up to 100"
+    :own_deputy(name) => "\"{name}\" is their own deputy"
   }
 }
 
@@ -74,6 +76,8 @@ pub fn validate(records: Records) fails Invalid {
 
   check_each(:people, records.people, person => {
     if person.manager is some(manager) { known.check_person(manager) }
+    if person.deputy is some(deputy) { known.check_person(deputy) }
+    if person.deputy == person.name { fail Problem.own_deputy(person.name) }
   })
 
   check_each(:customers, records.customers, customer => {

@@ -40,6 +40,14 @@ test "a name that isn't listed is refused wherever it appears" {
     == `specialists 0: "D2" isn't among the deals`
 }
 
+test "any other person can be a deputy, for any number of people" {
+  expect refusal(r => r.people[3].deputy = "zed") == `people 3: "zed" isn't among the people`
+  expect refusal(r => r.people[3].deputy = "mia") == `people 3: "mia" is their own deputy`
+  expect refusal(r => {
+    for edit person in r.people[1..] { person.deputy = "ann" }
+  }) == "accepted"
+}
+
 test "a record that would be counted twice is refused" {
   expect refusal(r => r.people.push(Person { name: "ann" })) == `people 5: "ann" is listed twice`
   expect refusal(r => r.customers.push(Customer { name: "Acme" }))
