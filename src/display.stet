@@ -28,7 +28,7 @@ fn totals_table(title: Text, totals: [Total]) -> Text {
 
 fn disputes_table(disputes: [Dispute]) -> Text {
   section(["Dispute", "Held", "Goes to", "Why"], [:left, :right], disputes, dispute => {
-    [dispute.deal, money(dispute.amount), decider(dispute.manager), cause(dispute)]
+    [dispute.deal, money(dispute.amount), recipient(dispute), cause(dispute)]
   })
 }
 
@@ -36,6 +36,11 @@ fn unapplied_table(rulings: [UnappliedRuling]) -> Text {
   section(["Ruling", "Deal", "Decided by", "Why it doesn't apply"], [], rulings, ruling => {
     [ruling.id, ruling.deal, decider(ruling.decided_by), ruling.reason.explanation]
   })
+}
+
+fn recipient(dispute: Dispute) -> Text {
+  manager = decider(dispute.manager)
+  if dispute.deputy is some(deputy) { "{deputy} for {manager}" } else { manager }
 }
 
 fn cause(dispute: Dispute) -> Text {

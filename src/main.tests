@@ -586,3 +586,32 @@ test "the people still need their manager column" with scenarios {
       == refused(1, "people.csv: the header has no column named manager")
   })
 }
+
+test "a dispute is shown as going to the deputy, and the totals stay as they were" with scenarios {
+  with_example(() => {
+    before = run_command("example").stdout
+    write_deputies([("Noor", "Sam")])
+    after = run_command("example").stdout
+    expect after.cut_text("Dispute").0 == before.cut_text("Dispute").0
+    expect after.lines().last_items(3) == [
+      "Dispute       Held  Goes to           Why",
+      "D-102    32,142.86  Sam for Noor      Dev and Eli have equal claims as territory owner",
+      "D-103     8,000.50  sales operations  nobody has a claim to it",
+    ]
+    expect run_command("example --deal D-102").stdout.lines()[5..7] == [
+      "Dispute       Held  Goes to       Why",
+      "D-102    32,142.86  Sam for Noor  Dev and Eli have equal claims as territory owner",
+    ]
+  })
+}
+
+test "the JSON gains a deputy beside the manager, and nothing else" with scenarios {
+  command = each("example --json", "example --json --deal D-102")
+  with_example(() => {
+    before = run_command(command).stdout
+    write_deputies([("Noor", "Sam")])
+    after = run_command(command).stdout
+    expect after != before
+    expect after == before.replace(`"manager":"Noor"`, `"manager":"Noor","deputy":"Sam"`)
+  })
+}

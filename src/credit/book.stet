@@ -11,6 +11,7 @@ pub type Book {
   pub readonly deals: List<Deal>,
   internal readonly reporting_lines: Hierarchy,
   internal readonly history: History,
+  deputies: Map<Name, Name?>,
   specialists_by_deal: Map<Name, List<Specialist>>,
   rulings_by_deal: Map<Name, List<Ruling>>,
 }
@@ -60,6 +61,7 @@ pub fn Book.new(take records: Records) -> Book fails Invalid {
   Book {
     reporting_lines,
     history,
+    deputies: Map.of(records.people, person => (person.name, person.deputy)),
     specialists_by_deal: by_deal(records.specialists),
     rulings_by_deal: index_rulings(records.rulings),
     people: records.people,
@@ -135,6 +137,8 @@ fn hierarchy_of(table: Table, rows: [(Name, Name?)]) -> Hierarchy {
     fail Invalid { table, index, problem: :above_itself(cycle.name) }
   }
 }
+
+internal fn Book.deputy(self, manager: Str) -> Name? { try @deputies.get(manager) }
 
 pub fn Book.specialists(self, deal_id: Str) -> [Specialist] {
   @specialists_by_deal.get(deal_id) else []

@@ -31,6 +31,15 @@ pub fn one_deal() -> Records {
   }
 }
 
+// Each pair is a manager and their deputy.
+pub fn with_deputies(take sample: Records, pairs: [(Name, Name)]) -> Records {
+  for edit person in sample.people {
+    person.deputy = pairs.first_where(pair => pair.0 == person.name)?.1
+  }
+
+  sample
+}
+
 pub fn tenure(person: Name, scope: Name, first: Int, last: Int? = none) -> Tenure {
   Tenure { person, scope, first_day: day(first), last_day: last.map(offset => day(offset)) }
 }

@@ -41,6 +41,7 @@ pub data Dispute {
   role: Role? = none,  // This is none for credit that nobody has a claim to.
   claimants: List<Evidence> = [],
   manager: Text? = none,  // Who decides. With none, it's left to sales operations.
+  deputy: Name? = none,   // Who it goes to in the manager's place. It's never one of the claimants.
 }
 
 // A specialist's credit, which is on top of the deal's value.
@@ -278,8 +279,15 @@ internal fn settle_by_evidence(book: Book, deal: Deal, policy: Policy) -> Settle
     settles(case_of(book.history, deal, role, policy), result.awards, result.disputes)
   }
 
-  primary = primary_credit(book.history, book.reporting_lines, deal, policy)
+  var primary = primary_credit(book.history, book.reporting_lines, deal, policy)
+  for edit dispute in primary.disputes { dispute.deputy = deputy_for(dispute, book) }
   with_extras(primary, deal, book.specialists(deal.id))
+}
+
+// Nobody decides their own tie, so one that the deputy is in stays with the manager.
+fn deputy_for(dispute: Dispute, book: Book) -> Name? {
+  deputy = try book.deputy(try dispute.manager)
+  if dispute.claimants.any(claimant => claimant.basis.person() == deputy) { none } else { deputy }
 }
 
 // Each specialist gets their percentage of the value, to the nearest cent. Half a cent goes up.
@@ -309,7 +317,7 @@ data Primary {
   rejected: List<Rejection> = [],
 }
 
-// This isn't given the book, so that it can't see the specialists.
+// This isn't given the book, so that it can't see the specialists or the deputies.
 fn primary_credit(history: History, lines: Hierarchy, deal: Deal, policy: Policy) -> Primary {
   proved require history.has_customer(deal.customer)
   claim cents_settled(result) == deal.value.units and is_fair(result, lines)

@@ -1,5 +1,5 @@
 import ./records { Records }
-import ./samples { introduction, meeting, one_deal, tenure }
+import ./samples { introduction, meeting, one_deal, tenure, with_deputies }
 
 fn settled(sample: Records) -> Settlement { settle_deal(Book(sample), sample.deals[0], Policy {}) }
 
@@ -35,6 +35,31 @@ test "a dispute goes to the nearest manager who is above every claimant" {
   expect settled(with_managers(["ann", "bob"])).disputes[0].manager == "mia"
   expect settled(with_managers(["ann", each("cal", "mia")])).disputes[0].manager == "vic"
   expect settled(with_managers(["ann", "vic"])).disputes[0].manager is none
+}
+
+// Gives the manager and the deputy of each dispute.
+fn recipients(sample: Records) -> List<(Text?, Name?)> {
+  settled(sample).disputes.map(dispute => (dispute.manager, dispute.deputy))
+}
+
+test "a dispute goes to its own manager's deputy, and to nobody else's" {
+  deputies: List<(Name, Name)> = [("mia", "cal"), ("cal", "vic"), ("vic", "bob"), ("ann", "mia")]
+  expect recipients(with_deputies(with_managers(["ann", "bob"]), deputies)) == [("mia", "cal")]
+  expect recipients(with_deputies(with_managers(["ann", "mia"]), deputies)) == [("vic", "bob")]
+  expect recipients(with_deputies(with_managers(["ann", "vic"]), deputies)) == [(none, none)]
+  expect recipients(with_deputies(with_managers(["ann", "bob"]), deputies[1..])) == [("mia", none)]
+}
+
+test "a tie that the deputy is in stays with the manager, and the deal's other tie doesn't" {
+  var sample = with_deputies(with_managers(["ann", "cal"]), [("vic", "ann")])
+  sample.introductions.push(introduction("mia", "Acme", -200))
+  expect recipients(sample) == [("vic", none), ("vic", "ann")]
+}
+
+test "a deputy who claimed the share and lost it still stands in" {
+  var sample = with_deputies(with_managers(["ann", "bob", "cal"]), [("mia", "cal")])
+  sample.meetings += [meeting("ann", "Acme", -1), meeting("bob", "Acme", -1)]
+  expect recipients(sample) == [("mia", "cal")]
 }
 
 test "a deal with no surviving claim is held whole" {
