@@ -50,3 +50,33 @@ test "a caller can supply rulings, and read which of them applied" {
   expect report.unapplied_rulings
     == [UnappliedRuling { id: "R2", deal: "D-1", decided_by: "Cal", reason: :no_authority }]
 }
+
+test "a caller can name a deputy, whose ruling lapses when they're replaced" {
+  var sample = one_account()
+  sample.people = [
+    Person { name: "Mia", deputy: "Sam" },
+    Person { name: "Cal", manager: "Mia" },
+    Person { name: "Dev", manager: "Mia" },
+    Person { name: "Sam" },
+    Person { name: "Tia" },
+  ]
+  sample.accounts.push(Tenure { person: "Dev", scope: "Acme", first_day: day })
+  cals = RulingRow {
+    id: "S1",
+    deal: "D-1",
+    role: :account_manager,
+    decided_by: "Sam",
+    decided: day,
+    person: "Cal",
+    percent: 50,
+  }
+
+  sample.rulings = [cals, RulingRow { ..cals, person: "Dev" }]
+  expect credit.settle(Book(sample), Policy {}).people[0].primary == 250
+
+  sample.people[0].deputy = "Tia"
+  report = credit.settle(Book(sample), Policy {})
+  expect report.disputes.map(held => (held.amount, held.manager, held.deputy))
+    == [(500, "Mia", "Tia")]
+  expect report.unapplied_rulings.map(ruling => ruling.reason) == [:no_authority]
+}

@@ -44,7 +44,7 @@ pub data Deal is Csv { id: Name, customer: Name, closed: Date, value: DealValue 
 pub data Specialist is Csv { person: Name, deal: Name, percent: Percent }
 
 // One person's part of the answer to a dispute. The rows that share an id make one ruling.
-// Its authority goes by today's reporting lines, so a reorganization can undo it.
+// Its authority goes by today's reporting lines and deputies, so changing either can undo it.
 pub data RulingRow is Csv {
   id: Name,
   deal: Name,

@@ -126,11 +126,13 @@ fn Ruling.is_about(self, dispute: Dispute) -> Bool {
       == Set.of(dispute.claimants.map(claimant => claimant.basis.person()))
 }
 
-// Returns how many levels the decider is above whoever the dispute goes to, or none if they have no
-// authority over it.
+// Returns how many levels the decider is above the dispute's manager, or none if they have no
+// authority over it. Its deputy is one level below, unless they're already above.
 fn Ruling.authority(self, dispute: Dispute, lines: Hierarchy) -> Int? {
   manager = dispute.manager else return if @decided_by is none { 0 } else { none }
-  lines.line(manager).find(try @decided_by)
+  decider = try @decided_by
+  if lines.line(manager).find(decider) is some(levels) { return levels }
+  if decider == dispute.deputy { -1 } else { none }
 }
 
 // A ruling's authority, and then its day. It supersedes any on its dispute that has a lower rank.
