@@ -6,7 +6,7 @@ import random
 import ./book { Book }
 import ./model { World, any_person, any_restless_world, any_world, apportion }
 import ./policy { Role }
-import ./records { Money, Name, Percent, RulingRow }
+import ./records { Money, Name, Percent, Person, RulingRow }
 import ./report { Report, settle }
 import ./rulings { Obstacle }
 import ./samples { ruling }
@@ -18,15 +18,25 @@ fn tied_in(dispute: Dispute) -> List<Name> {
   dispute.claimants.map(claimant => claimant.basis.person()).sorted()
 }
 
-// Gives a world whose deal has a dispute, under reporting lines that may have several tops.
+fn deputy_of(manager: Str?, world: World) -> Name? {
+  world.facts.people.first_where(person => person.name == manager)?.deputy
+}
+
+// Gives a world whose deal has a dispute, under reporting lines that may have several tops. Most
+// people have a deputy, who may be anyone else.
 fn any_disputed_world(edit rng: random.Rng) -> World {
   loop {
     var world = if rng.below(2) == 0 { any_world(edit rng) } else { any_restless_world(edit rng) }
     edit people = world.facts.people
     rng.shuffle(edit people)
+
+    // Without these, a dispute's manager would seldom have anyone above them.
+    for level in 0..rng.below(5) { people.push(Person { name: "senior {level}" }) }
     for at in 0..people.size {
       above = at + 1 + rng.below(2)
       people[at].manager = if rng.below(8) == 0 { none } else { people.get(above)?.name }
+      deputy = rng.below(people.size)
+      if deputy != at { people[at].deputy = people[deputy].name }
     }
 
     if not report_of(world).deals[0].disputes.is_empty() { return world }
@@ -34,7 +44,7 @@ fn any_disputed_world(edit rng: random.Rng) -> World {
 }
 
 // Gives a ruling that would apply to a dispute, or one that's a little off.
-fn any_ruling(edit rng: random.Rng, id: Name, dispute: Dispute) -> List<RulingRow> {
+fn any_ruling(edit rng: random.Rng, id: Name, dispute: Dispute, world: World) -> List<RulingRow> {
   var people = tied_in(dispute)
   if people.size > 1 and rng.below(8) == 0 { _ = people.pop() }
   while people.is_empty() or rng.below(if dispute.role is none { 2 } else { 8 }) == 0 {
@@ -42,9 +52,10 @@ fn any_ruling(edit rng: random.Rng, id: Name, dispute: Dispute) -> List<RulingRo
   }
 
   role: Role? = if rng.below(8) == 0 { Role.all.get(rng.below(4)) } else { dispute.role }
-  decider: Name? = match rng.below(8) {
+  decider: Name? = match rng.below(11) {
     0 => none
-    1 | 2 | 3 => any_person(edit rng)
+    1 | 2 | 3 => rng.choice(world.facts.people)?.name
+    4 | 5 | 6 => deputy_of(dispute.manager, world)
     else => dispute.manager.map(manager => Name(manager))
   }
 
@@ -65,7 +76,7 @@ fn any_trial(edit rng: random.Rng) -> Trial {
   before = report_of(world).deals[0]
   for number in 0..1 + rng.below(6) {
     dispute = before.disputes[rng.below(before.disputes.size)]
-    world.facts.rulings += any_ruling(edit rng, "R{number}", dispute)
+    world.facts.rulings += any_ruling(edit rng, "R{number}", dispute, world)
   }
 
   rng.shuffle(edit world.facts.rulings)
@@ -93,11 +104,21 @@ fn Trial.dispute_of(self, id: Name) -> Dispute? {
   })
 }
 
+fn Trial.stand_in(self, dispute: Dispute) -> Name? {
+  deputy = try deputy_of(dispute.manager, @world)
+  if tied_in(dispute).has(deputy) { none } else { deputy }
+}
+
+fn Trial.has_own_authority(self, decider: Str?, dispute: Dispute) -> Bool {
+  decider == dispute.manager or @is_above(decider, dispute.manager)
+}
+
 fn Trial.first_three_tests(self, id: Name) -> Obstacle? {
   own = @rows(id)[0]
   if own.decided < @before.deal.closed { return :before_the_close }
   dispute = @dispute_of(id) else return :no_such_dispute
-  if own.decided_by == dispute.manager or @is_above(own.decided_by, dispute.manager) { return none }
+  if @has_own_authority(own.decided_by, dispute) { return none }
+  if @stand_in(dispute) is some(deputy) and own.decided_by == deputy { return none }
   :no_authority
 }
 
@@ -110,8 +131,11 @@ fn Trial.rivals(self, id: Name) -> List<Name> {
 
 fn Trial.is_superseded(self, id: Name) -> Bool {
   own = @rows(id)[0]
+  dispute = @dispute_of(id) else panic("it has passed the first three tests")
+  only_stands_in = not @has_own_authority(own.decided_by, dispute)
   @rivals(id).map(other => @rows(other)[0]).any(theirs => {
     @is_above(theirs.decided_by, own.decided_by)
+      or (only_stands_in and @has_own_authority(theirs.decided_by, dispute))
       or (theirs.decided_by == own.decided_by and theirs.decided > own.decided)
   })
 }
@@ -128,6 +152,8 @@ test "rulings apply and pay as the model says, and change nothing else" (seed: u
 }
 
 fn Trial.check(self) {
+  expect @before.disputes.all(dispute => dispute.deputy == @stand_in(dispute))
+
   var held = @before.disputes, paid = List<(RulingRow, Money)>(), ruled_out = List<RulingRow>()
   for id in @ids().filter(each => @obstacle(each) is none) {
     dispute = @dispute_of(id) else panic("a ruling that applies has a dispute")
@@ -166,6 +192,38 @@ test "the generated rulings meet every reason, and often apply to ties" {
   }
 
   expect reasons == Set.of(Obstacle.all) and ties_paid > 40
+}
+
+test "the generated deputies rule from above the manager, from elsewhere and on their own ties" {
+  var rng = random.new(1), above = 0, elsewhere = 0, tied = 0
+  for _ in 0..200 {
+    trial = any_trial(edit rng)
+    for id in trial.ids() {
+      dispute = trial.dispute_of(id) else continue
+      deputy = deputy_of(dispute.manager, trial.world) else continue
+      if trial.rows(id)[0].decided_by != deputy { continue }
+
+      if tied_in(dispute).has(deputy) {
+        tied += 1
+      } else if trial.is_above(deputy, dispute.manager) {
+        above += 1
+      } else {
+        elsewhere += 1
+      }
+    }
+  }
+
+  expect above > 5 and elsewhere > 5 and tied > 5
+}
+
+test "with no rulings, deputies change no credit, no total and no amount held" (seed: u64) {
+  var rng = random.new(seed)
+  var world = any_disputed_world(edit rng)
+  named = report_of(world)
+  for edit person in world.facts.people { person.deputy = none }
+  unnamed = report_of(world)
+  expect named.people == unnamed.people and named.teams == unnamed.teams
+  expect named.disputes.map(dispute => Dispute { ..dispute, deputy: none }) == unnamed.disputes
 }
 
 test "the order of the rulings' rows changes nothing in the report" (seed: u64) {
