@@ -1,5 +1,6 @@
 #!/bin/sh
-# Settles a year in which every deal is disputed and ruled on, with the built program.
+# Settles a year in which every deal is disputed and ruled on, with the built program. It's
+# ruled on first by the top manager, and then by a deputy.
 set -e
 deals=${DEALS:-100000}
 
@@ -64,3 +65,17 @@ test "$(grep -c 'no authority' printed)" = $((deals / 10))
 grep -q 'ruling r7 by p0' explained
 "$PROGRAM" year --json > report.json
 test "$(tr '{' '\n' < report.json | grep -c '"note":"led it"')" = "$deals"
+
+# Everyone names the same deputy, who then makes all of p0's rulings. The totals stay the same.
+awk 'NR == 1 { print $0 ",deputy"; print "sub,,"; next } { print $0 ",sub" }' year/people.csv > edited
+mv edited year/people.csv
+sed 's/,p0,/,sub,/' year/rulings.csv > edited
+mv edited year/rulings.csv
+"$PROGRAM" year > deputized
+grep '^p[0-9]' printed > totals
+grep '^p[0-9]' deputized | cmp - totals
+test "$(grep -c ' sub  *no authority' deputized)" = $((deals / 10))
+
+rm year/rulings.csv
+"$PROGRAM" year > unruled
+test "$(grep -c ' sub for p[0-9]' unruled)" = $((deals - deals / 10))
