@@ -11,7 +11,7 @@ pub type Book {
   pub readonly deals: List<Deal>,
   internal readonly reporting_lines: Hierarchy,
   internal readonly history: History,
-  deputies: Map<Name, Name?>,
+  internal readonly deputies: Map<Name, Name?>,
   specialists_by_deal: Map<Name, List<Specialist>>,
   rulings_by_deal: Map<Name, List<Ruling>>,
 }
@@ -19,6 +19,11 @@ pub type Book {
   claim every person in @people { @reporting_lines.parent(person.name) == person.manager }
   claim every name: Text {
     @reporting_lines.parent(name) is none or any person in @people { person.name == name }
+  }
+  // So are the deputies.
+  claim every person in @people { @deputy(person.name) == person.deputy }
+  claim every name, _ in @deputies {
+    any person in @people { person.name == name }
   }
   claim @people.all_distinct(person => person.name)
   claim every deal in @deals { @history.has_customer(deal.customer) }

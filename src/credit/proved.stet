@@ -30,9 +30,10 @@ pub fn specialists_change_no_primary_credit(
   book = Book(records)
   changed = Book(Records { ..records, specialists: others })
 
-  // These three are all that primary credit is worked out from.
+  // These four are all that primary credit is worked out from.
   prove identical(changed.history, book.history)
     and identical(changed.reporting_lines, book.reporting_lines)
+    and identical(changed.deputies, book.deputies)
     and identical(changed.rulings(deal.id), book.rulings(deal.id))
 
   before = settle_deal(book, deal, policy)
@@ -149,6 +150,8 @@ pub fn a_tie_is_held(
       and is_between(dispute, other, days_gone)
       and dispute.manager != one
       and dispute.manager != other
+      and dispute.deputy != one
+      and dispute.deputy != other
   }
 
   prove settles(case, settlement.awards, settlement.disputes)
@@ -166,7 +169,9 @@ pub fn a_tie_is_held(
   }
 
   prove every dispute in settlement.disputes {
-    every claimant in dispute.claimants { dispute.manager != claimant.basis.person() }
+    every claimant in dispute.claimants {
+      dispute.manager != claimant.basis.person() and dispute.deputy != claimant.basis.person()
+    }
   }
 
   proof_only(not is_tie or (is_held and not is_awarded))
@@ -235,6 +240,7 @@ pub fn the_order_of_rulings_changes_no_credit(
   proof rows_make_the_same_rulings(reordered, records.rulings)
   prove identical(changed.history, book.history)
     and identical(changed.reporting_lines, book.reporting_lines)
+    and identical(changed.deputies, book.deputies)
     and identical(changed.rulings(deal.id), book.rulings(deal.id))
 
   before = settle_deal(book, deal, policy)

@@ -61,13 +61,14 @@ internal fn rulings_of(rows: [RulingRow]) -> List<Ruling> {
   rulings
 }
 
-// These five define, for the claims, which ruling applies. They call none of the code that decides.
+// These six define, for the claims, which ruling applies. They call none of the code that decides.
 //
 // Says that a ruling isn't before the close, is on this very dispute, and has authority over it.
 pub spec fn is_valid(ruling: Ruling, dispute: Dispute, closed: Date, lines: Hierarchy) -> Bool {
   opaque
   has_authority = if dispute.manager is some(manager) {
-    ruling.decided_by is some(decider) and lines.is_within(manager, decider)
+    ruling.decided_by is some(decider)
+      and (lines.is_within(manager, decider) or decider == dispute.deputy)
   } else {
     ruling.decided_by is none
   }
@@ -83,10 +84,20 @@ spec fn names_the_tied(ruling: Ruling, dispute: Dispute) -> Bool {
     and dispute.claimants.all(each => ruling.rows.any(row => row.person == each.basis.person()))
 }
 
-spec fn supersedes(other: Ruling, ruling: Ruling, lines: Hierarchy) -> Bool {
+spec fn is_by_manager_or_above(ruling: Ruling, dispute: Dispute, lines: Hierarchy) -> Bool {
+  dispute.manager is some(manager)
+    and ruling.decided_by is some(decider)
+    and lines.is_within(manager, decider)
+}
+
+spec fn supersedes(other: Ruling, ruling: Ruling, dispute: Dispute, lines: Hierarchy) -> Bool {
   if other.decided_by == ruling.decided_by {
     return other.decided.day_number() > ruling.decided.day_number()
   }
+
+  // A deputy who has no authority of their own ranks below all who do.
+  if not is_by_manager_or_above(other, dispute, lines) { return false }
+  if not is_by_manager_or_above(ruling, dispute, lines) { return true }
 
   ruling.decided_by is some(lower)
     and other.decided_by is some(higher)
@@ -103,7 +114,7 @@ spec fn is_left(
   opaque
   is_valid(ruling, dispute, closed, lines)
     and not all.any(
-      other => is_valid(other, dispute, closed, lines) and supersedes(other, ruling, lines)
+      other => is_valid(other, dispute, closed, lines) and supersedes(other, ruling, dispute, lines)
     )
 }
 
@@ -163,7 +174,7 @@ pub fn hear(dispute: Dispute, rulings: [Ruling], closed: Date, lines: Hierarchy)
     every other in rulings {
       if ruling.rank(dispute, closed, lines) is some(own)
           and other.rank(dispute, closed, lines) is some(theirs) {
-        supersedes(other, ruling, lines) == (theirs > own)
+        supersedes(other, ruling, dispute, lines) == (theirs > own)
       }
     }
   }

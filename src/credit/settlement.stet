@@ -15,7 +15,9 @@ import ./history { History }
 import ./holders { has_left }
 import ./payouts { pay_out, ruled_out }
 import ./policy { Policy, Role }
-import ./records { Deal, DealValue, Money, Name, Percent, RulingRow, Specialist, hundred_percent }
+import ./records {
+  Deal, DealValue, Money, Name, Percent, Person, RulingRow, Specialist, hundred_percent,
+}
 import ./rules { Case, case_of, claimed_weight, has_paid_claimant }
 import ./rulings { Ruling, UnappliedRuling, hear, ruling_on, unapplied }
 import ./shares {
@@ -75,16 +77,29 @@ spec fn can_judge(manager: Str, dispute: Dispute, reporting_lines: Hierarchy) ->
 }
 
 // If anyone is above every claimant, the nearest such manager decides. Otherwise none is named.
+// No claimant stands in for the manager.
 pub spec fn has_impartial_judge(dispute: Dispute, reporting_lines: Hierarchy) -> Bool {
   opaque
   if dispute.manager is some(named) and not can_judge(named, dispute, reporting_lines) {
     return false
   }
 
+  if dispute.claimants.any(claimant => claimant.basis.person() == dispute.deputy) { return false }
+
   every other: Text {
     if can_judge(other, dispute, reporting_lines) {
       dispute.manager is some(manager) and reporting_lines.is_within(manager, other)
     }
+  }
+}
+
+// Says that a dispute has a deputy just if its manager names one who isn't a claimant.
+spec fn has_its_deputy(dispute: Dispute, people: [Person]) -> Bool {
+  opaque
+  every name: Text {
+    is_named = people.any(person => person.name == dispute.manager and person.deputy == name)
+    (dispute.deputy == name)
+      == (is_named and dispute.claimants.all(claimant => claimant.basis.person() != name))
   }
 }
 
@@ -251,6 +266,7 @@ internal fn settle_by_evidence(book: Book, deal: Deal, policy: Policy) -> Settle
   proved require book.history.has_customer(deal.customer)
   claim result.deal == deal
   claim every dispute in result.disputes { has_impartial_judge(dispute, book.reporting_lines) }
+  claim every dispute in result.disputes { has_its_deputy(dispute, book.people) }
   claim every award in result.awards {
     award.role is some(role)
       and award.evidence is some(evidence)
@@ -271,9 +287,11 @@ internal fn settle_by_evidence(book: Book, deal: Deal, policy: Policy) -> Settle
 
   claim are_the_extras(result.extras, book.specialists(deal.id), deal.value)
 
-  // The specialists have no part in primary credit.
+  // The specialists have no part in primary credit, and the deputies only in where a dispute goes.
   spec alone = primary_credit(book.history, book.reporting_lines, deal, policy)
-  claim result.awards == alone.awards and result.disputes == alone.disputes
+  claim result.awards == alone.awards
+  claim result.disputes
+    == alone.disputes.map(each => Dispute { ..each, deputy: deputy_for(each, book) })
 
   claim every role: Role {
     settles(case_of(book.history, deal, role, policy), result.awards, result.disputes)
@@ -286,6 +304,8 @@ internal fn settle_by_evidence(book: Book, deal: Deal, policy: Policy) -> Settle
 
 // Nobody decides their own tie, so one that the deputy is in stays with the manager.
 fn deputy_for(dispute: Dispute, book: Book) -> Name? {
+  claim has_its_deputy(Dispute { ..dispute, deputy: result }, book.people)
+
   deputy = try book.deputy(try dispute.manager)
   if dispute.claimants.any(claimant => claimant.basis.person() == deputy) { none } else { deputy }
 }
