@@ -9,7 +9,7 @@ import ./history { Company }
 import ./holders { was_above }
 import ./payouts { is_ruled_part }
 import ./policy { Policy, Role }
-import ./records { Deal, Introduction, Records, RulingRow, Specialist }
+import ./records { Deal, Introduction, Person, Records, RulingRow, Specialist }
 import ./rulings { Ruling, is_valid, rows_make_the_same_rulings, ruling_on }
 import ./rules { Case }
 import ./settlement {
@@ -39,6 +39,32 @@ pub fn specialists_change_no_primary_credit(
   before = settle_deal(book, deal, policy)
   after = settle_deal(changed, deal, policy)
   after.awards == before.awards and after.disputes == before.disputes
+}
+
+// With no rulings, whoever the deputies are, the same people get the same primary credit, and the
+// same amounts are held between the same people for the same managers.
+pub fn deputies_alone_change_no_primary_credit(
+  records: Records,
+  people: List<Person>,
+  deal: Deal,
+  policy: Policy,
+) -> Bool {
+  proved require records.rulings.is_empty()
+  proved require people.map(p => (p.name, p.manager))
+    == records.people.map(p => (p.name, p.manager))
+  claim if succeeds { result }
+
+  book = Book(records)
+  changed = Book(Records { ..records, people })
+  prove identical(changed.history, book.history)
+    and identical(changed.reporting_lines, book.reporting_lines)
+  prove changed.rulings(deal.id).is_empty() and book.rulings(deal.id).is_empty()
+
+  before = settle_deal(book, deal, policy)
+  after = settle_deal(changed, deal, policy)
+  after.awards == before.awards
+    and after.disputes.map(each => Dispute { ..each, deputy: none })
+      == before.disputes.map(each => Dispute { ..each, deputy: none })
 }
 
 fn before_rulings(book: Book, deal: Deal, policy: Policy) -> Settlement {
