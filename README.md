@@ -25,11 +25,11 @@ Rejected  Why
 Dev       introduced Acme Labs on 2025-11-03, but nobody followed it up in time
 ```
 
-The folder needs the first eight files, as in example/, though one may hold just its header. rulings.csv is optional. A cell marked `?` may be empty. Dates look like 2026-06-30, and names have to match exactly.
+The folder needs the first eight files, as in example/, though one may hold just its header. rulings.csv is optional, and so is the people's `deputy` column. A cell marked `?` may be empty. Dates look like 2026-06-30, and names have to match exactly.
 
 | File | Columns |
 |-|-|
-| people.csv | name, manager? |
+| people.csv | name, manager?, deputy? |
 | customers.csv | name, territory?, parent?, parent_since? |
 | territories.csv | territory, person, first_day, last_day? |
 | accounts.csv | customer, person, first_day, last_day? |
@@ -48,7 +48,7 @@ The numbers are defaults. To change some, pass `--policy plan.json`, with a file
 2. **An introduction** to the buyer or a parent expires unless someone meets the customer, or the deal closes, in the next 30 days (`follow_up_days`). If the same person had registered the buyer or a parent on an earlier day, it's a repeat, and only a meeting will do. An introduction covers deals for 365 days (`introduction_days`). The earliest one that stands wins.
 3. **The value is divided** 50 : 30 : 20 (`territory_weight`, `account_weight`, `introducer_weight`) among the roles that have a surviving claim.
 4. **A departing owner** of a territory or an account keeps part of that role's share, if they would have won or tied for it on their last day, by step 5. It starts at 50% (`departing_percent`) of what was theirs on their last day, after the shares that earlier leavers had on that day, and falls evenly to nothing over 90 days (`fade_days`). The successor gets the rest.
-5. **Between equal claims,** those who met the customer in the 90 days before the close (`recent_days`) beat those who didn't. For a departed owner, those days are counted back from their last day, and their rivals are all who held the role then. If several remain, their share is held, and the dispute goes to the nearest manager above them all.
+5. **Between equal claims,** those who met the customer in the 90 days before the close (`recent_days`) beat those who didn't. For a departed owner, those days are counted back from their last day, and their rivals are all who held the role then. If several remain, their share is held, and the dispute goes to the nearest manager above them all, or to that manager's deputy.
 6. **A specialist** gets a percentage of the value on top.
 
 ## Rulings
@@ -64,7 +64,7 @@ The role is `territory_owner`, `account_manager` or `introducer`, or empty for c
 
 1. **Before the close:** it's dated earlier than the day of the close.
 2. **No such dispute:** its role has no tie between exactly the people it names, counting those at 0. So it lapses if late evidence changes who ties. With an empty role it may name anyone, but the deal has to hold unclaimed credit.
-3. **No authority:** its decider is neither the manager that the dispute goes to nor anyone above them. Sales operations alone decides the disputes that go to it, and no others.
+3. **No authority:** its decider isn't the dispute's manager, anyone above that manager, or the deputy that it goes to. Sales operations alone decides the disputes that go to it, and no others.
 4. **Superseded:** another ruling on that dispute passes those three tests, and has a higher decider, or the same one and a later date.
 5. **Conflicting:** more than one ruling on that dispute is left, so the money stays held.
 
@@ -73,6 +73,15 @@ The role is `territory_owner`, `account_manager` or `introducer`, or empty for c
 Each person gets their percent of the held amount as primary credit, rounded down. Spare cents go to those who lost most by rounding, and then in order of name. Someone who tied and is given 0 is listed among the rejected.
 
 In the JSON and the library, ruled credit is among a deal's `awards`, with the person's row as its `ruling`. An award has no `role` or `evidence` if nobody had a claim to it. A rejection whose reason is `ruled_out` has the `ruling` and the `evidence` that tied. The report and each deal have `unapplied_rulings`, which the JSON leaves out if there are none.
+
+## Deputies
+A manager can hand their disputes to a deputy, with a row such as `Noor,Vera,Sam` in people.csv. Any other person can be a deputy, for any number of managers. The dispute then goes to `Sam for Noor`. In the JSON and the library, it keeps its `manager` and gains a `deputy`, which the JSON leaves out if there's none. Disputes for sales operations stay there.
+
+Nobody decides their own tie. If the deputy is one of those who tied, that dispute stays with the manager, as if they had no deputy.
+
+A deputy can rule on the disputes that go to them, and so can the manager and those above. The deputy ranks just below the manager, whose ruling supersedes theirs whatever the dates, but one who is already above the manager keeps that rank. Standing in gives no authority over a lower manager's disputes, and none to the deputy's own deputy or managers.
+
+**Warning: changing a deputy can undo a ruling.** Deputies have no dates, so authority goes by who is the deputy today. If you replace or remove one, even because the manager is back, the rulings that they made as deputy lose their authority. The money is held again, or goes by another ruling that has authority. To keep such a ruling, have the manager make it too. Naming a deputy also gives authority to any rulings that they had already made on that manager's disputes. Check the summary's list of rulings that don't apply after you change a deputy.
 
 NOTES.md has the finer points.
 
@@ -105,7 +114,7 @@ test "an account manager with no rival gets the whole deal" {
 These hold for every answer that the library returns, under every plan. holders.stet, introductions.stet and rules.stet define who has a claim and who beats whom, rulings.stet defines which ruling applies, and proved.stet and the end of settlement.stet have the rules that span several calls.
 
 **The records**
-- A book has just the deals, people, reporting lines, tenures, introductions, meetings, specialists and rulings of its records, and a buyer's parent companies are those that the records give. Each ruling's rows agree, name nobody twice and add up to 100 percent. Refusing a record that names an unknown person, and accepting every consistent set of records, are only tested.
+- A book has just the deals, people, reporting lines, deputies, tenures, introductions, meetings, specialists and rulings of its records, and a buyer's parent companies are those that the records give. Each ruling's rows agree, name nobody twice and add up to 100 percent. Refusing a record that names an unknown person or makes someone their own deputy, and accepting every consistent set of records, are only tested.
 - `settle_deal` fails just when the book doesn't have the deal's customer, and every deal in a book has its customer there.
 
 **Who is paid, before rulings**
@@ -113,7 +122,8 @@ These hold for every answer that the library returns, under every plan. holders.
 - A leaver's claim is unbeaten just if it's from their latest departure, hasn't faded away, and won or tied against everyone who held the role on that last day.
 - Nobody is paid or disputes as an introducer unless the records have their introduction, it hadn't run out, and a meeting in the records followed it up by its deadline and by the close. A close by that deadline stands in for the meeting only if the introduction isn't a repeat.
 - If the evidence can't separate two people, their share is held between them and awarded to nobody.
-- A dispute names its deal, and goes to the nearest manager who is above all who tie, and so never to one of them. That manager may have another claim to the deal. A tie names no manager only if there's no such person.
+- A dispute names its deal, and the nearest manager who is above all who tie, and so is never one of them. That manager may have another claim to the deal. A tie names no manager only if there's no such person.
+- A dispute goes to a deputy just when its manager has one who isn't among those who tie, and then to that one.
 
 **How much, before rulings**
 - Each role's share is less than a cent from its exact part of the value, by the plan's weights, among the roles that someone has a claim to.
@@ -126,7 +136,7 @@ These hold for every answer that the library returns, under every plan. holders.
 **Rulings**
 - A dispute is paid out just when one ruling on it is left after the five tests above. It then leaves the deal, and its awards add up to what it held, to the cent. Every other dispute, every award from the evidence and all extra credit stay as they were. That one ruling can't match two disputes is only tested, since it rests on no share being listed twice.
 - Each person whose percent isn't 0 gets one award, which is less than a cent from that percent of what was held. Who gets a spare cent is only tested.
-- A tie's money goes only to those who tied, by a row that was supplied for that deal, and never on a ruling by one of them.
+- A tie's money goes only to those who tied, by a row that was supplied for that deal, and never on a ruling by one of them, even one who is a deputy.
 - The order of the rulings' rows changes no award and no dispute.
 - The list of rulings that don't apply, their reasons, and the rejection of those given 0 are only tested.
 
@@ -134,12 +144,13 @@ These hold for every answer that the library returns, under every plan. holders.
 - Every deal in a book is settled once, just as `settle_deal` would settle it. Its primary credit, with what's held, equals its value to the cent, and no part of it is negative.
 - Each specialist on a deal, and nobody else, gets their percentage of it as extra credit, rounded half up.
 - Changing the specialists changes no award and no dispute.
+- With no rulings, changing the deputies changes no award, and nothing in a dispute but its deputy.
 
 **The report**
 - Each person has one total, which is the sum of their credits. Each manager has one for their team, which counts each amount credited to them or to anyone under them exactly once. Extra credit is kept apart, and no team's primary credit is more than was sold.
 - The short list has each dispute that holds any money once, with the largest first. With the awards, it adds up to all that was sold.
 
 ## What's only tested
-Who wins, who ties and what each gets are compared with a separate day-by-day model, on generated records and plans that vary every weight and period. Other generated tests check the evidence that's shown and the reasons given for rejected claims, limit the time that a long history takes, follow each leaver's amount from their last day on, and check that the order of the records, registering again with no meeting and any evidence dated after the close change nobody's primary credit. Rulings are compared with a second model, under generated reporting lines. Examples cover reading and checking the records, and what's printed.
+Who wins, who ties and what each gets are compared with a separate day-by-day model, on generated records and plans that vary every weight and period. Other generated tests check the evidence that's shown and the reasons given for rejected claims, limit the time that a long history takes, follow each leaver's amount from their last day on, and check that the order of the records, registering again with no meeting and any evidence dated after the close change nobody's primary credit. Rulings are compared with a second model, under generated reporting lines and deputies. Whole reports, with their teams' totals, are compared with and without deputies. Examples cover reading and checking the records, and what's printed.
 
 Arithmetic is checked for overflow at run time, and values too large to add up are refused. It isn't proved that a settlement never panics, only that looking up a buyer's parents, a role's departures and a leaver's claim can't.
