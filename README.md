@@ -122,7 +122,7 @@ These hold for every answer that the library returns, under every plan. holders.
 - A leaver's claim is unbeaten just if it's from their latest departure, hasn't faded away, and won or tied against everyone who held the role on that last day.
 - Nobody is paid or disputes as an introducer unless the records have their introduction, it hadn't run out, and a meeting in the records followed it up by its deadline and by the close. A close by that deadline stands in for the meeting only if the introduction isn't a repeat.
 - If the evidence can't separate two people, their share is held between them and awarded to nobody.
-- A dispute names its deal, and the nearest manager who is above all who tie, and so is never one of them. That manager may have another claim to the deal. A tie names no manager only if there's no such person.
+- A dispute names its deal, and its manager is the nearest one above all who tie, and so is never one of them. That manager may have another claim to the deal. A tie names no manager only if there's no such person.
 - A dispute goes to a deputy just when its manager has one who isn't among those who tie, and then to that one.
 
 **How much, before rulings**
