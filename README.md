@@ -111,30 +111,34 @@ test "an account manager with no rival gets the whole deal" {
 `settle_deal` settles a single deal, and fails with `UnknownCustomer` if the book doesn't have its customer. If you don't need to know why claims lost, `settle(book, policy, keep_rejected: false)` takes less memory.
 
 ## What's proved
-These hold for every answer that the library returns, under every plan. holders.stet, introductions.stet and rules.stet define who has a claim and who beats whom, rulings.stet defines which ruling applies, and proved.stet and the end of settlement.stet have the rules that span several calls.
+These hold for every answer that the library returns, under every plan. How the command reads its files and prints the answer is only tested.
+
+Several rules share one gap: it's only tested that a deal never pays or holds the same share twice, and that one ruling can't match two disputes. The deal's total is proved either way.
 
 **The records**
-- A book has just the deals, people, reporting lines, deputies, tenures, introductions, meetings, specialists and rulings of its records, and a buyer's parent companies are those that the records give. Each ruling's rows agree, name nobody twice and add up to 100 percent. Refusing a record that names an unknown person or makes someone their own deputy, and accepting every consistent set of records, are only tested.
+- A book has just the deals, people, reporting lines, deputies, tenures, introductions, meetings, specialists and rulings of its records, and a buyer's parent companies are those that the records give.
+- Each ruling's rows agree, name nobody twice and add up to 100 percent.
 - `settle_deal` fails just when the book doesn't have the deal's customer, and every deal in a book has its customer there.
+- Most other checks of the records are only tested, such as refusing a deal listed twice, a specialist listed twice on a deal, an unknown person, and someone who is their own deputy. Accepting every consistent set of records is only tested too.
 
 **Who is paid, before rulings**
-- A share is awarded only to someone who alone has an unbeaten claim to it, going by the dated records. Everyone with an unbeaten claim, whether current or fading, is awarded the share or is in its dispute. Which record is shown as their evidence is only tested.
-- A leaver's claim is unbeaten just if it's from their latest departure, hasn't faded away, and won or tied against everyone who held the role on that last day.
-- Nobody is paid or disputes as an introducer unless the records have their introduction, it hadn't run out, and a meeting in the records followed it up by its deadline and by the close. A close by that deadline stands in for the meeting only if the introduction isn't a repeat.
+- A share is awarded only to someone whose claim beats every rival's, going by the dated records. Everyone whose claim is unbeaten, whether current or fading, is awarded the share or is in its dispute. Which record is shown as their evidence is only tested.
+- A leaver has a fading share if, and only if, they won or tied against everyone who held the role on their last day, they haven't come back, and the fading period isn't over. Only their latest departure counts.
+- Nobody is paid as an introducer, or is in a dispute as one, unless the records have their introduction, it hadn't run out, and a meeting in the records followed it up by its deadline and by the close. A close by that deadline stands in for the meeting only if the introduction isn't a repeat.
 - If the evidence can't separate two people, their share is held between them and awarded to nobody.
 - A dispute names its deal, and its manager is the nearest one above all who tie, and so is never one of them. That manager may have another claim to the deal. A tie names no manager only if there's no such person.
-- A dispute goes to a deputy just when its manager has one who isn't among those who tie, and then to that one.
+- A dispute goes to its manager's deputy, if there is one, unless that deputy is among those who tie. It never goes to any other deputy.
 
 **How much, before rulings**
 - Each role's share is less than a cent from its exact part of the value, by the plan's weights, among the roles that someone has a claim to.
-- An amount that's credited or held for a departed owner is exactly the fading share of what was theirs on their last day, and it ends at nothing. The last days that it's worked out from are those of the leavers in the records who won or tied, and agree with those of the deal's claims.
+- What's credited or held for a leaver is exactly the fading share of what was theirs on their last day, after the shares of earlier leavers who had won or tied. It ends at nothing.
 - An amount for a current claimant, or for several who tie, is at least what the fading shares leave of their role's share.
-- Of two deals with the same buyer and the same share for a role, the later one never credits or holds more for those who left that role on a given day. Nor does any one leaver gain while they're away: for each amount credited to or held for them, they had one at least as large out of the same role share on their last day, and at every close since.
+- Until a leaver comes back, what's credited to or held for them is never more than it would have been on their last day, or at any close since. This compares deals with the same buyer and the same amount for the role. A leaver can still get more if the role's share grows, as when another role's last claim lapses.
 - No credit is held as unclaimed while someone has a current claim to a role that the plan pays.
-- Which role gets a spare cent, how the other roles divide what a missing successor would have had, and listing no share twice are only tested.
+- It's only tested which role gets a spare cent, and how the other roles divide what a missing successor would have had.
 
 **Rulings**
-- A dispute is paid out just when one ruling on it is left after the five tests above. It then leaves the deal, and its awards add up to what it held, to the cent. Every other dispute, every award from the evidence and all extra credit stay as they were. That one ruling can't match two disputes is only tested, since it rests on no share being listed twice.
+- A dispute is paid out if, and only if, exactly one ruling on it is left after the five tests under [Rulings](#rulings). It then leaves the deal, and its awards add up to what it held, to the cent. Every other dispute, every award from the evidence and all extra credit stay as they were.
 - Each person whose percent isn't 0 gets one award, which is less than a cent from that percent of what was held. Who gets a spare cent is only tested.
 - A tie's money goes only to those who tied, by a row that was supplied for that deal, and never on a ruling by one of them, even one who is a deputy.
 - The order of the rulings' rows changes no award and no dispute.
@@ -149,6 +153,8 @@ These hold for every answer that the library returns, under every plan. holders.
 **The report**
 - Each person has one total, which is the sum of their credits. Each manager has one for their team, which counts each amount credited to them or to anyone under them exactly once. Extra credit is kept apart, and no team's primary credit is more than was sold.
 - The short list has each dispute that holds any money once, with the largest first. With the awards, it adds up to all that was sold.
+
+The exact statements are in src/credit. holders.stet, introductions.stet and rules.stet define who has a claim and who beats whom, and rulings.stet defines which ruling applies. proved.stet and the end of settlement.stet have the rules that span several calls.
 
 ## What's only tested
 Who wins, who ties and what each gets are compared with a separate day-by-day model, on generated records and plans that vary every weight and period. Other generated tests check the evidence that's shown and the reasons given for rejected claims, limit the time that a long history takes, follow each leaver's amount from their last day on, and check that the order of the records, registering again with no meeting and any evidence dated after the close change nobody's primary credit. Rulings are compared with a second model, under generated reporting lines and deputies. Whole reports, with their teams' totals, are compared with and without deputies. Examples cover reading and checking the records, and what's printed.
