@@ -3,7 +3,7 @@
 import time { Date }
 import ./book { Book }
 import ./policy { Policy }
-import ./records { Customer, Deal, Meeting, Name, Person, Records, Tenure }
+import ./records { Customer, Deal, DealValue, Meeting, Name, Person, Records, Tenure }
 import ./settlement { settle_deal }
 
 const from_full = Policy { departing_percent: 100 }
@@ -26,7 +26,7 @@ pub fn met(person: Name, day: Str, year: Int = 2026) -> Meeting {
 
 // Ann owns the buyer's territory until March 31, and then these people do.
 pub fn after_ann(successors: List<Tenure>) -> Records {
-  team: List<Name> = ["Ann", "Bob", "Cal", "Dev"]
+  team: List<Name> = ["Ann", "Bob", "Cal", "Dev", "Eli"]
   Records {
     people: team.map(name => Person { name, manager: "Mia" }) + [Person { name: "Mia" }],
     customers: [
@@ -42,8 +42,13 @@ fn bob_covers() -> Records {
 }
 
 // Gives a line such as "Ann 600.00, Bob/Dev 400.00 held for Mia".
-pub fn paid(facts: Records, closed: Str, plan: Policy = Policy {}) -> Text {
-  deal = Deal { id: "D1", customer: "Acme", closed: date(closed), value: 90_000 }
+pub fn paid(
+  facts: Records,
+  closed: Str,
+  plan: Policy = Policy {},
+  value: DealValue = 90_000,
+) -> Text {
+  deal = Deal { id: "D1", customer: "Acme", closed: date(closed), value }
   outcome = settle_deal(Book(Records { ..facts, deals: [deal] }), deal, plan)
   credited = outcome.awards.map(award => "{award.person} {award.amount}").sorted()
   held = outcome.disputes.map(dispute => {
@@ -200,6 +205,67 @@ test "losing on the latest departure doesn't revive an older share" {
   facts.meetings = [met("Bob", "04-05")]
   expect paid(facts, "04-09") == "Ann 40500.00, Bob 49500.00"
   expect paid(facts, each("04-15", "04-16")) == "Bob 90000.00"
+}
+
+// Five people own the territory together, until these of them leave on March 31.
+fn five_owners(leavers: [Name]) -> Records {
+  var facts = after_ann([])
+  facts.territories = facts.people[..5].map(owner => {
+    since_2025(owner.name, if leavers.has(owner.name) { "03-31" } else { none })
+  })
+
+  facts
+}
+
+test "one of five who tied fades from a fifth, in a territory or an account" {
+  var facts = five_owners(["Ann"])
+  if each(false, true) {
+    facts.accounts = facts.territories.map(held => Tenure { ..held, scope: "Acme" })
+    facts.territories = []
+    facts.customers[0].territory = none
+  }
+
+  expect paid(facts, "03-31") == "Ann/Bob/Cal/Dev/Eli 90000.00 held for Mia"
+  expect paid(facts, "04-01") == "Ann 17800.00, Bob/Cal/Dev/Eli 72200.00 held for Mia"
+  expect paid(facts, "05-15") == "Ann 9000.00, Bob/Cal/Dev/Eli 81000.00 held for Mia"
+}
+
+test "two of five who tied fade from two fifths, even after one comes back" {
+  var facts = five_owners(["Ann", "Bob"])
+  expect paid(facts, "04-01") == "Cal/Dev/Eli 54400.00 held for Mia, Ann/Bob 35600.00 held for Mia"
+  facts.territories.push(holds("Bob", "04-10"))
+  expect paid(facts, "04-10") == "Ann 32000.00, Bob/Cal/Dev/Eli 58000.00 held for Mia"
+}
+
+test "three of five who tied fade from the plan's percent, which is less" {
+  expect paid(five_owners(["Ann", "Bob", "Cal"]), "04-01")
+    == "Dev/Eli 45500.00 held for Mia, Ann/Bob/Cal 44500.00 held for Mia"
+}
+
+test "owners who lost on the last day aren't part of the tie, whether they left or stayed" {
+  var facts = if each(false, true) { five_owners(["Ann", "Cal"]) } else { five_owners(["Ann"]) }
+  facts.meetings = [met("Ann", "03-20"), met("Bob", "03-20")]
+  expect paid(facts, "04-01", each(Policy {}, from_full)) == "Ann 44500.00, Bob 45500.00"
+}
+
+test "a later leaver's part goes by the smaller share, and each person counts once" {
+  var facts = after_ann([since_2025("Bob", "04-15"), since_2025("Cal")])
+  expected = "Ann 27407.40, Bob 35709.88, Cal 36882.72"
+  expect paid(facts, "04-16", value: 100_000) == expected
+  facts.territories.push(facts.territories[each(0, 2)])
+  expect paid(facts, "04-16", value: 100_000) == expected
+}
+
+test "someone whose next tenure starts the next day isn't among the leavers" {
+  var facts = five_owners(["Ann", "Eli"])
+  facts.territories.push(holds("Eli", "04-01"))
+  expect paid(facts, "04-01") == "Ann 17800.00, Bob/Cal/Dev/Eli 72200.00 held for Mia"
+}
+
+test "a fraction's fading share is rounded down just once" {
+  // A third of 1.01, rounded first, would fade to 0.32.
+  facts = after_ann([since_2025("Bob"), since_2025("Cal")])
+  expect paid(facts, "04-01", value: 1.01) == "Ann 0.33, Bob/Cal 0.68 held for Mia"
 }
 
 test "a history can run from the calendar's first day to its last" {

@@ -1,16 +1,14 @@
 // Settles a deal of 90,000.00 whose buyer was registered several times. Ann owns it alone.
 
 import ./handovers { after_ann, date, met, paid, since_2025 }
-import ./records { Introduction, Name, Person, Records }
+import ./records { Introduction, Name, Records }
 
 fn registers(person: Name, day: Str, customer: Name = "Acme") -> Introduction {
   Introduction { person, customer, registered: date(day) }
 }
 
 fn introduced(introductions: List<Introduction>) -> Records {
-  var facts = Records { ..after_ann([]), territories: [since_2025("Ann")], introductions }
-  facts.people.push(Person { name: "Eli", manager: "Mia" })
-  facts
+  Records { ..after_ann([]), territories: [since_2025("Ann")], introductions }
 }
 
 fn every_30_days() -> Records {
