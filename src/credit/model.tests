@@ -90,6 +90,17 @@ pub fn any_restless_world(edit rng: random.Rng) -> World {
   world
 }
 
+// Gives a restless world in which most days have several owners, some of them listed twice.
+fn any_crowded_world(edit rng: random.Rng) -> World {
+  var world = any_restless_world(edit rng)
+  for _ in 0..6 {
+    world.facts.territories.push(tenure(any_person(edit rng), "west", -14, any_day(edit rng)))
+    world.facts.accounts.push(tenure(any_person(edit rng), "Acme", -14, any_day(edit rng)))
+  }
+
+  world
+}
+
 // The buyer and the companies above it on a day.
 fn World.family(self, offset: Int) -> List<Name> {
   var names: List<Name> = [@facts.deals[0].customer]
@@ -205,8 +216,13 @@ fn World.fading_cents(self, role: Role, role_share: Int, today: Int, gone: Int) 
     if earlier > 0 { theirs -= @fading_cents(role, role_share, last_day, earlier) }
   }
 
+  tied = @winners(@holders(role, last_day), last_day)
+  leavers = tied.count(person => not @holders(role, last_day + 1).has(person))
   fade = Int(@plan.fade_days)
-  theirs * @plan.departing_percent.units * (fade - gone) / (10_000 * fade)
+  min(
+    theirs * @plan.departing_percent.units * (fade - gone) / (10_000 * fade),
+    theirs * leavers * (fade - gone) / (tied.size * fade),
+  )
 }
 
 pub fn apportion(cents: Int, weights: [Int]) -> List<Int> {
@@ -281,6 +297,12 @@ test "every cent goes where the model sends it" (seed: u64) {
 test "after many handovers, every cent still goes where the model sends it" (seed: u64) {
   var rng = random.new(seed)
   world = any_restless_world(edit rng)
+  expect world.actual() == world.expected()
+}
+
+test "when some leave a tie, every cent still goes where the model sends it" (seed: u64) {
+  var rng = random.new(seed)
+  world = any_crowded_world(edit rng)
   expect world.actual() == world.expected()
 }
 

@@ -126,6 +126,33 @@ pub spec fn wins_or_ties(
   }
 }
 
+// Says that these are just the people who won or tied for a role on a day, with each listed once.
+pub spec fn are_the_tied(
+  people: [Text],
+  role: Role,
+  day: Int,
+  lineage: [Company],
+  history: History,
+  policy: Policy,
+) -> Bool {
+  people.all_distinct(person => person) and every person: Text {
+    people.has(person)
+      == (had_role(role, person, day, lineage, history)
+        and wins_or_ties(role, person, day, lineage, history, policy))
+  }
+}
+
+// Counts those of the people who didn't have a role on the day after `day`.
+pub spec fn leavers_among(
+  people: [Text],
+  role: Role,
+  day: Int,
+  lineage: [Company],
+  history: History,
+) -> Int {
+  people.count(person => not had_role(role, person, day + 1, lineage, history))
+}
+
 // Says that a person has a claim which no equal one beats. If two people do, they tie. A leaver's
 // rivals are all who had the role on their last day, including those who stayed or came back.
 pub spec fn Case.is_unbeaten(self, person: Str, days_gone: Int) -> Bool {

@@ -18,7 +18,7 @@ import ./policy { Policy, Role }
 import ./records {
   Deal, DealValue, Money, Name, Percent, Person, RulingRow, Specialist, hundred_percent,
 }
-import ./rules { Case, case_of, claimed_weight, has_paid_claimant }
+import ./rules { Case, are_the_tied, case_of, claimed_weight, has_paid_claimant, leavers_among }
 import ./rulings { Ruling, UnappliedRuling, hear, ruling_on, unapplied }
 import ./shares {
   Division, Portion, cents_in, divide, is_in_proportion, none_negative, role_share_at, weight_of,
@@ -575,6 +575,34 @@ pub proof fn a_later_close_never_gives_a_leaver_more(
     later.closed.day_number() - last_day,
     policy,
   )
+}
+
+// Before rulings, leavers never get more than their fraction of what was tied for on their last
+// day, out of the same role share. `earlier` closed on that day.
+pub proof fn leavers_keep_at_most_their_fraction(
+  book: Book,
+  earlier: Deal,
+  later: Deal,
+  role: Role,
+  tied: [Text],
+  tied_for: Money,
+  after: Money,
+  policy: Policy,
+) {
+  require earlier.customer == later.customer and book.history.has_customer(earlier.customer)
+
+  spec last_day = earlier.closed.day_number()
+  spec lineage = book.history.lineage(earlier.customer)
+
+  require last_day < later.closed.day_number()
+  require are_the_tied(tied, role, last_day, lineage, book.history, policy)
+  require role_share(book.history, earlier, role, policy)
+    == role_share(book.history, later, role, policy)
+  require gives_leavers(settle_by_evidence(book, earlier, policy), role, last_day, tied_for)
+  require gives_leavers(settle_by_evidence(book, later, policy), role, last_day, after)
+
+  claim after.units * tied.size
+    <= tied_for.units * leavers_among(tied, role, last_day, lineage, book.history)
 }
 
 // Says whether an amount is credited to a person for a role, or held between them and others.
