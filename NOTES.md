@@ -4,7 +4,7 @@
 - What should happen when a manager's deputy is one of those who tied? The ticket sends the manager's disputes to the deputy with no exception, but then Dev, as Noor's deputy, could award D-102 to Dev, against rules 6 and 9. Those rules are kept: that dispute stays with the manager and has no `deputy`, and the deputy's ruling on it has no authority. The manager's other disputes still go to the deputy.
 
 ## Rules that must always hold
-Rules 4 to 7 describe the settlement before rulings. The others hold of the final answer.
+Rules 4 to 7, and 12, describe the settlement before rulings. The others hold of the final answer.
 
 1. A deal's primary credit, with what's held in dispute, equals its value to the cent, and nobody's credit is negative.
 2. A specialist's extra credit never takes a cent from anyone's primary credit.
@@ -17,6 +17,7 @@ Rules 4 to 7 describe the settlement before rulings. The others hold of the fina
 9. A tie's money goes only to those who tied, and never on a ruling by one of them.
 10. The order of the rows, in the rulings or any other table, changes nobody's credit.
 11. With no rulings, naming a deputy changes nobody's credit, no team's total and no amount held.
+12. Out of the same role share, leavers never keep more than their fraction of what was tied for on their last day.
 
 ## Other rules that a user would notice
 - Reporting lines and a customer's territory have no dates, so changing one also changes past deals. A customer has one parent company, which may have a starting date.
@@ -27,11 +28,12 @@ Rules 4 to 7 describe the settlement before rulings. The others hold of the fina
 - A parent's account manager counts as departing on the day that a closer account gets its own manager.
 - A departing owner of a territory or an account has a fading share only if they would have won that role for this buyer, or tied for it, on their last day. They're compared with everyone who held it that day, whether those left or stayed, by the meetings that were recent then. A sole owner needs no meeting, and nobody has to show other work on the deal.
 - Someone who would have lost gets nothing, even if the winner leaves or comes back, and takes nothing from a later leaver's part. They're rejected for having no recent meeting on their last day, or as faded once the fading period is over.
+- Someone whose next tenure of the role starts the next day isn't a leaver, even if it's of another account in the buyer's line.
 - Only a person's latest departure counts. Losing on that day doesn't revive an older share.
 - A leaver's evidence shows the meeting that was recent on their last day, if anyone else held the role that day.
 - A departing owner's share fades from the part of the role's share that was theirs on their last day. That part is this deal's role share, less the fading shares that earlier leavers had on that day, each worked out by this same rule and rounded down to the cent. The successor gets what the fading shares leave.
 - Nothing after that last day changes the part. An earlier leaver who was fading on that day still counts against it, even if they have since faded out or come back.
-- Those who tied and left on the same day have one share, held between them. No later meeting, and no meeting going stale, separates them. If some come back, it goes on for the others who tied.
+- Those who tied and left on the same day have one share, held between them. No later meeting, and no meeting going stale, separates them. If some come back, all of it goes on for the others who left with them, so one of five who tied can be paid from two fifths.
 - With no successor, the rest of a role's share goes to the other roles' current claimants, by their weights.
 - When one role's last claim lapses, the other roles' shares grow, and so does any fading share that's taken from them.
 - Credit that nobody can take is held for sales operations, and so is a tie with no manager above every claimant.

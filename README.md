@@ -39,7 +39,7 @@ The folder needs the first eight files, as in example/, though one may hold just
 | specialists.csv | person, deal, percent |
 | rulings.csv | id, deal, role?, decided_by?, decided, person, percent, note? |
 
-It exits with 0 even if there are disputes, with 1 for a mistake in the input, which it names by file and line, with 2 for a wrong option or a file that it can't read, such as a CSV that isn't UTF-8 or that links outside the folder, and with 3 if it can't write its output. A million deals with five million meetings take under a minute and 4.2 GB, or 8.5 GB as JSON. A ruling on each of 100,000 deals adds a second or two. Each deal tests every tenure and introduction that its buyer's line of companies ever had, so the time grows with those, and so does the memory for JSON, which lists the rejected ones. A deal with a departed owner also works through all of that role's handovers, with each person who held it on each last day, and each tenure of a parent's account is compared with each of a closer one's.
+It exits with 0 even if there are disputes, with 1 for a mistake in the input, which it names by file and line, with 2 for a wrong option or a file that it can't read, such as a CSV that isn't UTF-8 or that links outside the folder, and with 3 if it can't write its output. A million deals with five million meetings take under a minute and 4.2 GB, or 8.5 GB as JSON. A ruling on each of 100,000 deals adds a second or two. Each deal tests every tenure and introduction that its buyer's line of companies ever had, so the time grows with those, and so does the memory for JSON, which lists the rejected ones. A deal with a departed owner also works through all of that role's handovers, with each person who held it on each last day and their meetings, and each tenure of a parent's account is compared with each of a closer one's.
 
 ## How a deal is settled
 The numbers are defaults. To change some, pass `--policy plan.json`, with a file such as `{"fade_days": 180}`.
@@ -47,7 +47,7 @@ The numbers are defaults. To change some, pass `--policy plan.json`, with a file
 1. **Territory owners** claim by the buyer's territory, or else that of its nearest parent company. **Account managers** claim by the closest account, from the buyer upward, that had a manager.
 2. **An introduction** to the buyer or a parent expires unless someone meets the customer, or the deal closes, in the next 30 days (`follow_up_days`). If the same person had registered the buyer or a parent on an earlier day, it's a repeat, and only a meeting will do. An introduction covers deals for 365 days (`introduction_days`). The earliest one that stands wins.
 3. **The value is divided** 50 : 30 : 20 (`territory_weight`, `account_weight`, `introducer_weight`) among the roles that have a surviving claim.
-4. **A departing owner** of a territory or an account keeps part of that role's share, if they would have won or tied for it on their last day, by step 5. It starts at 50% (`departing_percent`) of what was theirs on their last day, after the shares that earlier leavers had on that day, and falls evenly to nothing over 90 days (`fade_days`). The successor gets the rest.
+4. **A departing owner** of a territory or an account keeps part of that role's share, if they would have won or tied for it on their last day, by step 5. It comes out of what was theirs on that day, after the shares that earlier leavers had then. It starts at the lesser of 50% (`departing_percent`) and the leavers' fraction of their tie: of all the people who won or tied that day, those who didn't hold the role the next. So one of five tied owners starts at a fifth. It falls evenly to nothing over 90 days (`fade_days`), and is rounded down once. The successor gets the rest.
 5. **Between equal claims,** those who met the customer in the 90 days before the close (`recent_days`) beat those who didn't. For a departed owner, those days are counted back from their last day, and their rivals are all who held the role then. If several remain, their share is held, and the dispute goes to the nearest manager above them all, or to that manager's deputy.
 6. **A specialist** gets a percentage of the value on top.
 
@@ -131,7 +131,8 @@ Several rules share one gap: it's only tested that a deal never pays or holds th
 
 **How much, before rulings**
 - Each role's share is less than a cent from its exact part of the value, by the plan's weights, among the roles that someone has a claim to.
-- What's credited or held for a leaver is exactly the fading share of what was theirs on their last day, after the shares of earlier leavers who had won or tied. It ends at nothing.
+- What's credited or held for a leaver is exactly the fading share of what was theirs on their last day, after the shares of earlier leavers who had won or tied. It starts at the lesser of the plan's percent and the leavers' fraction of their tie, in which each person counts once, and it ends at nothing.
+- Leavers never get more than their fraction of what was tied for on their last day. This compares a deal that closed on that day with a later one that has the same buyer and the same amount for the role.
 - An amount for a current claimant, or for several who tie, is at least what the fading shares leave of their role's share.
 - Until a leaver comes back, what's credited to or held for them is never more than it would have been on their last day, or at any close since. This compares deals with the same buyer and the same amount for the role. A leaver can still get more if the role's share grows, as when another role's last claim lapses.
 - No credit is held as unclaimed while someone has a current claim to a role that the plan pays.

@@ -13,17 +13,24 @@ pub data Stint { person: Name, first_day: DayNumber, last_day: DayNumber }
 // A person had the buyer on `last_day`, and then not again up to and including `away_until`.
 pub data Absence { person: Name, last_day: DayNumber, away_until: DayNumber }
 
+// Counts those who won or tied for a role on a day. A sole winner is a tie of one.
+pub data Tie {
+  people: Size,
+  leavers: Size,                // How many of them didn't have the role the next day.
+  was_contested: Bool = false,  // Whether it took a recent meeting to win or tie.
+}
+
 // Stands for all who won or tied on the same last day, since they have one share between them.
 pub data Departure {
   last_day: DayNumber,
-  away_until: DayNumber,        // The last day before all of them had come back.
-  was_contested: Bool = false,  // Whether it took a recent meeting to win or tie.
+  away_until: DayNumber,  // The last day before all of them had come back.
+  tie: Tie,
 }
 
 // Says whether someone who left after `last_day` needed a recent meeting to get a share. If that
 // day has no departure, they all lost for want of one.
 pub fn needed_meeting(departures: [Departure], last_day: DayNumber) -> Bool {
-  departures.all(departure => departure.last_day != last_day or departure.was_contested)
+  departures.all(departure => departure.last_day != last_day or departure.tie.was_contested)
 }
 
 pub spec fn earliest_first(departures: [Departure]) -> Bool {
@@ -131,19 +138,20 @@ pub fn find_absences(stints: [Stint]) -> List<Absence> {
 }
 
 // Of those who left on the same day, keeps the one who stayed away longest.
-pub fn one_for_each_day(absences: [Absence], contested_days: Set<DayNumber>) -> List<Departure> {
+pub fn one_for_each_day(absences: [Absence], ties: Map<DayNumber, Tie>) -> List<Departure> {
+  proved require every each in absences { ties.has(each.last_day) }
   claim earliest_first(result)
   claim every kept in result {
     absences.any(each => each.last_day == kept.last_day and each.away_until == kept.away_until)
   }
 
-  claim every kept in result { kept.was_contested == contested_days.has(kept.last_day) }
+  claim every kept in result { ties.get(kept.last_day) == kept.tie }
   claim every each in absences { shows_absence(result, each.last_day, each.away_until) }
 
   var departures = absences.map(each => Departure {
     last_day: each.last_day,
     away_until: each.away_until,
-    was_contested: contested_days.has(each.last_day),
+    tie: ties[each.last_day],
   })
 
   departures.sort_by(departure => (departure.last_day, -departure.away_until))

@@ -1,7 +1,7 @@
 // Works out what departed owners keep of a role's share.
 
 import time { DayNumber }
-import ./departures { Departure, earliest_first }
+import ./departures { Departure, Tie, earliest_first }
 import ./policy { Policy }
 import ./records { Money, hundred_percent }
 
@@ -102,26 +102,39 @@ pub fn is_fading(departure: Departure, day: DayNumber, policy: Policy) -> Bool {
 }
 
 pub fn Stake.share_on(self, day: DayNumber, policy: Policy) -> Money {
-  fading_share(@part, day - @departure.last_day, policy)
+  fading_share(@part, @departure.tie, day - @departure.last_day, policy)
 }
 
-// Returns a departed owner's part of `share`, rounded down to the cent.
-pub fn fading_share(share: Money, days_gone: Size, policy: Policy) -> Money {
+// Returns the leavers' part of `share`, rounded down to the cent. It starts at the lesser of the
+// plan's percent and their fraction of the tie.
+pub fn fading_share(share: Money, tie: Tie, days_gone: Size, policy: Policy) -> Money {
   require share >= 0
   claim 0 <= result <= share
-  claim result.units == faded(share.units, days_gone, policy)
+  claim result.units == faded(share.units, tie, days_gone, policy)
   claim if days_gone >= policy.fade_days { result == 0 }
 
   if days_gone >= policy.fade_days { return 0 }
 
+  percent = policy.departing_percent.units
+  (part, whole) = if tie.leavers * hundred_percent.units < percent * tie.people {
+    (tie.leavers, tie.people)
+  } else {
+    (percent, hundred_percent.units)
+  }
+
   days_left = policy.fade_days - days_gone
-  part = policy.departing_percent.units * days_left
-  share.mul_div(part, hundred_percent.units * policy.fade_days, :floor) else never
+  share.mul_div(part * days_left, whole * policy.fade_days, :floor) else never
 }
 
-pub proof fn a_fading_share_never_grows(share: Money, earlier: Size, later: Size, policy: Policy) {
+pub proof fn a_fading_share_never_grows(
+  share: Money,
+  tie: Tie,
+  earlier: Size,
+  later: Size,
+  policy: Policy,
+) {
   require share >= 0 and earlier <= later
-  claim fading_share(share, later, policy) <= fading_share(share, earlier, policy)
+  claim fading_share(share, tie, later, policy) <= fading_share(share, tie, earlier, policy)
 }
 
 // The fading share, in cents, of those whose last day was `days_gone` before the close.
@@ -132,7 +145,13 @@ pub spec fn due_to_leavers(
   departures: [Departure],
   policy: Policy,
 ) -> Int {
-  faded(part_on(close - days_gone, role_share, departures, policy), days_gone, policy)
+  last_day = close - days_gone
+  departure = departure_on(last_day, departures) else return 0
+  faded(part_on(last_day, role_share, departures, policy), departure.tie, days_gone, policy)
+}
+
+pub spec fn departure_on(last_day: Int, departures: [Departure]) -> Departure? {
+  departures.first_where(departure => departure.last_day == last_day)
 }
 
 // The owner's part of a role's share on a day, in cents. It's that share, less each leaver's fading
@@ -146,24 +165,48 @@ pub spec fn part_on(day: Int, role_share: Money, departures: [Departure], policy
   part_on(day, role_share, earlier, policy) - kept(theirs, latest, day, policy)
 }
 
-pub spec fn faded(cents: Int, days_gone: Int, policy: Policy) -> Int {
+pub spec fn faded(cents: Int, tie: Tie, days_gone: Int, policy: Policy) -> Int {
   if days_gone < 0 or days_gone >= policy.fade_days { return 0 }
   days_left = policy.fade_days - days_gone
-  cents * (policy.departing_percent.units * days_left) / (10_000 * policy.fade_days)
+  if tie.leavers * 10_000 < policy.departing_percent.units * tie.people {
+    cents * (tie.leavers * days_left) / (tie.people * policy.fade_days)
+  } else {
+    cents * (policy.departing_percent.units * days_left) / (10_000 * policy.fade_days)
+  }
 }
 
 spec fn kept(cents: Int, departure: Departure, day: Int, policy: Policy) -> Int {
   is_away = departure.last_day < day <= departure.away_until
-  if is_away { faded(cents, day - departure.last_day, policy) } else { 0 }
+  if is_away {
+    faded(cents, departure.tie, day - departure.last_day, policy)
+  } else {
+    0
+  }
 }
 
 pub spec fn kept_by_stakes(stakes: [Stake], day: Int, policy: Policy) -> Int {
   stakes.sum(stake => kept(stake.part.units, stake.departure, day, policy))
 }
 
-pub proof fn fading_only_shrinks(cents: Int, earlier: Int, later: Int, policy: Policy) {
+pub proof fn fading_only_shrinks(cents: Int, tie: Tie, earlier: Int, later: Int, policy: Policy) {
   require cents >= 0 and 0 <= earlier <= later
-  claim 0 <= faded(cents, later, policy) <= faded(cents, earlier, policy) <= cents
+  claim 0 <= faded(cents, tie, later, policy) <= faded(cents, tie, earlier, policy) <= cents
+}
+
+pub proof fn fading_stays_within_the_fraction(
+  cents: Int,
+  tied_for: Int,
+  tie: Tie,
+  days_gone: Int,
+  policy: Policy,
+) {
+  require 0 <= cents <= tied_for
+  claim faded(cents, tie, days_gone, policy) * tie.people <= tied_for * tie.leavers
+
+  start = faded(cents, tie, 0, policy)
+  if days_gone >= 0 { fading_only_shrinks(cents, tie, 0, days_gone, policy) }
+  prove faded(cents, tie, days_gone, policy) * tie.people <= start * tie.people
+  prove start * tie.people <= cents * tie.leavers
 }
 
 proof fn later_departures_change_nothing(
@@ -214,7 +257,7 @@ proof fn the_successors_part_only_grows(
     theirs = part_on(latest.last_day, role_share, earlier, policy)
 
     // The latest leaver keeps at most what the earlier ones left them, and less with each day.
-    fading_only_shrinks(theirs, day - latest.last_day, later - latest.last_day, policy)
+    fading_only_shrinks(theirs, latest.tie, day - latest.last_day, later - latest.last_day, policy)
   }
 }
 

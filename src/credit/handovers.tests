@@ -127,9 +127,9 @@ test "a share between two counts against a later leaver until both have come bac
   var facts =
     after_ann([since_2025("Dev", "03-31"), holds("Bob", "04-01", "04-15"), holds("Ann", "04-10")])
 
-  expect paid(facts, "04-16", from_full) == "Ann 1166.67, Bob 14833.33, Dev 74000.00"
+  expect paid(facts, "04-16", from_full) == "Ann 8583.34, Bob 7416.66, Dev 74000.00"
   facts.territories.push(holds("Dev", "04-15"))
-  expect paid(facts, "04-16", from_full) == "Bob 89000.00, Ann/Dev 1000.00 held for Mia"
+  expect paid(facts, "04-16", from_full) == "Bob 29666.66, Ann/Dev 60333.34 held for Mia"
 }
 
 test "meetings by their last day decide who gets a share between two, and it only shrinks" {
@@ -234,7 +234,7 @@ test "two of five who tied fade from two fifths, even after one comes back" {
   var facts = five_owners(["Ann", "Bob"])
   expect paid(facts, "04-01") == "Cal/Dev/Eli 54400.00 held for Mia, Ann/Bob 35600.00 held for Mia"
   facts.territories.push(holds("Bob", "04-10"))
-  expect paid(facts, "04-10") == "Ann 32000.00, Bob/Cal/Dev/Eli 58000.00 held for Mia"
+  expect paid(facts, "04-10") == "Ann 32000.00, Cal/Dev/Eli/Bob 58000.00 held for Mia"
 }
 
 test "three of five who tied fade from the plan's percent, which is less" {

@@ -292,7 +292,7 @@ pub fn History.next_meeting(self, customer: Str, after: Date) -> Meeting? {
 }
 
 // Returns the last meeting that a person had with a customer, on or before a day.
-pub fn History.last_meeting(self, person: Name, customer: Name, until: Date) -> Meeting? {
+pub fn History.last_meeting(self, person: Name, customer: Name, until: Date) -> read Meeting? {
   claim if result is some(last) {
     @meetings(customer).has(last) and last.person == person and last.date <= until
   }

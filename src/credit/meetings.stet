@@ -16,11 +16,32 @@ pub fn recent_meeting(
 ) -> Meeting? {
   claim (result is not none) == has_recent_meeting(person, day, lineage, history, policy)
 
-  meetings = lineage.filter_map(company => {
-    meeting = try history.last_meeting(person, company.name, until: Date.from_day_number(day))
-    is_recent = day - meeting.date.day_number() <= policy.recent_days
-    if is_recent and company.had_buyer(meeting.date) { meeting } else { none }
-  })
+  lineage
+    .filter_map(company => recent_meeting_with(company, person, day, history, policy))
+    .max_by(meeting => meeting.date)
+}
 
-  meetings.max_by(meeting => meeting.date)
+// This is asked of every joint owner on every last day, so it copies no meeting.
+pub fn met_recently(
+  person: Name,
+  day: DayNumber,
+  lineage: [Company],
+  history: History,
+  policy: Policy,
+) -> Bool {
+  claim result == has_recent_meeting(person, day, lineage, history, policy)
+
+  lineage.any(company => recent_meeting_with(company, person, day, history, policy) is not none)
+}
+
+fn recent_meeting_with(
+  company: Company,
+  person: Name,
+  day: DayNumber,
+  history: History,
+  policy: Policy,
+) -> read Meeting? {
+  meeting = try history.last_meeting(person, company.name, until: Date.from_day_number(day))
+  is_recent = day - meeting.date.day_number() <= policy.recent_days
+  if is_recent and company.had_buyer(meeting.date) { meeting } else { none }
 }

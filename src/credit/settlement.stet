@@ -8,7 +8,8 @@ import ./book { Book }
 import ./claims { Evidence, Rejection }
 import ./contest { Contest, agrees_on_last_days, hold_contest, is_consistent, seats_the_unbeaten }
 import ./fading {
-  due_to_leavers, fading_only_shrinks, leavers_only_take_away, part_on, the_shares_fit,
+  departure_on, due_to_leavers, fading_only_shrinks, fading_stays_within_the_fraction,
+  leavers_only_take_away, part_on, the_shares_fit,
 }
 import ./hierarchy { Hierarchy }
 import ./history { History }
@@ -24,7 +25,7 @@ import ./shares {
   Division, Portion, cents_in, divide, is_in_proportion, none_negative, role_share_at, weight_of,
   whole_weight,
 }
-import ./succession { departures_from }
+import ./succession { a_tie_has_one_count, departures_from }
 
 // Primary credit that a person has won, or been given by a ruling. It has a role and evidence
 // unless it's from a ruling on credit that nobody had a claim to.
@@ -569,12 +570,15 @@ pub proof fn a_later_close_never_gives_a_leaver_more(
   share = role_share(book.history, earlier, role, policy)
   departures = departures_from(book.history, earlier.customer, role, policy)
   the_shares_fit(last_day, share, departures, policy)
-  fading_only_shrinks(
-    part_on(last_day, share, departures, policy),
-    earlier.closed.day_number() - last_day,
-    later.closed.day_number() - last_day,
-    policy,
-  )
+  if departure_on(last_day, departures) is some(departure) {
+    fading_only_shrinks(
+      part_on(last_day, share, departures, policy),
+      departure.tie,
+      earlier.closed.day_number() - last_day,
+      later.closed.day_number() - last_day,
+      policy,
+    )
+  }
 }
 
 // Before rulings, leavers never get more than their fraction of what was tied for on their last
@@ -603,6 +607,20 @@ pub proof fn leavers_keep_at_most_their_fraction(
 
   claim after.units * tied.size
     <= tied_for.units * leavers_among(tied, role, last_day, lineage, book.history)
+
+  share = role_share(book.history, earlier, role, policy)
+  departures = departures_from(book.history, earlier.customer, role, policy)
+  the_shares_fit(last_day, share, departures, policy)
+  if departure_on(last_day, departures) is some(departure) {
+    a_tie_has_one_count(departure, tied, role, lineage, book.history, policy)
+    fading_stays_within_the_fraction(
+      part_on(last_day, share, departures, policy),
+      tied_for.units,
+      departure.tie,
+      later.closed.day_number() - last_day,
+      policy,
+    )
+  }
 }
 
 // Says whether an amount is credited to a person for a role, or held between them and others.

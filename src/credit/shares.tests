@@ -1,4 +1,4 @@
-import ./departures { Departure, end_of_time }
+import ./departures { Departure, Tie, end_of_time }
 import ./policy { Role }
 import ./samples { day }
 
@@ -10,7 +10,11 @@ fn seats(role: Role, days: [Size]) -> Contest {
     departed: all.filter(seat => seat.days_gone > 0),
     current: all.first_where(seat => seat.days_gone == 0),
     departures: days.filter(days_gone => days_gone > 0).map(days_gone => {
-      Departure { last_day: day(-days_gone).day_number(), away_until: end_of_time }
+      Departure {
+        last_day: day(-days_gone).day_number(),
+        away_until: end_of_time,
+        tie: Tie { people: 1, leavers: 1 },
+      }
     }),
   }
 }

@@ -4,16 +4,16 @@ part lemmas/succession
 
 import time { DayNumber }
 import ./departures {
-  Absence, Departure, Stint, are_real, earliest_first, find_absences, has_stint, in_order,
-  miss_nobody, needed_meeting, one_for_each_day, shows_absence, stayed_away, was_absent,
+  Absence, Departure, Stint, Tie, are_real, earliest_first, end_of_time, find_absences, has_stint,
+  in_order, miss_nobody, needed_meeting, one_for_each_day, shows_absence, stayed_away, was_absent,
 }
 import ./history { Company, History }
 import ./holders { had_role, has_left }
-import ./meetings { recent_meeting }
+import ./meetings { met_recently }
 import ./ownership { are_the_stints, role_stints }
 import ./policy { Policy, Role }
 import ./records { Name }
-import ./rules { has_recent_meeting, wins_or_ties }
+import ./rules { are_the_tied, has_recent_meeting, leavers_among, wins_or_ties }
 
 // Says that the departures show an absence just where someone who had won or tied was away.
 pub spec fn are_the_departures(
@@ -56,6 +56,22 @@ pub spec fn show_who_lost(
   }
 }
 
+// Says that a departure counts just those who won or tied on its day, and the leavers among them.
+pub spec fn has_its_tie(
+  departure: Departure,
+  role: Role,
+  lineage: [Company],
+  history: History,
+  policy: Policy,
+) -> Bool {
+  opaque
+  any tied: List<Text> {
+    are_the_tied(tied, role, departure.last_day, lineage, history, policy)
+      and departure.tie.people == tied.size
+      and departure.tie.leavers == leavers_among(tied, role, departure.last_day, lineage, history)
+  }
+}
+
 // This isn't told when a deal closed, so that all of the buyer's deals see the same history.
 pub fn departures_from(
   history: History,
@@ -69,6 +85,9 @@ pub fn departures_from(
   claim earliest_first(result)
   claim are_the_departures(result, role, history.lineage(buyer), history, policy)
   claim show_who_lost(result, role, history.lineage(buyer), history, policy)
+  claim every each in result {
+    has_its_tie(each, role, history.lineage(buyer), history, policy)
+  }
 
   lineage = history.lineage(buyer)
   stints = role_stints(history, buyer, role)
@@ -76,28 +95,39 @@ pub fn departures_from(
   var last_days = absences.map(absence => absence.last_day)
   last_days.sort()
   last_days.dedup()
-  contested_days = contested_among(last_days, stints, lineage, history, policy)
+  ties = ties_on(last_days, stints, lineage, history, policy)
+  prove every each in absences { last_days.has(each.last_day) }
+  prove every each in absences {
+    ties.get(each.last_day) is some(tie)
+      and is_the_tie(tie, each.last_day, stints, lineage, history, policy)
+  }
+
   with_a_share = absences.filter(absence => {
-    not contested_days.has(absence.last_day)
-      or recent_meeting(absence.person, absence.last_day, lineage, history, policy) is not none
+    not ties[absence.last_day].was_contested
+      or met_recently(absence.person, absence.last_day, lineage, history, policy)
   })
 
   proof absences_show_who_left(absences, stints, role, lineage, history)
   prove every each in absences {
     wins_or_ties(role, each.person, each.last_day, lineage, history, policy)
-      == (not contested_days.has(each.last_day)
+      == (not ties[each.last_day].was_contested
         or has_recent_meeting(each.person, each.last_day, lineage, history, policy))
   } by {
-    prove last_days.has(each.last_day)
     only_a_contest_is_lost(each.person, each.last_day, stints, role, lineage, history, policy)
   }
 
-  departures = one_for_each_day(with_a_share, contested_days)
+  departures = one_for_each_day(with_a_share, ties)
   proof the_winners_depart(departures, with_a_share, absences, role, lineage, history, policy)
 
   // A last day has no departure only if it was contested, so a deal needs just the departures.
   prove every each in absences {
-    needed_meeting(departures, each.last_day) == contested_days.has(each.last_day)
+    needed_meeting(departures, each.last_day) == ties[each.last_day].was_contested
+  }
+
+  prove every each in departures { has_its_tie(each, role, lineage, history, policy) } by {
+    prove absences.any(absence => absence.last_day == each.last_day)
+    prove each.last_day < end_of_time
+    stints_show_who_tied(each, stints, role, lineage, history, policy)
   }
 
   departures
@@ -118,55 +148,130 @@ spec fn was_contested(
   }
 }
 
-// Goes through the days and the stints together, so that each day looks only at its own holders.
-fn contested_among(
+// Says that a tie counts those whose stints won or tied on a day, and the leavers among them.
+spec fn is_the_tie(
+  tie: Tie,
+  day: Int,
+  stints: [Stint],
+  lineage: [Company],
+  history: History,
+  policy: Policy,
+) -> Bool {
+  opaque
+  tie.was_contested == was_contested(day, stints, lineage, history, policy)
+    and any tied: List<Text> {
+      tied.all_distinct(person => person)
+        and tie.people == tied.size
+        and tie.leavers == tied.count(person => not has_stint(person, day + 1, stints))
+        and every person: Text {
+          tied.has(person)
+            == (has_stint(person, day, stints)
+              and (not tie.was_contested
+                or has_recent_meeting(person, day, lineage, history, policy)))
+        }
+    }
+}
+
+// Days on each of which one person had the buyer, by however many stints.
+data Spell { first_day: DayNumber, last_day: DayNumber } where first_day <= last_day
+
+spec fn are_unbroken(spells: Map<Name, Spell>, stints: [Stint]) -> Bool {
+  every person, spell in spells {
+    every day: Int {
+      if spell.first_day <= day <= spell.last_day { has_stint(person, day, stints) }
+    }
+  }
+}
+
+spec fn began_first(spells: Map<Name, Spell>, later: [Stint]) -> Bool {
+  later.is_empty() or every _, spell in spells { spell.first_day <= later[0].first_day }
+}
+
+spec fn is_in_a_spell(stint: Stint, spells: Map<Name, Spell>) -> Bool {
+  spells.get(stint.person) is some(spell)
+    and spell.first_day <= stint.first_day
+    and stint.last_day <= spell.last_day
+}
+
+// Goes through the days and the stints together, so that each day looks only at its own holders
+// and the next day's.
+fn ties_on(
   days: [DayNumber],
   stints: [Stint],
   lineage: [Company],
   history: History,
   policy: Policy,
-) -> Set<DayNumber> {
+) -> Map<DayNumber, Tie> {
   proved require days.is_sorted() and in_order(stints)
   claim every day in days {
-    result.has(day) == was_contested(day, stints, lineage, history, policy)
+    result.get(day) is some(tie) and is_the_tie(tie, day, stints, lineage, history, policy)
   }
 
-  var contested = Set<DayNumber>(), holders = List<Stint>(), begun: Size = 0
+  var ties = Map<DayNumber, Tie>(), spells = Map<Name, Spell>(), begun: Size = 0
   for at, day in days {
-    invariant every each in contested { was_contested(each, stints, lineage, history, policy) }
     invariant every done in days[..at] {
-      if was_contested(done, stints, lineage, history, policy) { contested.has(done) }
+      ties.get(done) is some(tie) and is_the_tie(tie, done, stints, lineage, history, policy)
     }
 
-    invariant every stint in holders {
-      stints.has(stint) and at > 0 and stint.first_day <= days[at - 1]
-    }
-
+    invariant are_unbroken(spells, stints) and began_first(spells, stints[begun..])
     invariant every stint in stints[..begun] {
-      holders.has(stint) or (at > 0 and stint.last_day < days[at - 1])
+      is_in_a_spell(stint, spells) or (at > 0 and stint.last_day < days[at - 1])
     }
 
-    while begun < stints.size and stints[begun].first_day <= day {
-      invariant every stint in holders { stints.has(stint) and stint.first_day <= day }
-      invariant every stint in stints[..begun] { holders.has(stint) or stint.last_day < day }
+    while begun < stints.size and stints[begun].first_day <= day + 1 {
+      invariant are_unbroken(spells, stints) and began_first(spells, stints[begun..])
+      invariant every stint in stints[..begun] {
+        is_in_a_spell(stint, spells) or stint.last_day < day
+      }
 
-      holders.push(stints[begun])
+      join_spell(edit spells, stints[begun])
       begun += 1
     }
 
-    holders.retain(stint => stint.last_day >= day)
-    prove every stint in stints {
-      if stint.includes(day) { holders.has(stint) }
-    }
-
-    prove every stint in holders { stints.has(stint) and stint.includes(day) }
-
-    // A sole owner needs no meeting, even if they have several tenures.
-    if holders.all(stint => stint.person == holders[0].person) { continue }
-    someone_met =
-      holders.any(stint => recent_meeting(stint.person, day, lineage, history, policy) is not none)
-    if someone_met { contested.add(day) }
+    spells.retain((_, spell) => spell.last_day >= day)
+    tie = tie_on(day, spells, lineage, history, policy)
+    proof spells_show_who_tied(tie, day, spells, stints, lineage, history, policy)
+    ties[day] = tie
   }
 
-  contested
+  ties
+}
+
+// A stint extends its person's spell, or starts a new one if there's a gap.
+fn join_spell(edit spells: Map<Name, Spell>, stint: Stint) {
+  proved require if spells.get(stint.person) is some(spell) { spell.first_day <= stint.first_day }
+  claim is_in_a_spell(stint, spells)
+  claim every other: Stint {
+    if is_in_a_spell(other, old spells) {
+      is_in_a_spell(other, spells) or other.last_day + 1 < stint.first_day
+    }
+  }
+
+  own = Spell { first_day: stint.first_day, last_day: stint.last_day }
+  edit spell = spells.get_or_insert(stint.person, own)
+  if own.first_day > spell.last_day + 1 {
+    spell = own
+  } else {
+    spell.last_day = max(spell.last_day, own.last_day)
+  }
+}
+
+fn tie_on(
+  day: DayNumber,
+  spells: Map<Name, Spell>,
+  lineage: [Company],
+  history: History,
+  policy: Policy,
+) -> Tie {
+  // A sole owner needs no meeting.
+  holders = spells.count((_, spell) => spell.first_day <= day)
+  met = spells.count((person, spell) => {
+    holders > 1 and spell.first_day <= day and met_recently(person, day, lineage, history, policy)
+  })
+
+  leavers = spells.count((person, spell) => {
+    spell.last_day == day and (met == 0 or met_recently(person, day, lineage, history, policy))
+  })
+
+  Tie { people: if met > 0 { met } else { holders }, leavers, was_contested: met > 0 }
 }
