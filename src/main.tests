@@ -211,6 +211,42 @@ test "a mistake in a record is reported with its file and line" with scenarios {
   })
 }
 
+fn example_text(file: Str) -> Text {
+  example.first_where(each => each.0 == file)?.1.utf8() else panic("the example has that file")
+}
+
+fn retype(file: Str, from: Str, to: Str) {
+  write_file("example/{file}", example_text(file).replace(from, to))
+}
+
+fn no_customers(territory: Str, line: Int) -> CommandResult {
+  refused(
+    1,
+    "territories.csv: no customer is in the territory \"{territory}\" "
+      + "(check its spelling, and leave out territories that have no customers), on line {line}",
+  )
+}
+
+test "a misspelled territory is refused" with scenarios {
+  with_example(() => {
+    retype("territories.csv", "West,Bob", "Wset,Bob")
+    expect run_command("example") == no_customers("Wset", 3)
+    retype("territories.csv", "East,Eli", "East ,Eli")
+    expect run_command("example") == no_customers("East ", 5)
+  })
+}
+
+test "a territory is refused at its first row, until it has a customer" with scenarios {
+  north = "North,Sam,2026-01-01,\n".repeat(each(1, 2))
+  with_example(() => {
+    before = run_command("example")
+    write_file("example/territories.csv", example_text("territories.csv") + north)
+    expect run_command("example") == no_customers("North", 6)
+    write_file("example/customers.csv", example_text("customers.csv") + "Dune,North,,\n")
+    expect run_command("example") == before
+  })
+}
+
 test "a missing file or header isn't taken for an empty list" with scenarios {
   with_example(() => {
     expect run_command("nowhere") == refused(2, "nowhere/people.csv: no such file or folder")
