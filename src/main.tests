@@ -247,6 +247,23 @@ test "a territory is refused at its first row, until it has a customer" with sce
   })
 }
 
+test "a slip in any one cell is refused, or else changes no total" with scenarios {
+  file = example[each(0..example.size)].0
+  with_example(() => {
+    totals = run_command("example").stdout.cut_text("Dispute").0
+    rows = example_text(file).lines().map(line => line.split(',').map(cell => "{cell}"))
+    for line, row in rows {
+      for column in 0..row.size {
+        var slipped = copy rows
+        slipped[line][column] += "x"
+        write_file("example/{file}", slipped.map(cells => cells.join(",")).join("\n"))
+        ran = run_command("example")
+        expect ran.exit_code == 1 or ran.stdout.starts_with(totals)
+      }
+    }
+  })
+}
+
 test "a missing file or header isn't taken for an empty list" with scenarios {
   with_example(() => {
     expect run_command("nowhere") == refused(2, "nowhere/people.csv: no such file or folder")
