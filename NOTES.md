@@ -58,4 +58,4 @@ Rules 4 to 7, and 12, describe the settlement before rulings. The others hold of
 - Each specialist gets 0 to 100% of a deal, and together they may get more than its value.
 - Held credit is in nobody's total. The short list of disputes has the largest first, and leaves out any that hold 0.00.
 - The library settles a single deal that isn't in the book, such as a forecast, but refuses one whose customer isn't. It gets the specialists and the rulings of the book's deal with the same id, if there is one. Those rulings are tested against its own close and disputes.
-- One bad record stops the whole run. That includes a customer whose territory has no history, which is likely to be a misspelling.
+- One bad record stops the whole run. That includes a customer whose territory has no history, and a territory that no customer names, however long ago it was held. Either is likely to be a misspelling.

@@ -39,6 +39,8 @@ The folder needs the first eight files, as in example/, though one may hold just
 | specialists.csv | person, deal, percent |
 | rulings.csv | id, deal, role?, decided_by?, decided, person, percent, note? |
 
+Leave out of territories.csv any territory that has no customers. It's refused as a likely misspelling, by the library too.
+
 It exits with 0 even if there are disputes, with 1 for a mistake in the input, which it names by file and line, with 2 for a wrong option or a file that it can't read, such as a CSV that isn't UTF-8 or that links outside the folder, and with 3 if it can't write its output. A million deals with five million meetings take under a minute and 4.2 GB, or 8.5 GB as JSON. A ruling on each of 100,000 deals adds a second or two. Each deal tests every tenure and introduction that its buyer's line of companies ever had, so the time grows with those, and so does the memory for JSON, which lists the rejected ones. A deal with a departed owner also works through all of that role's handovers, with each person who held it on each last day and their meetings, and each tenure of a parent's account is compared with each of a closer one's.
 
 ## How a deal is settled
@@ -119,7 +121,7 @@ Several rules share one gap: it's only tested that a deal never pays or holds th
 - A book has just the deals, people, reporting lines, deputies, tenures, introductions, meetings, specialists and rulings of its records, and a buyer's parent companies are those that the records give.
 - Each ruling's rows agree, name nobody twice and add up to 100 percent.
 - `settle_deal` fails just when the book doesn't have the deal's customer, and every deal in a book has its customer there.
-- Most other checks of the records are only tested, such as refusing a deal listed twice, a specialist listed twice on a deal, an unknown person, and someone who is their own deputy. Accepting every consistent set of records is only tested too.
+- Most other checks of the records are only tested, such as refusing a deal listed twice, a specialist listed twice on a deal, an unknown person, a territory with no customers, and someone who is their own deputy. Accepting every consistent set of records is only tested too.
 
 **Who is paid, before rulings**
 - A share is awarded only to someone whose claim beats every rival's, going by the dated records. Everyone whose claim is unbeaten, whether current or fading, is awarded the share or is in its dispute. Which record is shown as their evidence is only tested.

@@ -32,6 +32,13 @@ test "a caller can tell why records or a deal were refused" {
     problem: :unknown_person("Cal"),
   }
 
+  territories: List<Tenure> = [Tenure { person: "Cal", scope: "Wset", first_day: day }]
+  expect Book(Records { ..one_account(), territories }) fails Invalid {
+    table: :territories,
+    index: 0,
+    problem: :territory_without_customer("Wset"),
+  }
+
   stray = Deal { id: "D-2", customer: "Acne", closed: day, value: 1 }
   expect credit.settle_deal(Book(one_account()), stray, Policy {}) fails UnknownCustomer {
     name: "Acne",

@@ -24,6 +24,7 @@ BEGIN {
 
   for (i = 0; i < 2000; i++) row("people", "p" i "," (i ? "p" int((i - 1) / 7) : ""))
   for (i = 0; i < 500; i++) {
+    row("customers", "idle" i ",t" i ",,")
     for (year = 2023; year <= 2026; year++) {
       row("territories", "t" i "," person() "," date(year) "," date(year + 1))
     }

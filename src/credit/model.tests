@@ -33,6 +33,15 @@ fn any_tenure(edit rng: random.Rng, scope: Name) -> Tenure {
   tenure(any_person(edit rng), scope, first, last)
 }
 
+// A book refuses a territory that has no customer, so this gives it one who buys nothing.
+fn fill_empty_territories(edit facts: Records) {
+  for held in facts.territories {
+    if facts.customers.all(customer => customer.territory != held.scope) {
+      facts.customers.push(Customer { name: "Idle in {held.scope}", territory: held.scope })
+    }
+  }
+}
+
 pub fn any_world(edit rng: random.Rng) -> World {
   var facts = one_deal()
   facts.deals[0].value = Money.units(rng.below(100_000))
@@ -74,6 +83,7 @@ pub fn any_world(edit rng: random.Rng) -> World {
     recent_days: u32(rng.below(9)),
   }
 
+  fill_empty_territories(edit facts)
   World { facts, plan }
 }
 
@@ -87,6 +97,7 @@ pub fn any_restless_world(edit rng: random.Rng) -> World {
     world.facts.accounts.push(tenure(any_person(edit rng), customer, first, first + rng.below(4)))
   }
 
+  fill_empty_territories(edit world.facts)
   world
 }
 
@@ -401,6 +412,7 @@ test "neither a specialist nor anything after the close changes primary credit" 
     world.facts.meetings.push(meeting(person, customer, later))
   }
 
+  fill_empty_territories(edit world.facts)
   world.facts.specialists.push(Specialist {
     person: any_person(edit rng),
     deal: "D1",

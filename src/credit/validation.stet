@@ -30,6 +30,7 @@ pub type Problem =
   | rows_differ(Text)
   | not_100_percent(Text)
   | own_deputy(Text)
+  | territory_without_customer(Text)
 
 // `index` is the record's position in its list, from 0.
 pub data Invalid { table: Table, index: Int, problem: Problem }
@@ -48,6 +49,10 @@ pub fn Problem.message(self) -> Text {
     :rows_differ(id) => "the rows of the ruling \"{id}\" differ in deal, role, decider or date"
     :not_100_percent(id) => "the percents of the ruling \"{id}\" don't add up to 100"
     :own_deputy(name) => "\"{name}\" is their own deputy"
+    :territory_without_customer(name) => {
+      "no customer is in the territory \"{name}\" "
+        + "(check its spelling, and leave out territories that have no customers)"
+    }
   }
 }
 
@@ -93,7 +98,14 @@ pub fn validate(records: Records) fails Invalid {
     if customer.parent is some(parent) { known.customers.has(parent) }
   }
 
-  check_each(:territories, records.territories, tenure => known.check_tenure(tenure))
+  with_customers = Set.of(records.customers.filter_map(customer => customer.territory))
+  check_each(:territories, records.territories, tenure => {
+    known.check_tenure(tenure)
+    if not with_customers.has(tenure.scope) {
+      fail Problem.territory_without_customer(tenure.scope)
+    }
+  })
+
   check_each(:accounts, records.accounts, tenure => {
     known.check_tenure(tenure)
     known.check_customer(tenure.scope)
