@@ -385,7 +385,8 @@ test "an explanation rejects someone who is given 0, and keeps a note on one lin
 test "the summary lists each unapplied ruling by id, and a deal lists its own" with scenarios {
   with_example(() => {
     write_rulings(dev_or_eli("R3", "", "07-09", ["Dev,100,"]) + r2("Vera") + r1("Mia"))
-    no_authority = "no authority: by today's reporting lines, the dispute isn't its decider's"
+    no_authority =
+      "no authority: by today's reporting lines and deputies, the dispute isn't its decider's"
     expect run_command("example").stdout.lines().last_items(4) == [
       "Ruling  Deal   Decided by        Why it doesn't apply",
       "R1      D-102  Mia               {no_authority}",
@@ -597,18 +598,18 @@ test "a manager who ties can't rule on it" with scenarios {
   })
 }
 
-// Adds a deputy column to the example's people. Each pair is a manager and their deputy.
-fn write_deputies(pairs: [(Str, Str)]) {
+// Adds the deputies to the example's people, under each heading. A pair is a manager and a deputy.
+fn write_deputies(pairs: [(Str, Str)], headings: [Str] = ["deputy"]) {
   people: List<Str> = [
     "Vera,", "Mia,Vera", "Noor,Vera", "Ann,Mia", "Bob,Mia", "Cal,Mia", "Dev,Noor", "Eli,Noor",
     "Sam,Vera",
   ]
   rows = people.map(row => {
     deputy = pairs.first_where(pair => pair.0 == row.cut(',').0)?.1 else ""
-    "{row},{deputy}\n"
+    row + ",{deputy}".repeat(headings.size) + "\n"
   })
 
-  write_file("example/people.csv", "name,manager,deputy\n" + rows.join(""))
+  write_file("example/people.csv", "name,manager,{headings.join(",")}\n" + rows.join(""))
 }
 
 test "an unknown deputy, or someone who is their own, is reported with its line" with scenarios {
@@ -750,5 +751,50 @@ test "a deputy who ties can't rule on it, and the manager still can" with scenar
     expect outcome("D-102", s1(deputy)) == [anns, held_for_noor, "S1 no_authority"]
     expect outcome("D-102", s1("Sam")) == [anns, held_for_noor, "S1 no_authority"]
     expect outcome("D-102", s1("Noor")) == [anns, "Dev 19285.72", "Eli 12857.14"]
+  })
+}
+
+fn misnamed_column(heading: Str) -> CommandResult {
+  refused(1, "people.csv: the header has \"{heading}\", but no column named deputy")
+}
+
+fn misnamed_file(name: Str) -> CommandResult {
+  refused(1, "the folder has \"{name}\", but no file named rulings.csv")
+}
+
+test "a misnamed column of deputies is refused" with scenarios {
+  heading = each("Deputy", "deputies", " deputy")
+  with_example(() => {
+    write_deputies([("Noor", "Sam")], [heading])
+    expect run_command("example") == misnamed_column(heading)
+  })
+}
+
+test "the people's other columns are ignored" with scenarios {
+  with_example(() => {
+    before = run_command("example")
+    write_deputies([("Noor", "Sam")], ["office"])
+    expect run_command("example") == before
+    write_deputies([("Noor", "Sam")], ["deputy", "deputy_email"])
+    expect run_command("example --deal D-102").stdout.contains("Sam for Noor")
+  })
+}
+
+test "a misnamed file of rulings is refused, unless it's beside the right one" with scenarios {
+  name = each("Rulings.csv", "ruling.csv", "rulings (1).CSV")
+  with_example(() => {
+    write_file("example/{name}", "unread")
+    expect run_command("example") == misnamed_file(name)
+    expect outcome("D-102", r1()) == [anns, "Dev 19285.72", "Eli 12857.14"]
+  })
+}
+
+test "the folder's other files are ignored" with scenarios {
+  name = each("rulings.csv.bak", "old rulings.csv", "rules.csv")
+  with_example(() => {
+    before = run_command("example")
+    write_file("example/{name}", "unread")
+    expect run_command("example") == before
+    expect outcome("D-102", r1()) == [anns, "Dev 19285.72", "Eli 12857.14"]
   })
 }
