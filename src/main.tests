@@ -1,5 +1,6 @@
 // These tests run the real main on a simulated machine, which starts with the example's files.
 
+import random
 import server/scenarios { CommandResult, run_command, write_file }
 
 const example = embed "../example/"
@@ -281,9 +282,9 @@ test "a loop in the reporting lines is reported with its line" with scenarios {
   })
 }
 
-fn write_rulings(rows: [Text]) {
+fn write_rulings(rows: [Text], file: Str = "rulings.csv") {
   header = "id,deal,role,decided_by,decided,person,percent,note"
-  write_file("example/rulings.csv", "{header}\n{rows.join("\n")}")
+  write_file("example/{file}", "{header}\n{rows.join("\n")}")
 }
 
 // Gives the rows of a ruling on D-102, in which Dev and Eli tie.
@@ -796,5 +797,42 @@ test "the folder's other files are ignored" with scenarios {
     write_file("example/{name}", "unread")
     expect run_command("example") == before
     expect outcome("D-102", r1()) == [anns, "Dev 19285.72", "Eli 12857.14"]
+  })
+}
+
+fn in_any_case(text: Str, edit rng: random.Rng) -> Text {
+  var typed = ""
+  for letter in text.chars {
+    typed.add(if rng.below(2) == 0 { "{letter}" } else { "{letter}".upper_ascii() })
+  }
+
+  typed
+}
+
+fn any_padding(edit rng: random.Rng) -> Text {
+  pieces: List<Text> = ["", " ", "s", "y", "ies", "_2026", " (é)", ".csv"]
+  pieces[rng.below(pieces.size)]
+}
+
+test "however its column and file are named, a deputy's ruling is paid or refused" (seed: u64)
+    with scenarios {
+  var rng = random.new(seed), heading: Text = "deputy", file: Text = "rulings.csv"
+  if rng.below(2) == 0 {
+    heading = in_any_case("{any_padding(edit rng)}deput{any_padding(edit rng)}", edit rng)
+  } else {
+    file = in_any_case("ruling{any_padding(edit rng)}.csv", edit rng)
+  }
+
+  with_example(() => {
+    write_deputies([("Noor", "Sam")], [heading])
+    write_rulings(s1(), file)
+    ran = run_command("example --deal D-102")
+    if heading != "deputy" {
+      expect ran == misnamed_column(heading)
+    } else if file != "rulings.csv" {
+      expect ran == misnamed_file(file)
+    } else {
+      expect ran.stdout.contains("Dev       19,285.72")
+    }
   })
 }
