@@ -47,7 +47,7 @@ pub fn read_book(folder: Path) -> Book {
     meetings: source.rows<Meeting>(:meetings),
     deals: source.rows<Deal>(:deals),
     specialists: source.rows<Specialist>(:specialists),
-    rulings: if io.exists(source.file(:rulings)) { source.rows<RulingRow>(:rulings) } else { [] },
+    rulings: if source.has_rulings() { source.rows<RulingRow>(:rulings) } else { [] },
   }
 
   Book(records) catch invalid {
@@ -60,6 +60,20 @@ type Source { folder: Path, line_numbers: Map<Table, List<Int>> = Map() }
 
 fn Source.file(self, table: Table) -> Path { "{@folder}/{table.name}.csv" }
 
+// A misnamed file mustn't be taken for having no rulings.
+fn Source.has_rulings(self) -> Bool {
+  if io.exists(@file(:rulings)) { return true }
+
+  for name in io.list_names(@folder) {
+    lowered = name.lower_ascii()
+    if lowered.starts_with("ruling") and lowered.ends_with(".csv") {
+      fail BadInput { message: "the folder has \"{name}\", but no file named rulings.csv" }
+    }
+  }
+
+  false
+}
+
 fn Source.rows<Row: Csv + Owned>(
   edit self,
   table: Table,
@@ -69,11 +83,15 @@ fn Source.rows<Row: Csv + Owned>(
   var rows = List<Row>()
   {
     var reader = csv.named_reader(text, ',')
+
+    // The header is checked even with no rows, since a file's only record could be taken for one.
     for column in csv.column_names<Row>() {
       if not reader.names.has(column) and not optional_columns.has(column) {
-        fail MissingColumn { column }
+        fail Slip.missing_column(column)
       }
     }
+
+    if table == :people { check_deputy_heading(reader.names) }
 
     while reader.next() {
       rows.push(reader.decode<Row>(csv.RecordOptions { allow_missing: optional_columns }))
@@ -86,11 +104,25 @@ fn Source.rows<Row: Csv + Owned>(
   rows
 }
 
-// The header is checked even with no rows, since a file's only record could be taken for one.
-type MissingColumn { column: Text }
+// A misnamed column mustn't be taken for having no deputies.
+fn check_deputy_heading(headings: [Text]) {
+  if headings.has("deputy") { return }
 
-MissingColumn is Shown {
-  fn text(self) -> Text { "the header has no column named {@column}" }
+  for heading in headings {
+    if heading.lower_ascii().contains("deput") { fail Slip.misnamed_deputy(heading) }
+  }
+}
+
+// A mistake that leaves a file valid as CSV.
+type Slip = missing_column(Text) | misnamed_deputy(Text)
+
+Slip is Shown {
+  fn text(self) -> Text {
+    match self {
+      :missing_column(column) => "the header has no column named {column}"
+      :misnamed_deputy(heading) => "the header has \"{heading}\", but no column named deputy"
+    }
+  }
 }
 
 fn mistake(table: Table, message: Str) -> BadInput {

@@ -196,7 +196,7 @@ pub fn Hearing.decision(self) -> read Ruling? {
 pub table Obstacle | explanation: Str {
   before_the_close | "before the close: it's dated earlier than the day that the deal closed"
   no_such_dispute  | "no such dispute: the evidence leaves none with its role and its people"
-  no_authority     | "no authority: by today's reporting lines, the dispute isn't its decider's"
+  no_authority     | "no authority: by today's reporting lines and deputies, the dispute isn't its decider's"
   superseded       | "superseded: another ruling has a higher decider, or the same one and a later date"
   conflicting      | "conflicting: its decider made another ruling on the dispute that day"
 }
