@@ -265,6 +265,25 @@ test "a slip in any one cell is refused, or else changes no total" with scenario
   })
 }
 
+const three_decimals =
+  "deals.csv: value: three digits after the point could mean thousands, so write it "
+    + "like 8000 or 8.00, on line 4"
+
+test "a value with three digits after the point is refused" with scenarios {
+  with_example(() => {
+    before = run_command("example")
+    for value in ["8.000", "8.500", "8000.500"] {
+      retype("deals.csv", "8000.50", value)
+      expect run_command("example") == refused(1, three_decimals)
+    }
+
+    for value in ["8000.5", "8000.5000"] {
+      retype("deals.csv", "8000.50", value)
+      expect run_command("example") == before
+    }
+  })
+}
+
 test "a missing file or header isn't taken for an empty list" with scenarios {
   with_example(() => {
     expect run_command("nowhere") == refused(2, "nowhere/people.csv: no such file or folder")
@@ -378,8 +397,49 @@ test "an explanation rejects someone who is given 0, and keeps a note on one lin
     expect run_command("example --deal D-102").stdout.lines().last_items(2) == [
       "Rejected  Why",
       "Dev       owned the territory East from 2025-01-01; Dev met Birch Foods on 2026-05-20, "
-        + "but ruling R3 by Noor on 2026-07-25 gave them 0%: left\u{fffd}early",
+        + "but ruling R3 by Noor on 2026-07-25 gave them 0%: left early",
     ]
+  })
+}
+
+fn swallowed_rows(line: Int) -> CommandResult {
+  refused(
+    1,
+    "rulings.csv: note: has a line break and seven or more commas, "
+      + "so a stray quote may have swallowed the rows below, on line {line}",
+  )
+}
+
+test "a note whose stray quote swallows a ruling is refused" with scenarios {
+  with_example(() => {
+    write_rulings(
+      dev_or_eli("R1", "Noor", "07-20", ["Dev,60,", `Eli,40,"as agreed`])
+        + dev_or_eli("R2", "Vera", "07-25", ["Dev,0,", `Eli,100,sold the 27"`])
+    )
+    expect run_command("example") == swallowed_rows(3)
+  })
+}
+
+fn write_note(note: Str) {
+  write_rulings(dev_or_eli("R1", "Noor", "07-20", ["Dev,60,\"{note}\"", "Eli,40,"]))
+}
+
+table Note     | written: Str             | shown: Str {
+  lf           | "led the\nnegotiation"   | "led the negotiation"
+  cr_lf        | "led the\r\nnegotiation" | "led the negotiation"
+  cr           | "led the\rnegotiation"   | "led the negotiation"
+  blank_line   | "led\r\n\r\nit"          | "led  it"
+  seven_commas | "a,b,c,d,e,f,g,h"        | "a,b,c,d,e,f,g,h"
+  six_commas   | "a,b,c,d\ne,f,g,h"       | "a,b,c,d e,f,g,h"
+}
+
+test "a note's line breaks are shown as spaces, and kept in the JSON" with scenarios {
+  note = each(Note.all)
+  with_example(() => {
+    write_note(note.written)
+    expect run_command("example --deal D-102").stdout.contains("60%: {note.shown}\n")
+    printed = json.parse(run_command("example --deal D-102 --json").stdout)
+    expect printed.at("awards").item(1).at("ruling").at("note").text() == note.written
   })
 }
 
