@@ -284,6 +284,18 @@ test "a value with three digits after the point is refused" with scenarios {
   })
 }
 
+test "no value whose thousands are marked by a point is credited" (seed: u64) with scenarios {
+  var rng = random.new(seed)
+  (before, after) = [("", ""), ("+", ""), (" ", " "), ("", "\t")][rng.below(4)]
+
+  // Any other last digit would be a fraction of a cent, which has its own message.
+  value = "{1 + rng.below(999)}.{rng.below(100).zero_pad(2)}0"
+  with_example(() => {
+    retype("deals.csv", "8000.50", "{before}{value}{after}")
+    expect run_command("example") == refused(1, three_decimals)
+  })
+}
+
 test "a missing file or header isn't taken for an empty list" with scenarios {
   with_example(() => {
     expect run_command("nowhere") == refused(2, "nowhere/people.csv: no such file or folder")
@@ -301,9 +313,10 @@ test "a loop in the reporting lines is reported with its line" with scenarios {
   })
 }
 
+const rulings_header: Text = "id,deal,role,decided_by,decided,person,percent,note"
+
 fn write_rulings(rows: [Text], file: Str = "rulings.csv") {
-  header = "id,deal,role,decided_by,decided,person,percent,note"
-  write_file("example/{file}", "{header}\n{rows.join("\n")}")
+  write_file("example/{file}", "{rulings_header}\n{rows.join("\n")}")
 }
 
 // Gives the rows of a ruling on D-102, in which Dev and Eli tie.
@@ -417,6 +430,23 @@ test "a note whose stray quote swallows a ruling is refused" with scenarios {
         + dev_or_eli("R2", "Vera", "07-25", ["Dev,0,", `Eli,100,sold the 27"`])
     )
     expect run_command("example") == swallowed_rows(3)
+  })
+}
+
+test "no stray quote swallows a row, wherever the notes' column is" (seed: u64) with scenarios {
+  var rng = random.new(seed)
+  var rows = ([rulings_header] + r1() + r2()).map(row => row.split(',').map(cell => "{cell}"))
+  opens = 1 + rng.below(rows.size - 2)
+  closes = opens + 1 + rng.below(rows.size - opens - 1)
+  rows[opens][7] = `"as agreed`
+  rows[closes][7] = `sold the 27"`
+
+  column = rng.below(8)
+  for edit cells in rows { cells.swap(7, column) }
+  ending: Str = if rng.below(2) == 0 { "\n" } else { "\r\n" }
+  with_example(() => {
+    write_file("example/rulings.csv", rows.map(cells => cells.join(",")).join(ending))
+    expect run_command("example") == swallowed_rows(opens + 1)
   })
 }
 
