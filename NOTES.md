@@ -47,6 +47,8 @@ Rules 4 to 7, and 12, describe the settlement before rulings. The others hold of
 - Rulings' ids and people's names are ordered as text, by their bytes. So R10 comes before R2, and Zed gets a spare cent before ann.
 - A ruling's rows needn't be next to each other. Percents that don't add up are reported at its first row, and a row that differs from the first at its own line.
 - rulings.csv may be missing, but if it's there it needs every column, including the note.
+- A line break in a note is LF, CR LF or a lone CR.
+- With no rulings.csv, the command has to be able to list the folder, to look for a misnamed one.
 - The JSON leaves out a list of unapplied rulings that's empty. An award of credit that nobody had a claim to has no role and no evidence.
 - A person can win several roles on a deal, and be its specialist too, but only their best claim to each role counts.
 - An introduction has to be registered before the day of the close. The day before will do, even if others were already meeting the customer. Two from the same day are equal claims.

@@ -43,6 +43,12 @@ The folder needs the first eight files, as in example/, though one may hold just
 - a heading in people.csv that contains `deput`, if there's no `deputy` column
 - a name in the folder that begins with `ruling` and ends with `.csv`, if there's no rulings.csv
 
+The command also refuses two likely slips:
+- a deal's value with exactly three digits after the point, since `8.000` may mean eight thousand
+- a ruling's note with both a line break and seven or more commas, since a stray quote may have swallowed the rows below it
+
+In any other note, `--deal` shows each line break as one space. The JSON keeps the note as it's written.
+
 Leave out of territories.csv any territory that has no customers. It's refused as a likely misspelling, by the library too.
 
 It exits with 0 even if there are disputes, with 1 for a mistake in the input, which it names by file and line, with 2 for a wrong option or a file that it can't read, such as a CSV that isn't UTF-8 or that links outside the folder, and with 3 if it can't write its output. A million deals with five million meetings take under a minute and 4.2 GB, or 8.5 GB as JSON. A ruling on each of 100,000 deals adds a second or two. Each deal tests every tenure and introduction that its buyer's line of companies ever had, so the time grows with those, and so does the memory for JSON, which lists the rejected ones. A deal with a departed owner also works through all of that role's handovers, with each person who held it on each last day and their meetings, and each tenure of a parent's account is compared with each of a closer one's.

@@ -104,7 +104,11 @@ fn describe_rejection(lost: Rejection) -> Text {
 fn describe_ruling(row: RulingRow) -> Text {
   ruled = "ruling {row.id} by {decider(row.decided_by)} on {row.decided}"
   given = "{ruled} gave them {percentage(row.percent)}"
-  if row.note is some(note) { "{given}: {note}" } else { given }
+  if row.note is some(note) { "{given}: {on_one_line(note)}" } else { given }
+}
+
+fn on_one_line(text: Str) -> Text {
+  text.replace("\r\n", " ").replace("\n", " ").replace("\r", " ")
 }
 
 fn describe_evidence(evidence: Evidence) -> Text {

@@ -95,6 +95,7 @@ fn Source.rows<Row: Csv + Owned>(
 
     while reader.next() {
       rows.push(reader.decode<Row>(csv.RecordOptions { allow_missing: optional_columns }))
+      check_cells(table, reader)
       @line_numbers.get_or_insert(table, []).push(reader.line)
     }
   } catch e {
@@ -113,14 +114,39 @@ fn check_deputy_heading(headings: [Text]) {
   }
 }
 
+// Refuses two slips that would otherwise read as a valid record.
+fn check_cells(table: Table, reader: csv.Reader) {
+  if table == :deals and reader.get("value") is some(value) {
+    if value.trim().cut('.').1?.size == 3 { fail Slip.three_decimals(reader.line) }
+  }
+
+  // A whole row of a ruling has at least seven commas.
+  if table == :rulings and reader.get("note") is some(note) {
+    has_line_break = note.has('\n') or note.has('\r')
+    if has_line_break and note.count(",") >= 7 { fail Slip.swallowed_rows(reader.line) }
+  }
+}
+
 // A mistake that leaves a file valid as CSV.
-type Slip = missing_column(Text) | misnamed_deputy(Text)
+type Slip =
+  | missing_column(Text)
+  | misnamed_deputy(Text)
+  | three_decimals(line: Int)
+  | swallowed_rows(line: Int)
 
 Slip is Shown {
   fn text(self) -> Text {
     match self {
       :missing_column(column) => "the header has no column named {column}"
       :misnamed_deputy(heading) => "the header has \"{heading}\", but no column named deputy"
+      :three_decimals(line) => {
+        "value: three digits after the point could mean thousands, "
+          + "so write it like 8000 or 8.00, on line {line}"
+      }
+      :swallowed_rows(line) => {
+        "note: has a line break and seven or more commas, "
+          + "so a stray quote may have swallowed the rows below, on line {line}"
+      }
     }
   }
 }
