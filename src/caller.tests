@@ -4,6 +4,7 @@ import credit {
   Book, Customer, Deal, Invalid, Person, Policy, Records, RulingRow, Tenure, UnappliedRuling,
   UnknownCustomer,
 }
+import csv
 import time { Date }
 
 const day = Date { year: 2026, month: 6, day: 30 }
@@ -86,4 +87,12 @@ test "a caller can name a deputy, whose ruling lapses when they're replaced" {
   expect report.disputes.map(held => (held.amount, held.manager, held.deputy))
     == [(500, "Mia", "Tia")]
   expect report.unapplied_rulings.map(ruling => ruling.reason) == [:no_authority]
+}
+
+test "a caller can read people from CSV, with or without a column of deputies" {
+  vera = Person { name: "Vera" }
+  noor = Person { name: "Noor", manager: "Vera" }
+  expect csv.decode<Person>("name,manager\nVera,\nNoor,Vera\n", ',') == [vera, noor]
+  expect csv.decode<Person>("name,manager,deputy\nVera,,Noor\nNoor,Vera,\n", ',')
+    == [Person { ..vera, deputy: "Noor" }, noor]
 }
