@@ -96,3 +96,14 @@ test "a caller can read people from CSV, with or without a column of deputies" {
   expect csv.decode<Person>("name,manager,deputy\nVera,,Noor\nNoor,Vera,\n", ',')
     == [Person { ..vera, deputy: "Noor" }, noor]
 }
+
+// Callers' files have these headers, so a new field mustn't need a new column.
+test "each kind of record still reads with the columns that it first had" {
+  expect csv.decode<Person>("name,manager", ',') == []
+  expect csv.decode<Customer>("name,territory,parent,parent_since", ',') == []
+  expect csv.decode<credit.Introduction>("person,customer,registered", ',') == []
+  expect csv.decode<credit.Meeting>("person,customer,date", ',') == []
+  expect csv.decode<Deal>("id,customer,closed,value", ',') == []
+  expect csv.decode<credit.Specialist>("person,deal,percent", ',') == []
+  expect csv.decode<RulingRow>("id,deal,role,decided_by,decided,person,percent,note", ',') == []
+}
