@@ -1,7 +1,7 @@
 # Notes
 
 ## Open questions for the owner
-- What should happen when a manager's deputy is one of those who tied? The ticket sends the manager's disputes to the deputy with no exception, but then Dev, as Noor's deputy, could award D-102 to Dev, against rules 6 and 9. Those rules are kept: that dispute stays with the manager and has no `deputy`, and the deputy's ruling on it has no authority. The manager's other disputes still go to the deputy.
+- Is it all right that a caller's `csv.decode<Person>` accepts people with no `manager` column, and needs a header? The CSV library's one way to let a type go without a column, `deputy` here, does that for all of its optional columns, and reads it only by their names. The command still refuses people with no `manager` column.
 
 ## Rules that must always hold
 Rules 4 to 7, and 12, describe the settlement before rulings. The others hold of the final answer.

@@ -122,6 +122,8 @@ test "an account manager with no rival gets the whole deal" {
 
 `settle_deal` settles a single deal, and fails with `UnknownCustomer` if the book doesn't have its customer. If you don't need to know why claims lost, `settle(book, policy, keep_rejected: false)` takes less memory.
 
+To read people straight from CSV, call `csv.decode<Person>(text, ',')`. The text needs a header, but `name` is the only column that it has to have. Unlike the command, that call doesn't notice a missing or misnamed `manager` or `deputy` column, so check the header yourself.
+
 ## What's proved
 These hold for every answer that the library returns, under every plan. How the command reads its files and prints the answer is only tested.
 

@@ -94,7 +94,7 @@ fn Source.rows<Row: Csv + Owned>(
     if table == :people { check_deputy_heading(reader.names) }
 
     while reader.next() {
-      rows.push(reader.decode<Row>(csv.RecordOptions { allow_missing: optional_columns }))
+      rows.push(reader.decode<Row>())
       check_cells(table, reader)
       @line_numbers.get_or_insert(table, []).push(reader.line)
     }

@@ -12,7 +12,7 @@ pub const hundred_percent: Percent = 100
 
 pub type Name = Text where not it.is_blank(), "can't be blank"
 
-pub data Person is Csv {
+pub data Person {
   name: Name,
   manager: Name? = none,
 
@@ -20,6 +20,9 @@ pub data Person is Csv {
   // a ruling.
   deputy: Name? = none,
 }
+
+// This lets a file leave out the optional columns, as those from before deputies do.
+pub Person is Csv { is_saved = true }
 
 pub data Customer is Csv {
   name: Name,
