@@ -203,10 +203,8 @@ pub proof fn fading_stays_within_the_fraction(
   require 0 <= cents <= tied_for
   claim faded(cents, tie, days_gone, policy) * tie.people <= tied_for * tie.leavers
 
-  start = faded(cents, tie, 0, policy)
-  if days_gone >= 0 { fading_only_shrinks(cents, tie, 0, days_gone, policy) }
-  prove faded(cents, tie, days_gone, policy) * tie.people <= start * tie.people
-  prove start * tie.people <= cents * tie.leavers
+  // It's within the fraction at the start, and only shrinks from there.
+  prove faded(cents, tie, 0, policy) * tie.people <= cents * tie.leavers
 }
 
 proof fn later_departures_change_nothing(

@@ -256,6 +256,7 @@ fn join_spell(edit spells: Map<Name, Spell>, stint: Stint) {
   }
 }
 
+// None of the spells has ended before `day`, but some may begin on the next day.
 fn tie_on(
   day: DayNumber,
   spells: Map<Name, Spell>,
