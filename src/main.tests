@@ -907,10 +907,10 @@ fn any_padding(edit rng: random.Rng) -> Text {
 test "however its column and file are named, a deputy's ruling is paid or refused" (seed: u64)
     with scenarios {
   var rng = random.new(seed), heading: Text = "deputy", file: Text = "rulings.csv"
-  if rng.below(2) == 0 {
-    heading = in_any_case("{any_padding(edit rng)}deput{any_padding(edit rng)}", edit rng)
-  } else {
-    file = in_any_case("ruling{any_padding(edit rng)}.csv", edit rng)
+  match rng.below(3) {
+    0 => heading = in_any_case("{any_padding(edit rng)}deput{any_padding(edit rng)}", edit rng)
+    1 => file = in_any_case("ruling{any_padding(edit rng)}.csv", edit rng)
+    else => {}
   }
 
   with_example(() => {
