@@ -1,8 +1,5 @@
 # Notes
 
-## Open questions for the owner
-- Is it all right that a caller's `csv.decode<Person>` accepts people with no `manager` column, and needs a header? The CSV library's one way to let a type go without a column, `deputy` here, does that for all of its optional columns, and reads it only by their names. The command still refuses people with no `manager` column.
-
 ## Rules that must always hold
 Rules 4 to 7, and 12, describe the settlement before rulings. The others hold of the final answer.
 
