@@ -1,7 +1,7 @@
 // These tests run the real main on a simulated machine, which starts with the example's files.
 
 import random
-import server/scenarios { CommandResult, run_command, write_file }
+import server/scenarios { CommandResult, remove_file, run_command, write_file }
 
 const example = embed "../example/"
 
@@ -220,6 +220,32 @@ fn retype(file: Str, from: Str, to: Str) {
   write_file("example/{file}", example_text(file).replace(from, to))
 }
 
+fn add_rows(file: Str, rows: Str) { write_file("example/{file}", example_text(file) + rows) }
+
+test "editing a customer's parent changes a deal from before its parent_since" with scenarios {
+  with_example(() => {
+    retype("customers.csv", "Acme Group,2025-03-01", "Birch Foods,2026-12-01")
+    expect run_command("example --deal D-101").stdout.lines()[2..5] == [
+      "Credited     Primary  Evidence",
+      "Eli       120,000.00  introduced Acme Labs on 2026-03-02; Ann met Acme Labs on 2026-03-12",
+      "",
+    ]
+  })
+}
+
+test "entering a sold customer under a new name leaves its past deals alone" with scenarios {
+  with_example(() => {
+    before = run_command("example --deal D-101")
+    add_rows("customers.csv", "Birch Labs,,Birch Foods,2026-12-01\n")
+    add_rows("deals.csv", "D-104,Birch Labs,2026-12-15,10000.00\n")
+    expect run_command("example --deal D-101") == before
+    expect run_command("example --deal D-104").stdout.lines()[2..4] == [
+      "Dispute       Held  Goes to  Why",
+      "D-104    10,000.00  Noor     Dev and Eli have equal claims as territory owner",
+    ]
+  })
+}
+
 fn no_customers(territory: Str, line: Int) -> CommandResult {
   refused(
     1,
@@ -241,9 +267,9 @@ test "a territory is refused at its first row, until it has a customer" with sce
   north = "North,Sam,2026-01-01,\n".repeat(each(1, 2))
   with_example(() => {
     before = run_command("example")
-    write_file("example/territories.csv", example_text("territories.csv") + north)
+    add_rows("territories.csv", north)
     expect run_command("example") == no_customers("North", 6)
-    write_file("example/customers.csv", example_text("customers.csv") + "Dune,North,,\n")
+    add_rows("customers.csv", "Dune,North,,\n")
     expect run_command("example") == before
   })
 }
@@ -313,6 +339,54 @@ test "a loop in the reporting lines is reported with its line" with scenarios {
   })
 }
 
+test "a byte order mark, CR LF and the order of the columns change nothing" with scenarios {
+  command = each("example", "example --json")
+  with_example(() => {
+    before = run_command(command)
+    for (file, _) in example {
+      lines = example_text(file).lines().map(line => line.split(',').list().reversed().join(","))
+      write_file("example/{file}", "\u{feff}{lines.join("\r\n")}\r\n")
+    }
+
+    expect before.exit_code == 0 and run_command(command) == before
+  })
+}
+
+test "a value, a deputy and a note are checked only in their own files" with scenarios {
+  lines = example_text("meetings.csv").lines()
+  rows = lines[1..].map(row => "{row},8.000,Sam,\"a,b,c,d,\ne,f,g,h\"\n")
+  with_example(() => {
+    before = run_command("example")
+    write_file("example/meetings.csv", "{lines[0]},value,Deputy,note\n{rows.join("")}")
+    expect before.exit_code == 0 and run_command("example") == before
+  })
+}
+
+test "a file that isn't UTF-8 can't be read" with scenarios {
+  zoe_in_latin_1: List<u8> = ['Z', 'o', 0xe9]
+  with_example(() => {
+    write_file("example/people.csv", concat([example_text("people.csv"), zoe_in_latin_1, ",Vera"]))
+    expect run_command("example") == refused(2, "example/people.csv: it isn't UTF-8 text")
+  })
+}
+
+test "a slip in a cell is reported first, then a misnamed file, then a contradiction"
+    with scenarios {
+  with_example(() => {
+    retype("deals.csv", "8000.50", "8.000")
+    write_rulings([], "Rulings.csv")
+    retype("territories.csv", "West,Bob", "Wset,Bob")
+    expect run_command("example") == refused(1, three_decimals)
+
+    write_file("example/deals.csv", example_text("deals.csv"))
+    expect run_command("example") == misnamed_file("Rulings.csv")
+
+    remove_file("example/Rulings.csv")
+    write_rulings([])
+    expect run_command("example") == no_customers("Wset", 3)
+  })
+}
+
 const rulings_header: Text = "id,deal,role,decided_by,decided,person,percent,note"
 
 fn write_rulings(rows: [Text], file: Str = "rulings.csv") {
@@ -356,6 +430,13 @@ test "a ruling on an unknown deal, or with no header, is refused" with scenarios
       == refused(1, `rulings.csv: "D-999" isn't among the deals, on line 2`)
     write_file("example/rulings.csv", each("", r1()[0]))
     expect run_command("example") == refused(1, "rulings.csv: the header has no column named id")
+  })
+}
+
+test "the rulings need their note column" with scenarios {
+  with_example(() => {
+    write_file("example/rulings.csv", rulings_header.trim_suffix(",note"))
+    expect run_command("example") == refused(1, "rulings.csv: the header has no column named note")
   })
 }
 
@@ -637,13 +718,13 @@ test "a ruling lapses unless it names just those who tie" with scenarios {
 }
 
 // Leaves the example's people with one deal, which only these owners of its territory can claim.
-fn write_owners(tenures: [Text]) {
+fn write_owners(tenures: [Text], closed: Str = "2026-04-06") {
   write_file(
     "example/territories.csv",
     "person,first_day,last_day,territory\n" + tenures.map(tenure => "{tenure},North\n").join(""),
   )
   write_file("example/customers.csv", "name,territory,parent,parent_since\nDune,North,,\n")
-  write_file("example/deals.csv", "id,customer,closed,value\nD,Dune,2026-04-06,90000\n")
+  write_file("example/deals.csv", "id,customer,closed,value\nD,Dune,{closed},90000\n")
   write_file("example/accounts.csv", "customer,person,first_day,last_day\n")
   write_file("example/introductions.csv", "person,customer,registered\n")
   write_file("example/meetings.csv", "person,customer,date\n")
@@ -665,6 +746,52 @@ test "two ties for one role are ruled on apart" with scenarios {
     expect outcome("D", mias) == ["Ann 31500.00", "Bob 10500.00", "48000.00 for Vera"]
     expect outcome("D", mias + veras)
       == ["Cal 24000.00", "Dev 24000.00", "Ann 31500.00", "Bob 10500.00"]
+  })
+}
+
+test "corrected records can change how much a ruling releases" with scenarios {
+  ruling: List<Text> =
+    ["Ann,100", "Bob,0"].map(part => "R1,D,territory_owner,Mia,2026-04-10,{part},")
+  with_example(() => {
+    write_owners(
+      ["Ann,2025-01-01,2026-01-02", "Bob,2025-01-01,2026-01-02", "Cal,2026-01-03,"],
+      closed: "2026-04-01",
+    )
+    expect outcome("D", []) == ["Cal 89500.00", "500.00 for Mia"]
+    expect outcome("D", ruling) == ["Cal 89500.00", "Ann 500.00", "Bob ruled_out"]
+
+    write_owners(
+      ["Ann,2025-01-01,2026-04-02", "Bob,2025-01-01,2026-04-02", "Cal,2026-04-03,"],
+      closed: "2026-04-01",
+    )
+    expect outcome("D", ruling) == ["Ann 90000.00", "Cal started_after_close", "Bob ruled_out"]
+  })
+}
+
+test "a successor who shares the handover day, and meets the buyer, ends the fading share"
+    with scenarios {
+  (bobs_first_day, expected) = each(
+    ("2026-04-01", "Bob 45500.00, Ann 44500.00"),
+    ("2026-03-31", "Bob 90000.00, Ann lost_on_last_day"),
+  )
+  with_example(() => {
+    write_owners(["Ann,2025-01-01,2026-03-31", "Bob,{bobs_first_day},"], closed: "2026-04-01")
+    write_file("example/meetings.csv", "person,customer,date\nBob,Dune,2026-03-31\n")
+    expect outcome("D", []).join(", ") == expected
+  })
+}
+
+test "names and rulings' ids are ordered by their bytes" with scenarios {
+  split: List<Text> = ["R1,D-103,,,2026-07-20,ann,50,", "R1,D-103,,,2026-07-20,Zed,50,"]
+  veras: List<Text> = ["R2", "R10"].map(id => "{id},D-103,,Vera,2026-07-20,ann,100,")
+  with_example(() => {
+    add_rows("people.csv", "ann,\nZed,\n")
+    retype("deals.csv", "8000.50", "0.01")
+    expect outcome("D-103", split) == ["Zed 0.01", "ann 0.00"]
+
+    write_rulings(split + veras)
+    printed = run_command("example").stdout
+    expect printed.lines().last_items(2).map(line => line.cut(' ').0) == ["R10", "R2"]
   })
 }
 
