@@ -4,8 +4,10 @@
 
 pub module
 
+import ./src/credit/awards
 import ./src/credit/book as books
 import ./src/credit/claims
+import ./src/credit/extras
 import ./src/credit/policy as policies
 import ./src/credit/records
 import ./src/credit/report
@@ -56,9 +58,9 @@ pub type Problem = validation.Problem
 pub type Report = report.Report
 pub type Total = report.Total
 pub type Settlement = settlement.Settlement
-pub type Award = settlement.Award
-pub type Dispute = settlement.Dispute
-pub type Extra = settlement.Extra
+pub type Award = awards.Award
+pub type Dispute = awards.Dispute
+pub type Extra = extras.Extra
 pub type UnknownCustomer = settlement.UnknownCustomer
 pub type Evidence = claims.Evidence
 pub type Basis = claims.Basis

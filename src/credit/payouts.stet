@@ -1,9 +1,9 @@
 // Turns a dispute's money into credit, as a ruling on it says.
 
+import ./awards { Award, Dispute }
 import ./claims { Evidence, Rejection }
 import ./records { Name }
 import ./rulings { Ruling }
-import ./settlement { Award, Dispute }
 
 // Says that an award is from a row of a ruling, and is less than a cent from that row's percent of
 // what was held.

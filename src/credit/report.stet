@@ -1,12 +1,13 @@
 // The library's main call, which settles every deal in a book and adds up the credit.
 
 import json { Json }
+import ./awards { Dispute }
 import ./book { Book }
 import ./hierarchy { Hierarchy }
 import ./policy { Policy }
 import ./records { Money, Name, Person }
 import ./rulings { UnappliedRuling }
-import ./settlement { Dispute, Settlement, settle_known_deal }
+import ./settlement { Settlement, settle_known_deal }
 import ./totals { Credit, Totals, by_person, by_team, own_cents, team_cents }
 
 pub data Total { name: Name, primary: Money, extra: Money }

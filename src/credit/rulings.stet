@@ -3,10 +3,10 @@
 part lemmas/rulings
 
 import time { Date }
+import ./awards { Dispute }
 import ./hierarchy { Hierarchy }
 import ./policy { Role }
 import ./records { Name, RulingRow, are_whole_rulings, is_whole }
-import ./settlement { Dispute }
 
 pub type Ruling {
   pub readonly id: Name,

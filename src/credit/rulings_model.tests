@@ -3,6 +3,7 @@
 // rulings' code.
 
 import random
+import ./awards { Dispute }
 import ./book { Book }
 import ./model { World, any_person, any_restless_world, any_world, apportion }
 import ./policy { Role }
@@ -10,7 +11,7 @@ import ./records { Money, Name, Percent, Person, RulingRow }
 import ./report { Report, settle }
 import ./rulings { Obstacle }
 import ./samples { ruling }
-import ./settlement { Dispute, Settlement }
+import ./settlement { Settlement }
 
 fn report_of(world: World) -> Report { settle(Book(world.facts), world.plan) }
 

@@ -4,9 +4,11 @@ part lemmas/settlement
 
 import json { Json }
 import time { Date }
+import ./awards { Award, Dispute }
 import ./book { Book }
 import ./claims { Evidence, Rejection }
 import ./contest { Contest, agrees_on_last_days, hold_contest, is_consistent, seats_the_unbeaten }
+import ./extras { Extra, are_the_extras, extras_for }
 import ./fading {
   departure_on, due_to_leavers, fading_only_shrinks, fading_stays_within_the_fraction,
   leavers_only_take_away, part_on, the_shares_fit,
@@ -16,9 +18,8 @@ import ./history { History }
 import ./holders { has_left }
 import ./payouts { pay_out, ruled_out }
 import ./policy { Policy, Role }
-import ./records {
-  Deal, DealValue, Money, Name, Percent, Person, RulingRow, Specialist, hundred_percent,
-}
+import ./records { Deal, Money, Name }
+import ./routing { deputy_for, has_impartial_judge, has_its_deputy, manager_for }
 import ./rules { Case, are_the_tied, case_of, claimed_weight, has_paid_claimant, leavers_among }
 import ./rulings { Ruling, UnappliedRuling, hear, ruling_on, unapplied }
 import ./shares {
@@ -26,29 +27,6 @@ import ./shares {
   whole_weight,
 }
 import ./succession { a_tie_has_one_count, departures_from }
-
-// Primary credit that a person has won, or been given by a ruling. It has a role and evidence
-// unless it's from a ruling on credit that nobody had a claim to.
-pub data Award {
-  person: Name,
-  role: Role?,
-  amount: Money,
-  evidence: Evidence?,
-  ruling: Frozen<RulingRow>? = none,  // This person's row of it.
-}
-
-// Primary credit that's held until someone decides whose it is.
-pub data Dispute {
-  deal: Name,
-  amount: Money,
-  role: Role? = none,  // This is none for credit that nobody has a claim to.
-  claimants: List<Evidence> = [],
-  manager: Text? = none,  // Who decides. With none, it's left to sales operations.
-  deputy: Name? = none,   // Who it goes to in the manager's place. It's never one of the claimants.
-}
-
-// A specialist's credit, which is on top of the deal's value.
-pub data Extra { person: Name, percent: Percent, amount: Money }
 
 pub type Settlement {
   pub readonly deal: Deal,
@@ -68,40 +46,6 @@ pub Settlement is Json { omits_defaults = true }
 
 internal fn Settlement.without_rejected(take self) -> Settlement {
   Settlement { ..self, rejected: [] }
-}
-
-spec fn can_judge(manager: Str, dispute: Dispute, reporting_lines: Hierarchy) -> Bool {
-  not dispute.claimants.is_empty() and every claimant in dispute.claimants {
-    claimant.basis.person() != manager
-      and reporting_lines.is_within(claimant.basis.person(), manager)
-  }
-}
-
-// If anyone is above every claimant, the nearest such manager decides. Otherwise none is named.
-// No claimant stands in for the manager.
-pub spec fn has_impartial_judge(dispute: Dispute, reporting_lines: Hierarchy) -> Bool {
-  opaque
-  if dispute.manager is some(named) and not can_judge(named, dispute, reporting_lines) {
-    return false
-  }
-
-  if dispute.claimants.any(claimant => claimant.basis.person() == dispute.deputy) { return false }
-
-  every other: Text {
-    if can_judge(other, dispute, reporting_lines) {
-      dispute.manager is some(manager) and reporting_lines.is_within(manager, other)
-    }
-  }
-}
-
-// Says that a dispute has a deputy just if its manager names one who isn't a claimant.
-spec fn has_its_deputy(dispute: Dispute, people: [Person]) -> Bool {
-  opaque
-  every name: Text {
-    is_named = people.any(person => person.name == dispute.manager and person.deputy == name)
-    (dispute.deputy == name)
-      == (is_named and dispute.claimants.all(claimant => claimant.basis.person() != name))
-  }
 }
 
 // A role's share of a deal, before any fading share comes out of it. Only claims ask for this.
@@ -300,35 +244,9 @@ internal fn settle_by_evidence(book: Book, deal: Deal, policy: Policy) -> Settle
 
   var primary = primary_credit(book.history, book.reporting_lines, deal, policy)
   for edit dispute in primary.disputes { dispute.deputy = deputy_for(dispute, book) }
-  with_extras(primary, deal, book.specialists(deal.id))
-}
-
-// Nobody decides their own tie, so one that the deputy is in stays with the manager.
-fn deputy_for(dispute: Dispute, book: Book) -> Name? {
-  claim has_its_deputy(Dispute { ..dispute, deputy: result }, book.people)
-
-  deputy = try book.deputy(try dispute.manager)
-  if dispute.claimants.any(claimant => claimant.basis.person() == deputy) { none } else { deputy }
-}
-
-// Each specialist gets their percentage of the value, to the nearest cent. Half a cent goes up.
-spec fn are_the_extras(extras: [Extra], specialists: [Specialist], value: DealValue) -> Bool {
-  opaque
-  extras.size == specialists.size and every at, extra in extras {
-    extra.person == specialists[at].person
-      and extra.percent == specialists[at].percent
-      and -5_000 < extra.amount.units * 10_000 - value.units * extra.percent.units <= 5_000
-  }
-}
-
-fn with_extras(take primary: Primary, deal: Deal, specialists: [Specialist]) -> Settlement {
-  proved require cents_settled(primary) == deal.value.units
-  proved require every award in primary.awards { award.amount >= 0 }
-  proved require every dispute in primary.disputes { dispute.amount >= 0 }
-  claim are_the_extras(result.extras, specialists, deal.value)
 
   Primary { awards, disputes, rejected } = take primary
-  extras = specialists.map(specialist => extra_for(specialist, deal.value))
+  extras = extras_for(book.specialists(deal.id), deal.value)
   Settlement { deal, awards, disputes, extras, rejected }
 }
 
@@ -520,13 +438,8 @@ fn dispute_over(portion: Portion, deal: Deal, reporting_lines: Hierarchy) -> Dis
   claim result.amount == portion.amount and has_impartial_judge(result, reporting_lines)
 
   claimants = portion.seat.contenders
-  manager = reporting_lines.lowest_above(claimants.map(claimant => claimant.basis.person()))
+  manager = manager_for(claimants, reporting_lines)
   Dispute { deal: deal.id, amount: portion.amount, role: portion.seat.role, claimants, manager }
-}
-
-fn extra_for(specialist: Specialist, value: DealValue) -> Extra {
-  amount = value.mul_div(specialist.percent.units, hundred_percent.units, :half_up) else never
-  Extra { person: specialist.person, percent: specialist.percent, amount }
 }
 
 // Says whether an amount is credited to, or held between, those who left a role after `last_day`.

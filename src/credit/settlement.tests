@@ -1,4 +1,4 @@
-import ./records { Records }
+import ./records { Records, Specialist }
 import ./samples { introduction, meeting, one_deal, tenure, with_deputies }
 
 fn settled(sample: Records) -> Settlement { settle_deal(Book(sample), sample.deals[0], Policy {}) }
