@@ -1,9 +1,65 @@
-// Turns a dispute's money into credit, as a ruling on it says.
+// Turns the money in a deal's disputes into credit, as the rulings on them say.
 
+import time { Date }
 import ./awards { Award, Dispute }
 import ./claims { Evidence, Rejection }
+import ./hierarchy { Hierarchy }
 import ./records { Name }
-import ./rulings { Ruling }
+import ./rulings { Ruling, UnappliedRuling, hear, ruling_on, unapplied }
+
+// What a deal's rulings make of its disputes.
+pub data Ruled {
+  awards: List<Award>,
+  held: List<Dispute>,  // Those to which no ruling applies.
+  rejected: List<Rejection>,
+  unapplied: List<UnappliedRuling>,
+}
+
+pub fn apply_rulings(
+  disputes: [Dispute],
+  rulings: [Ruling],
+  closed: Date,
+  lines: Hierarchy,
+) -> Ruled {
+  proved require disputes.all(each => each.amount >= 0)
+  claim result.held == disputes.filter(each => ruling_on(each, rulings, closed, lines) is none)
+  claim result.awards == disputes.flat_map(each => released(each, rulings, closed, lines))
+  claim result.awards.sum(award => award.amount.units) + result.held.sum(each => each.amount.units)
+    == disputes.sum(each => each.amount.units)
+  claim result.awards.all(award => award.amount >= 0)
+
+  hearings = disputes.map(dispute => hear(dispute, rulings, closed, lines))
+  var awards = List<Award>(), held = List<Dispute>(), rejected = List<Rejection>()
+  for at, hearing in hearings {
+    invariant awards.sum(award => award.amount.units) + held.sum(each => each.amount.units)
+      == disputes[..at].sum(each => each.amount.units)
+    invariant held == disputes[..at].filter(each => ruling_on(each, rulings, closed, lines) is none)
+    invariant awards == disputes[..at].flat_map(each => released(each, rulings, closed, lines))
+    invariant awards.all(award => award.amount >= 0)
+
+    if hearing.decision() is some(ruling) {
+      awards += pay_out(hearing.dispute, ruling)
+      rejected += ruled_out(hearing.dispute, ruling)
+    } else {
+      held.push(hearing.dispute)
+    }
+  }
+
+  Ruled { awards, held, rejected, unapplied: unapplied(rulings, hearings, closed, lines) }
+}
+
+pub spec fn released(
+  dispute: Dispute,
+  rulings: [Ruling],
+  closed: Date,
+  lines: Hierarchy,
+) -> [Award] {
+  if ruling_on(dispute, rulings, closed, lines) is some(ruling) {
+    pay_out(dispute, ruling)
+  } else {
+    []
+  }
+}
 
 // Says that an award is from a row of a ruling, and is less than a cent from that row's percent of
 // what was held.
@@ -16,7 +72,7 @@ pub spec fn is_ruled_part(award: Award, dispute: Dispute, ruling: Ruling) -> Boo
 }
 
 // Gives an award to each person whose percent isn't 0.
-pub fn pay_out(dispute: Dispute, ruling: Ruling) -> List<Award> {
+fn pay_out(dispute: Dispute, ruling: Ruling) -> List<Award> {
   claim result.sum(award => award.amount.units) == dispute.amount.units
   claim every award in result {
     (award.amount >= 0 or dispute.amount < 0) and is_ruled_part(award, dispute, ruling)
@@ -46,7 +102,7 @@ pub fn pay_out(dispute: Dispute, ruling: Ruling) -> List<Award> {
 }
 
 // Rejects the claim of each person who tied, and is given 0.
-pub fn ruled_out(dispute: Dispute, ruling: Ruling) -> List<Rejection> {
+fn ruled_out(dispute: Dispute, ruling: Ruling) -> List<Rejection> {
   tied = evidence_by_person(dispute)
   ruling.rows.filter(row => row.percent == 0).filter_map(row => {
     evidence = try tied.get(row.person)

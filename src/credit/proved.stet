@@ -8,15 +8,14 @@ import ./book { Book, are_its_rulings }
 import ./hierarchy { Hierarchy }
 import ./history { Company }
 import ./holders { was_above }
-import ./payouts { is_ruled_part }
+import ./payouts { is_ruled_part, released }
 import ./policy { Policy, Role }
 import ./records { Deal, Introduction, Person, Records, RulingRow, Specialist }
 import ./routing { has_impartial_judge }
 import ./rulings { Ruling, is_valid, rows_make_the_same_rulings, ruling_on }
 import ./rules { Case }
 import ./settlement {
-  Settlement, UnknownCustomer, follows_rulings, has_share, released, settle_by_evidence,
-  settle_deal, settles,
+  Settlement, UnknownCustomer, follows_rulings, has_share, settle_by_evidence, settle_deal, settles,
 }
 
 // Whoever the specialists are, the same people get the same primary credit on the same evidence,

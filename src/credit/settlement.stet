@@ -3,7 +3,6 @@
 part lemmas/settlement
 
 import json { Json }
-import time { Date }
 import ./awards { Award, Dispute }
 import ./book { Book }
 import ./claims { Evidence, Rejection }
@@ -16,12 +15,12 @@ import ./fading {
 import ./hierarchy { Hierarchy }
 import ./history { History }
 import ./holders { has_left }
-import ./payouts { pay_out, ruled_out }
+import ./payouts { apply_rulings, released }
 import ./policy { Policy, Role }
 import ./records { Deal, Money, Name }
 import ./routing { deputy_for, has_impartial_judge, has_its_deputy, manager_for }
 import ./rules { Case, are_the_tied, case_of, claimed_weight, has_paid_claimant, leavers_among }
-import ./rulings { Ruling, UnappliedRuling, hear, ruling_on, unapplied }
+import ./rulings { Ruling, UnappliedRuling, ruling_on }
 import ./shares {
   Division, Portion, cents_in, divide, is_in_proportion, none_negative, role_share_at, weight_of,
   whole_weight,
@@ -160,49 +159,18 @@ pub spec fn follows_rulings(
       == before.awards + before.disputes.flat_map(each => released(each, rulings, closed, lines))
 }
 
-pub spec fn released(
-  dispute: Dispute,
-  rulings: [Ruling],
-  closed: Date,
-  lines: Hierarchy,
-) -> [Award] {
-  if ruling_on(dispute, rulings, closed, lines) is some(ruling) {
-    pay_out(dispute, ruling)
-  } else {
-    []
-  }
-}
-
 fn Settlement.with_rulings(take self, rulings: [Ruling], lines: Hierarchy) -> Settlement {
   claim follows_rulings(result, old self, rulings, lines)
 
   if rulings.is_empty() { return self }
 
-  hearings = @disputes.map(dispute => hear(dispute, rulings, @deal.closed, lines))
-  var ruled = List<Award>(), held = List<Dispute>(), lost = List<Rejection>()
-  for at, hearing in hearings {
-    invariant ruled.sum(award => award.amount.units) + held.sum(each => each.amount.units)
-      == @disputes[..at].sum(each => each.amount.units)
-    invariant held
-      == @disputes[..at].filter(each => ruling_on(each, rulings, @deal.closed, lines) is none)
-    invariant ruled
-      == @disputes[..at].flat_map(each => released(each, rulings, @deal.closed, lines))
-    invariant ruled.all(award => award.amount >= 0) and held.all(each => each.amount >= 0)
-
-    if hearing.decision() is some(ruling) {
-      ruled += pay_out(hearing.dispute, ruling)
-      lost += ruled_out(hearing.dispute, ruling)
-    } else {
-      held.push(hearing.dispute)
-    }
-  }
-
+  ruled = apply_rulings(@disputes, rulings, @deal.closed, lines)
   Settlement {
     ..self,
-    awards: @awards + ruled,
-    disputes: held,
-    rejected: @rejected + lost,
-    unapplied_rulings: unapplied(rulings, hearings, @deal.closed, lines),
+    awards: @awards + ruled.awards,
+    disputes: ruled.held,
+    rejected: @rejected + ruled.rejected,
+    unapplied_rulings: ruled.unapplied,
   }
 }
 
