@@ -5,18 +5,23 @@ part lemmas/proved
 import time { Date }
 import ./awards { Award, Dispute }
 import ./book { Book, are_its_rulings }
+import ./fading {
+  departure_on, fading_only_shrinks, fading_stays_within_the_fraction, part_on, the_shares_fit,
+}
 import ./hierarchy { Hierarchy }
 import ./history { Company }
-import ./holders { was_above }
+import ./holders { has_left, was_above }
 import ./payouts { is_ruled_part, released }
 import ./policy { Policy, Role }
-import ./records { Deal, Introduction, Person, Records, RulingRow, Specialist }
+import ./records { Deal, Introduction, Money, Person, Records, RulingRow, Specialist }
 import ./routing { has_impartial_judge }
+import ./rules { Case, are_the_tied, case_of, leavers_among }
 import ./rulings { Ruling, is_valid, rows_make_the_same_rulings, ruling_on }
-import ./rules { Case }
 import ./settlement {
-  Settlement, UnknownCustomer, follows_rulings, has_share, settle_by_evidence, settle_deal, settles,
+  Settlement, UnknownCustomer, follows_rulings, has_share, role_share, settle_by_evidence,
+  settle_deal, settles,
 }
+import ./succession { a_tie_has_one_count, departures_from }
 
 // Whoever the specialists are, the same people get the same primary credit on the same evidence,
 // and the same amounts are held for the same managers.
@@ -73,12 +78,23 @@ fn before_rulings(book: Book, deal: Deal, policy: Policy) -> Settlement {
   settle_by_evidence(book, deal, policy)
 }
 
-// Says that a person is credited with a share of a role, or is among those it's held between.
+// Says whether an amount is credited to a person for a role, or held between them and others.
+spec fn gives_person(settlement: Settlement, role: Role, person: Str, amount: Money) -> Bool {
+  is_credited = any award in settlement.awards {
+    award.role == role and award.amount == amount and award.person == person
+  }
+
+  is_disputed = any dispute in settlement.disputes {
+    dispute.role == role
+      and dispute.amount == amount
+      and dispute.claimants.any(claimant => claimant.basis.person() == person)
+  }
+
+  is_credited or is_disputed
+}
+
 spec fn has_a_part(settlement: Settlement, role: Role, person: Str) -> Bool {
-  settlement.awards.any(award => award.role == role and award.person == person)
-    or settlement.disputes.any(dispute => {
-      dispute.role == role and dispute.claimants.any(claimant => claimant.basis.person() == person)
-    })
+  any amount: Money { gives_person(settlement, role, person, amount) }
 }
 
 // `lineage` is the buyer, and then each company that's ever above it.
@@ -145,12 +161,6 @@ pub fn an_expired_introduction_earns_nothing(
   )
 }
 
-proof fn only_the_unbeaten_have_a_part(case: Case, settlement: Settlement, person: Text) {
-  require settles(case, settlement.awards, settlement.disputes)
-    and has_a_part(settlement, case.role, person)
-  claim any days_gone: Size { case.is_unbeaten(person, days_gone) }
-}
-
 // If the evidence can't separate two people, their share is held between them, and is awarded to
 // nobody before rulings. Neither of them is named to decide.
 pub fn a_tie_is_held(
@@ -207,6 +217,145 @@ pub fn a_tie_is_held(
 spec fn is_between(dispute: Dispute, person: Str, days_gone: Int) -> Bool {
   any claimant in dispute.claimants {
     claimant.basis.person() == person and claimant.days_gone == days_gone
+  }
+}
+
+// Says whether an amount is credited to, or held between, those who left a role after `last_day`.
+spec fn gives_leavers(settlement: Settlement, role: Role, last_day: Int, amount: Money) -> Bool {
+  days_gone = settlement.deal.closed.day_number() - last_day
+  is_credited = any award in settlement.awards {
+    award.role == role and award.amount == amount and award.evidence?.days_gone == days_gone
+  }
+
+  is_disputed = any dispute in settlement.disputes {
+    dispute.role == role
+      and dispute.amount == amount
+      and dispute.claimants.any(claimant => claimant.days_gone == days_gone)
+  }
+
+  is_credited or is_disputed
+}
+
+// Before rulings, of two deals with the same buyer and the same role share, the later one never
+// gives more to those who left after `last_day`. Someone who came back in between has a new last
+// day.
+pub proof fn a_later_close_never_gives_a_leaver_more(
+  book: Book,
+  earlier: Deal,
+  later: Deal,
+  role: Role,
+  last_day: Int,
+  before: Money,
+  after: Money,
+  policy: Policy,
+) {
+  require earlier.customer == later.customer and book.history.has_customer(earlier.customer)
+  require last_day <= earlier.closed.day_number() <= later.closed.day_number()
+  require last_day < later.closed.day_number()
+  require role_share(book.history, earlier, role, policy)
+    == role_share(book.history, later, role, policy)
+  require gives_leavers(settle_by_evidence(book, earlier, policy), role, last_day, before)
+  require gives_leavers(settle_by_evidence(book, later, policy), role, last_day, after)
+  claim after <= before
+
+  share = role_share(book.history, earlier, role, policy)
+  departures = departures_from(book.history, earlier.customer, role, policy)
+  the_shares_fit(last_day, share, departures, policy)
+  if departure_on(last_day, departures) is some(departure) {
+    fading_only_shrinks(
+      part_on(last_day, share, departures, policy),
+      departure.tie,
+      earlier.closed.day_number() - last_day,
+      later.closed.day_number() - last_day,
+      policy,
+    )
+  }
+}
+
+// Before rulings, leavers never get more than their fraction of what was tied for on their last
+// day, out of the same role share. `earlier` closed on that day.
+pub proof fn leavers_keep_at_most_their_fraction(
+  book: Book,
+  earlier: Deal,
+  later: Deal,
+  role: Role,
+  tied: [Text],
+  tied_for: Money,
+  after: Money,
+  policy: Policy,
+) {
+  require earlier.customer == later.customer and book.history.has_customer(earlier.customer)
+
+  spec last_day = earlier.closed.day_number()
+  spec lineage = book.history.lineage(earlier.customer)
+
+  require last_day < later.closed.day_number()
+  require are_the_tied(tied, role, last_day, lineage, book.history, policy)
+  require role_share(book.history, earlier, role, policy)
+    == role_share(book.history, later, role, policy)
+  require gives_leavers(settle_by_evidence(book, earlier, policy), role, last_day, tied_for)
+  require gives_leavers(settle_by_evidence(book, later, policy), role, last_day, after)
+
+  claim after.units * tied.size
+    <= tied_for.units * leavers_among(tied, role, last_day, lineage, book.history)
+
+  share = role_share(book.history, earlier, role, policy)
+  departures = departures_from(book.history, earlier.customer, role, policy)
+  the_shares_fit(last_day, share, departures, policy)
+  if departure_on(last_day, departures) is some(departure) {
+    a_tie_has_one_count(departure, tied, role, lineage, book.history, policy)
+    fading_stays_within_the_fraction(
+      part_on(last_day, share, departures, policy),
+      tied_for.units,
+      departure.tie,
+      later.closed.day_number() - last_day,
+      policy,
+    )
+  }
+}
+
+// Whatever a leaver gets before rulings, they themselves got at least as much out of the same role
+// share on their last day, and at every close since.
+pub proof fn nobody_gains_by_being_away(
+  book: Book,
+  earlier: Deal,
+  later: Deal,
+  role: Role,
+  person: Text,
+  last_day: Int,
+  after: Money,
+  policy: Policy,
+) {
+  require earlier.customer == later.customer and book.history.has_customer(earlier.customer)
+
+  spec close = later.closed.day_number()
+  spec lineage = book.history.lineage(later.customer)
+
+  require last_day <= earlier.closed.day_number() < close
+  require has_left(role, person, last_day, close, lineage, book.history)
+  require role_share(book.history, earlier, role, policy)
+    == role_share(book.history, later, role, policy)
+  require gives_person(settle_by_evidence(book, later, policy), role, person, after)
+
+  claim if settle_by_evidence(book, earlier, policy) returns settled {
+    any before: Money {
+      gives_person(settled, role, person, before) and after <= before
+    }
+  }
+
+  earlier_case = case_of(book.history, earlier, role, policy)
+  later_case = case_of(book.history, later, role, policy)
+  an_amount_is_a_winners(later_case, settle_by_evidence(book, later, policy), person, after)
+  a_leaver_won_all_along(earlier_case, later_case, person, last_day)
+
+  days_gone = earlier.closed.day_number() - last_day
+  if settle_by_evidence(book, earlier, policy) returns settled {
+    a_winner_has_an_amount(earlier_case, settled, person, days_gone)
+    if amount_of_share(settled, role, days_gone) is some(before) {
+      a_later_close_never_gives_a_leaver_more(
+        book, earlier, later, role, last_day, before, after, policy,
+      )
+    }
   }
 }
 

@@ -99,65 +99,3 @@ proof fn three_weights_add_up(contests: [Contest], policy: Policy) {
       + weight_of(contests[1], policy)
       + weight_of(contests[2], policy)
 }
-
-proof fn an_amount_is_a_winners(case: Case, settlement: Settlement, person: Text, amount: Money) {
-  require settles(case, settlement.awards, settlement.disputes)
-  require gives_person(settlement, case.role, person, amount)
-  claim any days_gone: Size {
-    case.is_unbeaten(person, days_gone)
-      and gives_leavers(
-        settlement,
-        case.role,
-        settlement.deal.closed.day_number() - days_gone,
-        amount,
-      )
-  }
-}
-
-spec fn amount_of_share(settlement: Settlement, role: Role, days_gone: Int) -> Money? {
-  award = settlement.awards.first_where(
-    each => each.role == role and each.evidence?.days_gone == days_gone
-  )
-  dispute = settlement.disputes.first_where(
-    each => each.role == role and each.claimants.first()?.days_gone == days_gone
-  )
-  award?.amount else dispute?.amount
-}
-
-proof fn a_winner_has_an_amount(case: Case, settlement: Settlement, person: Text, days_gone: Size) {
-  require settles(case, settlement.awards, settlement.disputes)
-  require case.is_unbeaten(person, days_gone)
-  claim amount_of_share(settlement, case.role, days_gone) is some(amount)
-    and gives_person(settlement, case.role, person, amount)
-    and gives_leavers(
-      settlement,
-      case.role,
-      settlement.deal.closed.day_number() - days_gone,
-      amount,
-    )
-
-  prove has_share(case.role, days_gone, settlement.awards, settlement.disputes)
-  prove every award in settlement.awards {
-    if award.role == case.role and award.evidence?.days_gone == days_gone {
-      gives_person(settlement, case.role, person, award.amount)
-    }
-  }
-
-  prove every dispute in settlement.disputes {
-    if dispute.role == case.role and dispute.claimants.first()?.days_gone == days_gone {
-      gives_person(settlement, case.role, person, dispute.amount)
-    }
-  }
-}
-
-proof fn a_leaver_won_all_along(earlier: Case, later: Case, person: Text, last_day: Int) {
-  require identical(earlier, Case { ..later, deal: earlier.deal })
-  require last_day <= earlier.close() < later.close()
-  require has_left(later.role, person, last_day, later.close(), later.lineage, later.history)
-  claim every days_gone: Size {
-    if later.is_unbeaten(person, days_gone) {
-      days_gone == later.close() - last_day
-        and earlier.is_unbeaten(person, earlier.close() - last_day)
-    }
-  }
-}
