@@ -13,7 +13,7 @@ import ./meetings { recent_meeting }
 import ./ownership { judge_accounts, judge_territory }
 import ./policy { Policy, Role }
 import ./records { Deal, Name }
-import ./rules { Case, case_of, has_recent_meeting, wins_or_ties }
+import ./rules { Case, case_of, has_paid_claimant, has_recent_meeting, wins_or_ties }
 import ./succession { are_the_departures, departures_from, show_who_lost }
 
 // A place that earns credit. It has one winner, or several whom the evidence can't separate.
@@ -92,7 +92,38 @@ pub spec fn Contest.has_seat(self, days_gone: Int) -> Bool {
   }
 }
 
-pub fn hold_contest(history: History, deal: Deal, role: Role, policy: Policy) -> Contest {
+// Returns a contest for each role, in the roles' order.
+pub fn hold_contests(history: History, deal: Deal, policy: Policy) -> List<Contest> {
+  require history.has_customer(deal.customer)
+  claim result.size == 3
+  claim every at, contest in result {
+    Int(contest.role) == at
+      and is_consistent(contest)
+      and agrees_on_last_days(contest, deal.closed.day_number(), policy)
+      and seats_the_unbeaten(contest, case_of(history, deal, contest.role, policy))
+  }
+
+  claim if has_paid_claimant(history, deal, policy) {
+    any contest in result {
+      contest.current is not none and policy.weight(contest.role) > 0
+    }
+  }
+
+  prove every role: Role {
+    case = case_of(history, deal, role, policy)
+    every person: Text {
+      if case.has_best_claim(person, 0) {
+        any winner: Text { case.is_unbeaten(winner, 0) }
+      }
+    }
+  } by {
+    one_of_the_latest_is_unbeaten(case_of(history, deal, role, policy), 0)
+  }
+
+  Role.all.map(role => hold_contest(history, deal, role, policy))
+}
+
+fn hold_contest(history: History, deal: Deal, role: Role, policy: Policy) -> Contest {
   require history.has_customer(deal.customer)
   spec case = case_of(history, deal, role, policy)
   claim result.role == role and is_consistent(result)

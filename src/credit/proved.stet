@@ -5,22 +5,25 @@ part lemmas/proved
 import time { Date }
 import ./awards { Award, Dispute }
 import ./book { Book, are_its_rulings }
+import ./claims { Evidence }
+import ./contest { Contest, hold_contests, is_consistent, seats_the_unbeaten }
 import ./fading {
   departure_on, fading_only_shrinks, fading_stays_within_the_fraction, part_on, the_shares_fit,
 }
 import ./hierarchy { Hierarchy }
-import ./history { Company }
+import ./history { Company, History }
 import ./holders { has_left, was_above }
 import ./payouts { is_ruled_part, released }
 import ./policy { Policy, Role }
+import ./primary { has_share, role_share, settles }
 import ./records { Deal, Introduction, Money, Person, Records, RulingRow, Specialist }
 import ./routing { has_impartial_judge }
-import ./rules { Case, are_the_tied, case_of, leavers_among }
+import ./rules { Case, are_the_tied, case_of, claimed_weight, leavers_among }
 import ./rulings { Ruling, is_valid, rows_make_the_same_rulings, ruling_on }
 import ./settlement {
-  Settlement, UnknownCustomer, follows_rulings, has_share, role_share, settle_by_evidence,
-  settle_deal, settles,
+  Settlement, UnknownCustomer, follows_rulings, settle_by_evidence, settle_deal,
 }
+import ./shares { is_in_proportion, weight_of, whole_weight }
 import ./succession { a_tie_has_one_count, departures_from }
 
 // Whoever the specialists are, the same people get the same primary credit on the same evidence,
@@ -71,6 +74,21 @@ pub fn deputies_alone_change_no_primary_credit(
   after.awards == before.awards
     and after.disputes.map(each => Dispute { ..each, deputy: none })
       == before.disputes.map(each => Dispute { ..each, deputy: none })
+}
+
+// A deal is divided by the plan's weights, among the roles that someone has a claim to.
+pub proof fn the_roles_share_by_weight(history: History, deal: Deal, role: Role, policy: Policy) {
+  require history.has_customer(deal.customer)
+
+  spec weight = case_of(history, deal, role, policy).weight()
+  spec whole = claimed_weight(history, deal, policy)
+  claim if hold_contests(history, deal, policy) returns _ {
+    is_in_proportion(role_share(history, deal, role, policy), deal.value, weight, whole)
+  }
+
+  if hold_contests(history, deal, policy) returns contests {
+    the_weights_are_the_claims(contests, history, deal, role, policy)
+  }
 }
 
 fn before_rulings(book: Book, deal: Deal, policy: Policy) -> Settlement {

@@ -1,3 +1,4 @@
+import ./claims { Evidence }
 import ./records { Records, Specialist }
 import ./samples { introduction, meeting, one_deal, tenure, with_deputies }
 

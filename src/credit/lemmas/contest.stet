@@ -1,5 +1,17 @@
 part of contest
 
+proof fn one_of_the_latest_is_unbeaten(case: Case, days_gone: Size) {
+  require every person: Text {
+    every fewer in 0..days_gone { not case.has_claim(person, fewer) }
+  }
+
+  claim every person: Text {
+    if case.has_claim(person, days_gone) {
+      any winner: Text { case.is_unbeaten(winner, days_gone) }
+    }
+  }
+}
+
 // The seats and the departures are worked out apart, but each is proved against `had_role`.
 proof fn last_days_agree(contest: Contest, case: Case) {
   require seats_the_unbeaten(contest, case)
