@@ -4,12 +4,12 @@ part lemmas/contest
 
 import time { DayNumber }
 import ./claims { Evidence, Reason, Rejection, Verdicts }
-import ./departures { Departure, earliest_first, needed_meeting, shows_absence }
+import ./departures { Departure, earliest_first, shows_absence, tie_left_on }
 import ./fading { is_fading }
 import ./history { History }
 import ./holders { had_role, has_left }
 import ./introductions { judge_introductions }
-import ./meetings { recent_meeting }
+import ./meetings { Winners, met_recently, recent_meeting, winners_among }
 import ./ownership { judge_accounts, judge_territory }
 import ./policy { Policy, Role }
 import ./records { Deal, Name }
@@ -328,15 +328,22 @@ fn Contest.seat_for(
 
   days_gone = equals[0].days_gone
   day: DayNumber = deal.closed.day_number() - days_gone
-  needs_meeting = if days_gone == 0 {
-    is_contested(equals, history, deal, policy)
+  needed_meeting = if days_gone == 0 {
+    winners_at_close(equals, history, deal, policy).needed_meeting
+  } else if tie_left_on(departures, day) is some(tie) {
+    tie.needed_meeting
   } else {
-    needed_meeting(departures, day)
+    prove every person: Text { not case.is_unbeaten(person, days_gone) } by {
+      a_fading_claim_is_a_leavers(case, person, days_gone)
+    }
+
+    for evidence in equals { @reject(evidence, :lost_on_last_day) }
+    return none
   }
 
   prove every each in equals {
     case.is_unbeaten(each.basis.person(), days_gone)
-      == (not needs_meeting or case.met_recently(each.basis.person(), days_gone))
+      == (not needed_meeting or case.met_recently(each.basis.person(), days_gone))
   } by {
     if days_gone > 0 {
       a_fading_claim_is_a_leavers(case, each.basis.person(), days_gone)
@@ -345,7 +352,7 @@ fn Contest.seat_for(
     }
   }
 
-  contenders = if needs_meeting {
+  contenders = if needed_meeting {
     @break_tie(equals, day, history, deal, policy)
   } else {
     copy equals
@@ -354,15 +361,12 @@ fn Contest.seat_for(
   if contenders.is_empty() { none } else { Seat { role: @role, days_gone, contenders } }
 }
 
-// Says whether there are several current claimants, and one of them has met the customer recently.
-fn is_contested(current: [Evidence], history: History, deal: Deal, policy: Policy) -> Bool {
-  if current.size == 1 { return false }
-
-  lineage = history.lineage(deal.customer)
-  close = deal.closed.day_number()
-  current.any(
-    each => recent_meeting(each.basis.person(), close, lineage, history, policy) is not none
-  )
+fn winners_at_close(current: [Evidence], history: History, deal: Deal, policy: Policy) -> Winners {
+  winners_among(current.size, () => {
+    lineage = history.lineage(deal.customer)
+    close = deal.closed.day_number()
+    current.count(each => met_recently(each.basis.person(), close, lineage, history, policy))
+  })
 }
 
 // Having met the customer recently beats not having done so. More meetings don't beat fewer, since

@@ -16,8 +16,8 @@ pub data Absence { person: Name, last_day: DayNumber, away_until: DayNumber }
 // Counts those who won or tied for a role on a day. A sole winner is a tie of one.
 pub data Tie {
   people: Size,
-  leavers: Size,                // How many of them didn't have the role the next day.
-  was_contested: Bool = false,  // Whether it took a recent meeting to win or tie.
+  leavers: Size,                 // How many of them didn't have the role the next day.
+  needed_meeting: Bool = false,  // Whether it took a recent meeting to win or tie.
 }
 
 // Stands for all who won or tied on the same last day, since they have one share between them.
@@ -27,10 +27,9 @@ pub data Departure {
   tie: Tie,
 }
 
-// Says whether someone who left after `last_day` needed a recent meeting to get a share. If that
-// day has no departure, they all lost for want of one.
-pub fn needed_meeting(departures: [Departure], last_day: DayNumber) -> Bool {
-  departures.all(departure => departure.last_day != last_day or departure.tie.was_contested)
+// Returns the tie that people left after `last_day`, or none if nobody left who had won or tied.
+pub fn tie_left_on(departures: [Departure], last_day: DayNumber) -> Tie? {
+  departures.first_where(departure => departure.last_day == last_day)?.tie
 }
 
 pub spec fn earliest_first(departures: [Departure]) -> Bool {

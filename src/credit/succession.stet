@@ -5,11 +5,11 @@ part lemmas/succession
 import time { DayNumber }
 import ./departures {
   Absence, Departure, Stint, Tie, are_real, earliest_first, end_of_time, find_absences, has_stint,
-  in_order, miss_nobody, needed_meeting, one_for_each_day, shows_absence, stayed_away, was_absent,
+  in_order, miss_nobody, one_for_each_day, shows_absence, stayed_away, tie_left_on, was_absent,
 }
 import ./history { Company, History }
 import ./holders { had_role, has_left }
-import ./meetings { met_recently }
+import ./meetings { met_recently, winners_among }
 import ./ownership { are_the_stints, role_stints }
 import ./policy { Policy, Role }
 import ./records { Name }
@@ -35,7 +35,8 @@ pub spec fn are_the_departures(
   }
 }
 
-// Says that a leaver lost on their last day just if they needed a recent meeting, and had none.
+// Says that a leaver won or tied just if their last day has a departure, and they had any meeting
+// that it took.
 pub spec fn show_who_lost(
   departures: List<Departure>,
   role: Role,
@@ -48,8 +49,9 @@ pub spec fn show_who_lost(
       every day: DayNumber {
         if last_day < day and has_left(role, person, last_day, day, lineage, history) {
           wins_or_ties(role, person, last_day, lineage, history, policy)
-            == (not needed_meeting(departures, last_day)
-              or has_recent_meeting(person, last_day, lineage, history, policy))
+            == (tie_left_on(departures, last_day) is some(tie)
+              and (not tie.needed_meeting
+                or has_recent_meeting(person, last_day, lineage, history, policy)))
         }
       }
     }
@@ -103,25 +105,25 @@ pub fn departures_from(
   }
 
   with_a_share = absences.filter(absence => {
-    not ties[absence.last_day].was_contested
+    not ties[absence.last_day].needed_meeting
       or met_recently(absence.person, absence.last_day, lineage, history, policy)
   })
 
   proof absences_show_who_left(absences, stints, role, lineage, history)
   prove every each in absences {
     wins_or_ties(role, each.person, each.last_day, lineage, history, policy)
-      == (not ties[each.last_day].was_contested
+      == (not ties[each.last_day].needed_meeting
         or has_recent_meeting(each.person, each.last_day, lineage, history, policy))
   } by {
-    only_a_contest_is_lost(each.person, each.last_day, stints, role, lineage, history, policy)
+    only_a_missing_meeting_loses(each.person, each.last_day, stints, role, lineage, history, policy)
   }
 
   departures = one_for_each_day(with_a_share, ties)
   proof the_winners_depart(departures, with_a_share, absences, role, lineage, history, policy)
 
-  // A last day has no departure only if it was contested, so a deal needs just the departures.
-  prove every each in absences {
-    needed_meeting(departures, each.last_day) == ties[each.last_day].was_contested
+  // A last day has no departure only if all its leavers lost, so a deal needs just the departures.
+  prove every each in with_a_share {
+    tie_left_on(departures, each.last_day) == ties[each.last_day]
   }
 
   prove every each in departures { has_its_tie(each, role, lineage, history, policy) } by {
@@ -134,7 +136,7 @@ pub fn departures_from(
 }
 
 // Says that several people had the buyer on a day, and one of them had met it recently.
-spec fn was_contested(
+spec fn took_a_meeting(
   day: Int,
   stints: [Stint],
   lineage: [Company],
@@ -158,7 +160,7 @@ spec fn is_the_tie(
   policy: Policy,
 ) -> Bool {
   opaque
-  tie.was_contested == was_contested(day, stints, lineage, history, policy)
+  tie.needed_meeting == took_a_meeting(day, stints, lineage, history, policy)
     and any tied: List<Text> {
       tied.all_distinct(person => person)
         and tie.people == tied.size
@@ -166,7 +168,7 @@ spec fn is_the_tie(
         and every person: Text {
           tied.has(person)
             == (has_stint(person, day, stints)
-              and (not tie.was_contested
+              and (not tie.needed_meeting
                 or has_recent_meeting(person, day, lineage, history, policy)))
         }
     }
@@ -264,15 +266,15 @@ fn tie_on(
   history: History,
   policy: Policy,
 ) -> Tie {
-  // A sole owner needs no meeting.
   holders = spells.count((_, spell) => spell.first_day <= day)
-  met = spells.count((person, spell) => {
-    holders > 1 and spell.first_day <= day and met_recently(person, day, lineage, history, policy)
-  })
+  winners = winners_among(holders, () => spells.count((person, spell) => {
+    spell.first_day <= day and met_recently(person, day, lineage, history, policy)
+  }))
 
   leavers = spells.count((person, spell) => {
-    spell.last_day == day and (met == 0 or met_recently(person, day, lineage, history, policy))
+    spell.last_day == day
+      and (not winners.needed_meeting or met_recently(person, day, lineage, history, policy))
   })
 
-  Tie { people: if met > 0 { met } else { holders }, leavers, was_contested: met > 0 }
+  Tie { people: winners.count, leavers, needed_meeting: winners.needed_meeting }
 }

@@ -63,7 +63,7 @@ proof fn stints_show_who_left(
   }
 }
 
-proof fn only_a_contest_is_lost(
+proof fn only_a_missing_meeting_loses(
   person: Text,
   day: DayNumber,
   stints: [Stint],
@@ -74,7 +74,7 @@ proof fn only_a_contest_is_lost(
 ) {
   require are_the_stints(stints, role, lineage, history) and has_stint(person, day, stints)
   claim wins_or_ties(role, person, day, lineage, history, policy)
-    == (not was_contested(day, stints, lineage, history, policy)
+    == (not took_a_meeting(day, stints, lineage, history, policy)
       or has_recent_meeting(person, day, lineage, history, policy))
 }
 
@@ -111,7 +111,7 @@ proof fn spells_show_who_tied(
     has_stint(person, day, stints) == holders.any(each => each.key == person)
   }
 
-  prove tie.was_contested
+  prove tie.needed_meeting
     == (holders.size > 1
       and holders.any(each => has_recent_meeting(each.key, day, lineage, history, policy)))
   prove if holders.size > 1 {
@@ -120,11 +120,11 @@ proof fn spells_show_who_tied(
       and has_stint(holders[1].key, day, stints)
   }
 
-  prove tie.was_contested == was_contested(day, stints, lineage, history, policy)
+  prove tie.needed_meeting == took_a_meeting(day, stints, lineage, history, policy)
 
   winners = spells.entry_list().filter(each => {
     each.value.first_day <= day
-      and (not tie.was_contested or has_recent_meeting(each.key, day, lineage, history, policy))
+      and (not tie.needed_meeting or has_recent_meeting(each.key, day, lineage, history, policy))
   })
 
   tied: List<Text> = winners.map(each => each.key)
@@ -135,7 +135,7 @@ proof fn spells_show_who_tied(
   prove every person: Text {
     tied.has(person)
       == (has_stint(person, day, stints)
-        and (not tie.was_contested or has_recent_meeting(person, day, lineage, history, policy)))
+        and (not tie.needed_meeting or has_recent_meeting(person, day, lineage, history, policy)))
   }
 }
 
