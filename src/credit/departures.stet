@@ -1,14 +1,8 @@
 // Finds the days on which people left a role, and how long they stayed away.
 
-import time { Date, DayNumber }
+import time { DayNumber }
 import ./records { Name }
-
-// No deal can close after this day.
-pub const end_of_time: DayNumber = Date { year: 9999, month: 12, day: 31 }.day_number()
-
-// A stretch of days, including both ends, on each of which a person had the buyer.
-pub data Stint { person: Name, first_day: DayNumber, last_day: DayNumber }
-  where first_day <= last_day
+import ./stints { Stint, end_of_time, has_stint, in_order }
 
 // A person had the buyer on `last_day`, and then not again up to and including `away_until`.
 pub data Absence { person: Name, last_day: DayNumber, away_until: DayNumber }
@@ -36,12 +30,6 @@ pub spec fn earliest_first(departures: [Departure]) -> Bool {
   every later in 0..departures.size {
     every earlier in 0..later { departures[earlier].last_day < departures[later].last_day }
   }
-}
-
-pub spec fn Stint.includes(self, day: Int) -> Bool { @first_day <= day <= @last_day }
-
-pub spec fn has_stint(person: Str, day: Int, stints: [Stint]) -> Bool {
-  any stint in stints { stint.person == person and stint.includes(day) }
 }
 
 // Says that a person had the buyer on `last_day`, and then not again up to and including `day`.
@@ -79,12 +67,6 @@ pub spec fn miss_nobody(absences: [Absence], stints: [Stint]) -> Bool {
         }
       }
     }
-  }
-}
-
-pub spec fn in_order(stints: [Stint]) -> Bool {
-  every later in 0..stints.size {
-    every earlier in 0..later { stints[earlier].first_day <= stints[later].first_day }
   }
 }
 

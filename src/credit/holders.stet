@@ -1,7 +1,10 @@
 // Defines, for the claims, who had a buyer on a day. The code works out stretches of days in two
-// ways, for a deal's claims and for a role's whole history, and both are proved against this.
+// ways, for a deal's claims in ownership.stet and for a role's whole history in stints.stet, and
+// both are proved against this.
 //
 // `lineage` is the buyer, and then each company that's ever above it.
+
+part lemmas/holders
 
 import ./history { Company, History }
 import ./policy { Policy, Role }
@@ -68,6 +71,10 @@ pub spec fn was_above(company: Company, day: Int) -> Bool {
 pub spec fn includes(tenure: Tenure, day: Int) -> Bool {
   tenure.first_day.day_number() <= day
     and if tenure.last_day is some(last_day) { day <= last_day.day_number() } else { true }
+}
+
+pub spec fn is_covered(day: Int, tenures: [Tenure]) -> Bool {
+  any tenure in tenures { includes(tenure, day) }
 }
 
 // Says whether having had the buyer on `day` still gives a claim to a deal that closes on `close`.

@@ -1,6 +1,7 @@
-import ./departures { Departure, Tie, end_of_time }
+import ./departures { Departure, Tie }
 import ./policy { Role }
 import ./samples { day }
+import ./stints { end_of_time }
 
 // Makes a seat for each number of days gone, where 0 is the current holder's.
 fn seats(role: Role, days: [Size]) -> Contest {

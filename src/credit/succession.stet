@@ -4,16 +4,16 @@ part lemmas/succession
 
 import time { DayNumber }
 import ./departures {
-  Absence, Departure, Stint, Tie, are_real, earliest_first, end_of_time, find_absences, has_stint,
-  in_order, miss_nobody, one_for_each_day, shows_absence, stayed_away, tie_left_on, was_absent,
+  Absence, Departure, Tie, are_real, earliest_first, find_absences, miss_nobody, one_for_each_day,
+  shows_absence, stayed_away, tie_left_on, was_absent,
 }
 import ./history { Company, History }
 import ./holders { had_role, has_left }
 import ./meetings { met_recently, winners_among }
-import ./ownership { are_the_stints, role_stints }
 import ./policy { Policy, Role }
 import ./records { Name }
 import ./rules { are_the_tied, has_recent_meeting, leavers_among, wins_or_ties }
+import ./stints { Stint, are_the_stints, end_of_time, has_stint, in_order, role_stints }
 
 // Says that the departures show an absence just where someone who had won or tied was away.
 pub spec fn are_the_departures(

@@ -1,6 +1,6 @@
-part of ownership
+part of holders
 
-proof fn one_more_account(level: Int, lineage: [Company], history: History) {
+pub proof fn one_more_account(level: Int, lineage: [Company], history: History) {
   require 0 <= level < lineage.size
 
   spec company = lineage[level]
