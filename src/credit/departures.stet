@@ -1,11 +1,7 @@
-// Finds the days on which people left a role, and how long they stayed away.
+// The days on which people left a role that they had won or tied for.
 
 import time { DayNumber }
-import ./records { Name }
-import ./stints { Stint, end_of_time, has_stint, in_order }
-
-// A person had the buyer on `last_day`, and then not again up to and including `away_until`.
-pub data Absence { person: Name, last_day: DayNumber, away_until: DayNumber }
+import ./spells { Spell }
 
 // Counts those who won or tied for a role on a day. A sole winner is a tie of one.
 pub data Tie {
@@ -32,13 +28,6 @@ pub spec fn earliest_first(departures: [Departure]) -> Bool {
   }
 }
 
-// Says that a person had the buyer on `last_day`, and then not again up to and including `day`.
-pub spec fn stayed_away(person: Str, last_day: Int, day: Int, stints: [Stint]) -> Bool {
-  last_day < day and has_stint(person, last_day, stints) and every stint in stints {
-    stint.person != person or stint.last_day <= last_day or stint.first_day > day
-  }
-}
-
 // Says that someone who left after `last_day` was still away on `day`.
 pub spec fn shows_absence(departures: [Departure], last_day: Int, day: Int) -> Bool {
   any departure in departures {
@@ -46,90 +35,18 @@ pub spec fn shows_absence(departures: [Departure], last_day: Int, day: Int) -> B
   }
 }
 
-pub spec fn was_absent(absences: [Absence], person: Str, last_day: Int, day: Int) -> Bool {
-  any absence in absences {
-    absence.person == person and absence.last_day == last_day and day <= absence.away_until
-  }
-}
-
-pub spec fn are_real(absences: [Absence], stints: [Stint]) -> Bool {
-  every absence in absences {
-    stayed_away(absence.person, absence.last_day, absence.away_until, stints)
-  }
-}
-
-pub spec fn miss_nobody(absences: [Absence], stints: [Stint]) -> Bool {
-  every person: Text {
-    every last_day: Int {
-      every day: DayNumber {
-        if stayed_away(person, last_day, day, stints) {
-          was_absent(absences, person, last_day, day)
-        }
-      }
-    }
-  }
-}
-
-pub fn find_absences(stints: [Stint]) -> List<Absence> {
-  proved require in_order(stints)
-  claim are_real(result, stints) and miss_nobody(result, stints)
-
-  var absences = List<Absence>(), last_days = Map<Name, DayNumber>()
-  for at, stint in stints {
-    invariant every person, last in last_days {
-      any done in stints[..at] { done.person == person and done.last_day == last }
-    }
-
-    invariant every done in stints[..at] {
-      last_days.get(done.person) is some(last) and done.last_day <= last
-    }
-
-    invariant every comeback in stints[..at] {
-      every left: Int {
-        every day: DayNumber {
-          if stayed_away(comeback.person, left, day, stints) and comeback.first_day > left {
-            was_absent(absences, comeback.person, left, day)
-          }
-        }
-      }
-    }
-
-    edit last_day = last_days.get_or_insert(stint.person, stint.last_day)
-    away_until = stint.first_day - 1
-    if away_until > last_day {
-      absences.push(Absence { person: stint.person, last_day, away_until })
-    }
-
-    last_day = max(last_day, stint.last_day)
-  }
-
-  spec returns_found = absences
-  for person, last_day in last_days {
-    invariant every found in returns_found { absences.has(found) }
-    invariant every other, last in last_days {
-      _rest.has(other) or last >= end_of_time or was_absent(absences, other, last, end_of_time)
-    }
-
-    if last_day < end_of_time {
-      absences.push(Absence { person, last_day, away_until: end_of_time })
-    }
-  }
-
-  absences
-}
-
 // Of those who left on the same day, keeps the one who stayed away longest.
-pub fn one_for_each_day(absences: [Absence], ties: Map<DayNumber, Tie>) -> List<Departure> {
-  proved require every each in absences { ties.has(each.last_day) }
+pub fn one_for_each_day(spells: [Spell], ties: Map<DayNumber, Tie>) -> List<Departure> {
+  proved require every each in spells { ties.has(each.last_day) }
   claim earliest_first(result)
   claim every kept in result {
-    absences.any(each => each.last_day == kept.last_day and each.away_until == kept.away_until)
+    spells.any(each => each.last_day == kept.last_day and each.away_until == kept.away_until)
   }
 
   claim every kept in result { ties.get(kept.last_day) == kept.tie }
-  claim every each in absences { shows_absence(result, each.last_day, each.away_until) }
+  claim every each in spells { shows_absence(result, each.last_day, each.away_until) }
 
-  var departures = absences.map(each => Departure {
+  var departures = spells.map(each => Departure {
     last_day: each.last_day,
     away_until: each.away_until,
     tie: ties[each.last_day],

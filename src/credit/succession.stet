@@ -1,19 +1,28 @@
 // Works out which of a role's leavers earned a fading share, by how they stood on their last day.
+//
+// The history of one buyer's role is built up in these steps:
+//
+// 1. A tenure (records.stet) is a row as it was supplied: someone held a territory or an account.
+// 2. A stint (stints.stet) is a part of a tenure in which it gave them this buyer. That leaves out
+//    the days before an acquisition, and those on which a closer account had a manager.
+// 3. A spell (spells.stet) joins a person's stints that overlap or follow on, so its end is a real
+//    last day. Their absence runs from then until their next spell, and the spell records that too.
+// 4. A departure (departures.stet) stands for all whose spells ended on one day, and who won or
+//    tied on that day. It lasts until they have all come back. This module finds the departures.
+// 5. A stake (fading.stet) is a departure with its part of one deal's role share, which then fades.
 
 part lemmas/succession
 
 import time { DayNumber }
-import ./departures {
-  Absence, Departure, Tie, are_real, earliest_first, find_absences, miss_nobody, one_for_each_day,
-  shows_absence, stayed_away, tie_left_on, was_absent,
-}
+import ./departures { Departure, Tie, earliest_first, one_for_each_day, shows_absence, tie_left_on }
 import ./history { Company, History }
 import ./holders { had_role, has_left }
-import ./meetings { met_recently, winners_among }
+import ./meetings { Winners, met_recently, winners_among }
 import ./policy { Policy, Role }
 import ./records { Name }
 import ./rules { are_the_tied, has_recent_meeting, leavers_among, wins_or_ties }
-import ./stints { Stint, are_the_stints, end_of_time, has_stint, in_order, role_stints }
+import ./spells { Spell, are_the_spells, follow_each_other, has_spell, join_stints }
+import ./stints { Stint, are_the_stints, end_of_time, has_stint, role_stints }
 
 // Says that the departures show an absence just where someone who had won or tied was away.
 pub spec fn are_the_departures(
@@ -58,9 +67,10 @@ pub spec fn show_who_lost(
   }
 }
 
-// Says that a departure counts just those who won or tied on its day, and the leavers among them.
-pub spec fn has_its_tie(
-  departure: Departure,
+// Says that a tie counts just those who won or tied on a day, and the leavers among them.
+pub spec fn counts_the_tied(
+  tie: Tie,
+  day: Int,
   role: Role,
   lineage: [Company],
   history: History,
@@ -68,9 +78,9 @@ pub spec fn has_its_tie(
 ) -> Bool {
   opaque
   any tied: List<Text> {
-    are_the_tied(tied, role, departure.last_day, lineage, history, policy)
-      and departure.tie.people == tied.size
-      and departure.tie.leavers == leavers_among(tied, role, departure.last_day, lineage, history)
+    are_the_tied(tied, role, day, lineage, history, policy)
+      and tie.people == tied.size
+      and tie.leavers == leavers_among(tied, role, day, lineage, history)
   }
 }
 
@@ -88,193 +98,156 @@ pub fn departures_from(
   claim are_the_departures(result, role, history.lineage(buyer), history, policy)
   claim show_who_lost(result, role, history.lineage(buyer), history, policy)
   claim every each in result {
-    has_its_tie(each, role, history.lineage(buyer), history, policy)
+    counts_the_tied(each.tie, each.last_day, role, history.lineage(buyer), history, policy)
   }
 
   lineage = history.lineage(buyer)
   stints = role_stints(history, buyer, role)
-  absences = find_absences(stints)
-  var last_days = absences.map(absence => absence.last_day)
+  spells = join_stints(stints)
+  var last_days = spells.filter_map(spell => if spell.ends() { spell.last_day } else { none })
   last_days.sort()
   last_days.dedup()
-  ties = ties_on(last_days, stints, lineage, history, policy)
-  prove every each in absences { last_days.has(each.last_day) }
-  prove every each in absences {
-    ties.get(each.last_day) is some(tie)
-      and is_the_tie(tie, each.last_day, stints, lineage, history, policy)
+  ties = ties_on(last_days, spells, lineage, history, policy)
+  prove every each in spells {
+    if each.ends() { last_days.has(each.last_day) }
   }
 
-  with_a_share = absences.filter(absence => {
-    not ties[absence.last_day].needed_meeting
-      or met_recently(absence.person, absence.last_day, lineage, history, policy)
+  prove every each in spells {
+    if each.ends() {
+      ties.get(each.last_day) is some(tie)
+        and shows_who_tied(tie, each.last_day, role, lineage, history, policy)
+    }
+  } by {
+    if each.ends() {
+      holders = holders_on(each.last_day, spells)
+      spells_show_the_holders(each.last_day, spells, stints, role, lineage, history)
+      holders_show_who_tied(
+        ties[each.last_day],
+        each.last_day,
+        holders,
+        role,
+        lineage,
+        history,
+        policy,
+      )
+    }
+  }
+
+  with_a_share = spells.filter(spell => {
+    spell.ends()
+      and (not ties[spell.last_day].needed_meeting
+        or met_recently(spell.person, spell.last_day, lineage, history, policy))
   })
 
-  proof absences_show_who_left(absences, stints, role, lineage, history)
-  prove every each in absences {
-    wins_or_ties(role, each.person, each.last_day, lineage, history, policy)
-      == (not ties[each.last_day].needed_meeting
-        or has_recent_meeting(each.person, each.last_day, lineage, history, policy))
-  } by {
-    only_a_missing_meeting_loses(each.person, each.last_day, stints, role, lineage, history, policy)
+  proof spells_show_who_left(spells, stints, role, lineage, history)
+  prove every each in spells {
+    if each.ends() {
+      wins_or_ties(role, each.person, each.last_day, lineage, history, policy)
+        == (not ties[each.last_day].needed_meeting
+          or has_recent_meeting(each.person, each.last_day, lineage, history, policy))
+    }
   }
 
   departures = one_for_each_day(with_a_share, ties)
-  proof the_winners_depart(departures, with_a_share, absences, role, lineage, history, policy)
+  proof the_winners_depart(departures, with_a_share, spells, role, lineage, history, policy)
 
   // A last day has no departure only if all its leavers lost, so a deal needs just the departures.
   prove every each in with_a_share {
     tie_left_on(departures, each.last_day) == ties[each.last_day]
   }
 
-  prove every each in departures { has_its_tie(each, role, lineage, history, policy) } by {
-    prove absences.any(absence => absence.last_day == each.last_day)
-    prove each.last_day < end_of_time
-    stints_show_who_tied(each, stints, role, lineage, history, policy)
+  prove every each in departures {
+    counts_the_tied(each.tie, each.last_day, role, lineage, history, policy)
+  } by {
+    prove shows_who_tied(each.tie, each.last_day, role, lineage, history, policy)
   }
 
   departures
 }
 
-// Says that several people had the buyer on a day, and one of them had met it recently.
-spec fn took_a_meeting(
-  day: Int,
-  stints: [Stint],
-  lineage: [Company],
-  history: History,
-  policy: Policy,
-) -> Bool {
-  any stint in stints {
-    stint.includes(day)
-      and has_recent_meeting(stint.person, day, lineage, history, policy)
-      and any other in stints { other.includes(day) and other.person != stint.person }
-  }
+spec fn holders_on(day: Int, spells: [Spell]) -> [Spell] {
+  spells.filter(spell => spell.includes(day))
 }
 
-// Says that a tie counts those whose stints won or tied on a day, and the leavers among them.
+// Says that a tie counts those of a day's holders who won or tied, and the leavers among them.
 spec fn is_the_tie(
   tie: Tie,
   day: Int,
-  stints: [Stint],
+  holders: [Spell],
   lineage: [Company],
   history: History,
   policy: Policy,
 ) -> Bool {
   opaque
-  tie.needed_meeting == took_a_meeting(day, stints, lineage, history, policy)
-    and any tied: List<Text> {
-      tied.all_distinct(person => person)
-        and tie.people == tied.size
-        and tie.leavers == tied.count(person => not has_stint(person, day + 1, stints))
-        and every person: Text {
-          tied.has(person)
-            == (has_stint(person, day, stints)
-              and (not tie.needed_meeting
-                or has_recent_meeting(person, day, lineage, history, policy)))
-        }
-    }
+  met = holders.filter(each => has_recent_meeting(each.person, day, lineage, history, policy))
+  tied = if tie.needed_meeting { met } else { holders }
+  tie.needed_meeting == (holders.size > 1 and not met.is_empty())
+    and tie.people == tied.size
+    and tie.leavers == tied.count(each => each.last_day == day)
 }
 
-// Days on each of which one person had the buyer, by however many stints.
-data Spell { first_day: DayNumber, last_day: DayNumber } where first_day <= last_day
-
-spec fn are_unbroken(spells: Map<Name, Spell>, stints: [Stint]) -> Bool {
-  every person, spell in spells {
-    every day: Int {
-      if spell.first_day <= day <= spell.last_day { has_stint(person, day, stints) }
-    }
-  }
-}
-
-spec fn began_first(spells: Map<Name, Spell>, later: [Stint]) -> Bool {
-  later.is_empty() or every _, spell in spells { spell.first_day <= later[0].first_day }
-}
-
-spec fn is_in_a_spell(stint: Stint, spells: Map<Name, Spell>) -> Bool {
-  spells.get(stint.person) is some(spell)
-    and spell.first_day <= stint.first_day
-    and stint.last_day <= spell.last_day
-}
-
-// Goes through the days and the stints together, so that each day looks only at its own holders
-// and the next day's.
+// Goes through the days and the spells together, so that each day looks only at its own holders.
 fn ties_on(
   days: [DayNumber],
-  stints: [Stint],
+  spells: [Spell],
   lineage: [Company],
   history: History,
   policy: Policy,
 ) -> Map<DayNumber, Tie> {
-  proved require days.is_sorted() and in_order(stints)
+  proved require days.is_sorted() and follow_each_other(spells)
   claim every day in days {
-    result.get(day) is some(tie) and is_the_tie(tie, day, stints, lineage, history, policy)
+    result.get(day) is some(tie)
+      and is_the_tie(tie, day, holders_on(day, spells), lineage, history, policy)
   }
 
-  var ties = Map<DayNumber, Tie>(), spells = Map<Name, Spell>(), begun: Size = 0
+  var ties = Map<DayNumber, Tie>(), holders = List<Spell>(), begun: Size = 0
   for at, day in days {
     invariant every done in days[..at] {
-      ties.get(done) is some(tie) and is_the_tie(tie, done, stints, lineage, history, policy)
+      ties.get(done) is some(tie)
+        and is_the_tie(tie, done, holders_on(done, spells), lineage, history, policy)
     }
 
-    invariant are_unbroken(spells, stints) and began_first(spells, stints[begun..])
-    invariant every stint in stints[..begun] {
-      is_in_a_spell(stint, spells) or (at > 0 and stint.last_day < days[at - 1])
-    }
+    invariant begun <= spells.size
+    invariant every spell in spells[..begun] { at > 0 and spell.first_day <= days[at - 1] }
+    invariant holders
+      == if at == 0 { spells[..0] } else { holders_on(days[at - 1], spells[..begun]) }
 
-    while begun < stints.size and stints[begun].first_day <= day + 1 {
-      invariant are_unbroken(spells, stints) and began_first(spells, stints[begun..])
-      invariant every stint in stints[..begun] {
-        is_in_a_spell(stint, spells) or stint.last_day < day
-      }
+    proof if at > 0 { holders_only_drop_out(days[at - 1], day, spells[..begun]) }
+    holders.retain(each => each.last_day >= day)
+    while begun < spells.size and spells[begun].first_day <= day {
+      invariant every spell in spells[..begun] { spell.first_day <= day }
+      invariant holders == holders_on(day, spells[..begun])
 
-      join_spell(edit spells, stints[begun])
+      if spells[begun].last_day >= day { holders.push(spells[begun]) }
       begun += 1
     }
 
-    spells.retain((_, spell) => spell.last_day >= day)
-    tie = tie_on(day, spells, lineage, history, policy)
-    proof spells_show_who_tied(tie, day, spells, stints, lineage, history, policy)
-    ties[day] = tie
+    prove holders == holders_on(day, spells[..begun])
+    prove holders_on(day, spells[begun..]).is_empty()
+    prove holders == holders_on(day, spells)
+    ties[day] = tie_on(day, holders, lineage, history, policy)
   }
 
   ties
 }
 
-// A stint extends its person's spell, or starts a new one if there's a gap.
-fn join_spell(edit spells: Map<Name, Spell>, stint: Stint) {
-  proved require if spells.get(stint.person) is some(spell) { spell.first_day <= stint.first_day }
-  claim is_in_a_spell(stint, spells)
-  claim every other: Stint {
-    if is_in_a_spell(other, old spells) {
-      is_in_a_spell(other, spells) or other.last_day + 1 < stint.first_day
-    }
-  }
-
-  own = Spell { first_day: stint.first_day, last_day: stint.last_day }
-  edit spell = spells.get_or_insert(stint.person, own)
-  if own.first_day > spell.last_day + 1 {
-    spell = own
-  } else {
-    spell.last_day = max(spell.last_day, own.last_day)
-  }
-}
-
-// None of the spells has ended before `day`, but some may begin on the next day.
 fn tie_on(
   day: DayNumber,
-  spells: Map<Name, Spell>,
+  holders: [Spell],
   lineage: [Company],
   history: History,
   policy: Policy,
 ) -> Tie {
-  holders = spells.count((_, spell) => spell.first_day <= day)
-  winners = winners_among(holders, () => spells.count((person, spell) => {
-    spell.first_day <= day and met_recently(person, day, lineage, history, policy)
-  }))
+  claim is_the_tie(result, day, holders, lineage, history, policy)
 
-  leavers = spells.count((person, spell) => {
-    spell.last_day == day
-      and (not winners.needed_meeting or met_recently(person, day, lineage, history, policy))
+  Winners { count, needed_meeting } = winners_among(holders.size, () => {
+    holders.count(each => met_recently(each.person, day, lineage, history, policy))
   })
 
-  Tie { people: winners.count, leavers, needed_meeting: winners.needed_meeting }
+  leavers = holders.count(each => {
+    each.last_day == day
+      and (not needed_meeting or met_recently(each.person, day, lineage, history, policy))
+  })
+
+  Tie { people: count, leavers, needed_meeting }
 }

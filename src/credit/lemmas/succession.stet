@@ -1,16 +1,17 @@
 part of succession
 
-spec fn show_who_left(
-  absences: [Absence],
-  role: Role,
-  lineage: [Company],
-  history: History,
-) -> Bool {
+spec fn was_absent(spells: [Spell], person: Str, last_day: Int, day: Int) -> Bool {
+  any spell in spells {
+    spell.person == person and spell.last_day == last_day and day <= spell.away_until
+  }
+}
+
+spec fn show_who_left(spells: [Spell], role: Role, lineage: [Company], history: History) -> Bool {
   every person: Text {
     every last_day: Int {
       every day: DayNumber {
         if last_day < day {
-          was_absent(absences, person, last_day, day)
+          was_absent(spells, person, last_day, day)
             == has_left(role, person, last_day, day, lineage, history)
         }
       }
@@ -18,156 +19,161 @@ spec fn show_who_left(
   }
 }
 
-proof fn absences_show_who_left(
-  absences: [Absence],
+proof fn spells_show_who_left(
+  spells: [Spell],
   stints: [Stint],
   role: Role,
   lineage: [Company],
   history: History,
 ) {
-  require are_the_stints(stints, role, lineage, history)
-  require are_real(absences, stints) and miss_nobody(absences, stints)
-  claim show_who_left(absences, role, lineage, history)
+  require are_the_stints(stints, role, lineage, history) and are_the_spells(spells, stints)
+  claim show_who_left(spells, role, lineage, history)
+  claim every each in spells { had_role(role, each.person, each.last_day, lineage, history) }
 
   prove every person: Text {
     every last_day: Int {
       every day: DayNumber {
         if last_day < day {
-          stayed_away(person, last_day, day, stints)
+          was_absent(spells, person, last_day, day)
             == has_left(role, person, last_day, day, lineage, history)
         }
       }
     }
   } by {
-    stints_show_who_left(person, last_day, day, stints, role, lineage, history)
+    an_absence_is_a_leavers(person, last_day, day, spells, stints, role, lineage, history)
   }
 }
 
-proof fn stints_show_who_left(
+proof fn an_absence_is_a_leavers(
   person: Text,
   last_day: Int,
   day: DayNumber,
+  spells: [Spell],
   stints: [Stint],
   role: Role,
   lineage: [Company],
   history: History,
 ) {
-  require are_the_stints(stints, role, lineage, history) and last_day < day
-  claim stayed_away(person, last_day, day, stints)
+  require are_the_stints(stints, role, lineage, history) and are_the_spells(spells, stints)
+  require last_day < day
+  claim was_absent(spells, person, last_day, day)
     == has_left(role, person, last_day, day, lineage, history)
 
-  prove every stint in stints {
-    if stint.person == person and stint.last_day > last_day and stint.first_day <= day {
-      had_role(role, person, max(stint.first_day, last_day + 1), lineage, history)
+  prove every other in last_day..=day {
+    has_spell(person, other, spells) == had_role(role, person, other, lineage, history)
+  }
+
+  prove every spell in spells {
+    if spell.person == person and spell.includes(last_day) {
+      (spell.last_day == last_day or had_role(role, person, last_day + 1, lineage, history))
+        and (day <= spell.away_until
+          or had_role(role, person, spell.away_until + 1, lineage, history))
     }
   }
 }
 
-proof fn only_a_missing_meeting_loses(
-  person: Text,
-  day: DayNumber,
+proof fn holders_only_drop_out(day: Int, later: Int, spells: [Spell]) {
+  require day <= later and every spell in spells { spell.first_day <= day }
+  claim holders_on(later, spells) == holders_on(day, spells).filter(each => each.last_day >= later)
+
+  if not spells.is_empty() { holders_only_drop_out(day, later, spells[..spells.size - 1]) }
+}
+
+// Says that these are the spells of all who had a role on a day, and end then just for its leavers.
+spec fn are_the_holders(
+  holders: [Spell],
+  day: Int,
+  role: Role,
+  lineage: [Company],
+  history: History,
+) -> Bool {
+  holders.all_distinct(each => each.person)
+    and holders.all(
+      each => (each.last_day == day) != had_role(role, each.person, day + 1, lineage, history)
+    )
+    and every person: Text {
+      holders.any(each => each.person == person) == had_role(role, person, day, lineage, history)
+    }
+}
+
+proof fn spells_show_the_holders(
+  day: Int,
+  spells: [Spell],
   stints: [Stint],
   role: Role,
   lineage: [Company],
   history: History,
-  policy: Policy,
 ) {
-  require are_the_stints(stints, role, lineage, history) and has_stint(person, day, stints)
-  claim wins_or_ties(role, person, day, lineage, history, policy)
-    == (not took_a_meeting(day, stints, lineage, history, policy)
-      or has_recent_meeting(person, day, lineage, history, policy))
+  require are_the_stints(stints, role, lineage, history) and are_the_spells(spells, stints)
+  require day < end_of_time
+  claim are_the_holders(holders_on(day, spells), day, role, lineage, history)
+
+  prove every spell in spells {
+    if spell.includes(day) {
+      (spell.last_day == day) != has_spell(spell.person, day + 1, spells)
+    }
+  }
 }
 
-proof fn spells_show_who_tied(
+// Says that a tie tells which of a day's holders won or tied, and has their numbers.
+spec fn shows_who_tied(
   tie: Tie,
-  day: DayNumber,
-  spells: Map<Name, Spell>,
-  stints: [Stint],
+  day: Int,
+  role: Role,
   lineage: [Company],
   history: History,
   policy: Policy,
-) {
-  require tie == tie_on(day, spells, lineage, history, policy)
-  require are_unbroken(spells, stints) and every _, spell in spells { spell.last_day >= day }
-  require every stint in stints {
-    if stint.first_day <= day + 1 and stint.last_day >= day { is_in_a_spell(stint, spells) }
-  }
-
-  claim is_the_tie(tie, day, stints, lineage, history, policy)
-
-  prove every person: Text {
-    has_stint(person, day, stints) == (spells.get(person) is some(spell) and spell.first_day <= day)
-  }
-
-  prove every person, spell in spells {
-    if spell.first_day <= day {
-      has_stint(person, day + 1, stints) == (spell.last_day != day)
+) -> Bool {
+  counts_the_tied(tie, day, role, lineage, history, policy) and every person: Text {
+    if had_role(role, person, day, lineage, history) {
+      wins_or_ties(role, person, day, lineage, history, policy)
+        == (not tie.needed_meeting or has_recent_meeting(person, day, lineage, history, policy))
     }
-  }
-
-  holders = spells.entry_list().filter(each => each.value.first_day <= day)
-  prove holders.all_distinct(each => each.key)
-  prove every person: Text {
-    has_stint(person, day, stints) == holders.any(each => each.key == person)
-  }
-
-  prove tie.needed_meeting
-    == (holders.size > 1
-      and holders.any(each => has_recent_meeting(each.key, day, lineage, history, policy)))
-  prove if holders.size > 1 {
-    holders[0].key != holders[1].key
-      and has_stint(holders[0].key, day, stints)
-      and has_stint(holders[1].key, day, stints)
-  }
-
-  prove tie.needed_meeting == took_a_meeting(day, stints, lineage, history, policy)
-
-  winners = spells.entry_list().filter(each => {
-    each.value.first_day <= day
-      and (not tie.needed_meeting or has_recent_meeting(each.key, day, lineage, history, policy))
-  })
-
-  tied: List<Text> = winners.map(each => each.key)
-  prove tied.all_distinct(person => person)
-  prove tie.people == tied.size
-  prove tie.leavers == winners.count(each => each.value.last_day == day)
-  prove tie.leavers == tied.count(person => not has_stint(person, day + 1, stints))
-  prove every person: Text {
-    tied.has(person)
-      == (has_stint(person, day, stints)
-        and (not tie.needed_meeting or has_recent_meeting(person, day, lineage, history, policy)))
   }
 }
 
-proof fn stints_show_who_tied(
-  departure: Departure,
-  stints: [Stint],
+proof fn holders_show_who_tied(
+  tie: Tie,
+  day: Int,
+  holders: [Spell],
   role: Role,
   lineage: [Company],
   history: History,
   policy: Policy,
 ) {
-  require are_the_stints(stints, role, lineage, history) and departure.last_day < end_of_time
-  require is_the_tie(departure.tie, departure.last_day, stints, lineage, history, policy)
-  claim has_its_tie(departure, role, lineage, history, policy)
+  require are_the_holders(holders, day, role, lineage, history)
+  require is_the_tie(tie, day, holders, lineage, history, policy)
+  claim shows_who_tied(tie, day, role, lineage, history, policy)
+
+  prove every each in holders {
+    wins_or_ties(role, each.person, day, lineage, history, policy)
+      == (not tie.needed_meeting or has_recent_meeting(each.person, day, lineage, history, policy))
+  }
+
+  winners = holders.filter(each => wins_or_ties(role, each.person, day, lineage, history, policy))
+  tied: List<Text> = winners.map(each => each.person)
+  prove are_the_tied(tied, role, day, lineage, history, policy)
+  prove tie.people == tied.size
+  prove tie.leavers == winners.count(each => each.last_day == day)
+  prove tie.leavers == leavers_among(tied, role, day, lineage, history)
 }
 
 proof fn the_winners_depart(
   departures: [Departure],
-  winners: [Absence],
-  absences: [Absence],
+  winners: [Spell],
+  spells: [Spell],
   role: Role,
   lineage: [Company],
   history: History,
   policy: Policy,
 ) {
-  require show_who_left(absences, role, lineage, history)
+  require show_who_left(spells, role, lineage, history)
   require every each in winners {
-    absences.has(each) and wins_or_ties(role, each.person, each.last_day, lineage, history, policy)
+    spells.has(each) and wins_or_ties(role, each.person, each.last_day, lineage, history, policy)
   }
 
-  require every each in absences {
-    if wins_or_ties(role, each.person, each.last_day, lineage, history, policy) {
+  require every each in spells {
+    if each.ends() and wins_or_ties(role, each.person, each.last_day, lineage, history, policy) {
       shows_absence(departures, each.last_day, each.away_until)
     }
   }
@@ -190,7 +196,7 @@ pub proof fn a_tie_has_one_count(
 ) {
   spec day = departure.last_day
 
-  require has_its_tie(departure, role, lineage, history, policy)
+  require counts_the_tied(departure.tie, departure.last_day, role, lineage, history, policy)
   require are_the_tied(tied, role, day, lineage, history, policy)
 
   claim departure.tie.people == tied.size
