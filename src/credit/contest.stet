@@ -9,7 +9,7 @@ import ./fading { is_fading }
 import ./history { History }
 import ./holders { had_role, has_left }
 import ./introductions { judge_introductions }
-import ./meetings { Winners, met_recently, recent_meeting, winners_among }
+import ./meetings { met_recently, needs_meeting, recent_meeting }
 import ./ownership { judge_accounts, judge_territory }
 import ./policy { Policy, Role }
 import ./records { Deal, Name }
@@ -329,7 +329,7 @@ fn Contest.seat_for(
   days_gone = equals[0].days_gone
   day: DayNumber = deal.closed.day_number() - days_gone
   needed_meeting = if days_gone == 0 {
-    winners_at_close(equals, history, deal, policy).needed_meeting
+    needs_meeting(equals.size, () => has_anyone_met(equals, history, deal, policy))
   } else if tie_left_on(departures, day) is some(tie) {
     tie.needed_meeting
   } else {
@@ -361,12 +361,10 @@ fn Contest.seat_for(
   if contenders.is_empty() { none } else { Seat { role: @role, days_gone, contenders } }
 }
 
-fn winners_at_close(current: [Evidence], history: History, deal: Deal, policy: Policy) -> Winners {
-  winners_among(current.size, () => {
-    lineage = history.lineage(deal.customer)
-    close = deal.closed.day_number()
-    current.count(each => met_recently(each.basis.person(), close, lineage, history, policy))
-  })
+fn has_anyone_met(current: [Evidence], history: History, deal: Deal, policy: Policy) -> Bool {
+  lineage = history.lineage(deal.customer)
+  close = deal.closed.day_number()
+  current.any(each => met_recently(each.basis.person(), close, lineage, history, policy))
 }
 
 // Having met the customer recently beats not having done so. More meetings don't beat fewer, since

@@ -6,18 +6,11 @@ import ./policy { Policy }
 import ./records { Meeting, Name }
 import ./rules { has_recent_meeting }
 
-// Those who win or tie, among people with equal claims on one day.
-pub data Winners { count: Size, needed_meeting: Bool }
-
-// It takes a recent meeting to win or tie just if there are several claimants, and any of them had
-// one. A sole claimant's meetings aren't looked up.
-pub fn winners_among(claimants: Size, count_who_met: fn() -> Size) -> Winners {
-  if claimants > 1 {
-    met = count_who_met()
-    if met > 0 { return Winners { count: met, needed_meeting: true } }
-  }
-
-  Winners { count: claimants, needed_meeting: false }
+// It takes a recent meeting to win or tie just if there are several equal claimants, and any of
+// them had one. This decides it both at a deal's close and on a leaver's last day. A sole
+// claimant's meetings aren't looked up.
+pub fn needs_meeting(claimants: Size, has_anyone_met: fn() -> Bool) -> Bool {
+  claimants > 1 and has_anyone_met()
 }
 
 // Returns a person's latest meeting with the buyer or a parent, if it was still recent on `day`.

@@ -17,7 +17,7 @@ import time { DayNumber }
 import ./departures { Departure, Tie, earliest_first, one_for_each_day, shows_absence, tie_left_on }
 import ./history { Company, History }
 import ./holders { had_role, has_left }
-import ./meetings { Winners, met_recently, winners_among }
+import ./meetings { met_recently, needs_meeting }
 import ./policy { Policy, Role }
 import ./records { Name }
 import ./rules { are_the_tied, has_recent_meeting, leavers_among, wins_or_ties }
@@ -240,8 +240,10 @@ fn tie_on(
 ) -> Tie {
   claim is_the_tie(result, day, holders, lineage, history, policy)
 
-  Winners { count, needed_meeting } = winners_among(holders.size, () => {
-    holders.count(each => met_recently(each.person, day, lineage, history, policy))
+  var met: Size = 0
+  needed_meeting = needs_meeting(holders.size, () => {
+    met = holders.count(each => met_recently(each.person, day, lineage, history, policy))
+    met > 0
   })
 
   leavers = holders.count(each => {
@@ -249,5 +251,5 @@ fn tie_on(
       and (not needed_meeting or met_recently(each.person, day, lineage, history, policy))
   })
 
-  Tie { people: count, leavers, needed_meeting }
+  Tie { people: if needed_meeting { met } else { holders.size }, leavers, needed_meeting }
 }
