@@ -17,37 +17,20 @@ pub fn read_policy(file: Path) -> Policy {
   json.decode_strict<Policy>(contents) catch e { fail BadInput { message: "the policy: {e}" } }
 }
 
-data TerritoryRow is Csv { territory: Name, person: Name, first_day: Date, last_day: Date? }
-data AccountRow is Csv { customer: Name, person: Name, first_day: Date, last_day: Date? }
-
 // Every file but the rulings has to be there, since a misnamed meetings.csv would quietly expire
 // introductions.
 pub fn read_book(folder: Path) -> Book {
   var source = Source { folder }
   records = Records {
-    people: source.rows<Person>(:people, optional_columns: ["deputy"]),
+    people: source.rows<Person>(:people, on_missing_column: allow_no_deputies),
     customers: source.rows<Customer>(:customers),
-    territories: source.rows<TerritoryRow>(:territories).map(row => {
-      Tenure {
-        person: row.person,
-        scope: row.territory,
-        first_day: row.first_day,
-        last_day: row.last_day,
-      }
-    }),
-    accounts: source.rows<AccountRow>(:accounts).map(row => {
-      Tenure {
-        person: row.person,
-        scope: row.customer,
-        first_day: row.first_day,
-        last_day: row.last_day,
-      }
-    }),
+    territories: source.rows<TerritoryRow>(:territories).map(row => row.tenure()),
+    accounts: source.rows<AccountRow>(:accounts).map(row => row.tenure()),
     introductions: source.rows<Introduction>(:introductions),
     meetings: source.rows<Meeting>(:meetings),
-    deals: source.rows<Deal>(:deals),
+    deals: source.rows<Deal>(:deals, check_row: check_value),
     specialists: source.rows<Specialist>(:specialists),
-    rulings: if source.has_rulings() { source.rows<RulingRow>(:rulings) } else { [] },
+    rulings: source.rulings(),
   }
 
   Book(records) catch invalid {
@@ -60,24 +43,13 @@ type Source { folder: Path, line_numbers: Map<Table, List<Int>> = Map() }
 
 fn Source.file(self, table: Table) -> Path { "{@folder}/{table.name}.csv" }
 
-// A misnamed file mustn't be taken for having no rulings.
-fn Source.has_rulings(self) -> Bool {
-  if io.exists(@file(:rulings)) { return true }
-
-  for name in io.list_names(@folder) {
-    lowered = name.lower_ascii()
-    if lowered.starts_with("ruling") and lowered.ends_with(".csv") {
-      fail BadInput { message: "the folder has \"{name}\", but no file named rulings.csv" }
-    }
-  }
-
-  false
-}
-
+// Reads any table, and remembers the line of each row. `check_row` sees the cells as they were
+// written, once they have been read as a valid record.
 fn Source.rows<Row: Csv + Owned>(
   edit self,
   table: Table,
-  optional_columns: [Str] = [],
+  on_missing_column: fn(Str, [Text]) fails Slip = refuse_missing_column,
+  check_row: fn(csv.Reader) fails Slip = accept_row,
 ) -> List<Row> {
   text = io.read_text(@file(table))
   var rows = List<Row>()
@@ -86,16 +58,12 @@ fn Source.rows<Row: Csv + Owned>(
 
     // The header is checked even with no rows, since a file's only record could be taken for one.
     for column in csv.column_names<Row>() {
-      if not reader.names.has(column) and not optional_columns.has(column) {
-        fail Slip.missing_column(column)
-      }
+      if not reader.names.has(column) { on_missing_column(column, reader.names) }
     }
-
-    if table == :people { check_deputy_heading(reader.names) }
 
     while reader.next() {
       rows.push(reader.decode<Row>())
-      check_cells(table, reader)
+      check_row(reader)
       @line_numbers.get_or_insert(table, []).push(reader.line)
     }
   } catch e {
@@ -105,23 +73,55 @@ fn Source.rows<Row: Csv + Owned>(
   rows
 }
 
-// A misnamed column mustn't be taken for having no deputies.
-fn check_deputy_heading(headings: [Text]) {
-  if headings.has("deputy") { return }
+fn refuse_missing_column(column: Str, _headings: [Text]) { fail Slip.missing_column(column) }
+
+fn accept_row(_reader: csv.Reader) {}
+
+// The people may have no column of deputies, but a misnamed one mustn't be taken for that.
+fn allow_no_deputies(column: Str, headings: [Text]) {
+  if column != "deputy" { fail Slip.missing_column(column) }
 
   for heading in headings {
     if heading.lower_ascii().contains("deput") { fail Slip.misnamed_deputy(heading) }
   }
 }
 
-// Refuses two slips that would otherwise read as a valid record.
-fn check_cells(table: Table, reader: csv.Reader) {
-  if table == :deals and reader.get("value") is some(value) {
-    if value.trim().cut('.').1?.size == 3 { fail Slip.three_decimals(reader.line) }
+// Each file has its own heading for a tenure's scope, which its messages have to use.
+data TerritoryRow is Csv { territory: Name, person: Name, first_day: Date, last_day: Date? }
+data AccountRow is Csv { customer: Name, person: Name, first_day: Date, last_day: Date? }
+
+fn TerritoryRow.tenure(self) -> Tenure {
+  Tenure { person: @person, scope: @territory, first_day: @first_day, last_day: @last_day }
+}
+
+fn AccountRow.tenure(self) -> Tenure {
+  Tenure { person: @person, scope: @customer, first_day: @first_day, last_day: @last_day }
+}
+
+// A deal's value of 8.000 would read as 8.00, though it may mean eight thousand.
+fn check_value(reader: csv.Reader) {
+  if reader.get("value") is some(value) and value.trim().cut('.').1?.size == 3 {
+    fail Slip.three_decimals(reader.line)
+  }
+}
+
+// There may be no file of rulings, but a misnamed one mustn't be taken for that.
+fn Source.rulings(edit self) -> List<RulingRow> {
+  if io.exists(@file(:rulings)) { return @rows<RulingRow>(:rulings, check_row: check_note) }
+
+  for name in io.list_names(@folder) {
+    lowered = name.lower_ascii()
+    if lowered.starts_with("ruling") and lowered.ends_with(".csv") {
+      fail BadInput { message: "the folder has \"{name}\", but no file named rulings.csv" }
+    }
   }
 
-  // A whole row of a ruling has at least seven commas.
-  if table == :rulings and reader.get("note") is some(note) {
+  []
+}
+
+// A stray quote in a ruling's note can swallow whole rows, each of which has at least seven commas.
+fn check_note(reader: csv.Reader) {
+  if reader.get("note") is some(note) {
     has_line_break = note.has('\n') or note.has('\r')
     if has_line_break and note.count(",") >= 7 { fail Slip.swallowed_rows(reader.line) }
   }
