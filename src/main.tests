@@ -2,18 +2,10 @@
 
 import random
 import server/scenarios { CommandResult, remove_file, run_command, write_file }
-
-const example = embed "../example/"
-
-fn with_example(scene: fn()) {
-  scenarios.run(main, autostart: false, () => {
-    for (name, contents) in example { write_file("example/{name}", contents) }
-    scene()
-  })
-}
-
-fn refused(exit_code: u8, message: Str) -> CommandResult {
-  CommandResult { exit_code, stderr: "dealcredit: {message}\n" }
+import ./example {
+  add_rows, anns, deputy_ruling, dev_or_eli, example_files, example_text, held_for_noor, on_owners,
+  outcome, refused, retype, rulings_header, tie_ruling, unclaimed_ruling, with_example,
+  write_deputies, write_owners, write_rulings,
 }
 
 test "the summary gives each person's credit, each team's and the disputes" with scenarios {
@@ -212,16 +204,6 @@ test "a mistake in a record is reported with its file and line" with scenarios {
   })
 }
 
-fn example_text(file: Str) -> Text {
-  example.first_where(each => each.0 == file)?.1.utf8() else panic("the example has that file")
-}
-
-fn retype(file: Str, from: Str, to: Str) {
-  write_file("example/{file}", example_text(file).replace(from, to))
-}
-
-fn add_rows(file: Str, rows: Str) { write_file("example/{file}", example_text(file) + rows) }
-
 test "editing a customer's parent changes a deal from before its parent_since" with scenarios {
   with_example(() => {
     retype("customers.csv", "Acme Group,2025-03-01", "Birch Foods,2026-12-01")
@@ -275,7 +257,7 @@ test "a territory is refused at its first row, until it has a customer" with sce
 }
 
 test "a slip in any one cell is refused, or else changes no total" with scenarios {
-  file = example[each(0..example.size)].0
+  file = example_files[each(0..example_files.size)].0
   with_example(() => {
     totals = run_command("example").stdout.cut_text("Dispute").0
     rows = example_text(file).lines().map(line => line.split(',').map(cell => "{cell}"))
@@ -343,7 +325,7 @@ test "a byte order mark, CR LF and the order of the columns change nothing" with
   command = each("example", "example --json")
   with_example(() => {
     before = run_command(command)
-    for (file, _) in example {
+    for (file, _) in example_files {
       lines = example_text(file).lines().map(line => line.split(',').list().reversed().join(","))
       write_file("example/{file}", "\u{feff}{lines.join("\r\n")}\r\n")
     }
@@ -387,21 +369,6 @@ test "a slip in a cell is reported first, then a misnamed file, then a contradic
   })
 }
 
-const rulings_header: Text = "id,deal,role,decided_by,decided,person,percent,note"
-
-fn write_rulings(rows: [Text], file: Str = "rulings.csv") {
-  write_file("example/{file}", "{rulings_header}\n{rows.join("\n")}")
-}
-
-// Gives the rows of a ruling on D-102, in which Dev and Eli tie.
-fn dev_or_eli(id: Str, decider: Str, date: Str, parts: [Str]) -> List<Text> {
-  parts.map(part => "{id},D-102,territory_owner,{decider},2026-{date},{part}")
-}
-
-fn r1(decider: Str = "Noor", date: Str = "07-20") -> List<Text> {
-  dev_or_eli("R1", decider, date, ["Dev,60,led the negotiation", "Eli,40,"])
-}
-
 const rows_differ = `the rows of the ruling "R1" differ in deal, role, decider or date, on line 3`
 
 table BadRuling | good: Str         | bad: Str   | message: Str {
@@ -418,17 +385,17 @@ table BadRuling | good: Str         | bad: Str   | message: Str {
 test "a mistake in a ruling is reported with one of its lines" with scenarios {
   change = each(BadRuling.all)
   with_example(() => {
-    write_rulings([r1()[0], r1()[1].replace(change.good, change.bad)])
+    write_rulings([tie_ruling()[0], tie_ruling()[1].replace(change.good, change.bad)])
     expect run_command("example") == refused(1, "rulings.csv: {change.message}")
   })
 }
 
 test "a ruling on an unknown deal, or with no header, is refused" with scenarios {
   with_example(() => {
-    write_rulings(r1().map(row => row.replace("D-102", "D-999")))
+    write_rulings(tie_ruling().map(row => row.replace("D-102", "D-999")))
     expect run_command("example")
       == refused(1, `rulings.csv: "D-999" isn't among the deals, on line 2`)
-    write_file("example/rulings.csv", each("", r1()[0]))
+    write_file("example/rulings.csv", each("", tie_ruling()[0]))
     expect run_command("example") == refused(1, "rulings.csv: the header has no column named id")
   })
 }
@@ -460,13 +427,9 @@ test "an explanation shows each person's part of a ruling, beside what tied" wit
 
     """
   with_example(() => {
-    write_rulings(r1())
+    write_rulings(tie_ruling())
     expect run_command("example --deal D-102") == CommandResult { stdout: expected }
   })
-}
-
-fn r2(decider: Str = "") -> List<Text> {
-  ["Cal,33.33,", "Bob,33.33,", "Ann,33.34,"].map(part => "R2,D-103,,{decider},2026-07-20,{part}")
 }
 
 test "an explanation shows a ruling on unclaimed credit" with scenarios {
@@ -480,7 +443,7 @@ test "an explanation shows a ruling on unclaimed credit" with scenarios {
 
     """
   with_example(() => {
-    write_rulings(r2())
+    write_rulings(unclaimed_ruling())
     expect run_command("example --deal D-103") == CommandResult { stdout: expected }
   })
 }
@@ -516,7 +479,9 @@ test "a note whose stray quote swallows a ruling is refused" with scenarios {
 
 test "no stray quote swallows a row, wherever the notes' column is" (seed: u64) with scenarios {
   var rng = random.new(seed)
-  var rows = ([rulings_header] + r1() + r2()).map(row => row.split(',').map(cell => "{cell}"))
+  var rows = ([rulings_header] + tie_ruling() + unclaimed_ruling()).map(
+    row => row.split(',').map(cell => "{cell}")
+  )
   opens = 1 + rng.below(rows.size - 2)
   closes = opens + 1 + rng.below(rows.size - opens - 1)
   rows[opens][7] = `"as agreed`
@@ -556,7 +521,9 @@ test "a note's line breaks are shown as spaces, and kept in the JSON" with scena
 
 test "the summary lists each unapplied ruling by id, and a deal lists its own" with scenarios {
   with_example(() => {
-    write_rulings(dev_or_eli("R3", "", "07-09", ["Dev,100,"]) + r2("Vera") + r1("Mia"))
+    write_rulings(
+      dev_or_eli("R3", "", "07-09", ["Dev,100,"]) + unclaimed_ruling("Vera") + tie_ruling("Mia")
+    )
     no_authority =
       "no authority: by today's reporting lines and deputies, the dispute isn't its decider's"
     expect run_command("example").stdout.lines().last_items(4) == [
@@ -575,7 +542,11 @@ test "the summary lists each unapplied ruling by id, and a deal lists its own" w
 
 test "the JSON has ruled credit, who was ruled out, and the unapplied rulings" with scenarios {
   with_example(() => {
-    write_rulings(r1() + r2() + dev_or_eli("R3", "Noor", "07-25", ["Dev,0,left", "Eli,100,"]))
+    write_rulings(
+      tie_ruling()
+        + unclaimed_ruling()
+        + dev_or_eli("R3", "Noor", "07-25", ["Dev,0,left", "Eli,100,"])
+    )
     printed = json.parse(run_command("example --json").stdout)
     superseded = `[{"id":"R1","deal":"D-102","decided_by":"Noor","reason":"superseded"}]`
     tied = printed.at("deals").item(1)
@@ -610,42 +581,9 @@ test "with no rulings, the JSON has just the fields that it always had" with sce
   })
 }
 
-// Gives a line for each award, dispute and rejection of a deal, and each ruling that doesn't apply.
-fn outcome(deal: Str, rulings: [Text]) -> List<Text> {
-  write_rulings(rulings)
-  ran = run_command("example --json --deal {deal}")
-  expect ran.exit_code == 0
-
-  printed = json.parse(ran.stdout)
-  var lines = List<Text>()
-  for award in printed.at("awards").items() {
-    lines.push("{award.at("person").text()} {award.at("amount").json()}")
-  }
-
-  for held in printed.at("disputes").items() {
-    lines.push("{held.at("amount").json()} for {held.at("manager").opt_text() else "operations"}")
-    if held.at("deputy").opt_text() is some(deputy) { lines.push("{deputy} stands in") }
-  }
-
-  for lost in printed.at("rejected").items() {
-    lines.push("{lost.at("basis").at("territory").at("person").text()} {lost.at("reason").text()}")
-  }
-
-  unapplied = printed.root().get("unapplied_rulings") else return lines
-  for ruling in unapplied.items() {
-    lines.push("{ruling.at("id").text()} {ruling.at("reason").text()}")
-  }
-
-  lines
-}
-
-// What Ann has on D-102 as its introducer, whatever is ruled, and what's held between Dev and Eli.
-const anns = "Ann 12857.14"
-const held_for_noor = "32142.86 for Noor"
-
 test "a ruling releases its own dispute into the totals" with scenarios {
   with_example(() => {
-    expect outcome("D-102", r1()) == [anns, "Dev 19285.72", "Eli 12857.14"]
+    expect outcome("D-102", tie_ruling()) == [anns, "Dev 19285.72", "Eli 12857.14"]
     expect run_command("example").stdout.lines().last_items(7) == [
       "Manager's team     Primary      Extra",
       "Mia             108,857.14       0.00",
@@ -660,22 +598,24 @@ test "a ruling releases its own dispute into the totals" with scenarios {
 
 test "only sales operations rules on unclaimed credit" with scenarios {
   with_example(() => {
-    expect outcome("D-103", r2()) == ["Ann 2667.37", "Bob 2666.57", "Cal 2666.56"]
-    expect outcome("D-103", r2("Vera")) == ["8000.50 for operations", "R2 no_authority"]
+    expect outcome("D-103", unclaimed_ruling()) == ["Ann 2667.37", "Bob 2666.57", "Cal 2666.56"]
+    expect outcome("D-103", unclaimed_ruling("Vera"))
+      == ["8000.50 for operations", "R2 no_authority"]
   })
 }
 
 test "a ruling needs authority, and a date from the close on" with scenarios {
   with_example(() => {
-    for rows in [r1("Vera"), r1(date: "07-10")] {
+    for rows in [tie_ruling("Vera"), tie_ruling(date: "07-10")] {
       expect outcome("D-102", rows) == [anns, "Dev 19285.72", "Eli 12857.14"]
     }
 
     for decider in ["Mia", "Dev", ""] {
-      expect outcome("D-102", r1(decider)) == [anns, held_for_noor, "R1 no_authority"]
+      expect outcome("D-102", tie_ruling(decider)) == [anns, held_for_noor, "R1 no_authority"]
     }
 
-    expect outcome("D-102", r1(date: "07-09")) == [anns, held_for_noor, "R1 before_the_close"]
+    expect outcome("D-102", tie_ruling(date: "07-09"))
+      == [anns, held_for_noor, "R1 before_the_close"]
   })
 }
 
@@ -684,10 +624,11 @@ test "a later or higher ruling supersedes, and two of a rank conflict" with scen
   r4 = dev_or_eli("R4", "Vera", "07-15", ["Dev,50,", "Eli,50,"])
   r5 = dev_or_eli("R5", "Vera", "07-15", ["Dev,100,", "Eli,0,"])
   with_example(() => {
-    expect outcome("D-102", r1() + r3) == [anns, "Eli 32142.86", "Dev ruled_out", "R1 superseded"]
-    expect outcome("D-102", r1() + r3 + r4)
+    expect outcome("D-102", tie_ruling() + r3)
+      == [anns, "Eli 32142.86", "Dev ruled_out", "R1 superseded"]
+    expect outcome("D-102", tie_ruling() + r3 + r4)
       == [anns, "Dev 16071.43", "Eli 16071.43", "R1 superseded", "R3 superseded"]
-    expect outcome("D-102", r1() + r3 + r4 + r5)
+    expect outcome("D-102", tie_ruling() + r3 + r4 + r5)
       == [anns, held_for_noor, "R1 superseded", "R3 superseded", "R4 conflicting", "R5 conflicting"]
   })
 }
@@ -699,7 +640,7 @@ test "a ruling follows a corrected value" with scenarios {
       "example/deals.csv",
       "id,customer,closed,value\nD-102,Birch Foods,2026-07-10,70000\n",
     )
-    expect outcome("D-102", r1()) == ["Ann 20000.00", "Dev 30000.00", "Eli 20000.00"]
+    expect outcome("D-102", tie_ruling()) == ["Ann 20000.00", "Dev 30000.00", "Eli 20000.00"]
   })
 }
 
@@ -712,27 +653,9 @@ test "a ruling lapses unless it names just those who tie" with scenarios {
     }
 
     write_file("example/meetings.csv", "person,customer,date\nDev,Birch Foods,2026-05-20\n")
-    expect outcome("D-102", r1())
+    expect outcome("D-102", tie_ruling())
       == ["Dev 32142.86", anns, "Eli no_recent_meeting", "R1 no_such_dispute"]
   })
-}
-
-// Leaves the example's people with one deal, which only these owners of its territory can claim.
-fn write_owners(tenures: [Text], closed: Str = "2026-04-06") {
-  write_file(
-    "example/territories.csv",
-    "person,first_day,last_day,territory\n" + tenures.map(tenure => "{tenure},North\n").join(""),
-  )
-  write_file("example/customers.csv", "name,territory,parent,parent_since\nDune,North,,\n")
-  write_file("example/deals.csv", "id,customer,closed,value\nD,Dune,{closed},90000\n")
-  write_file("example/accounts.csv", "customer,person,first_day,last_day\n")
-  write_file("example/introductions.csv", "person,customer,registered\n")
-  write_file("example/meetings.csv", "person,customer,date\n")
-  write_file("example/specialists.csv", "person,deal,percent\n")
-}
-
-fn on_owners(id: Str, decider: Str, parts: [Str]) -> List<Text> {
-  parts.map(part => "{id},D,territory_owner,{decider},2026-07-20,{part},")
 }
 
 test "two ties for one role are ruled on apart" with scenarios {
@@ -750,8 +673,7 @@ test "two ties for one role are ruled on apart" with scenarios {
 }
 
 test "corrected records can change how much a ruling releases" with scenarios {
-  ruling: List<Text> =
-    ["Ann,100", "Bob,0"].map(part => "R1,D,territory_owner,Mia,2026-04-10,{part},")
+  ruling = on_owners("R1", "Mia", ["Ann,100", "Bob,0"], date: "04-10")
   with_example(() => {
     write_owners(
       ["Ann,2025-01-01,2026-01-02", "Bob,2025-01-01,2026-01-02", "Cal,2026-01-03,"],
@@ -816,20 +738,6 @@ test "a manager who ties can't rule on it" with scenarios {
   })
 }
 
-// Adds the deputies to the example's people, under each heading. A pair is a manager and a deputy.
-fn write_deputies(pairs: [(Str, Str)], headings: [Str] = ["deputy"]) {
-  people: List<Str> = [
-    "Vera,", "Mia,Vera", "Noor,Vera", "Ann,Mia", "Bob,Mia", "Cal,Mia", "Dev,Noor", "Eli,Noor",
-    "Sam,Vera",
-  ]
-  rows = people.map(row => {
-    deputy = pairs.first_where(pair => pair.0 == row.cut(',').0)?.1 else ""
-    row + ",{deputy}".repeat(headings.size) + "\n"
-  })
-
-  write_file("example/people.csv", "name,manager,{headings.join(",")}\n" + rows.join(""))
-}
-
 test "an unknown deputy, or someone who is their own, is reported with its line" with scenarios {
   with_example(() => {
     write_deputies([("Noor", "Zed")])
@@ -889,10 +797,6 @@ test "the JSON gains a deputy beside the manager, and nothing else" with scenari
   })
 }
 
-fn s1(decider: Str = "Sam") -> List<Text> {
-  dev_or_eli("S1", decider, "07-20", ["Dev,60,", "Eli,40,"])
-}
-
 fn halves(id: Str, decider: Str, date: Str) -> List<Text> {
   dev_or_eli(id, decider, date, ["Dev,50,", "Eli,50,"])
 }
@@ -900,7 +804,7 @@ fn halves(id: Str, decider: Str, date: Str) -> List<Text> {
 test "a deputy's ruling pays out, and gives the deputy no credit and no team" with scenarios {
   with_example(() => {
     write_deputies([("Noor", "Sam")])
-    expect outcome("D-102", s1()) == [anns, "Dev 19285.72", "Eli 12857.14"]
+    expect outcome("D-102", deputy_ruling()) == [anns, "Dev 19285.72", "Eli 12857.14"]
     expect run_command("example --deal D-102").stdout.count("ruling S1 by Sam on 2026-07-20") == 2
     expect run_command("example").stdout.lines()[10..18] == [
       "Sam          0.00  12,000.00",
@@ -919,7 +823,8 @@ test "the manager and those above supersede the deputy, whatever the dates" with
   n1 = halves("N1", each("Noor", "Vera"), each("07-15", "07-20", "07-25"))
   with_example(() => {
     write_deputies([("Noor", "Sam")])
-    expect outcome("D-102", s1() + n1) == [anns, "Dev 16071.43", "Eli 16071.43", "S1 superseded"]
+    expect outcome("D-102", deputy_ruling() + n1)
+      == [anns, "Dev 16071.43", "Eli 16071.43", "S1 superseded"]
   })
 }
 
@@ -928,28 +833,30 @@ test "a deputy's later ruling supersedes, and two on one day conflict" with scen
   same_day = dev_or_eli("S2", "Sam", "07-20", ["Dev,0,", "Eli,100,"])
   with_example(() => {
     write_deputies([("Noor", "Sam")])
-    expect outcome("D-102", s1() + later)
+    expect outcome("D-102", deputy_ruling() + later)
       == [anns, "Eli 32142.86", "Dev ruled_out", "S1 superseded"]
-    expect outcome("D-102", s1() + same_day)
+    expect outcome("D-102", deputy_ruling() + same_day)
       == [anns, held_for_noor, "Sam stands in", "S1 conflicting", "S2 conflicting"]
   })
 }
 
 test "standing in doesn't reach a lower manager's disputes, or a second deputy" with scenarios {
   with_example(() => {
-    expect outcome("D-102", s1()) == [anns, held_for_noor, "S1 no_authority"]
+    expect outcome("D-102", deputy_ruling()) == [anns, held_for_noor, "S1 no_authority"]
     write_deputies([("Vera", "Sam")])
-    expect outcome("D-102", s1()) == [anns, held_for_noor, "S1 no_authority"]
+    expect outcome("D-102", deputy_ruling()) == [anns, held_for_noor, "S1 no_authority"]
     write_deputies([("Noor", "Cal"), ("Cal", "Sam")])
-    expect outcome("D-102", s1()) == [anns, held_for_noor, "Cal stands in", "S1 no_authority"]
+    expect outcome("D-102", deputy_ruling())
+      == [anns, held_for_noor, "Cal stands in", "S1 no_authority"]
   })
 }
 
 test "a deputy's own manager gains no authority" with scenarios {
   with_example(() => {
     write_deputies([("Noor", "Cal")])
-    expect outcome("D-102", s1("Cal")) == [anns, "Dev 19285.72", "Eli 12857.14"]
-    expect outcome("D-102", s1("Mia")) == [anns, held_for_noor, "Cal stands in", "S1 no_authority"]
+    expect outcome("D-102", deputy_ruling("Cal")) == [anns, "Dev 19285.72", "Eli 12857.14"]
+    expect outcome("D-102", deputy_ruling("Mia"))
+      == [anns, held_for_noor, "Cal stands in", "S1 no_authority"]
   })
 }
 
@@ -957,7 +864,7 @@ test "a deputy who is above the manager keeps that rank" with scenarios {
   with_example(() => {
     write_deputies([("Noor", "Vera")])
     expect outcome("D-102", []) == [anns, held_for_noor, "Vera stands in"]
-    expect outcome("D-102", r1() + halves("V1", "Vera", "07-15"))
+    expect outcome("D-102", tie_ruling() + halves("V1", "Vera", "07-15"))
       == [anns, "Dev 16071.43", "Eli 16071.43", "R1 superseded"]
   })
 }
@@ -966,9 +873,9 @@ test "a deputy who ties can't rule on it, and the manager still can" with scenar
   deputy = each("Dev", "Eli")
   with_example(() => {
     write_deputies([("Noor", deputy), (deputy, "Sam")])
-    expect outcome("D-102", s1(deputy)) == [anns, held_for_noor, "S1 no_authority"]
-    expect outcome("D-102", s1("Sam")) == [anns, held_for_noor, "S1 no_authority"]
-    expect outcome("D-102", s1("Noor")) == [anns, "Dev 19285.72", "Eli 12857.14"]
+    expect outcome("D-102", deputy_ruling(deputy)) == [anns, held_for_noor, "S1 no_authority"]
+    expect outcome("D-102", deputy_ruling("Sam")) == [anns, held_for_noor, "S1 no_authority"]
+    expect outcome("D-102", deputy_ruling("Noor")) == [anns, "Dev 19285.72", "Eli 12857.14"]
   })
 }
 
@@ -1003,7 +910,7 @@ test "a misnamed file of rulings is refused, unless it's beside the right one" w
   with_example(() => {
     write_file("example/{name}", "unread")
     expect run_command("example") == misnamed_file(name)
-    expect outcome("D-102", r1()) == [anns, "Dev 19285.72", "Eli 12857.14"]
+    expect outcome("D-102", tie_ruling()) == [anns, "Dev 19285.72", "Eli 12857.14"]
   })
 }
 
@@ -1013,7 +920,7 @@ test "the folder's other files are ignored" with scenarios {
     before = run_command("example")
     write_file("example/{name}", "unread")
     expect run_command("example") == before
-    expect outcome("D-102", r1()) == [anns, "Dev 19285.72", "Eli 12857.14"]
+    expect outcome("D-102", tie_ruling()) == [anns, "Dev 19285.72", "Eli 12857.14"]
   })
 }
 
@@ -1042,7 +949,7 @@ test "however its column and file are named, a deputy's ruling is paid or refuse
 
   with_example(() => {
     write_deputies([("Noor", "Sam")], [heading])
-    write_rulings(s1(), file)
+    write_rulings(deputy_ruling(), file)
     ran = run_command("example --deal D-102")
     if heading != "deputy" {
       expect ran == misnamed_column(heading)
