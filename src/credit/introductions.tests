@@ -1,6 +1,8 @@
 import ./book { Book }
 import ./records { Records }
-import ./samples { day, introduction, meeting, one_deal, outline }
+import ./samples {
+  day, introduction, long_ago, meeting, on, one_deal, outline, owned_by, split_on, tenure,
+}
 
 // Ann introduced Acme, which is the buyer's parent.
 fn judged(registered: Int, meetings: List<Meeting>, acquired: Date? = none) -> Verdicts {
@@ -80,4 +82,53 @@ test "it doesn't repeat one to a parent that hadn't yet bought the buyer" {
   earlier = introduction("ann", "Group", -50)
   expect beside(earlier, acquired: day(-49)) == "ann 0, ann before_acquisition"
   expect beside(earlier, acquired: day(-50)) == "ann repeat_without_meeting, ann not_followed_up"
+}
+
+// Ann alone owns the territory, so she gets whatever no introducer does.
+fn with_introductions(introductions: List<Introduction>) -> Records {
+  Records { ..owned_by([tenure("ann", "west", long_ago)]), introductions }
+}
+
+fn every_30_days() -> Records {
+  with_introductions([
+    introduction("eli", "Acme", on("01-01")),
+    introduction("eli", "Acme", on("01-31")),
+    introduction("eli", "Acme", on("03-02")),
+  ])
+}
+
+test "registering again doesn't keep an introduction from expiring" {
+  expect split_on(every_30_days(), "01-20") == "ann 64285.71, eli 25714.29"
+  expect split_on(every_30_days(), "03-20") == "ann 90000.00"
+}
+
+test "a repeat earns its share only if it's followed up by the day of the close" {
+  expect split_on(
+    Records { ..every_30_days(), meetings: [meeting("ann", "Acme", on("03-20"))] },
+    "03-20",
+  ) == "ann 64285.71, eli 25714.29"
+  expect split_on(
+    Records { ..every_30_days(), meetings: [meeting("ann", "Acme", on("03-21"))] },
+    "03-20",
+  ) == "ann 90000.00"
+}
+
+test "a repeat's follow-up has to come by its own deadline" {
+  expect split_on(
+    Records { ..every_30_days(), meetings: [meeting("ann", "Acme", on("04-01"))] },
+    "05-01",
+  ) == "ann 64285.71, eli 25714.29"
+  expect split_on(
+    Records { ..every_30_days(), meetings: [meeting("ann", "Acme", on("04-02"))] },
+    "05-01",
+  ) == "ann 90000.00"
+}
+
+test "registering the buyer after its parent is a repeat, but someone else's first isn't" {
+  facts = with_introductions([
+    introduction("eli", "Group", on("01-01")),
+    introduction("eli", "Acme", on("03-02")),
+    introduction("dev", "Acme", on("03-05")),
+  ])
+  expect split_on(facts, "03-20") == "ann 64285.71, dev 25714.29"
 }

@@ -2,12 +2,10 @@ import ./book { Book }
 import ./policy { Policy }
 import ./records { Deal, Money, Percent, Records }
 import ./report { settle }
-import ./samples { day, introduction, meeting, one_deal, ruling, tenure }
+import ./samples { day, introduction, meeting, one_deal, ruling, settled, tenure }
 import ./settlement { Settlement, settle_deal }
 
-fn settled(sample: Records) -> Settlement { settle_deal(Book(sample), sample.deals[0], Policy {}) }
-
-fn paid(outcome: Settlement) -> List<(Name, Money)> {
+fn awarded(outcome: Settlement) -> List<(Name, Money)> {
   outcome.awards.map(award => (award.person, award.amount))
 }
 
@@ -32,7 +30,7 @@ test "ruled credit comes with its row, and the evidence that tied" {
   sample = ruled_tie(75, 25)
   before = settled(Records { ..sample, rulings: [] })
   after = settled(sample)
-  expect paid(after) == [("cal", 400), ("ann", 450), ("bob", 150)] and after.disputes == []
+  expect awarded(after) == [("cal", 400), ("ann", 450), ("bob", 150)] and after.disputes == []
   expect after.awards[0] == before.awards[0] and after.rejected == []
   expect after.awards[1] == Award {
     person: "ann",
@@ -46,7 +44,7 @@ test "ruled credit comes with its row, and the evidence that tied" {
 test "someone who tied and is given 0 is rejected, with the same details" {
   sample = ruled_tie(100, 0)
   bobs = settled(Records { ..sample, rulings: [] }).disputes[0].claimants[1]
-  expect paid(settled(sample)) == [("cal", 400), ("ann", 600)]
+  expect awarded(settled(sample)) == [("cal", 400), ("ann", 600)]
   expect settled(sample).rejected == [
     Rejection {
       basis: bobs.basis,
@@ -58,26 +56,26 @@ test "someone who tied and is given 0 is rejected, with the same details" {
 }
 
 test "spare cents go to those who lost most by rounding, and then in order of name" {
-  expect paid(ruled_unclaimed(0.1, [("ann", 12), ("bob", 39), ("cal", 49)]))
+  expect awarded(ruled_unclaimed(0.1, [("ann", 12), ("bob", 39), ("cal", 49)]))
     == [("ann", 0.01), ("bob", 0.04), ("cal", 0.05)]
-  expect paid(ruled_unclaimed(0.03, [("vic", 25), ("mia", 25), ("cal", 25), ("bob", 25)]))
+  expect awarded(ruled_unclaimed(0.03, [("vic", 25), ("mia", 25), ("cal", 25), ("bob", 25)]))
     == [("bob", 0.01), ("cal", 0.01), ("mia", 0.01), ("vic", 0)]
 }
 
 test "unclaimed credit has no role or evidence, and someone at 0 has no claim to reject" {
   outcome = ruled_unclaimed(0.01, [("ann", 0), ("bob", 50), ("cal", 50)])
-  expect paid(outcome) == [("bob", 0.01), ("cal", 0)] and outcome.rejected == []
+  expect awarded(outcome) == [("bob", 0.01), ("cal", 0)] and outcome.rejected == []
   expect outcome.awards.all(award => award.role is none and award.evidence is none)
 }
 
 test "the largest value, and a tie that holds nothing, are paid out to the cent" {
   most = Money.units(Int.max_value())
-  expect paid(ruled_unclaimed(most, [("ann", 50), ("bob", 50)]))
+  expect awarded(ruled_unclaimed(most, [("ann", 50), ("bob", 50)]))
     == [("ann", 46116860184273879.04), ("bob", 46116860184273879.03)]
 
   var free = ruled_tie(75, 25)
   free.deals[0].value = 0
-  expect paid(settled(free)) == [("cal", 0), ("ann", 0), ("bob", 0)]
+  expect awarded(settled(free)) == [("cal", 0), ("ann", 0), ("bob", 0)]
   expect settled(free).disputes == []
 }
 
@@ -92,8 +90,8 @@ test "a deal settled alone gets the rulings for its id, from its own close" {
   sample = ruled_tie(75, 25)
   book = Book(sample)
   deal = sample.deals[0]
-  expect paid(settle_deal(book, Deal { ..deal, value: 100 }, Policy {}))
+  expect awarded(settle_deal(book, Deal { ..deal, value: 100 }, Policy {}))
     == [("cal", 40), ("ann", 45), ("bob", 15)]
-  expect paid(settle_deal(book, Deal { ..deal, id: "D2" }, Policy {})) == [("cal", 400)]
-  expect paid(settle_deal(book, Deal { ..deal, closed: day(2) }, Policy {})) == [("cal", 400)]
+  expect awarded(settle_deal(book, Deal { ..deal, id: "D2" }, Policy {})) == [("cal", 400)]
+  expect awarded(settle_deal(book, Deal { ..deal, closed: day(2) }, Policy {})) == [("cal", 400)]
 }

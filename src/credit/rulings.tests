@@ -1,8 +1,6 @@
 import ./book { Book }
-import ./policy { Policy }
 import ./records { Percent, Records }
-import ./samples { day, one_deal, ruling, tenure }
-import ./settlement { settle_deal }
+import ./samples { day, one_deal, ruling, settled, tenure }
 
 // Ann and Bob are under Mia, who is under Vic with Cal.
 fn tie(people: [Name], rulings: List<RulingRow>) -> Records {
@@ -16,8 +14,7 @@ fn halves(id: Name, decider: Name?, offset: Int = 1, other: Name = "bob") -> Lis
 // Gives the ids of the rulings that stand on the deal's one dispute.
 fn standing(sample: Records) -> List<Name> {
   book = Book(sample)
-  dispute =
-    settle_deal(Book(Records { ..sample, rulings: [] }), book.deals[0], Policy {}).disputes[0]
+  dispute = settled(Records { ..sample, rulings: [] }).disputes[0]
   hearing = hear(dispute, book.rulings("D1"), day(0), book.reporting_lines)
   hearing.standing.map(each => each.id)
 }
@@ -64,8 +61,7 @@ test "a ruling that fails an earlier test supersedes nothing" {
 }
 
 fn reasons(sample: Records) -> List<(Name, Obstacle)> {
-  settle_deal(Book(sample), sample.deals[0], Policy {}).unapplied_rulings
-    .map(each => (each.id, each.reason))
+  settled(sample).unapplied_rulings.map(each => (each.id, each.reason))
 }
 
 test "a ruling that doesn't apply is given the first reason that fits" {

@@ -1,15 +1,27 @@
-// Records for the library's tests. Days are counted from the day on which the deal closes.
+// Builds records for the library's tests, and sums up its answers. Days are counted from
+// June 30, 2026, which is when the deal of `one_deal` closes.
 
-import time { Date }
+import time { Date, days_between }
+import ./book { Book }
 import ./claims { Verdicts }
-import ./policy { Role }
+import ./policy { Policy, Role }
 import ./records {
-  Customer, Deal, Introduction, Meeting, Name, Percent, Person, Records, RulingRow, Tenure,
+  Customer, Deal, DealValue, Introduction, Meeting, Name, Percent, Person, Records, RulingRow,
+  Tenure,
 }
+import ./settlement { Settlement, settle_deal }
 
 pub fn day(offset: Int) -> Date {
   Date { year: 2026, month: 6, day: 30 }.plus_days(offset) else panic("a test's days are near")
 }
+
+// Counts a day that's written as "04-15".
+pub fn on(month_and_day: Str, year: Int = 2026) -> Int {
+  date = Date.parse("{year}-{month_and_day}") else panic("a test's days are real")
+  days_between(day(0), date)
+}
+
+pub const long_ago = on("01-01", year: 2025)
 
 // Acme Labs buys for 1,000.00. It's part of Acme, which is part of Group.
 pub fn one_deal() -> Records {
@@ -28,6 +40,20 @@ pub fn one_deal() -> Records {
       Customer { name: "Sister", parent: "Group" },
     ],
     deals: [Deal { id: "D1", customer: "Acme Labs", closed: day(0), value: 1000 }],
+  }
+}
+
+// Acme is part of Group, and is in the territory "west". Five people work for Mia. There's no deal
+// until `split_on` adds one.
+pub fn owned_by(territories: List<Tenure>) -> Records {
+  team: List<Name> = ["ann", "bob", "cal", "dev", "eli"]
+  Records {
+    people: team.map(name => Person { name, manager: "mia" }) + [Person { name: "mia" }],
+    customers: [
+      Customer { name: "Acme", territory: "west", parent: "Group" },
+      Customer { name: "Group" },
+    ],
+    territories,
   }
 }
 
@@ -63,6 +89,29 @@ pub fn ruling(
   parts.map(((person, percent)) => {
     RulingRow { id, deal: "D1", role, decided_by, decided: day(offset), person, percent }
   })
+}
+
+// Settles the first deal.
+pub fn settled(sample: Records, plan: Policy = Policy {}) -> Settlement {
+  settle_deal(Book(sample), sample.deals[0], plan)
+}
+
+// Closes a deal with Acme, and gives a line such as "ann 600.00, bob/dev 400.00 held for mia".
+pub fn split_on(
+  sample: Records,
+  closed: Str,
+  plan: Policy = Policy {},
+  value: DealValue = 90_000,
+) -> Text {
+  deal = Deal { id: "D1", customer: "Acme", closed: day(on(closed)), value }
+  outcome = settled(Records { ..sample, deals: [deal] }, plan)
+  credited = outcome.awards.map(award => "{award.person} {award.amount}").sorted()
+  held = outcome.disputes.map(dispute => {
+    names = dispute.claimants.map(claimant => claimant.basis.person()).join("/")
+    "{names} {dispute.amount} held for {dispute.manager else "sales operations"}"
+  })
+
+  (credited + held).join(", ")
 }
 
 // Gives a line such as "ann 0, bob faded", where a number is a survivor's days gone.

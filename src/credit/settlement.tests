@@ -1,8 +1,6 @@
 import ./claims { Evidence }
 import ./records { Records, Specialist }
-import ./samples { introduction, meeting, one_deal, tenure, with_deputies }
-
-fn settled(sample: Records) -> Settlement { settle_deal(Book(sample), sample.deals[0], Policy {}) }
+import ./samples { introduction, meeting, one_deal, settled, tenure, with_deputies }
 
 // Cal introduced the customer, and these people all hold its account.
 fn with_managers(people: [Name]) -> Records {
