@@ -1,19 +1,16 @@
 // Compares rulings with a slow model, which takes the ticket's five reasons one at a time. It
-// starts from the settlement without rulings, which model.tests checks, and calls none of the
+// starts from the settlement without rulings, which amounts.tests checks, and calls none of the
 // rulings' code.
 
 import random
 import ./awards { Dispute }
-import ./book { Book }
-import ./model { World, any_person, any_restless_world, any_world, apportion }
+import ./model { World, apportion }
 import ./policy { Role }
 import ./records { Money, Name, Percent, Person, RulingRow }
-import ./report { Report, settle }
 import ./rulings { Obstacle }
 import ./samples { ruling }
 import ./settlement { Settlement }
-
-fn report_of(world: World) -> Report { settle(Book(world.facts), world.plan) }
+import ./worlds { any_person, any_restless_world, any_world }
 
 fn tied_in(dispute: Dispute) -> List<Name> {
   dispute.claimants.map(claimant => claimant.basis.person()).sorted()
@@ -40,7 +37,7 @@ fn any_disputed_world(edit rng: random.Rng) -> World {
       if deputy != at { people[at].deputy = people[deputy].name }
     }
 
-    if not report_of(world).deals[0].disputes.is_empty() { return world }
+    if not world.settled().deals[0].disputes.is_empty() { return world }
   }
 }
 
@@ -74,7 +71,7 @@ data Trial { world: World, before: Settlement }
 
 fn any_trial(edit rng: random.Rng) -> Trial {
   var world = any_disputed_world(edit rng)
-  before = report_of(world).deals[0]
+  before = world.settled().deals[0]
   for number in 0..1 + rng.below(6) {
     dispute = before.disputes[rng.below(before.disputes.size)]
     world.facts.rulings += any_ruling(edit rng, "R{number}", dispute, world)
@@ -169,7 +166,7 @@ fn Trial.check(self) {
     }
   }
 
-  report = report_of(@world)
+  report = @world.settled()
   after = report.deals[0]
   expect after.disputes == held
   expect after.awards.filter(award => award.ruling is none) == @before.awards
@@ -187,7 +184,7 @@ fn Trial.check(self) {
 test "the generated rulings meet every reason, and often apply to ties" {
   var rng = random.new(1), reasons = Set<Obstacle>(), ties_paid = 0
   for _ in 0..200 {
-    after = report_of(any_trial(edit rng).world).deals[0]
+    after = any_trial(edit rng).world.settled().deals[0]
     reasons.extend(after.unapplied_rulings.map(each => each.reason))
     if after.awards.any(award => award.ruling?.role is not none) { ties_paid += 1 }
   }
@@ -220,9 +217,9 @@ test "the generated deputies rule from above the manager, from elsewhere and on 
 test "with no rulings, deputies change no credit, no total and no amount held" (seed: u64) {
   var rng = random.new(seed)
   var world = any_disputed_world(edit rng)
-  named = report_of(world)
+  named = world.settled()
   for edit person in world.facts.people { person.deputy = none }
-  unnamed = report_of(world)
+  unnamed = world.settled()
   expect named.people == unnamed.people and named.teams == unnamed.teams
   expect named.disputes.map(dispute => Dispute { ..dispute, deputy: none }) == unnamed.disputes
 }
@@ -230,8 +227,8 @@ test "with no rulings, deputies change no credit, no total and no amount held" (
 test "the order of the rulings' rows changes nothing in the report" (seed: u64) {
   var rng = random.new(seed)
   var world = any_trial(edit rng).world
-  before = report_of(world)
+  before = world.settled()
   rng.shuffle(edit world.facts.rulings)
   rng.shuffle(edit world.facts.people)
-  expect report_of(world) == before
+  expect world.settled() == before
 }
