@@ -60,7 +60,7 @@ pub data Rejection {
 pub data Verdicts { surviving: List<Evidence> = [], rejected: List<Rejection> = [] }
 
 // Runs a claim's test, and records how it went.
-pub fn Verdicts.judge(edit self, basis: Basis, test_claim: fn(Basis) -> Evidence fails Reason) {
-  evidence = test_claim(basis) catch reason { return @rejected.push(Rejection { basis, reason }) }
+pub fn Verdicts.judge(edit self, basis: Basis, test_claim: fn() -> Evidence fails Reason) {
+  evidence = test_claim() catch reason { return @rejected.push(Rejection { basis, reason }) }
   @surviving.push(evidence)
 }

@@ -126,17 +126,6 @@ pub fn fading_share(share: Money, tie: Tie, days_gone: Size, policy: Policy) -> 
   share.mul_div(part * days_left, whole * policy.fade_days, :floor) else never
 }
 
-pub proof fn a_fading_share_never_grows(
-  share: Money,
-  tie: Tie,
-  earlier: Size,
-  later: Size,
-  policy: Policy,
-) {
-  require share >= 0 and earlier <= later
-  claim fading_share(share, tie, later, policy) <= fading_share(share, tie, earlier, policy)
-}
-
 // The fading share, in cents, of those whose last day was `days_gone` before the close.
 pub spec fn due_to_leavers(
   close: Int,

@@ -122,7 +122,7 @@ pub fn judge_introductions(history: History, deal: Deal, policy: Policy) -> Verd
       is_repeat = first_days.get(introduction.person) is some(first)
         and first < introduction.registered.day_number()
       prove is_repeat == repeats(introduction, lineage, history)
-      verdicts.judge(:introduction(introduction), _ => {
+      verdicts.judge(:introduction(introduction), () => {
         test_against_history(
           introduction,
           is_repeat,

@@ -146,7 +146,7 @@ fn judge_tenures(
 
   for tenure in tenures {
     basis: Basis = if role == :territory_owner { :territory(tenure) } else { :account(tenure) }
-    verdicts.judge(basis, _ => {
+    verdicts.judge(basis, () => {
       Evidence { basis, days_gone: days_gone(tenure, company, closer, closed, policy) }
     })
   }
