@@ -1,5 +1,5 @@
-// The dated evidence about each customer, indexed for the questions that a claim raises. It's all
-// that decides primary credit, so it mustn't come to hold the specialists.
+// The dated evidence about each customer, indexed for the questions that a claim raises. Primary
+// credit is settled from it before any ruling applies, so it mustn't come to hold the specialists.
 //
 // Every list is sorted by all that tells its records apart, so that the order in which they were
 // supplied decides nothing.

@@ -15,7 +15,8 @@ pub data Policy is Json {
   account_weight: u32 = 30,
   introducer_weight: u32 = 20,
 
-  // A departing owner's part of their role's share starts here, and falls evenly to nothing.
+  // A fading share starts at this much of what was the leavers' on their last day, or at their
+  // fraction of that day's tie if that's less. It falls evenly to nothing.
   departing_percent: Percent = 50,
   fade_days: u32 = 90,
 

@@ -21,7 +21,10 @@ pub data Person {
   deputy: Name? = none,
 }
 
-// This lets a file leave out the optional columns, as those from before deputies do.
+// `is_saved` lets a caller's file leave out the optional columns, as those from before deputies do,
+// though it then needs a header. It's also the only reason for the folder saved/, which has a copy
+// of Person and Name. `stet check` refuses a change to either that would misread an older file,
+// such as a new field with no default. After any other, run `stet accept` and commit saved/.
 pub Person is Csv { is_saved = true }
 
 pub data Customer is Csv {

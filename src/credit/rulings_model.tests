@@ -1,6 +1,6 @@
-// Compares rulings with a slow model, which takes the ticket's five reasons one at a time. It
-// starts from the settlement without rulings, which amounts.tests checks, and calls none of the
-// rulings' code.
+// Compares rulings with a slow model, which takes README.md's five reasons why a ruling doesn't
+// apply, one at a time. It starts from the settlement without rulings, which amounts.tests checks,
+// and calls none of the rulings' code.
 
 import random
 import ./awards { Dispute }
