@@ -1,13 +1,48 @@
 # Who Gets Credit for Deals
 
-A Stet library that settles competing claims to sales credit from territory owners, account managers and introducers, with a small command that drives it. It returns each person's credit, each manager's total, the evidence that won, and a short list of disputes, whose money a ruling can release.
+When a large deal closes, the territory's owner, the account's manager and whoever introduced the customer may all claim the credit. This Stet library settles those claims from the dated records that sales operations keeps, and a small command runs it on a folder of CSV files. It gives each person's credit, each manager's total and the evidence that won. Where the evidence can't separate two people, it holds the money in a dispute until a manager rules on it.
 
-## The command
+The main rules about money are [proved](#whats-proved) for every input. For example, a deal's primary credit, with what's held, always equals its value to the cent. Reading the files and printing the answer are [only tested](#whats-only-tested).
 
-    stet build                        # writes tmp/main
-    tmp/main example                  # people, teams and disputes
-    tmp/main example --deal D-101     # what won, tied and lost on one deal
-    tmp/main example --json           # all of it, for another program
+## Settling the example
+The folder example/ has the records of three deals. From the top of this project, build the command and give it that folder:
+
+```sh
+stet build
+tmp/main example
+```
+
+The command prints this summary. Primary credit is a share of a deal's value, and extra credit is what a specialist gets on top. What's held is in nobody's total.
+
+```text
+3 deals worth 173,000.50: 132,857.14 credited, 40,143.36 held
+
+Person    Primary      Extra
+Ann     27,857.14       0.00
+Bob     45,000.00       0.00
+Cal     36,000.00       0.00
+Dev          0.00       0.00
+Eli     24,000.00       0.00
+Mia          0.00       0.00
+Noor         0.00       0.00
+Sam          0.00  12,000.00
+Vera         0.00       0.00
+
+Manager's team     Primary      Extra
+Mia             108,857.14       0.00
+Noor             24,000.00       0.00
+Vera            132,857.14  12,000.00
+
+Dispute       Held  Goes to           Why
+D-102    32,142.86  Noor              Dev and Eli have equal claims as territory owner
+D-103     8,000.50  sales operations  nobody has a claim to it
+```
+
+To see why one deal was settled as it was, name it:
+
+```sh
+tmp/main example --deal D-101
+```
 
 ```text
 D-101: Acme Labs, closed on 2026-06-30 for 120,000.00
@@ -25,6 +60,17 @@ Rejected  Why
 Dev       introduced Acme Labs on 2025-11-03, but nobody followed it up in time
 ```
 
+For another program, add `--json`. That prints the whole report, or with `--deal` just one deal:
+
+```sh
+tmp/main example --deal D-103 --json
+```
+
+```text
+{"deal":{"id":"D-103","customer":"Cobalt","closed":"2026-07-15","value":8000.50},"awards":[],"disputes":[{"deal":"D-103","amount":8000.50,"claimants":[]}],"extras":[],"rejected":[]}
+```
+
+## Your own records
 The folder needs the first eight files, as in example/, though one may hold just its header. rulings.csv is optional, and so is the people's `deputy` column. A cell marked `?` may be empty. Dates look like 2026-06-30, and names have to match exactly.
 
 | File | Columns |
@@ -39,29 +85,26 @@ The folder needs the first eight files, as in example/, though one may hold just
 | specialists.csv | person, deal, percent |
 | rulings.csv | id, deal, role?, decided_by?, decided, person, percent, note? |
 
-**Other columns and files are ignored,** so filter out lost deals, cancelled meetings and other currencies first. Two near misses are refused instead, in any letter case:
-- a heading in people.csv that contains `deput`, if there's no `deputy` column
-- a name in the folder that begins with `ruling` and ends with `.csv`, if there's no rulings.csv
+**Other columns and files are ignored,** so filter out lost deals, cancelled meetings and other currencies first.
 
-The command also refuses two likely slips:
-- a deal's value with exactly three digits after the point, since `8.000` may mean eight thousand
-- a ruling's note with both a line break and seven or more commas, since a stray quote may have swallowed the rows below it
+**Warning: a stray quote in an ignored column can swallow the rows below it, unnoticed.** A cell that opens a quote runs on to the next quote, even if that's many rows down. So remove columns of free text, such as a meeting's notes, first.
 
-In any other note, `--deal` shows each line break as one space. The JSON keeps the note as it's written.
-
-Leave out of territories.csv any territory that has no customers. It's refused as a likely misspelling, by the library too.
-
-It exits with 0 even if there are disputes, with 1 for a mistake in the input, which it names by file and line, with 2 for a wrong option or a file that it can't read, such as a CSV that isn't UTF-8 or that links outside the folder, and with 3 if it can't write its output. A million deals with five million meetings take under a minute and 4.2 GB, or 8.5 GB as JSON. A ruling on each of 100,000 deals adds a second or two. Each deal tests every tenure and introduction that its buyer's line of companies ever had, so the time grows with those, and so does the memory for JSON, which lists the rejected ones. A deal with a departed owner also works through all of that role's handovers, with each person who held it on each last day and their meetings, and each tenure of a parent's account is compared with each of a closer one's.
+**Warning: editing a customer's parent or territory changes its past deals, even with a later `parent_since`.** A customer has just one row, so its old parent or territory is forgotten. If you change Acme Labs's parent to Birch Foods since 2026-12-01, Eli gets all 120,000.00 of D-101, which closed that June. To leave past deals alone, keep the old row and enter the company as a new customer under another name, as in `Birch Labs,,Birch Foods,2026-12-01`. Use that name in its later records.
 
 ## How a deal is settled
 The numbers are defaults. To change some, pass `--policy plan.json`, with a file such as `{"fade_days": 180}`.
 
 1. **Territory owners** claim by the buyer's territory, or else that of its nearest parent company. **Account managers** claim by the closest account, from the buyer upward, that had a manager.
-2. **An introduction** to the buyer or a parent expires unless someone meets the customer, or the deal closes, in the next 30 days (`follow_up_days`). If the same person had registered the buyer or a parent on an earlier day, it's a repeat, and only a meeting will do. An introduction covers deals for 365 days (`introduction_days`). The earliest one that stands wins.
+2. **An introduction** to the buyer or a parent expires unless someone meets the customer, or the deal closes, in the next 30 days (`follow_up_days`). If the same person had registered the buyer or a parent on any earlier day, it's a repeat, and only a meeting will do. An introduction covers deals for 365 days (`introduction_days`). The earliest one that stands wins.
 3. **The value is divided** 50 : 30 : 20 (`territory_weight`, `account_weight`, `introducer_weight`) among the roles that have a surviving claim.
-4. **A departing owner** of a territory or an account keeps part of that role's share, if they would have won or tied for it on their last day, by step 5. It comes out of what was theirs on that day, after the shares that earlier leavers had then. It starts at the lesser of 50% (`departing_percent`) and the leavers' fraction of their tie: of all the people who won or tied that day, those who didn't hold the role the next. So one of five tied owners starts at a fifth. It falls evenly to nothing over 90 days (`fade_days`), and is rounded down once. The successor gets the rest.
-5. **Between equal claims,** those who met the customer in the 90 days before the close (`recent_days`) beat those who didn't. For a departed owner, those days are counted back from their last day, and their rivals are all who held the role then. If several remain, their share is held, and the dispute goes to the nearest manager above them all, or to that manager's deputy.
+4. **A departing owner** of a territory or an account keeps a fading part of that role's share, if they would have won or tied for it on their last day, by step 5. It starts at 50% (`departing_percent`) of what was theirs on that day, or less if they left a tie. It falls evenly to nothing over 90 days (`fade_days`), and is rounded down once. The successor gets the rest.
+   - In D-101, the territory's share is 60,000.00. Ann was its only owner, so her part starts at 30,000.00. The deal closed 45 days after her last day, which is halfway, so she gets 15,000.00 and Bob gets 45,000.00.
+   - Those who leave a tie start at their fraction of it, if that's less than the 50%. The fraction is how many of those who tied didn't hold the role the next day, out of all who tied. So if one of five tied owners leaves, her part of a 90,000.00 share starts at 18,000.00. It's 17,800.00 after one day, and 9,000.00 after 45.
+   - What was a leaver's is this deal's share for the role, less what earlier leavers had of it on that last day. Say that the share is 90,000.00, Ann leaves on March 31, and her successor Bob leaves on April 15. Ann had 37,500.00 on Bob's last day, so 52,500.00 was his, and his part starts at 26,250.00. On May 20, Ann gets 20,000.00, Bob gets 16,041.66 and his successor gets 53,958.34.
+5. **Between equal claims,** those who met the customer in the 90 days before the close (`recent_days`) beat those who didn't. For a departed owner, those days are counted back from their last day, and their rivals are all who held the role then. If several remain, their share is held, and the dispute goes to the nearest manager above them all, or to that manager's deputy. It goes to sales operations if there's no such manager, and so does credit that nobody can take.
 6. **A specialist** gets a percentage of the value on top.
+
+NOTES.md has the finer points, for these steps and for the sections below.
 
 ## Rulings
 A ruling answers one dispute, with a row for each person. Its rows share an id, a deal, a role, a decider and a date, and their percents add up to exactly 100.
@@ -82,6 +125,8 @@ The role is `territory_owner`, `account_manager` or `introducer`, or empty for c
 
 **Warning: a reorganization can undo a ruling.** Authority goes by the reporting lines in people.csv today, and not by those on the day of the ruling. If its decider is no longer above everyone who tied, or a tie that sales operations decided now has a manager, the money is held again, or goes by another ruling that has authority. Check the summary's list of rulings that don't apply after you change anyone's manager.
 
+**Warning: a ruling gives percents, so corrected records can change how much it releases.** Say that Ann and Bob left a territory together 89 days before a 90,000.00 deal with no other roles, so 500.00 is held between them. A ruling of 100 for Ann pays her that. If their last day is then corrected to after the close, they tie for the whole deal, and the same ruling pays her 90,000.00. Check a deal's rulings after you correct its records.
+
 Each person gets their percent of the held amount as primary credit, rounded down. Spare cents go to those who lost most by rounding, and then in order of name. Someone who tied and is given 0 is listed among the rejected.
 
 In the JSON and the library, ruled credit is among a deal's `awards`, with the person's row as its `ruling`. An award has no `role` or `evidence` if nobody had a claim to it. A rejection whose reason is `ruled_out` has the `ruling` and the `evidence` that tied. The report and each deal have `unapplied_rulings`, which the JSON leaves out if there are none.
@@ -95,10 +140,32 @@ A deputy can rule on the disputes that go to them, and so can the manager and th
 
 **Warning: changing a deputy can undo a ruling.** Deputies have no dates, so authority goes by who is the deputy today. If you replace or remove one, even because the manager is back, the rulings that they made as deputy lose their authority. The money is held again, or goes by another ruling that has authority. To keep such a ruling, have the manager make it too. Naming a deputy also gives authority to any rulings that they had already made on that manager's disputes. Check the summary's list of rulings that don't apply after you change a deputy.
 
-NOTES.md has the finer points.
+## Input that's refused
+One bad record, such as one that names an unknown person, stops the whole run. The message gives its file and line.
+
+The command also refuses these likely slips, which would otherwise move money unnoticed:
+- It refuses a heading in people.csv that contains `deput`, in any letter case, if there's no `deputy` column.
+- It refuses a name in the folder that begins with `ruling` and ends with `.csv`, in any letter case, if there's no rulings.csv.
+- It refuses a deal's value with exactly three digits after the point, since `8.000` may mean eight thousand.
+- It refuses a ruling's note with both a line break and seven or more commas, since a stray quote may have swallowed the rows below it. In any other note, `--deal` shows each line break as one space, and the JSON keeps the note as it's written.
+
+Leave out of territories.csv any territory that has no customers. It's refused as a likely misspelling, by the library too.
+
+## Exit codes
+| Code | Meaning |
+|-|-|
+| 0 | The deals were settled, even if some have disputes. |
+| 1 | The input has a mistake. |
+| 2 | An option is wrong, or a file can't be read, such as a CSV that isn't UTF-8 or that links outside the folder. |
+| 3 | The output couldn't be written, as on a full disk. |
+
+## Time and memory
+A million deals with five million meetings take under a minute and 4.2 GB, or 8.5 GB as JSON. A ruling on each of 100,000 deals adds a second or two.
+
+Each deal tests every tenure and introduction that its buyer's line of companies ever had, so the time grows with those, and so does the memory for JSON, which lists the rejected ones. A deal with a departed owner also works through all of that role's handovers, with each person who held it on each last day and their meetings, and each tenure of a parent's account is compared with each of a closer one's.
 
 ## The library
-It uses no files or clock. credit.stet lists what a caller sees, and the code is in src/credit, where records.stet and report.stet are the places to start. In your own project, run `stet add FOLDER sales/credit` with this project's folder, and then:
+The library uses no files or clock, and credit.stet lists all that a caller sees. In your own project, run `stet add FOLDER sales/credit` with this project's folder, and then:
 
 ```stet
 import sales/credit { Book, Customer, Deal, Person, Policy, Records, Tenure, settle }
@@ -169,9 +236,14 @@ Several rules share one gap: it's only tested that a deal never pays or holds th
 - Each person has one total, which is the sum of their credits. Each manager has one for their team, which counts each amount credited to them or to anyone under them exactly once. Extra credit is kept apart, and no team's primary credit is more than was sold.
 - The short list has each dispute that holds any money once, with the largest first. With the awards, it adds up to all that was sold.
 
-The exact statements are in src/credit. holders.stet, introductions.stet and rules.stet define who has a claim and who beats whom, and rulings.stet defines which ruling applies. proved.stet and the end of settlement.stet have the rules that span several calls.
+The exact statements are in src/credit. holders.stet, introductions.stet and rules.stet define who has a claim and who beats whom, and rulings.stet defines which ruling applies. proved.stet has the rules that span several calls.
 
 ## What's only tested
 Who wins, who ties and what each gets are compared with a separate day-by-day model, on generated records and plans that vary every weight and period. Other generated tests check the evidence that's shown and the reasons given for rejected claims, limit the time that a long history takes, follow each leaver's amount from their last day on, and check that the order of the records, registering again with no meeting and any evidence dated after the close change nobody's primary credit. Rulings are compared with a second model, under generated reporting lines and deputies. Whole reports, with their teams' totals, are compared with and without deputies. Examples cover reading and checking the records, and what's printed.
 
 Arithmetic is checked for overflow at run time, and values too large to add up are refused. It isn't proved that a settlement never panics, only that looking up a buyer's parents, a role's departures and a leaver's claim can't.
+
+## Changing the code
+The command is in src, and the library is in src/credit. Start there with records.stet, which has what goes in, and report.stet, which has what comes out. The top of settlement.stet names the steps for one deal, and the top of succession.stet explains the terms for who held a role and when.
+
+The command's tests share the helpers in src/example.tests, and the library's share those in src/credit/samples.tests. The two slow models are model.tests and rulings_model.tests. To check a change, run `stet prove --thorough` and then `stet test --thorough --scripts`.
