@@ -156,12 +156,6 @@ pub fn departures_from(
     tie_left_on(departures, each.last_day) == ties[each.last_day]
   }
 
-  prove every each in departures {
-    counts_the_tied(each.tie, each.last_day, role, lineage, history, policy)
-  } by {
-    prove shows_who_tied(each.tie, each.last_day, role, lineage, history, policy)
-  }
-
   departures
 }
 

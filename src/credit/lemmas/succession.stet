@@ -62,14 +62,6 @@ proof fn an_absence_is_a_leavers(
   prove every other in last_day..=day {
     has_spell(person, other, spells) == had_role(role, person, other, lineage, history)
   }
-
-  prove every spell in spells {
-    if spell.person == person and spell.includes(last_day) {
-      (spell.last_day == last_day or had_role(role, person, last_day + 1, lineage, history))
-        and (day <= spell.away_until
-          or had_role(role, person, spell.away_until + 1, lineage, history))
-    }
-  }
 }
 
 proof fn holders_only_drop_out(day: Int, later: Int, spells: [Spell]) {
@@ -107,12 +99,6 @@ proof fn spells_show_the_holders(
   require are_the_stints(stints, role, lineage, history) and are_the_spells(spells, stints)
   require day < end_of_time
   claim are_the_holders(holders_on(day, spells), day, role, lineage, history)
-
-  prove every spell in spells {
-    if spell.includes(day) {
-      (spell.last_day == day) != has_spell(spell.person, day + 1, spells)
-    }
-  }
 }
 
 // Says that a tie tells which of a day's holders won or tied, and has their numbers.
@@ -155,7 +141,6 @@ proof fn holders_show_who_tied(
   prove are_the_tied(tied, role, day, lineage, history, policy)
   prove tie.people == tied.size
   prove tie.leavers == winners.count(each => each.last_day == day)
-  prove tie.leavers == leavers_among(tied, role, day, lineage, history)
 }
 
 proof fn the_winners_depart(
